@@ -1,0 +1,63 @@
+// One version of the survey, as the rest of the program sees it. xforms.stet reads one from XML.
+//
+// A path names an element below the root, as in room/area.
+
+pub data Form {
+  version: Text,
+  questions: List<Question>,
+  repeats: List<Text>,  // the paths of the repeating groups
+}
+
+pub data Question {
+  path: Text,
+  repeat: Text? = none,  // the innermost repeating group that it's in
+  kind: Kind = :text,
+  wording: Wording = Wording {},
+  choices: List<Choice> = [],
+  has_outside_choices: Bool = false,  // whether its choices come from outside the form's file
+  conditions: List<Text> = [],        // it's only shown when all these hold
+  formula: Text? = none,
+}
+
+pub data Choice { code: Text, wording: Wording = Wording {} }
+
+// A label in each of the form's languages.
+pub data Wording { translations: List<Text> = [] }
+
+pub table Kind | description: Str  | has_choices: Bool {
+  one_choice   | "one choice"      | true
+  many_choices | "several choices" | true
+  ranking      | "a ranking"       | true
+  number       | "a number"        | false
+  text         | "text"            | false
+  date         | "a date"          | false
+  time         | "a time"          | false
+  date_time    | "a date and time" | false
+  point        | "a GPS point"     | false
+  outline      | "a line or shape" | false
+  file         | "a file's name"   | false
+}
+
+// Both parts are needed, since a revision may change the form's id and leave its version alone.
+pub fn version_name(id: Str, version: Str?) -> Text {
+  if version is some(name) and name != "" { "{id}@{name}" } else { id }
+}
+
+pub fn Form.question(self, path: Str) -> read Question? {
+  @questions.first_where(question => question.path == path)
+}
+
+pub fn Wording.display(self) -> Text { @translations.join(" / ") }
+
+// Adding a translation doesn't change a wording, but editing any one of them does.
+pub fn Wording.matches(self, other: Wording) -> Bool {
+  if @translations.is_empty() != other.translations.is_empty() { return false }
+  @translations.all(text => other.translations.has(text))
+    or other.translations.all(text => @translations.has(text))
+}
+
+pub fn child_path(parent: Str, name: Str) -> Text {
+  if parent == "" { name } else { "{parent}/{name}" }
+}
+
+pub fn is_below(path: Str, group: Str) -> Bool { path.starts_with("{group}/") }

@@ -1,0 +1,252 @@
+// Reads an XForms definition, in the dialect that ODK, KoboToolbox and XLSForm write.
+import ./form { Choice, Form, Kind, Question, Wording, child_path, is_below, version_name }
+import ./xml { Element }
+
+pub data InvalidForm { reason: Text }
+
+// A form describes each question in three places: the instance, a bind and a control. This indexes
+// the last two by path.
+type Definition {
+  model: Element,
+  translations: Map<Text, List<Text>>,
+  binds: Map<Text, Element> = Map(),
+  controls: Map<Text, Element> = Map(),
+  repeats: List<Text> = [],
+  set_by_actions: Set<Text> = Set(),
+}
+
+pub fn read_form(html: Element) -> Form {
+  model = html.child("head")?.child("model") else fail InvalidForm { reason: "it has no model" }
+  body = html.child("body") else fail InvalidForm { reason: "it has no body" }
+  root = model.child("instance")?.children.first()
+    else fail InvalidForm { reason: "it has no instance" }
+  id = root.attribute("id") else fail InvalidForm { reason: "its instance has no id" }
+
+  var definition = Definition { model, translations: read_translations(model) }
+  definition.index(model, "")
+  definition.index(body, "")
+
+  var nodes = Map<Text, Element>()
+  collect_nodes(root, "", edit nodes)
+  for path in definition.controls.keys() + definition.repeats {
+    if not nodes.has(path) {
+      fail InvalidForm { reason: "its body refers to {path}, which isn't in its instance" }
+    }
+  }
+
+  Form {
+    version: version_name(id, root.attribute("version")),
+    questions: nodes.filter_map((path, node) => definition.question(path, node)),
+    repeats: definition.repeats,
+  }
+}
+
+// A repeating group is often in the instance twice, as a template and as its first row.
+fn collect_nodes(parent: Element, parent_path: Str, edit nodes: Map<Text, Element>) {
+  for node in parent.children {
+    path = child_path(parent_path, node.name)
+    if not nodes.has(path) { nodes[path] = node }
+    collect_nodes(node, path, edit nodes)
+  }
+}
+
+fn read_translations(model: Element) -> Map<Text, List<Text>> {
+  var translations = Map<Text, List<Text>>()
+  itext = model.child("itext") else return translations
+  for language in itext.children {
+    for entry in language.children {
+      id = entry.attribute("id") else continue
+
+      // The other values are pictures and sounds. XLSForm writes a dash for a missing translation.
+      value = entry.children.first_where(each => each.attribute("form") is none | some("long"))
+        else continue
+      if value.text is not "" | "-" { translations.get_or_insert(id, []).push_unique(value.text) }
+    }
+  }
+
+  translations
+}
+
+fn Definition.index(edit self, parent: Element, context: Str) {
+  for element in parent.children {
+    if element.name is "instance" | "itext" | "itemset" | "item" | "label" | "hint" { continue }
+    path = @target_of(element, context)
+    match element.name {
+      "bind" => @binds[path] = element
+      "repeat" => @repeats.push_unique(path)
+      "input" | "select1" | "select" | "rank" | "range" | "upload" | "trigger" | "secret"
+        | "textarea" => @controls[path] = element
+      else => if element.attribute("event") is not none { @set_by_actions.add(path) }
+    }
+
+    @index(element, path)
+  }
+}
+
+fn Definition.target_of(self, element: Element, context: Str) -> Text {
+  if element.attribute("bind") is some(id) {
+    for path, bind in @binds {
+      if bind.attribute("id") == id { return path }
+    }
+  }
+
+  resolve(element.attribute("ref") else element.attribute("nodeset") else ".", context)
+}
+
+// Turns a reference such as /data/orx:meta or ../area into a path.
+fn resolve(reference: Str, context: Str) -> Text {
+  var steps = reference.trim().split('/').filter(step => step != "")
+  var path = List<Str>()
+  if reference.trim().starts_with("/") {
+    if not steps.is_empty() { _ = steps.remove(0) }
+  } else {
+    path = context.split('/').filter(step => step != "")
+  }
+
+  for step in steps {
+    match step {
+      "." => {}
+      ".." => _ = path.pop()
+      else => path.push(step.cut(':').1 else step)
+    }
+  }
+
+  path.join("/")
+}
+
+// Returns none for a node that nobody could have answered, such as a note, or a question that was
+// retired but left in the instance. Its blank would otherwise look like a skipped answer.
+fn Definition.question(self, path: Str, node: Element) -> Question? {
+  if not node.children.is_empty() or @repeats.has(path) or is_below(path, "meta") { return none }
+  conditions = @conditions(path)
+  if conditions.has("false()") { return none }
+
+  control = @controls.get(path)
+  formula = @bind_attribute(path, "calculate")
+  is_asked = control is some(shown)
+    and shown.attribute("appearance") != "label"
+    and @bind_attribute(path, "readonly") != "true()"
+  is_filled_in = formula is not none
+    or @bind_attribute(path, "preload") is not none
+    or @set_by_actions.has(path)
+    or node.text != ""
+  if not is_asked and not is_filled_in { return none }
+
+  var question = Question {
+    path,
+    repeat: @repeats.filter(repeat => is_below(path, repeat)).max_by(repeat => repeat.size),
+    kind: kind_of(control?.name else "", @bind_attribute(path, "type") else ""),
+    conditions,
+    formula,
+  }
+
+  if control is some(shown) {
+    question.wording = @label_of(shown)
+    for choice in @inline_choices(shown) { add_choice(edit question, choice) }
+    if shown.child("itemset") is some(itemset) {
+      listed = @itemset_choices(itemset)
+      question.has_outside_choices = listed is none
+      for choice in listed else [] { add_choice(edit question, choice) }
+    }
+  }
+
+  question
+}
+
+// A filtered list, such as the wards of every district, repeats its codes. A choice with no code
+// can't be told from a blank.
+fn add_choice(edit question: Question, choice: Choice) {
+  if choice.code == "" or question.choices.any(known => known.code == choice.code) { return }
+  question.choices.push(choice)
+}
+
+fn Definition.bind_attribute(self, path: Str, name: Str) -> Str? {
+  value = try @binds.get(path)?.attribute(name)
+  value.trim()
+}
+
+// A question is hidden along with any group that it's in.
+fn Definition.conditions(self, path: Str) -> List<Text> {
+  var conditions = List<Text>(), group = ""
+  for step in path.split('/') {
+    group = child_path(group, step)
+    condition = @bind_attribute(group, "relevant") else continue
+    if condition is not "" | "true()" { conditions.push(single_spaced(condition)) }
+  }
+
+  conditions
+}
+
+fn kind_of(control: Str, bind_type: Str) -> Kind {
+  match control {
+    "select1" => :one_choice
+    "select" => :many_choices
+    "rank" => :ranking
+    else => match bind_type.trim_prefix("xsd:") {
+      "int" | "integer" | "decimal" => :number
+      "date" => :date
+      "time" => :time
+      "dateTime" => :date_time
+      "geopoint" => :point
+      "geotrace" | "geoshape" => :outline
+      "binary" => :file
+      else => :text
+    }
+  }
+}
+
+fn Definition.inline_choices(self, control: Element) -> List<Choice> {
+  control.children.filter(child => child.name == "item").filter_map(item => {
+    value = try item.child("value")
+    Choice { code: value.text, wording: @label_of(item) }
+  })
+}
+
+// Returns none if the items are in an attached file, or are built from other answers.
+fn Definition.itemset_choices(self, itemset: Element) -> List<Choice>? {
+  nodeset = try itemset.attribute("nodeset")
+  id = try argument_of(nodeset.trim().trim_prefix("randomize("), "instance")
+  instance = try @model.children.first_where(child => {
+    child.name == "instance" and child.attribute("id") == id and child.attribute("src") is none
+  })
+
+  list = try instance.children.first()
+  code_field = try itemset.child("value")?.attribute("ref")
+  label_field = itemset.child("label")?.attribute("ref") else ""
+  var choices = List<Choice>()
+  for item in list.children {
+    code = try item.child(code_field)
+    wording = match argument_of(label_field, "jr:itext") {
+      some(id_field) => @translated(item.child(id_field)?.text else "")
+      none => untranslated(item.child(label_field)?.text else "")
+    }
+
+    choices.push(Choice { code: code.text, wording })
+  }
+
+  choices
+}
+
+fn Definition.label_of(self, element: Element) -> Wording {
+  label = element.child("label") else return Wording {}
+  id = argument_of(label.attribute("ref") else "", "jr:itext") else return untranslated(label.text)
+  @translated(id)
+}
+
+fn Definition.translated(self, id: Str) -> Wording {
+  texts = @translations.get(id) else return Wording {}
+  Wording { translations: texts.map(text => single_spaced(text)) }
+}
+
+fn untranslated(text: Str) -> Wording {
+  if text == "" { Wording {} } else { Wording { translations: [single_spaced(text)] } }
+}
+
+fn single_spaced(text: Str) -> Text { text.words().list().join(" ") }
+
+// Returns x for an expression that begins with function('x') or function(x).
+fn argument_of(expression: Str, function: Str) -> Str? {
+  rest = try expression.trim().strip_prefix("{function}(")
+  quotes = ascii_set(`'" `)
+  rest.cut(')').0.trim_chars(quotes)
+}

@@ -1,0 +1,88 @@
+import ./xml { Xml }
+
+fn form_of(instance: Str, model: Str, body: Str) -> Form {
+  read_form(Xml.parse("""
+    <h:html xmlns="http://www.w3.org/2002/xforms" xmlns:h="http://www.w3.org/1999/xhtml">
+      <h:head><model>
+        <instance><data id="house" version="2">{instance}</data></instance>{model}
+      </model></h:head>
+      <h:body>{body}</h:body>
+    </h:html>
+    """))
+}
+
+fn worded(translations: [Text]) -> Wording { Wording { translations: copy translations } }
+
+test "a question has its kind, its repeating group and the conditions of its groups" {
+  form = form_of(
+    `<room jr:template=""><size><area/></size></room><room><size><area/></size></room>`,
+    `<bind nodeset="/data/room" relevant=" /data/standing  = 'yes'"/>`
+      + `<bind nodeset="/data/room/size/area" type="decimal" relevant="../x > 1"/>`,
+    `<group ref="/data/room"><repeat nodeset="/data/room"><group ref="size">`
+      + `<input ref="./area"><label>Floor   area</label></input></group></repeat></group>`,
+  )
+
+  area = Question {
+    path: "room/size/area",
+    repeat: "room",
+    kind: :number,
+    wording: worded(["Floor area"]),
+    conditions: ["/data/standing = 'yes'", "../x > 1"],
+  }
+
+  expect form == Form { version: "house@2", questions: [area], repeats: ["room"] }
+}
+
+test "choices are read from items and from itemsets, in each language" {
+  form = form_of(
+    "<roof/><wall/><ward/>",
+    `<itext><translation lang="en"><text id="t"><value form="image">t.png</value>`
+      + `<value>Tin</value></text><text id="s"><value>Stone</value></text></translation>`
+      + `<translation lang="ne"><text id="t"><value>जस्ता</value></text>`
+      + `<text id="s"><value>-</value></text></translation></itext>`
+      + `<instance id="walls"><root><item><name>stone</name><itextId>s</itextId></item>`
+      + `<item><name>stone</name></item></root></instance>`
+      + `<instance id="wards" src="jr://file-csv/wards.csv"/><bind id="r" nodeset="/data/roof"/>`,
+    `<select1 bind="r"><item><label ref="jr:itext('t')"/><value>tin</value></item></select1>`
+      + `<select ref="/data/wall"><itemset nodeset="randomize(instance('walls')/root/item)">`
+      + `<value ref="name"/><label ref="jr:itext(itextId)"/></itemset></select>`
+      + `<select1 ref="/data/ward"><itemset nodeset="instance('wards')/root/item">`
+      + `<value ref="name"/></itemset></select1>`,
+  )
+
+  tin = Choice { code: "tin", wording: worded(["Tin", "जस्ता"]) }
+  stone = Choice { code: "stone", wording: worded(["Stone"]) }
+  expect form.questions == [
+    Question { path: "roof", kind: :one_choice, choices: [tin] },
+    Question { path: "wall", kind: :many_choices, choices: [stone] },
+    Question { path: "ward", kind: :one_choice, has_outside_choices: true },
+  ]
+}
+
+test "a node that nobody could answer isn't a question, but one that the phone fills in is" {
+  form = form_of(
+    "<note/><no_control/><retired/><start/><total/><spot/><orx:meta><instanceID/></orx:meta>",
+    `<bind nodeset="/data/note" readonly="true()"/>`
+      + `<bind nodeset="/data/retired" relevant="false()"/>`
+      + `<bind nodeset="/data/start" jr:preload="timestamp" type="dateTime"/>`
+      + `<bind nodeset="/data/total" calculate="1 + 1"/>`
+      + `<odk:setgeopoint event="odk-instance-first-load" ref="/data/spot"/>`
+      + `<bind nodeset="/data/orx:meta/instanceID" jr:preload="uid"/>`,
+    `<input ref="/data/note"/><input ref="/data/retired"/>`,
+  )
+
+  expect form.questions.map(question => question.path) == ["start", "total", "spot"]
+}
+
+test "what isn't a whole form is refused" {
+  expect read_form(Xml.parse(`<data id="house"/>`)) fails InvalidForm { reason: "it has no model" }
+  expect form_of("<roof/>", "", `<input ref="/data/wall"/>`) fails InvalidForm {
+    reason: "its body refers to wall, which isn't in its instance",
+  }
+}
+
+test "a new translation doesn't change a wording, but an edited one does" {
+  expect worded(["Tin"]).matches(worded(["जस्ता", "Tin"]))
+  expect not worded(["Tin", "टिन"]).matches(worded(["Tin", "जस्ता"]))
+  expect not worded([]).matches(worded(["Tin"]))
+}
