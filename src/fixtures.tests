@@ -1,0 +1,35 @@
+// Short ways to write forms and mappings in tests.
+import ./form { Choice, Form, Question, Wording }
+import ./mapping { Row, read_mapping }
+
+pub fn worded(text: Str) -> Wording { Wording { translations: [text] } }
+
+// A question below room/ is in that repeating group. Its label is its name.
+pub fn asks(path: Str) -> Question {
+  Question {
+    path,
+    repeat: if path.starts_with("room/") { "room" } else { none },
+    wording: worded(path.cut_last('/').1 else path),
+  }
+}
+
+// `choices` is as in "stone brick" or "1=Stone 2=Brick".
+pub fn offers(path: Str, choices: Str) -> Question {
+  listed = choices.words().map(word => {
+    (code, label) = word.cut('=')
+    Choice { code, wording: worded(label else code) }
+  })
+
+  Question { ..asks(path), kind: :one_choice, choices: listed }
+}
+
+pub fn form_with(version: Str, questions: [Question]) -> Form {
+  repeats = Set.of(questions.filter_map(question => question.repeat)).keys()
+  Form { version, questions: copy questions, repeats }
+}
+
+// Each line is version,question,choice,table,column,room,becomes,review,note, and can stop early.
+pub fn rows_of(lines: Str) -> List<Row> {
+  padded = lines.lines().map(line => line + ",".repeat(9 - line.count(",")) + "\n").join("")
+  read_mapping("version,question,choice,table,column,room,becomes,review,note,label\n{padded}")
+}
