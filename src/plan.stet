@@ -59,6 +59,10 @@ pub fn Plan.columns(self) -> List<Column> {
   Set.of(@placements.map(placement => placement.target())).keys()
 }
 
+pub fn Plan.column_names(self, table: Table) -> List<Text> {
+  @columns().filter(column => column.table == table).map(column => column.name)
+}
+
 // Every question and choice has to have a row. One that was left out by accident would look as if
 // its version had never asked it.
 pub fn make_plan(forms: [Form], rows: [Row]) -> Plan {
