@@ -40,7 +40,7 @@ pub table Kind | description: Str  | has_choices: Bool {
 
 // Both parts are needed, since a revision may change the form's id and leave its version alone.
 pub fn version_name(id: Str, version: Str?) -> Text {
-  if version is some(name) and name != "" { "{id}@{name}" } else { id }
+  if version is some(name) and name != "" { "{id}:{name}" } else { id }
 }
 
 pub fn Form.question(self, path: Str) -> read Question? {

@@ -8,7 +8,7 @@ test "a submission names its form, itself and what it replaces" {
       + `<orx:deprecatedID>uuid:a</orx:deprecatedID></orx:meta></data>`
   )
 
-  expect edited.version == "house@2" and edited.id == "uuid:b" and edited.replaces == "uuid:a"
+  expect edited.version == "house:2" and edited.id == "uuid:b" and edited.replaces == "uuid:a"
   expect identity_of(`<data id="house" instanceID="uuid:c"/>`).id == "uuid:c"
 
   early = identity_of(`<data id="house"><meta><instanceID/></meta></data>`)

@@ -30,7 +30,7 @@ test "a question has its kind, its repeating group and the conditions of its gro
     conditions: ["/data/standing = 'yes'", "../x > 1"],
   }
 
-  expect form == Form { version: "house@2", questions: [area], repeats: ["room"] }
+  expect form == Form { version: "house:2", questions: [area], repeats: ["room"] }
 }
 
 test "choices are read from items and from itemsets, in each language" {
