@@ -33,3 +33,22 @@ pub fn rows_of(lines: Str) -> List<Row> {
   padded = lines.lines().map(line => line + ",".repeat(9 - line.count(",")) + "\n").join("")
   read_mapping("version,question,choice,table,column,room,becomes,review,note,label\n{padded}")
 }
+
+// Returns the forms v1, v2 and so on, which each ask about the wall, and their mapping. A version
+// is written as in "1=Stone>mud|cement brick", where a choice with no > becomes its own code.
+pub fn one_question(versions: [Str]) -> (List<Form>, List<Row>) {
+  var forms = List<Form>(), lines = ""
+  for at, choices in versions {
+    version = "v{at + 1}"
+    offered = choices.words().map(word => word.cut('>').0).join(" ")
+    forms.push(form_with(version, [offers("wall", offered)]))
+    lines.add("{version},wall,,houses,wall\n")
+    for word in choices.words() {
+      (choice, becomes) = word.cut('>')
+      code = choice.cut('=').0
+      lines.add("{version},wall,{code},,,,{becomes else code}\n")
+    }
+  }
+
+  (forms, rows_of(lines))
+}

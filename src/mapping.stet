@@ -28,7 +28,9 @@ pub const not_split = "not split"
 
 pub fn Row.is_choice(self) -> Bool { @choice != "" }
 
-pub fn Row.needs_review(self) -> Bool { @review != "" and @review.lower_ascii() != not_split }
+pub fn Row.is_confirmed_whole(self) -> Bool { @review.lower_ascii() == not_split }
+
+pub fn Row.needs_review(self) -> Bool { @review != "" and not @is_confirmed_whole() }
 
 pub fn Row.successors(self) -> List<Text> { @becomes.split('|').map(name => Text(name.trim())) }
 

@@ -1,6 +1,7 @@
 // Checks the mapping against the forms, and works out where each question's answers go.
-import ./form { Form, Question, is_below }
-import ./mapping { Row }
+import ./form { Choice, Form, Question, is_below }
+import ./mapping { Row, not_split }
+import ./splits { overlooked_splits }
 
 pub type Table = houses | rooms
 
@@ -55,6 +56,15 @@ pub fn Placement.target(self) -> Column {
   Column { table: if @subject is :house { :houses } else { :rooms }, name: @column }
 }
 
+pub fn Placement.names_of(self, choice: Choice) -> [Text] { @meanings.get(choice.code) else [] }
+
+// Every name that an answer to this question could have.
+pub fn Placement.names(self) -> Set<Text> { Set.of(@meanings.values().flat_map(names => names)) }
+
+pub fn Plan.placements_in(self, column: Column) -> List<Placement> {
+  @placements.filter(placement => placement.target() == column)
+}
+
 pub fn Plan.columns(self) -> List<Column> {
   Set.of(@placements.map(placement => placement.target())).keys()
 }
@@ -89,7 +99,29 @@ pub fn make_plan(forms: [Form], rows: [Row]) -> Plan {
   }
 
   if not mistakes.is_empty() { fail Mistakes { messages: mistakes } }
-  Plan { forms: copy forms, placements }
+
+  plan = Plan { forms: copy forms, placements }
+  check_splits(plan, index)
+  plan
+}
+
+fn check_splits(plan: Plan, index: RowIndex) {
+  var mistakes = List<Text>()
+  for column in plan.columns() {
+    placements = plan.placements_in(column)
+    for placement in placements {
+      for split in overlooked_splits(placement, placements) {
+        row = index[(placement.version, placement.question.path, split.code)]
+        if row.is_confirmed_whole() { continue }
+        advice = "add that to becomes, or write \"{not_split}\" under review"
+        mistakes.push(
+          at_row(row, "{row.choice} may include {split.name} of {split.version}, so {advice}")
+        )
+      }
+    }
+  }
+
+  if not mistakes.is_empty() { fail Mistakes { messages: mistakes } }
 }
 
 // Rows by their version, question and choice.

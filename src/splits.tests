@@ -1,0 +1,43 @@
+import ./fixtures { one_question }
+import ./plan { Mistakes, make_plan }
+
+fn mistakes_in(versions: [Str]) -> List<Text> {
+  (forms, rows) = one_question(versions)
+  _ = make_plan(forms, rows) catch Mistakes(found) { return found.messages }
+  []
+}
+
+fn warning(row: Int, code: Str, name: Str, version: Str) -> Text {
+  advice = `add that to becomes, or write "not split" under review`
+  "row {row}: {code} may include {name} of {version}, so {advice}"
+}
+
+test "an old choice can't be given to one of its successors" {
+  expect mistakes_in(["stone>stone_mud", "stone_mud stone_cement"])
+    == [warning(3, "stone", "stone_cement", "v2")]
+  expect mistakes_in(["1=ढुंगा>a", "1=ढुंगा-माटो>a 2=ढुंगा-सिमेन्ट>b"]) == [warning(3, "1", "b", "v2")]
+}
+
+test "nor can it be when one successor kept its code" {
+  expect mistakes_in(["stone", "stone stone_cement"]) == [warning(3, "stone", "stone_cement", "v2")]
+}
+
+test "a split that's mapped for one version has to be mapped for the others" {
+  expect mistakes_in(["wall>a", "wall>a|b", "a b"]) == [warning(3, "wall", "b", "v2")]
+}
+
+test "a choice may become all of its successors, or keep a name of its own" {
+  old_choice = each("stone>stone_mud|stone_cement", "stone")
+  expect mistakes_in([old_choice, "stone_mud stone_cement"]).is_empty()
+}
+
+test "a narrower choice that was always there, or a code that was reused, isn't a split" {
+  expect mistakes_in(["brick mud_brick", "brick mud_brick"]).is_empty()
+  expect mistakes_in(["1=Brick>brick", "1=Stone>stone 2=Brick>brick"]).is_empty()
+}
+
+test "staff can confirm that a choice wasn't split" {
+  var (forms, rows) = one_question(["brick", "brick mud_brick"])
+  rows[1].review = "not split"
+  expect make_plan(forms, rows).placements[0].meanings["brick"] == ["brick"]
+}
