@@ -1,0 +1,68 @@
+import ./fixtures { asks, one_question, worded }
+import ./form { Question }
+import ./plan { Subject, make_plan }
+
+fn compare_choices(versions: [Str]) -> Comparison {
+  (forms, rows) = one_question(versions)
+  compare(make_plan(forms, rows).placements)
+}
+
+fn placed(version: Str, question: Question = asks("a"), subject: Subject = :house) -> Placement {
+  Placement { version, question, subject, column: "a" }
+}
+
+test "new names and codes don't get in the way" {
+  expect compare_choices(["mud=Mud brick=Brick", "1=Brick>brick 2=Mud>mud"]) == Comparison {
+    verdict: :comparable,
+    differences: [],
+    alike_versions: [["v1", "v2"]],
+    choice_groups: [],
+  }
+
+  expect compare_choices(["stone>a|b"]).verdict == :one_version
+  expect compare_choices(["stone>a|b", "stone>b|a"]).verdict == :comparable
+}
+
+test "split choices are compared in groups" {
+  expect compare_choices(["x>a|b y>c|d z>e|f", "a w>b|c d e f", "a b c d e f", "a b c d e f"])
+    == Comparison {
+      verdict: :by_groups,
+      differences: [:split],
+      alike_versions: [["v3", "v4"]],
+      choice_groups: [["e", "f"], ["a", "b", "c", "d"]],
+    }
+}
+
+test "choices that were added, reworded or merged call for care" {
+  expect compare_choices(["a", "a b"]).differences == [:choices]
+  expect compare_choices(["a=Mud", "a=Earth"]).differences == [:choice_wording]
+  expect compare_choices(["cgi>metal tin>metal", "metal"]).differences == [:choice_wording]
+}
+
+test "any other change to a question is named, whichever version came first" {
+  original = asks("a")
+  (changed, difference, verdict) = each(
+    (Question { ..original, kind: :number }, Difference.kind, Verdict.not_comparable),
+    (Question { ..original, wording: worded("b") }, Difference.wording, Verdict.with_care),
+    (Question { ..original, conditions: ["x"] }, Difference.conditions, Verdict.with_care),
+    (Question { ..original, formula: "x" }, Difference.formula, Verdict.with_care),
+    (
+      Question { ..original, has_outside_choices: true },
+      Difference.outside_choices,
+      Verdict.with_care,
+    ),
+  )
+
+  placements: List<Placement> = [placed("v1"), placed("v2", changed)]
+  expect compare(each(placements, placements.reversed()))
+    == Comparison { verdict, differences: [difference], alike_versions: [], choice_groups: [] }
+}
+
+test "space for fewer rooms calls for care" {
+  first = placed("v1", subject: :named_room("1"))
+  again = placed("v2", subject: :named_room("1"))
+  more = placed("v2", subject: each(Subject.named_room("2"), Subject.each_row("room")))
+  expect compare([first, again]).verdict == :comparable
+  expect compare([first, again, more]).differences == [:room_limit]
+  expect compare([first, more]).differences == [:room_limit]
+}
