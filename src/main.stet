@@ -5,6 +5,7 @@ import cli
 import file_trees
 import io
 import system
+import ./codebook { codebook }
 import ./form { Form }
 import ./mapping { Row, read_mapping }
 import ./plan { Plan, make_plan }
@@ -17,7 +18,7 @@ import ./xml { Element, Xml }
 data Options { command: Command }
 
 type Command =
-  | merge(Merge)  // write the tables of houses and rooms
+  | merge(Merge)  // write the tables of houses and rooms, and their codebook
 
 data Merge {
   forms: cli.File,        // a folder with the XML definition of every version
@@ -38,7 +39,7 @@ Merge is cli.Cli {
 const exit_needs_attention: u8 = 1
 const exit_failed: u8 = 2
 
-const result_files: List<Text> = ["houses.csv", "rooms.csv", "problems.csv"]
+const result_files: List<Text> = ["houses.csv", "rooms.csv", "problems.csv", "codebook.md"]
 
 type Failure { messages: List<Text> }
 type Unreadable { reason: Text }
@@ -116,6 +117,7 @@ fn save_results(out: cli.File, plan: Plan, survey: Survey) {
     tree.add_file("houses.csv", add => tables.write_houses(plan, survey, add))
     tree.add_file("rooms.csv", add => tables.write_rooms(plan, survey, add))
     tree.add_file("problems.csv", add => tables.write_problems(survey, add))
+    tree.add_file("codebook.md", add => add(codebook(plan, survey)))
   }) catch e {
     fail failure("couldn't save {out}: {e}")
   }

@@ -37,6 +37,7 @@ test "three versions are merged into linked tables" with scenarios {
       "uuid:c1e,house:3,phone-c/1-edited.xml,room[1],16,answered,minor,answered",
     ]
 
+    expect text_of("out/codebook.md") == text_of("codebook.md")
     expect text_of("out/problems.csv").lines() == [
       "source_file,submission_id,problem,detail",
       "phone-c/1.xml,uuid:c1,replaced,its latest edit is phone-c/1-edited.xml",

@@ -1,0 +1,20 @@
+import ./fixtures { asks, form_with, rows_of, worded }
+import ./form { Question }
+import ./plan { make_plan }
+
+test "formulas, notes and omitted questions are listed, and can't change the layout" {
+  total = Question { ..asks("total"), wording: worded("<b>a|b"), formula: "2 * ../x" }
+  forms = [form_with("v1", [total, asks("phone")])]
+  var rows = rows_of("v1,total,,houses,total\nv1,phone,,omit")
+  rows[0].note = "one\n# two"
+  expect codebook(make_plan(forms, rows), Survey { visits: [], problems: [] }).lines().last_items(7)
+    == [
+      `- v1, total: "\<b>a\|b" (text)`,
+      `  - Calculated as 2 \* ../x`,
+      "  - Note: one # two",
+      "",
+      "## Questions that the mapping omits",
+      "",
+      "- v1, phone",
+    ]
+}
