@@ -1,0 +1,247 @@
+// Proposes a column for each question that the mapping doesn't have yet. Whatever is a guess gets a
+// reason under review, which stops a merge until staff clear it.
+import ./form { Form, Question, is_below }
+import ./mapping { Row }
+import ./plan { is_column_name, omit }
+import ./splits { words_of }
+
+// Where a question's answers go, in the mapping's words.
+data Target { table_name: Text, column: Text = "", room: Text = "" }
+
+// A question that has a row. Its key is its name without the room, so room2_area has area.
+type Mapped { row: Row, question: Question, key: Text }
+
+// Signs that two questions are the same, from the strongest. Wording outranks the path, since a
+// form that names its questions q1, q2 and so on renumbers them.
+table Clue         | reason: Str {
+  path_and_wording | "same as"
+  name_and_wording | "moved from"
+  wording          | "worded like"
+  path             | "reworded from"
+  name             | "named like"
+}
+
+// Returns the new rows, in the order of the forms' questions.
+pub fn draft_questions(forms: [Form], saved: [Row]) -> List<Row> {
+  var mapped = List<Mapped>(), added = List<Row>()
+  for form in forms {
+    for question in form.questions {
+      if question_row(saved, form.version, question.path) is some(row) {
+        mapped.push(Mapped { row, question, key: key_of(question) })
+      }
+    }
+  }
+
+  for form in forms {
+    missing = form.questions.filter(each => question_row(saved, form.version, each.path) is none)
+    rows = draft_form(form, missing, edit mapped)
+    for question in missing { added.push(rows[question.path]) }
+  }
+
+  added
+}
+
+fn question_row(rows: [Row], version: Str, path: Str) -> read Row? {
+  rows.first_where(row => not row.is_choice() and row.question == path and row.version == version)
+}
+
+fn draft_form(form: Form, missing: [Question], edit mapped: List<Mapped>) -> Map<Text, Row> {
+  var rows = Map<Text, Row>()
+  for clue in Clue.all {
+    for question in missing {
+      if rows.has(question.path) { continue }
+      row = follow(clue, form, question, mapped) else continue
+      rows[question.path] = row
+      mapped.push(Mapped { row, question, key: key_of(question) })
+    }
+  }
+
+  unfilled = unfilled_columns(form.version, mapped)
+  for question in missing {
+    if rows.has(question.path) { continue }
+
+    // The name is tried again, so that room2_area joins the column that room1_area has just begun.
+    row = follow(:name, form, question, mapped) else new_column(form, question, mapped, unfilled)
+    rows[question.path] = row
+    mapped.push(Mapped { row, question, key: key_of(question) })
+  }
+
+  rows
+}
+
+// Gives the question the column of the latest one that the clue points to, if that is free.
+fn follow(clue: Clue, form: Form, question: Question, mapped: [Mapped]) -> Row? {
+  key = key_of(question)
+  for earlier in reverse mapped {
+    if not points_to(clue, question, key, earlier) { continue }
+    target = shared_target(form, question, earlier, mapped) else continue
+    if is_taken(target, form.version, question, mapped) { continue }
+
+    source = "{clue.reason} {earlier.row.version} {earlier.question.path}"
+    review = if earlier.question.kind != question.kind {
+      "{source}, but that was {earlier.question.kind.description}"
+    } else if clue != :path_and_wording {
+      source
+    } else if earlier.row.needs_review() {
+      "{source}, so make any correction here too"
+    } else {
+      ""
+    }
+
+    return row_for(form, question, target, review)
+  }
+
+  none
+}
+
+fn points_to(clue: Clue, question: Question, key: Str, earlier: Mapped) -> Bool {
+  is_same_path = earlier.question.path == question.path
+  is_same_wording = earlier.question.wording.matches(question.wording)
+  match clue {
+    :path_and_wording =>
+      is_same_path and is_same_wording and earlier.question.repeat == question.repeat
+    :name_and_wording => earlier.key == key and is_same_wording
+    :wording => is_same_wording and not question.wording.translations.is_empty()
+    :path => is_same_path
+    :name => earlier.key == key
+  }
+}
+
+// Returns none if one question is about the house and the other about a room.
+fn shared_target(form: Form, question: Question, earlier: Mapped, mapped: [Mapped]) -> Target? {
+  theirs = target_of(earlier.row)
+  if earlier.question.path == question.path and earlier.question.repeat == question.repeat {
+    return theirs
+  }
+
+  own = own_target(form, question, mapped)
+  match own.table_name {
+    "rooms" if theirs.table_name == "rooms" => Target { ..own, column: theirs.column }
+    "houses" if own_target(form, earlier.question, mapped) == own => theirs
+    else => none
+  }
+}
+
+fn is_taken(target: Target, version: Str, question: Question, mapped: [Mapped]) -> Bool {
+  target.table_name != omit and mapped.any(other => {
+    other.row.column == target.column
+      and other.row.version == version
+      and other.question.repeat == question.repeat
+      and target_of(other.row) == target
+  })
+}
+
+// Where a question would go, judging only by its path. The column isn't chosen yet.
+fn own_target(form: Form, question: Question, mapped: [Mapped]) -> Target {
+  if question.repeat is some(repeat) {
+    is_rooms = is_mapped_as_rooms(repeat, mapped)
+      or (is_named_for_rooms(repeat)
+        and not form.repeats.any(outer => is_below(repeat, outer) and is_named_for_rooms(outer)))
+    return Target { table_name: if is_rooms { "rooms" } else { omit } }
+  }
+
+  match split_off_room(words_of(question.path)).1 {
+    some(room) => Target { table_name: "rooms", room }
+    none => Target { table_name: "houses" }
+  }
+}
+
+fn new_column(form: Form, question: Question, mapped: [Mapped], unfilled: [Target]) -> Row {
+  own = own_target(form, question, mapped)
+  if own.table_name == omit {
+    return row_for(form, question, own, "if its repeating group is rooms, set table and column")
+  }
+
+  var doubts = List<Text>()
+  if own.room != "" { doubts.push("taken to be about {own.room}") }
+  if question.repeat is some(repeat) and not is_mapped_as_rooms(repeat, mapped) {
+    doubts.push("each row of {repeat} is taken to be a room")
+  }
+
+  if not unfilled.is_empty() {
+    names = unfilled.map(target => "{target.table_name}.{target.column}").join(", ")
+    doubts.push("new, unless it replaces one of {names}")
+  }
+
+  name = if own.room == "" { leaf_of(question.path) } else { key_of(question) }
+  column = free_column(own.table_name, name, question.path, mapped)
+  row_for(form, question, Target { ..own, column }, doubts.join("; "))
+}
+
+// The columns that other versions fill and this one doesn't, which a new question may replace.
+fn unfilled_columns(version: Str, mapped: [Mapped]) -> List<Target> {
+  var all = Set<Target>(), filled = Set<Target>()
+  for each in mapped {
+    if each.row.table_name == omit { continue }
+    column = Target { table_name: each.row.table_name, column: each.row.column }
+    all.add(column)
+    if each.row.version == version { filled.add(column) }
+  }
+
+  all.difference(filled).keys()
+}
+
+fn free_column(table_name: Str, name: Str, path: Str, mapped: [Mapped]) -> Text {
+  used =
+    Set.of(mapped.filter(each => each.row.table_name == table_name).map(each => each.row.column))
+  if is_column_name(name) and not used.has(name) { return name }
+  whole_path = path.replace("/", "_")
+  var column = whole_path, number = 1
+  while not is_column_name(column) or used.has(column) {
+    number += 1
+    column = "{whole_path}_{number}"
+  }
+
+  column
+}
+
+fn is_mapped_as_rooms(repeat: Str, mapped: [Mapped]) -> Bool {
+  mapped.any(each => each.question.repeat == repeat and each.row.table_name == "rooms")
+}
+
+const room_words: List<Text> = ["room", "rooms", "kotha"]
+
+fn is_named_for_rooms(repeat: Str) -> Bool {
+  words_of(leaf_of(repeat)).any(word => room_words.has(word))
+}
+
+// Returns the words other than room, room2 or room 2, and the room if it has a number.
+fn split_off_room(words: [Text]) -> (List<Text>, Text?) {
+  var rest = List<Text>(), room: Text? = none
+  for at, word in words {
+    stem = word.trim_chars(digits)
+    if room_words.has(stem) {
+      if stem != word { room = word }
+    } else if stem == "" and at > 0 and room_words.has(words[at - 1]) {
+      room = "{words[at - 1]}{word}"
+    } else {
+      rest.push(word)
+    }
+  }
+
+  (rest, room)
+}
+
+const digits = ascii_set("0123456789")
+
+fn key_of(question: Question) -> Text {
+  split_off_room(words_of(leaf_of(question.path))).0.join("_")
+}
+
+fn leaf_of(path: Str) -> Text { path.cut_last('/').1 else path }
+
+fn target_of(row: Row) -> Target {
+  Target { table_name: row.table_name, column: row.column, room: row.room }
+}
+
+fn row_for(form: Form, question: Question, target: Target, review: Str) -> Row {
+  Row {
+    version: form.version,
+    question: question.path,
+    label: question.wording.display(),
+    table_name: target.table_name,
+    column: target.column,
+    room: target.room,
+    review,
+  }
+}
