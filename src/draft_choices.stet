@@ -1,0 +1,185 @@
+// Proposes what the choices of one column become. Where a choice may have been split, it proposes
+// all of the successors, so that even a guess that's accepted unread doesn't pick one.
+import ./form { Choice, Question }
+import ./mapping { Row }
+import ./plan { not_in_names }
+import ./splits { Terms, words_of }
+
+// The choices of one question of one version.
+pub data Offer { version: Text, question: Text, items: List<Item> }
+
+pub data Item {
+  choice: Choice,
+  saved: Row?,
+  names: List<Text>,        // empty until the choice has been named
+  review: List<Text> = [],  // only what this draft has to add
+}
+
+pub fn Offer.new(version: Str, question: Question, saved: [Row]) -> Offer {
+  own_rows = saved.filter(row => row.question == question.path and row.version == version)
+  rows = Map.of(own_rows, row => (row.choice, row))
+  items = question.choices.map(choice => {
+    row = rows.get(choice.code)
+    Item { choice, saved: row, names: row?.successors() else [] }
+  })
+
+  Offer { version, question: question.path, items }
+}
+
+// `offers` are in the order of their versions.
+pub fn draft_choices(edit offers: List<Offer>) {
+  saved_names = names_in(offers)
+  for at in 0..offers.size { offers[at].items = named_items(offers[at], offers) }
+
+  // The latest goes first, so that a choice that was split twice gets the finest successors.
+  for at in reverse 0..offers.size {
+    offers[at].items = with_splits(offers[at], offers, saved_names)
+  }
+
+  for at in 0..offers.size {
+    offers[at].items = with_catch_all(offers[at], offers, saved_names)
+  }
+}
+
+fn names_in(offers: [Offer]) -> Set<Text> {
+  Set.of(offers.flat_map(offer => offer.items.flat_map(item => item.names)))
+}
+
+// Signs that two choices are the same, from the strongest.
+type Clue = code_and_wording | wording | code
+
+fn named_items(offer: Offer, offers: [Offer]) -> List<Item> {
+  var items = copy offer.items, claimed = names_in([offer]), used = names_in(offers)
+  named = offers.filter(other => {
+    (other.version, other.question) != (offer.version, offer.question)
+      and other.items.any(item => not item.names.is_empty())
+  })
+
+  for clue in Clue.all {
+    for other in reverse named {
+      // Beside new choices, a reworded one is likely to have been narrowed.
+      codes = Set.of(other.items.map(item => item.choice.code))
+      if clue == :code and not items.all(item => codes.has(item.choice.code)) { continue }
+      for edit item in items {
+        if not item.names.is_empty() { continue }
+        twin = other.items.first_where(each => is_twin(clue, item, each, claimed)) else continue
+        item.names = twin.names
+        item.review = twin_review(clue, twin, other.version)
+        claimed.extend(twin.names)
+      }
+    }
+  }
+
+  for edit item in items {
+    if not item.names.is_empty() { continue }
+    name = free_name(item.choice, used)
+    used.add(name)
+    item.names = [name]
+    if not named.is_empty() {
+      item.review.push("new, so add {name} to becomes for any older choice that included it")
+    }
+  }
+
+  items
+}
+
+// Only staff merge two choices of one version, so a guess never takes a name that's claimed.
+fn is_twin(clue: Clue, item: Item, other: Item, claimed: Set<Text>) -> Bool {
+  is_same_code = item.choice.code == other.choice.code
+  is_alike = match clue {
+    :code_and_wording => is_same_code and item.choice.wording.matches(other.choice.wording)
+    :wording => not item.choice.wording.translations.is_empty()
+      and item.choice.wording.matches(other.choice.wording)
+    :code => is_same_code
+  }
+
+  is_alike
+    and not other.names.is_empty()
+    and (clue == :code_and_wording or not other.names.any(name => claimed.has(name)))
+}
+
+fn twin_review(clue: Clue, twin: Item, version: Str) -> List<Text> {
+  match clue {
+    :code_and_wording if twin.review.is_empty() and twin.saved?.needs_review() != true => []
+    :code_and_wording => ["same as in {version}, so make any correction here too"]
+    :wording => ["worded like {twin.choice.code} in {version}"]
+    :code => ["reworded from \"{twin.choice.wording.display()}\" in {version}"]
+  }
+}
+
+// A bare number gets its label too. Otherwise, staff who join two columns by hand would also join
+// every 1 to the other's 1, whatever each meant.
+fn free_name(choice: Choice, used: Set<Text>) -> Text {
+  var base = choice.code.split_in(not_in_names).join("_")
+  label = words_of(choice.wording.translations.first() else "").join("_")
+  if base.to_int() is not none and label != "" and label != base { base = "{base}_{label}" }
+
+  var name = base, number = 1
+  while used.has(name) {
+    number += 1
+    name = "{base}_{number}"
+  }
+
+  name
+}
+
+fn with_splits(offer: Offer, offers: [Offer], saved_names: Set<Text>) -> List<Item> {
+  offered = names_in([offer])
+  var candidates = List<(Terms, Text, Size)>()
+  for at, other in offers {
+    for item in other.items {
+      for name in item.names {
+        if not offered.has(name) { candidates.push((Terms(item.choice), name, at)) }
+      }
+    }
+  }
+
+  names_by_offer = offers.map(other => names_in([other]))
+  var items = copy offer.items
+  for edit item in items {
+    terms = Terms(item.choice)
+    narrower = candidates.filter(((other, name, _)) => {
+      other.is_narrower_than(terms) and is_news(item, name, saved_names)
+    })
+
+    successors = Set.of(narrower.map(((_, name, _)) => name)).keys()
+    if successors.is_empty() { continue }
+
+    // Its own name stays if the finer versions still use it, or to keep it from a lone successor.
+    is_replaced = successors.size > 1
+      and item.names is [own]
+      and not narrower.any(((_, _, at)) => names_by_offer[at].has(own))
+    item.names = if is_replaced { successors } else { item.names + successors }
+    item.review.push("may have been split into {item.names.join("|")}")
+  }
+
+  items
+}
+
+// "Other" covers whatever its version didn't list.
+fn with_catch_all(offer: Offer, offers: [Offer], saved_names: Set<Text>) -> List<Item> {
+  unlisted = names_in(offers).difference(names_in([offer])).keys()
+  var items = copy offer.items
+  for edit item in items {
+    if not is_catch_all(item.choice) { continue }
+    covered = unlisted.filter(name => is_news(item, name, saved_names))
+    if covered.is_empty() { continue }
+    item.names.append(covered)
+    item.review.push("may cover choices that this version lacks, as {item.names.join("|")}")
+  }
+
+  items
+}
+
+const catch_all_words: List<Text> = ["other", "others", "अन्य"]
+
+fn is_catch_all(choice: Choice) -> Bool {
+  (choice.wording.translations + [choice.code]).any(text => {
+    words_of(text).first() is some(word) and catch_all_words.has(word)
+  })
+}
+
+// Staff have already judged their rows against the names that were in the mapping.
+fn is_news(item: Item, name: Str, saved_names: Set<Text>) -> Bool {
+  item.saved is none or not saved_names.has(name)
+}
