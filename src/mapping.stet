@@ -50,3 +50,45 @@ pub fn read_mapping(text: Str) -> List<Row> {
 
   rows
 }
+
+// All that a draft can do to the mapping: add rows, and add reasons to review saved ones.
+pub data Additions { rows: List<Row> = [], reviews: List<(Row, Text)> = [] }
+
+pub fn empty_mapping() -> Text { "\u{feff}{csv.column_names<Row>().join(",")}\r\n" }
+
+// `text` has to be one that read_mapping accepts. The rest of it is kept byte for byte.
+pub fn with_additions(text: Str, additions: Additions) -> Text {
+  separator = csv.guess_separator(text)
+  {
+    header = csv.named_reader(text, separator).names
+    review_column = header.find("review") else panic("a mapping has a review column")
+    var changes = additions.reviews.map(((row, reason)) => {
+      review = if row.review == "" { reason } else { "{row.review}; {reason}" }
+      csv.Change.set(row.number, review_column, review)
+    })
+
+    for row in additions.rows { changes.push(:append(header.map(name => row.cell(name)))) }
+
+    // Without :words, a spreadsheet would turn the code 01 into 1.
+    writer = csv.Writer.for_people(separator, List.filled(header.size, csv.ColumnFormat.words))
+    csv.with_changes(text, writer, changes)
+  } catch e {
+    panic("the mapping was read before: {e}")
+  }
+}
+
+fn Row.cell(self, heading: Str) -> Text {
+  match heading {
+    "version" => @version
+    "question" => @question
+    "choice" => @choice
+    "label" => @label
+    "table" => @table_name
+    "column" => @column
+    "room" => @room
+    "becomes" => @becomes
+    "review" => @review
+    "note" => @note
+    else => ""
+  }
+}

@@ -36,3 +36,36 @@ test "a row needs review until its reason is cleared" {
   expect Row { ..row, review: "renamed?" }.needs_review()
   expect not Row { ..row, review: each("", "not split", "Not split") }.needs_review()
 }
+
+test "new rows read back as they were written" {
+  text = each("01", "1.10", "=1+1", "'x", "-", "a;b", "a,\"b\"", "ढुंगा")
+  row = Row {
+    version: text,
+    question: "q",
+    choice: text,
+    label: text,
+    table_name: "t",
+    column: "c",
+    room: "r",
+    becomes: text,
+    review: "v",
+    note: "n",
+  }
+
+  saved = with_additions(empty_mapping(), Additions { rows: [row] })
+  expect read_mapping(saved) == [Row { ..row, number: 2 }]
+}
+
+test "additions leave what staff wrote as it was" {
+  text = "who;question;version;choice;label;table;column;room;becomes;review;note\n"
+    + "Gita;wall;h:1;;\"Wall\";houses;wall;;;;\n\n"
+    + "Ram;wall;h:1;mud;;;;; earth ;not split;ask Maya"
+  additions = Additions {
+    rows: [Row { version: "h:2", question: "wall", table_name: "omit" }],
+    reviews: [(read_mapping(text)[1], "split?")],
+  }
+
+  expect with_additions(text, additions)
+    == text.replace("not split", `"not split; split?"`) + "\n;wall;h:2;;;omit;;;;;"
+  expect with_additions(text, Additions {}) == text
+}

@@ -1,0 +1,64 @@
+// Works out what to add to the mapping for the forms, questions and choices that it lacks.
+import ./draft_choices { Item, Offer, draft_choices }
+import ./draft_questions { draft_questions }
+import ./form { Form }
+import ./mapping { Additions, Row }
+import ./plan { omit }
+
+pub fn draft(forms: [Form], saved: [Row]) -> Additions {
+  new_rows = by_question(draft_questions(forms, saved))
+  offers = drafted_offers(forms, by_question(saved + new_rows.values()), saved)
+
+  var additions = Additions {}
+  for form in forms {
+    for question in form.questions {
+      key = (form.version, question.path)
+      if new_rows.get(key) is some(row) { additions.rows.push(row) }
+      offer = offers.get(key) else continue
+      for item in offer.items { add_item(edit additions, offer, item) }
+    }
+  }
+
+  additions
+}
+
+// Leaves out the rows of choices.
+fn by_question(rows: [Row]) -> Map<(Text, Text), Row> {
+  Map.of(rows.filter(row => not row.is_choice()), row => ((row.version, row.question), row))
+}
+
+// The choices of a question that is omitted get no rows.
+fn drafted_offers(
+  forms: [Form],
+  question_rows: Map<(Text, Text), Row>,
+  saved: [Row],
+) -> Map<(Text, Text), Offer> {
+  var columns = Map<(Text, Text), List<Offer>>()
+  for form in forms {
+    for question in form.questions {
+      row = question_rows[(form.version, question.path)]
+      if row.table_name == omit or question.choices.is_empty() { continue }
+      offer = Offer(form.version, question, saved)
+      columns.get_or_insert((row.table_name, row.column), []).push(offer)
+    }
+  }
+
+  var all = columns.values()
+  for edit offers in all { draft_choices(edit offers) }
+  Map.of(all.flat_map(offers => offers), offer => ((offer.version, offer.question), offer))
+}
+
+fn add_item(edit additions: Additions, offer: Offer, item: Item) {
+  review = item.review.join("; ")
+  match item.saved {
+    some(row) => if review != "" { additions.reviews.push((row, review)) }
+    none => additions.rows.push(Row {
+      version: offer.version,
+      question: offer.question,
+      choice: item.choice.code,
+      label: item.choice.wording.display(),
+      becomes: item.names.join("|"),
+      review,
+    })
+  }
+}
