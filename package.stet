@@ -2,8 +2,8 @@ stet 55 sha384:26ddffcae810c9e652173bd82c143449b901fbec22662ef3d37be99e9c436ea6b
 
 // All that this program may access. The Go code gets no files and no network.
 limits src/main.stet
-  may read $--forms, $--mapping, $--submissions
-  may edit $--out
+  may read $--forms, $--submissions
+  may edit $--mapping, $--out
   only src/main may use files
 
 foreign src/xml sandboxed

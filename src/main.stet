@@ -1,3 +1,4 @@
+// consolidate draft --forms FOLDER --mapping FILE
 // consolidate merge --forms FOLDER --mapping FILE --submissions FOLDER --out FOLDER
 //
 // Only this module uses files. The others take what it has read, and return what it should write.
@@ -6,8 +7,9 @@ import file_trees
 import io
 import system
 import ./codebook { codebook }
-import ./form { Form }
-import ./mapping { Row, read_mapping }
+import ./draft { draft }
+import ./form { Form, version_order }
+import ./mapping { Row, empty_mapping, read_mapping, with_additions }
 import ./plan { Plan, make_plan }
 import ./survey { Intake, Survey }
 import ./tables
@@ -18,7 +20,13 @@ import ./xml { Element, Xml }
 data Options { command: Command }
 
 type Command =
+  | draft(Draft)  // start the mapping, or add what it lacks, for staff to review
   | merge(Merge)  // write the tables of houses and rooms, and their codebook
+
+data Draft {
+  forms: cli.File,    // a folder with the XML definition of every version
+  mapping: cli.File,  // the CSV file to create or add to
+}
 
 data Merge {
   forms: cli.File,        // a folder with the XML definition of every version
@@ -28,6 +36,8 @@ data Merge {
 }
 
 Options is cli.Cli { command as "COMMAND" }
+
+Draft is cli.Cli { forms as "--forms FOLDER", mapping as "--mapping FILE" }
 
 Merge is cli.Cli {
   forms as "--forms FOLDER",
@@ -55,16 +65,17 @@ fn xml_files(folder: Path) -> List<io.WalkEntry> {
   })
 }
 
+// A failing disk isn't the file's fault, so it stops the run, which keeps the earlier results.
 fn read_xml(entry: io.WalkEntry) -> Element {
   if entry.stat.kind is not :file { fail Unreadable { reason: "it's a link or a special file" } }
-  document = io.read(entry.path) catch e { fail Unreadable { reason: "{e.unquoted()}" } }
+  document = io.read(entry.path)
   Xml.parse(document) catch e { fail Unreadable { reason: e.message } }
 }
 
 fn load_forms(folder: cli.File) -> List<Form> {
   var forms = List<Form>()
   for entry in xml_files(folder.path()) {
-    root = read_xml(entry) catch e { fail failure("{folder}/{entry.name}: {e.reason}") }
+    root = read_xml(entry) catch Unreadable(e) { fail failure("{folder}/{entry.name}: {e.reason}") }
     form = read_form(root) catch e {
       fail failure("{folder}/{entry.name} isn't a usable form: {e.reason}")
     }
@@ -78,18 +89,37 @@ fn load_forms(folder: cli.File) -> List<Form> {
   }
 
   if forms.is_empty() { fail failure("{folder} has no .xml files") }
-  forms
+  forms.sorted_by(form => version_order(form.version))
 }
 
-fn parse_mapping(file: cli.File, contents: [u8]) -> List<Row> {
+// Returns the file's text and its rows.
+fn parse_mapping(file: cli.File, contents: [u8]) -> (Text, List<Row>) {
   text = contents.utf8() else fail failure("{file} isn't UTF-8, so save it as \"CSV UTF-8\"")
-  read_mapping(text) catch e { fail failure("{file}: {e.reason}") }
+  rows = read_mapping(text) catch e { fail failure("{file}: {e.reason}") }
+  (text, rows)
+}
+
+fn run_draft(options: Draft) -> u8 {
+  forms = load_forms(options.forms)
+  var added = 0, to_review = 0
+  io.update(options.mapping.path(), contents => {
+    (text, rows) = parse_mapping(options.mapping, contents else empty_mapping().bytes)
+    additions = draft(forms, rows)
+    updated = with_additions(text, additions)
+    added = additions.rows.size
+    to_review = parse_mapping(options.mapping, updated).1.count(row => row.needs_review())
+    updated.into_bytes()
+  })
+
+  rows = added.with_noun("row", "rows")
+  Console.print("Added {rows} to {options.mapping}, which has {to_review} to review.")
+  0
 }
 
 fn load_survey(folder: Path, plan: Plan) -> Survey {
   var intake = Intake(plan)
   for entry in xml_files(folder) {
-    root = read_xml(entry) catch e {
+    root = read_xml(entry) catch Unreadable(e) {
       intake.add_unreadable(entry.name, e.reason)
       continue
     }
@@ -124,8 +154,12 @@ fn save_results(out: cli.File, plan: Plan, survey: Survey) {
 }
 
 fn run_merge(merge: Merge) -> u8 {
+  // Nothing is saved unless the mapping passed its checks, and a merge only writes its results.
+  claim before save_results(_, _, _) { make_plan returned _ }
+  claim never uses files except [files.read, save_results]
+
   forms = load_forms(merge.forms)
-  rows = parse_mapping(merge.mapping, io.read(merge.mapping.path()))
+  (_, rows) = parse_mapping(merge.mapping, io.read(merge.mapping.path()))
   plan = make_plan(forms, rows) catch e {
     fail Failure { messages: e.messages.map(message => "{merge.mapping}: {message}") }
   }
@@ -150,6 +184,7 @@ fn main() -> u8 {
   options = cli.read<Options>("consolidate") catch e { return cli.report(e) }
   {
     match options.command {
+      :draft(arguments) => run_draft(arguments)
       :merge(merge) => run_merge(merge)
     }
   } catch e {

@@ -1,9 +1,12 @@
 // These tests run the real main, and the real Go code, on a simulated machine that has the example.
 import server/scenarios {
-  CommandResult, check_all_or_nothing, read_file, remove_file, run_command, write_file,
+  CommandResult, check_all_or_nothing, check_concurrent, read_file, remove_file, run_command,
+  write_file,
 }
+import ./mapping { Additions }
 
 const example = embed "../example/"
+const draft_command = "draft --forms forms --mapping mapping.csv"
 const merge = "merge --forms forms --mapping mapping.csv --submissions submissions --out out"
 
 fn with_example(scene: fn()) { scenarios.run(main, autostart: false, files: example, scene) }
@@ -86,5 +89,67 @@ test "only the results of an earlier merge are replaced" with scenarios {
     expect run_command(merge)
       == refusal("out can't be replaced, since it has analysis.xlsx, which isn't from a merge")
     expect text_of("out/analysis.xlsx") == "a week's work"
+  })
+}
+
+test "a draft has to be reviewed, and then gives the example's tables" with scenarios {
+  with_example(() => {
+    expect run_command(merge).exit_code == 0
+    houses = text_of("out/houses.csv")
+    rooms = text_of("out/rooms.csv")
+
+    remove_file("mapping.csv")
+    expect run_command(draft_command)
+      == CommandResult { stdout: "Added 43 rows to mapping.csv, which has 17 to review.\n" }
+    refused = run_command(merge)
+    expect refused.exit_code == 2 and refused.stderr.lines().size == 17
+
+    drafted = text_of("mapping.csv")
+    cleared = read_mapping(drafted).map(row => Row { ..row, review: "" })
+    write_file("mapping.csv", with_additions(empty_mapping(), Additions { rows: cleared }))
+    expect run_command(merge).exit_code == 0
+    expect text_of("out/houses.csv") == houses and text_of("out/rooms.csv") == rooms
+  })
+}
+
+test "a new version that splits a choice reopens the older rows" with scenarios {
+  with_example(() => {
+    reviewed = text_of("mapping.csv")
+    expect run_command(draft_command).stdout
+      == "Added 0 rows to mapping.csv, which has 0 to review.\n"
+    expect text_of("mapping.csv") == reviewed
+
+    brick = "<item><label>Brick</label><value>brick</value></item>"
+    bricks = brick.replace("rick", "rick_fired") + brick.replace("rick", "rick_raw")
+    form = text_of("forms/v3.xml").replace(brick, bricks).replace(`version="3"`, `version="10"`)
+    write_file("forms/v10.xml", form)
+    expect run_command(merge).stderr.contains("house:10 grant has no row, so run draft again")
+    expect run_command(draft_command).stdout
+      == "Added 17 rows to mapping.csv, which has 5 to review.\n"
+    expect text_of("mapping.csv").lines()[4]
+      == "house:1,wall,brick,Brick,,,,brick,may have been split into brick_fired|brick_raw,"
+  })
+}
+
+test "whatever fails, the files are the old ones or the new ones" with scenarios {
+  command = each(draft_command, merge)
+  with_example(() => {
+    expect run_command(merge).exit_code == 0
+    remove_file("submissions/phone-a/1.xml")
+    if command == draft_command {
+      write_file("mapping.csv", text_of("mapping.csv").lines()[..9].join("\n"))
+    }
+
+    check_all_or_nothing(command)
+  })
+}
+
+test "two commands at once act as if one ran after the other" with scenarios {
+  (first, second) = each((draft_command, draft_command), (draft_command, merge), (merge, merge))
+  with_example(() => {
+    if first == draft_command { remove_file("mapping.csv") }
+
+    // A merge refuses to save to a folder that another is saving to.
+    check_concurrent(first, second, busy: ["couldn't save out: it's busy"])
   })
 }
