@@ -1,0 +1,96 @@
+#!/usr/bin/env python3
+"""Drafts and merges a large survey with the built program, $PROGRAM, and checks the tables.
+
+There are eight versions with 120 questions each, and a list of 4,000 villages that changes in each.
+The optional argument is the number of houses.
+"""
+import csv
+import os
+import subprocess
+import sys
+import time
+
+HOUSES = int(sys.argv[1]) if len(sys.argv) > 1 else 10_000
+VERSIONS, QUESTIONS, VILLAGES = 8, 120, 4000
+
+
+def questions_in(version):
+    return range(version, version + QUESTIONS)
+
+
+def select(path, label, choices):
+    items = "".join(f"<item><label>{c}</label><value>{c}</value></item>" for c in choices)
+    return f'<select1 ref="/d/{path}"><label>{label}</label>{items}</select1>'
+
+
+def write_form(version):
+    names = [f"q{q}" for q in questions_in(version)]
+    walls = ["stone"] if version < 4 else ["stone_mud", "stone_cement"]
+    villages = [f"village_{v}" for v in range(version * 100, version * 100 + VILLAGES)]
+    instance = "".join(f"<{name}/>" for name in names) + "<wall/><village/><room><area/></room>"
+    body = "".join(select(name, f"Question {name}", ["yes", "no", "unsure"]) for name in names)
+    body += select("wall", "Wall", walls) + select("village", "Village", villages)
+    body += '<repeat nodeset="/d/room"><input ref="area"/></repeat>'
+    model = f'<model><instance><d id="h" version="{version}">{instance}</d></instance></model>'
+    with open(f"forms/{version}.xml", "w") as file:
+        file.write(f"<html><head>{model}</head><body>{body}</body></html>")
+
+
+def write_submission(house):
+    version = house % VERSIONS
+    answers = "".join(f"<q{q}>yes</q{q}>" for q in questions_in(version))
+    answers += f"<wall>{'stone' if version < 4 else 'stone_mud'}</wall>"
+    answers += f"<village>village_{1000 + house % 3000}</village>"
+    answers += f"<room><area>{house}</area></room>" * (house % 7)
+    meta = f"<meta><instanceID>uuid:{house}</instanceID></meta>"
+    os.makedirs(f"sent/{house // 1000}", exist_ok=True)
+    with open(f"sent/{house // 1000}/{house}.xml", "w") as file:
+        file.write(f'<d id="h" version="{version}">{answers}{meta}</d>')
+
+
+def run(command, *options):
+    started = time.monotonic()
+    shared = ["--forms", "forms", "--mapping", "mapping.csv"]
+    subprocess.run([os.environ["PROGRAM"], command, *shared, *options], check=True)
+    print(f"{command} took {time.monotonic() - started:.1f} s")
+
+
+def rows_of(path):
+    with open(path, encoding="utf-8-sig", newline="") as file:
+        yield from csv.DictReader(file)
+
+
+def accept_draft():
+    rows = [{**row, "review": ""} for row in rows_of("mapping.csv")]
+    with open("mapping.csv", "w", encoding="utf-8", newline="") as file:
+        writer = csv.DictWriter(file, rows[0].keys())
+        writer.writeheader()
+        writer.writerows(rows)
+
+
+def check_tables():
+    houses = []
+    for row in rows_of("out/houses.csv"):
+        house = int(row["submission_id"].removeprefix("uuid:"))
+        houses.append(house)
+        version = house % VERSIONS
+        assert row["q0__status"] == ("answered" if version == 0 else "unasked"), row
+        assert row["wall"] == ("stone_mud|stone_cement" if version < 4 else "stone_mud"), row
+    assert sorted(houses) == list(range(HOUSES))
+
+    rooms = 0
+    for row in rows_of("out/rooms.csv"):
+        rooms += 1
+        assert row["submission_id"] == f"uuid:{row['area']}", row
+    assert rooms == sum(house % 7 for house in range(HOUSES))
+
+
+os.mkdir("forms")
+for version in range(VERSIONS):
+    write_form(version)
+for house in range(HOUSES):
+    write_submission(house)
+run("draft")
+accept_draft()
+run("merge", "--submissions", "sent", "--out", "out")
+check_tables()
