@@ -153,3 +153,15 @@ test "two commands at once act as if one ran after the other" with scenarios {
     check_concurrent(first, second, busy: ["couldn't save out: it's busy"])
   })
 }
+
+test "a damaged file never crashes a command" (position: u16, new_byte: u8?) with scenarios {
+  path = each("mapping.csv", "forms/v3.xml", "submissions/phone-b/1.xml")
+  with_example(() => {
+    var contents = text_of(path).into_bytes()
+    at = Int(position) % contents.size
+    if new_byte is some(byte) { contents[at] = byte } else { contents.truncate(at) }
+    write_file(path, contents)
+    expect run_command(draft_command).exit_code is 0 | 2
+    expect run_command(merge).exit_code is 0 | 1 | 2
+  })
+}

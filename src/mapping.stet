@@ -40,12 +40,16 @@ pub fn read_mapping(text: Str) -> List<Row> {
   var rows = List<Row>()
   {
     var reader = csv.named_reader(text, csv.guess_separator(text))
+    if csv.column_names<Row>().first_where(name => not reader.names.has(name)) is some(name) {
+      fail InvalidMapping { reason: "it has no column named {name}" }
+    }
+
     while reader.next() {
       if reader.row.all(cell => cell.is_blank()) { continue }
       rows.push(Row { ..reader.decode<Row>(options), number: reader.row_number })
     }
   } catch e {
-    fail InvalidMapping { reason: "{e}" }
+    fail if e is InvalidMapping(invalid) { invalid } else { InvalidMapping { reason: "{e}" } }
   }
 
   rows

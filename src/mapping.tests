@@ -69,3 +69,16 @@ test "additions leave what staff wrote as it was" {
     == text.replace("not split", `"not split; split?"`) + "\n;wall;h:2;;;omit;;;;;"
   expect with_additions(text, Additions {}) == text
 }
+
+test "the header is checked even if there are no rows" {
+  expect read_mapping(each("", "a,b\n")) fails InvalidMapping {
+    reason: "it has no column named version",
+  }
+
+  expect read_mapping(header).is_empty()
+}
+
+test "a spreadsheet may save empty columns at the right" {
+  text = header.replace("\n", ",,\n") + "h:1,wall,,,omit,,,,,,,\n"
+  expect read_mapping(with_additions(text, Additions { rows: read_mapping(text) })).size == 2
+}
