@@ -21,6 +21,10 @@ pub data Submission { answers: Answers = Map(), rows: List<RepeatRow> = [] }
 // One row of a repeating group. Its position is as in floor[2]/room[1].
 pub data RepeatRow { repeat: Text, position: Text, answers: Answers }
 
+const file_id_prefix = "file:"
+
+pub fn Identity.is_known_by_file(self) -> Bool { @id.starts_with(file_id_prefix) }
+
 // Older forms have no instanceID, so such a submission is known by its file.
 pub fn identify(root: Element, file: Str) -> Identity {
   form_id = root.attribute("id") else fail InvalidSubmission { reason: "it doesn't name a form" }
@@ -28,7 +32,7 @@ pub fn identify(root: Element, file: Str) -> Identity {
   var outline = "{version}\0"
   add_outline(edit outline, root)
   Identity {
-    id: meta_field(root, "instanceID") else "file:{file}",
+    id: meta_field(root, "instanceID") else "{file_id_prefix}{file}",
     replaces: meta_field(root, "deprecatedID"),
     version,
     fingerprint: sha256.sha256(outline),

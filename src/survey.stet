@@ -17,6 +17,7 @@ pub table ProblemKind | is_left_out: Bool | needs_attention: Bool {
   conflict            | true              | true
   duplicate           | true              | false
   replaced            | true              | false
+  possible_duplicate  | false             | true
   answer_left_out     | false             | true
 }
 
@@ -60,7 +61,7 @@ pub fn Intake.finish(take self) -> Survey {
   files = arrivals.map(arrival => arrival.file)
   fates = decide_fates(arrivals.map(arrival => arrival.identity))
 
-  var survey = Survey { visits: [], problems }
+  var survey = Survey { visits: [], problems: problems + possible_duplicates(arrivals) }
   for at, arrival in take arrivals {
     Arrival { file, identity, outcome } = take arrival
     final: Outcome = match fates[at] {
@@ -78,6 +79,24 @@ pub fn Intake.finish(take self) -> Survey {
 
   survey.problems.sort_by(problem => problem.file[..])
   survey
+}
+
+// With no ids, a copied file can't be told from a second house with the same answers, so both stay.
+fn possible_duplicates(arrivals: [Arrival]) -> List<Problem> {
+  var first_files = Map<[u8; 32], Text>(), problems = List<Problem>()
+  for arrival in arrivals {
+    if not arrival.identity.is_known_by_file() or arrival.outcome is not :usable(_) { continue }
+    first = first_files.get_or_insert(arrival.identity.fingerprint, arrival.file)
+    if first == arrival.file { continue }
+    problems.push(Problem {
+      file: arrival.file,
+      id: arrival.identity.id,
+      kind: :possible_duplicate,
+      detail: "it has no instanceID, and the same answers as {first}",
+    })
+  }
+
+  problems
 }
 
 fn Survey.record(edit self, file: Str, identity: Identity, take outcome: Outcome) {

@@ -49,3 +49,11 @@ test "an edit that can't be used doesn't bring back what it replaced" {
   expect survey.problem_lines()
     == ["0 replaced: its latest edit is 1", "1 unknown_version: there's no form for version v9"]
 }
+
+test "twins that have no id are both kept, and reported" {
+  twin = sent("v1", "", content: "<owner>Sita</owner>")
+  survey = survey_of([twin, sent("v1", ""), twin])
+  expect survey.visits.map(visit => visit.id) == ["file:0", "file:1", "file:2"]
+  expect survey.problem_lines()
+    == ["2 possible_duplicate: it has no instanceID, and the same answers as 0"]
+}
