@@ -58,11 +58,14 @@ fn failure(message: Str) -> Failure { Failure { messages: [message] } }
 
 // Photos and other attachments are passed over. A link is listed whatever its name, since it could
 // hide a whole folder of submissions.
-fn xml_files(folder: Path) -> List<io.WalkEntry> {
-  io.walk(folder, enter: _ => true).filter(entry => {
+fn xml_files(folder: cli.File) -> List<io.WalkEntry> {
+  entries = io.walk(folder.path(), enter: _ => true).filter(entry => {
     entry.stat.kind is :link
       or (entry.stat.kind is not :folder and entry.name.lower_ascii().ends_with(".xml"))
   })
+
+  if entries.is_empty() { fail failure("{folder} has no .xml files") }
+  entries
 }
 
 // A failing disk isn't the file's fault, so it stops the run, which keeps the earlier results.
@@ -74,7 +77,7 @@ fn read_xml(entry: io.WalkEntry) -> Element {
 
 fn load_forms(folder: cli.File) -> List<Form> {
   var forms = List<Form>()
-  for entry in xml_files(folder.path()) {
+  for entry in xml_files(folder) {
     root = read_xml(entry) catch Unreadable(e) { fail failure("{folder}/{entry.name}: {e.reason}") }
     form = read_form(root) catch e {
       fail failure("{folder}/{entry.name} isn't a usable form: {e.reason}")
@@ -88,7 +91,6 @@ fn load_forms(folder: cli.File) -> List<Form> {
     forms.push(form)
   }
 
-  if forms.is_empty() { fail failure("{folder} has no .xml files") }
   forms.sorted_by(form => version_order(form.version))
 }
 
@@ -116,7 +118,7 @@ fn run_draft(options: Draft) -> u8 {
   0
 }
 
-fn load_survey(folder: Path, plan: Plan) -> Survey {
+fn load_survey(folder: cli.File, plan: Plan) -> Survey {
   var intake = Intake(plan)
   for entry in xml_files(folder) {
     root = read_xml(entry) catch Unreadable(e) {
@@ -164,7 +166,7 @@ fn run_merge(merge: Merge) -> u8 {
     fail Failure { messages: e.messages.map(message => "{merge.mapping}: {message}") }
   }
 
-  survey = load_survey(merge.submissions.path(), plan)
+  survey = load_survey(merge.submissions, plan)
   save_results(merge.out, plan, survey)
 
   houses = survey.visits.size.with_noun("house", "houses")

@@ -82,6 +82,14 @@ test "nothing is written if the forms or the mapping can't be trusted" with scen
   })
 }
 
+test "the wrong folder doesn't give empty tables" with scenarios {
+  with_example(() => {
+    write_file("photos/1.jpg", [0xff, 0xd8])
+    expect run_command(merge.replace(" submissions", " photos"))
+      == refusal("photos has no .xml files")
+  })
+}
+
 test "only the results of an earlier merge are replaced" with scenarios {
   with_example(() => {
     expect run_command(merge).exit_code == 0 and run_command(merge).exit_code == 0
