@@ -23,14 +23,16 @@ pub fn cell_for(source: Placement?, answer: Str?) -> Cell {
     == (source is not none and (answer else "") == "")
   claim if result.status is not :answered | :split { result.value == "" }
 
-  // A split choice is written with all of its successors.
+  // A split choice is written with all of its successors, so a filter for one doesn't match it.
   claim if source is some(placement)
       and answer is some(code)
       and code != ""
       and placement.question.kind == :one_choice
       and placement.meanings.get(code) is some(successors)
       and successors.size > 1 {
-    result.status == :split and result.value == successors.join("|")
+    result.status == :split
+      and result.value == successors.join("|")
+      and every successor in successors { result.value != successor }
   }
 
   // An answer that includes a split choice is never passed off as exact.
@@ -52,6 +54,7 @@ pub fn cell_for(source: Placement?, answer: Str?) -> Cell {
   if not placement.question.kind.has_choices { return Cell { status: :answered, value: text } }
   if placement.question.kind == :one_choice {
     meaning = meaning_of(placement, text) else return Cell { status: :invalid }
+    proof joined_is_longer(meaning)
     return Cell {
       status: if meaning.size > 1 { :split } else { :answered },
       value: meaning.join("|"),
@@ -59,6 +62,12 @@ pub fn cell_for(source: Placement?, answer: Str?) -> Cell {
   }
 
   choices_cell(placement, codes_in(placement, text))
+}
+
+proof fn joined_is_longer(names: [Text]) {
+  claim every name in names { names.join("|").size >= name.size + names.size - 1 }
+
+  if names.size > 1 { joined_is_longer(names[..names.size - 1]) }
 }
 
 // Only a question with one answer can have a code with a space in it.
