@@ -78,6 +78,10 @@ pub fn Layout.house_of(self, submission: Submission) -> House {
   claim result.cells.size == @house.size
   claim every at, source in @house { (result.cells[at].status == :unasked) == (source is none) }
 
+  // No row of a repeating group of rooms is lost, or counted twice.
+  claim result.rooms.size
+    == @rooms_by_name(submission).size + submission.rows.count(row => @room_repeats.has(row.repeat))
+
   var warnings = @warnings(submission.answers, "")
   for row in submission.rows {
     warnings.append(@warnings(row.answers, " in {row.position}"))
