@@ -1,12 +1,35 @@
 # Notes
 
 ## Open questions
-- SPEC.md doesn't say who decides that a choice was split. A form can't say so, so the mapping does.
+- **Who decides that a choice was split?** A form can't say so, so staff do, in the mapping. To be safe, a merge refuses to run while any of the draft's guesses is unreviewed.
+- **What is an answer about the whole house, once its question moves into the rooms?** It stays in houses.csv, and isn't copied to any room. It only becomes a room's if the mapping names that room.
+- **What about repeating groups that aren't rooms,** such as household members, floors or a room's cracks? SPEC.md names only two tables, so their questions are omitted, and the codebook lists them.
+- **Which of two conflicting submissions is right?** If they share an id but differ, or are rival edits of one original, all are left out and reported, until staff remove the wrong file.
 
 ## Rules that must always hold
-1. A question that a version of the form didn't have is marked unasked, and never as a skipped answer. A question that it did have is never marked unasked.
+1. A question that a version of the form didn't have is marked unasked, and never as a skipped answer. A question that it did have is never marked unasked in its column.
 2. An old choice that was later split is never counted as just one of its successors.
 3. Every room is written once, and names the submission that it came from, which is in the table of houses.
-4. No submission disappears or is counted twice: each file is either a house or is listed with the reason why not.
+4. No submission disappears or is counted twice unnoticed: each file is either a house or is listed with the reason why not.
 5. What staff have corrected in the mapping is never overwritten, and no guess is used until they have checked it.
 6. The codebook never calls answers comparable if their versions asked for different things.
+
+## Other rules
+- A version is named by its form's id and version, as in `house:2`. Two different forms with one name are refused. Versions are ordered by name, with numbers by value, which only affects the order of rows and columns and the draft's proposals.
+- A column takes its name from the first version that has it. A choice whose code is a bare number is drafted with its label, as in `1_mud`.
+- A note, a node that nothing shows or fills in, a question whose condition is `false()`, and everything under `meta` aren't questions. Calculated and preloaded values are.
+- A question that staff omit in only some versions is unasked in those. An omitted question's choices get no rows until it's given a table and the draft is run again.
+- Conditions aren't evaluated. A missing element is not_shown if its question or a group around it has a condition, and otherwise unanswered. A blank element is always unanswered.
+- The codebook compares conditions and formulas as text, so one that mentions a renamed question counts as changed.
+- Answers other than choices are copied as written, without the white space around them. Numbers and dates aren't checked or converted.
+- Choices from an attached file or from other answers pass through as they are, unless staff add rows for them. A code that's in a filtered list several times is one choice.
+- Every row of a repeating group of rooms is a room, even a blank one. A room that an older form asked about by name exists only if one of its questions has an answer.
+- rooms_listed counts a house's rows in rooms.csv, and is unasked if its version has no questions about rooms.
+- Identical submissions with one instanceID count once. An edit (deprecatedID) replaces its original, and its rooms are linked to the edit. Neither needs attention.
+- A submission with no instanceID gets the id `file:` and its path. Two of those with the same answers are both kept, and reported.
+- A submission is left out and reported if it's malformed, not UTF-8, nested more than 100 deep, encrypted, of an unknown version, or has an element twice that its form doesn't repeat. A disk error stops the whole merge.
+- An answer to something that isn't a question of its version is reported, and stays out of the tables.
+- Folders are searched at any depth for `.xml` files, and one with none is refused. Links aren't followed: one among the submissions is reported, and one among the forms is refused.
+- `--out` is replaced whole, and only if it has nothing but an earlier merge's files. Its parent has to exist. A second merge that's saving to it at the same moment is refused.
+- CSV files have a byte-order mark and CR LF, for Excel. A cell that would run as a formula gets a `'` in front, and in the mapping so does a code such as `01`.
+- The mapping may use commas or semicolons, and staff may reorder its rows and columns, or add columns of their own.
