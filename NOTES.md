@@ -1,11 +1,5 @@
 # Notes
 
-## Open questions
-- **Who decides that a choice was split?** A form can't say so, so staff do, in the mapping. To be safe, a merge refuses to run while any of the draft's guesses is unreviewed.
-- **What is an answer about the whole house, once its question moves into the rooms?** It stays in houses.csv, and isn't copied to any room. It only becomes a room's if the mapping names that room.
-- **What about repeating groups that aren't rooms,** such as household members, floors or a room's cracks? SPEC.md names only two tables, so their questions are omitted, and the codebook lists them.
-- **Which of two conflicting submissions is right?** If they share an id but differ, or are rival edits of one original, all are left out and reported, until staff remove the wrong file.
-
 ## Rules that must always hold
 1. A question that a version of the form didn't have is marked unasked, and never as a skipped answer. A question that it did have is never marked unasked in its column.
 2. An old choice that was later split is never counted as just one of its successors.
@@ -15,6 +9,10 @@
 6. The codebook never calls answers comparable if their versions asked for different things.
 
 ## Other rules
+- Staff decide in the mapping that a choice was split, since a form can't say so. A merge refuses to run while any of the draft's guesses is unreviewed.
+- An answer about the whole house stays in houses.csv once its question moves into the rooms, and isn't copied to any room. It only becomes a room's if the mapping names that room.
+- The questions of repeating groups that aren't rooms, such as household members, floors or a room's cracks, are omitted, and the codebook lists them.
+- Submissions that share an id but differ, or are rival edits of one original, are all left out and reported, until staff remove the wrong file.
 - A version is named by its form's id and version, as in `house:2`. Two different forms with one name are refused. Versions are ordered by name, with numbers by value, which only affects the order of rows and columns and the draft's proposals.
 - A column takes its name from the first version that has it. A choice whose code is a bare number is drafted with its label, as in `1_mud`.
 - A note, a node that nothing shows or fills in, a question whose condition is `false()`, and everything under `meta` aren't questions. Calculated and preloaded values are.
