@@ -1,0 +1,64 @@
+// A list of villages that's filtered by district, where each district numbers its own.
+import server/scenarios
+import ./xlsform {
+  accept_draft, added, codebook_on, in_empty_folder, items, last_answers, mapping_rows, run_draft,
+  run_merge, write_form, write_house,
+}
+
+// `districts` has each one's villages, which are numbered from 1.
+fn write_villages(version: Int, districts: [List<Text>]) {
+  var list = ""
+  for district, villages in districts {
+    for at, village in villages {
+      list.add("<item><name>{at + 1}</name><label>{village}</label>")
+      list.add("<district>d{district}</district></item>")
+    }
+  }
+
+  write_form(
+    version,
+    "<district/><vdc/>",
+    """
+      <select1 ref="/data/district"><label>District</label>{items("d0=Gorkha d1=Dolakha")}</select1>
+      <select1 ref="/data/vdc">
+        <label>Village</label>
+        <itemset nodeset="instance('vdc')/root/item[district= /data/district ]">
+          <value ref="name"/><label ref="label"/>
+        </itemset>
+      </select1>
+      """,
+    "<instance id='vdc'><root>{list}</root></instance>",
+  )
+}
+
+fn village_rows() -> List<Text> {
+  mapping_rows()
+    .filter(row => row.question == "vdc" and row.is_choice())
+    .map(
+      row => "{row.label} > {row.becomes}" + if row.review == "" { "" } else { " ({row.review})" }
+    )
+}
+
+test "a code that districts share is named by its code, and has all of its labels" with scenarios {
+  in_empty_folder(() => {
+    write_villages(1, [["Barpak", "Laprak"], ["Jiri", "Singati"]])
+    write_villages(2, [["Barpak", "Laprak"], ["Singati", "Jiri"]])
+    expect run_draft() == added(12, to_review: 2)
+    expect village_rows() == [
+      "Barpak; Jiri > 1",
+      "Laprak; Singati > 2",
+      `Barpak; Singati > 1 (reworded from "Barpak; Jiri" in house:1)`,
+      `Laprak; Jiri > 2 (reworded from "Laprak; Singati" in house:1)`,
+    ]
+
+    accept_draft()
+    write_house("jiri", 1, "<district>d1</district><vdc>1</vdc>")
+    expect run_merge().exit_code == 0
+    expect last_answers() == ["1,answered"]
+
+    codebook = codebook_on("houses.vdc")
+    expect codebook[..3]
+      == ["**Compare with care.**", "", "- Some choices were reworded or merged."]
+    expect codebook.has(`  - 1 "Barpak; Jiri"`) and codebook.has(`  - 1 "Barpak; Singati"`)
+  })
+}

@@ -1,0 +1,69 @@
+// Writes forms as XLSForm does, and runs the real commands on them, on a simulated machine.
+import server/scenarios { CommandResult, read_file, run_command, write_file }
+import ./main
+import ./mapping { Additions, Row, empty_mapping, read_mapping, with_additions }
+
+pub fn in_empty_folder(scene: fn()) { scenarios.run(main.main, autostart: false, scene) }
+
+pub fn write_form(version: Int, nodes: Str, body: Str, model: Str = "") {
+  write_file("forms/{version}.xml", """
+    <?xml version="1.0"?>
+    <h:html xmlns="http://www.w3.org/2002/xforms" xmlns:h="http://www.w3.org/1999/xhtml">
+      <h:head><model>
+        <instance>
+          <data id="house" version="{version}">{nodes}<meta><instanceID/></meta></data>
+        </instance>
+        {model}
+      </model></h:head>
+      <h:body>{body}</h:body>
+    </h:html>
+    """)
+}
+
+// `choices` is as in "stone brick" or "1=Stone 2=Brick".
+pub fn items(choices: Str) -> Text {
+  choices.words()
+    .map(word => {
+      (code, label) = word.cut('=')
+      "<item><label>{label else code}</label><value>{code}</value></item>"
+    })
+    .join("")
+}
+
+// The houses are in the order of their names.
+pub fn write_house(name: Str, version: Int, answers: Str) {
+  meta = "<meta><instanceID>uuid:{name}</instanceID></meta>"
+  write_file("sent/{name}.xml", "<data id='house' version='{version}'>{answers}{meta}</data>")
+}
+
+pub fn run_draft() -> CommandResult { run_command("draft --forms forms --mapping mapping.csv") }
+
+pub fn added(rows: Int, to_review: Int) -> CommandResult {
+  CommandResult { stdout: "Added {rows} rows to mapping.csv, which has {to_review} to review.\n" }
+}
+
+pub fn run_merge() -> CommandResult {
+  run_command("merge --forms forms --mapping mapping.csv --submissions sent --out out")
+}
+
+pub fn text_of(path: Str) -> Text { read_file(path) else panic("{path} is missing") }
+
+pub fn mapping_rows() -> List<Row> { read_mapping(text_of("mapping.csv")) }
+
+pub fn write_mapping(rows: [Row]) {
+  write_file("mapping.csv", with_additions(empty_mapping(), Additions { rows: copy rows }))
+}
+
+pub fn accept_draft() { write_mapping(mapping_rows().map(row => Row { ..row, review: "" })) }
+
+// Returns each house's value and status in the last column.
+pub fn last_answers() -> List<Text> {
+  text_of("out/houses.csv").lines()[1..].map(line => line.split(',').list().last_items(2).join(","))
+}
+
+// Returns the codebook's lines about one column, beginning with its verdict.
+pub fn codebook_on(column: Str) -> List<Text> {
+  section = text_of("out/codebook.md").cut_text("\n## {column}\n\n").1.map(rest => Text(rest))
+    else panic("the codebook has no {column}")
+  section.cut_text("\n## ").0.lines().map(line => Text(line))
+}
