@@ -62,3 +62,60 @@ test "a code that districts share is named by its code, and has all of its label
     expect codebook.has(`  - 1 "Barpak; Jiri"`) and codebook.has(`  - 1 "Barpak; Singati"`)
   })
 }
+
+type Village = barpak | laprak | jiri | singati
+type District = List<Village> where 1 <= it.size <= 3
+type Version = List<District> where 1 <= it.size <= 3
+type Versions = List<Version> where 1 <= it.size <= 3
+
+fn villages_numbered(code: Str, version: Version) -> Set<Text> {
+  number = code.to_int() else panic("villages are numbered")
+  Set.of(version.filter_map(district => district.get(number - 1).map(each => Text(each.name))))
+}
+
+fn villages_in(text: Str) -> Set<Text> {
+  Set.of(Village.all.map(village => Text(village.name)).filter(name => text.contains(name)))
+}
+
+test "no house is written under another village's name unless staff are asked" (
+  versions: Versions,
+  is_drafted_in_turn: Bool,
+) with scenarios {
+  in_empty_folder(() => {
+    for at, version in versions {
+      write_villages(at, version.map(district => district.map(village => Text(village.name))))
+      if is_drafted_in_turn or at == versions.size - 1 { expect run_draft().exit_code == 0 }
+    }
+
+    // For each name in the tables, the villages that it stands for in each version that has it.
+    var meanings = Map<Text, List<Set<Text>>>()
+    for at, version in versions {
+      for row in mapping_rows() {
+        if row.version != "house:{at}" or row.question != "vdc" or not row.is_choice() { continue }
+        villages = villages_numbered(row.choice, version)
+        expect villages_in(row.label) == villages
+
+        named = villages_in(row.becomes)
+        expect if villages.size > 1 {
+          named.is_empty()
+        } else {
+          villages.has_all(named) or row.needs_review()
+        }
+
+        meanings.get_or_insert(row.becomes, []).push(villages)
+      }
+    }
+
+    accept_draft()
+    write_house("1", 0, "")
+    expect run_merge().exit_code == 0
+    codebook = codebook_on("houses.vdc")
+    listed = codebook
+      .filter(line => line.starts_with("  - "))
+      .map(line => { villages_in(line.cut_last('"').0) })
+
+    expect meanings.all((_, each) => each.all(villages => listed.has(villages)))
+    is_unchanged = meanings.all((_, each) => each == List.filled(versions.size, each[0]))
+    expect (codebook[0] == "**Compare with care.**") == not is_unchanged
+  })
+}
