@@ -1,5 +1,8 @@
 # Notes
 
+## Open questions
+- **What about a mapping that already names a shared code after one of its labels,** as in `1_barpak` for both Barpak and Jiri? It can't be told from what staff wrote, so it's kept and used, and the codebook shows all of the labels. Staff have to correct those rows, or delete them and draft again.
+
 ## Rules that must always hold
 1. A question that a version of the form didn't have is marked unasked, and never as a skipped answer. A question that it did have is never marked unasked in its column.
 2. An old choice that was later split is never counted as just one of its successors.
@@ -7,6 +10,7 @@
 4. No submission disappears or is counted twice unnoticed: each file is either a house or is listed with the reason why not.
 5. What staff have corrected in the mapping is never overwritten, and no guess is used until they have checked it.
 6. The codebook never calls answers comparable if their versions asked for different things.
+7. No answer is written under the label of a different choice, unless staff mapped it so.
 
 ## Other rules
 - Staff decide in the mapping that a choice was split, since a form can't say so. A merge refuses to run while any of the draft's guesses is unreviewed.
@@ -20,7 +24,9 @@
 - Conditions aren't evaluated. A missing element is not_shown if its question or a group around it has a condition, and otherwise unanswered. A blank element is always unanswered.
 - The codebook compares conditions and formulas as text, so one that mentions a renamed question counts as changed.
 - Answers other than choices are copied as written, without the white space around them. Numbers and dates aren't checked or converted.
-- Choices from an attached file or from other answers pass through as they are, unless staff add rows for them. A code that's in a filtered list several times is one choice.
+- Choices from an attached file or from other answers pass through as they are, unless staff add rows for them.
+- A code that's in a list several times is one choice. If its labels differ, it's a shared code: it's drafted by its code alone, as in `1`, and the mapping and the codebook give all of its labels. It's reworded if another version has other labels for it, in whatever order. A missing label counts as a different one.
+- A shared code takes the name that another version has for the same labels, unless that is a name such as `1_barpak`. It's then drafted by its code, and flagged.
 - Every row of a repeating group of rooms is a room, even a blank one. A room that an older form asked about by name exists only if one of its questions has an answer.
 - rooms_listed counts a house's rows in rooms.csv, and is unasked if its version has no questions about rooms.
 - Identical submissions with one instanceID count once. An edit (deprecatedID) replaces its original, and its rooms are linked to the edit. Neither needs attention.

@@ -116,7 +116,7 @@ fn source_of(placement: Placement) -> Text {
 
   var details = question.conditions.map(condition => "Shown if {condition}")
   if question.formula is some(formula) { details.push("Calculated as {formula}") }
-  wordings = Map.of(question.choices, choice => (choice.code, choice.wording.display()))
+  wordings = Map.of(question.choices, choice => (choice.code, choice.display()))
   for code, names in placement.meanings {
     choice = if wordings.get(code) is some(text) { "{code} \"{text}\"" } else { code }
     details.push(

@@ -1,5 +1,5 @@
 // Decides how far the answers in one column can be compared between versions.
-import ./form { Wording }
+import ./form { Choice }
 import ./plan { Placement }
 
 // From the best to the worst.
@@ -56,16 +56,20 @@ fn differs(difference: Difference, a: Placement, b: Placement, column: [Placemen
   match difference {
     :kind => a.question.kind != b.question.kind
     :split => {
-      others = wordings_by_meaning(b)
+      others = choices_by_meaning(b)
       a.meanings.any((_, names) => names.size > 1 and not others.has(names.sorted()))
     }
     :choices => a.names() != b.names()
     :outside_choices => a.question.has_outside_choices
     :choice_wording => {
-      others = wordings_by_meaning(b)
-      a.question.choices.any(choice => {
-        others.get(a.names_of(choice).sorted()) is some(wordings)
-          and not wordings.any(wording => wording.matches(choice.wording))
+      others = choices_by_meaning(b)
+      a.question.choices.any(choice => match others.get(a.names_of(choice).sorted()) {
+        some(twins) => not twins.any(twin => twin.is_worded_like(choice))
+
+        // A code is named anew when it becomes shared.
+        none => choice.is_shared() and b.question.choices.any(other => {
+          other.code == choice.code and not other.is_worded_like(choice)
+        })
       })
     }
     :wording => not a.question.wording.matches(b.question.wording)
@@ -81,13 +85,13 @@ fn room_name(placement: Placement) -> Str? {
   if placement.subject is :named_room(name) { name } else { none }
 }
 
-fn wordings_by_meaning(placement: Placement) -> Map<List<Text>, List<Wording>> {
-  var wordings = Map<List<Text>, List<Wording>>()
+fn choices_by_meaning(placement: Placement) -> Map<List<Text>, List<Choice>> {
+  var choices = Map<List<Text>, List<Choice>>()
   for choice in placement.question.choices {
-    wordings.get_or_insert(placement.names_of(choice).sorted(), []).push(choice.wording)
+    choices.get_or_insert(placement.names_of(choice).sorted(), []).push(choice)
   }
 
-  wordings
+  choices
 }
 
 fn alike_versions(versions: [Text], placements: [Placement]) -> List<List<Text>> {

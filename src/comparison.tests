@@ -39,6 +39,13 @@ test "choices that were added, reworded or merged call for care" {
   expect compare_choices(["cgi>metal tin>metal", "metal"]).differences == [:choice_wording]
 }
 
+test "a shared code is reworded if any of its labels is" {
+  expect compare_choices(["1=Barpak;Jiri", "1=Jiri;Barpak"]).verdict == :comparable
+  expect compare_choices(["1=Barpak;Jiri", "1=Barpak;Jiri;Gati"]).differences == [:choice_wording]
+  expect compare_choices(["1=Barpak>1_barpak", "1=Barpak;Jiri"]).differences
+    == [:choices, :choice_wording]
+}
+
 test "any other change to a question is named, whichever version came first" {
   original = asks("a")
   (changed, difference, verdict) = each(

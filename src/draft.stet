@@ -56,7 +56,7 @@ fn add_item(edit additions: Additions, offer: Offer, item: Item) {
       version: offer.version,
       question: offer.question,
       choice: item.choice.code,
-      label: item.choice.wording.display(),
+      label: item.choice.display(),
       becomes: item.names.join("|"),
       review,
     })

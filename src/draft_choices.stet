@@ -1,6 +1,6 @@
 // Proposes what the choices of one column become. Where a choice may have been split, it proposes
 // all of the successors, so that even a guess that's accepted unread doesn't pick one.
-import ./form { Choice, Question }
+import ./form { Choice, Question, Wording }
 import ./mapping { Row }
 import ./plan { not_in_names }
 import ./splits { Terms, words_of }
@@ -59,9 +59,9 @@ fn named_items(offer: Offer, offers: [Offer]) -> List<Item> {
     for other in reverse named {
       // Beside new choices, a reworded one is likely to have been narrowed.
       codes = Set.of(other.items.map(item => item.choice.code))
-      if clue == :code and not items.all(item => codes.has(item.choice.code)) { continue }
+      is_doubtful = clue == :code and not items.all(item => codes.has(item.choice.code))
       for edit item in items {
-        if not item.names.is_empty() { continue }
+        if not item.names.is_empty() or (is_doubtful and not item.choice.is_shared()) { continue }
         twin = other.items.first_where(each => is_twin(clue, item, each, claimed)) else continue
         item.names = twin.names
         item.review = twin_review(clue, twin, other.version)
@@ -75,27 +75,46 @@ fn named_items(offer: Offer, offers: [Offer]) -> List<Item> {
     name = free_name(item.choice, used)
     used.add(name)
     item.names = [name]
-    if not named.is_empty() {
-      item.review.push("new, so add {name} to becomes for any older choice that included it")
-    }
+    if not named.is_empty() { item.review = new_name_review(item.choice, name, named) }
   }
 
   items
+}
+
+fn new_name_review(choice: Choice, name: Str, named: [Offer]) -> List<Text> {
+  advice = "so add {name} to becomes for any older choice that included it"
+  if not choice.is_shared() { return ["new, {advice}"] }
+  for other in reverse named {
+    twin = other.items.first_where(each => each.choice.code == choice.code) else continue
+    if not twin.choice.is_worded_like(choice) { return twin_review(:code, twin, other.version) }
+    return ["same as in {other.version}, but {twin.names.join("|")} doesn't cover all its labels"]
+  }
+
+  ["new, {advice}"]
 }
 
 // Only staff merge two choices of one version, so a guess never takes a name that's claimed.
 fn is_twin(clue: Clue, item: Item, other: Item, claimed: Set<Text>) -> Bool {
   is_same_code = item.choice.code == other.choice.code
   is_alike = match clue {
-    :code_and_wording => is_same_code and item.choice.wording.matches(other.choice.wording)
-    :wording => not item.choice.wording.translations.is_empty()
-      and item.choice.wording.matches(other.choice.wording)
+    :code_and_wording => is_same_code and item.choice.is_worded_like(other.choice)
+    :wording => item.choice.is_worded_like(other.choice) and not item.choice.labels().is_empty()
     :code => is_same_code
   }
 
   is_alike
     and not other.names.is_empty()
     and (clue == :code_and_wording or not other.names.any(name => claimed.has(name)))
+    and (not item.choice.is_shared() or names_fit_shared(clue, other))
+}
+
+// A shared code doesn't take a name that stands for other labels, or for just one of its own.
+fn names_fit_shared(clue: Clue, twin: Item) -> Bool {
+  plain = code_name(twin.choice)
+  if clue == :code { return twin.names.has(plain) }
+  twin.choice.wordings
+    .map(wording => labeled_name(twin.choice, wording))
+    .all(name => { name == plain or not twin.names.has(name) })
 }
 
 fn twin_review(clue: Clue, twin: Item, version: Str) -> List<Text> {
@@ -103,16 +122,26 @@ fn twin_review(clue: Clue, twin: Item, version: Str) -> List<Text> {
     :code_and_wording if twin.review.is_empty() and twin.saved?.needs_review() != true => []
     :code_and_wording => ["same as in {version}, so make any correction here too"]
     :wording => ["worded like {twin.choice.code} in {version}"]
-    :code => ["reworded from \"{twin.choice.wording.display()}\" in {version}"]
+    :code => ["reworded from \"{twin.choice.display()}\" in {version}"]
   }
 }
 
+fn code_name(choice: Choice) -> Text { choice.code.split_in(not_in_names).join("_") }
+
 // A bare number gets its label too. Otherwise, staff who join two columns by hand would also join
 // every 1 to the other's 1, whatever each meant.
+fn labeled_name(choice: Choice, wording: Wording) -> Text {
+  code = code_name(choice)
+  label = words_of(wording.translations.first() else "").join("_")
+  if code.to_int() is not none and label != "" and label != code { "{code}_{label}" } else { code }
+}
+
 fn free_name(choice: Choice, used: Set<Text>) -> Text {
-  var base = choice.code.split_in(not_in_names).join("_")
-  label = words_of(choice.wording.translations.first() else "").join("_")
-  if base.to_int() is not none and label != "" and label != base { base = "{base}_{label}" }
+  base = if choice.wordings is [wording] {
+    labeled_name(choice, wording)
+  } else {
+    code_name(choice)
+  }
 
   var name = base, number = 1
   while used.has(name) {
@@ -146,7 +175,9 @@ fn with_splits(offer: Offer, offers: [Offer], saved_names: Set<Text>) -> List<It
     if successors.is_empty() { continue }
 
     // Its own name stays if the finer versions still use it, or to keep it from a lone successor.
+    // A shared code keeps it for the labels that weren't split.
     is_replaced = successors.size > 1
+      and not item.choice.is_shared()
       and item.names is [own]
       and not narrower.any(((_, _, at)) => names_by_offer[at].has(own))
     item.names = if is_replaced { successors } else { item.names + successors }
@@ -174,7 +205,7 @@ fn with_catch_all(offer: Offer, offers: [Offer], saved_names: Set<Text>) -> List
 const catch_all_words: List<Text> = ["other", "others", "अन्य"]
 
 fn is_catch_all(choice: Choice) -> Bool {
-  (choice.wording.translations + [choice.code]).any(text => {
+  (choice.labels() + [choice.code]).any(text => {
     words_of(text).first() is some(word) and catch_all_words.has(word)
   })
 }

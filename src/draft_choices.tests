@@ -65,3 +65,22 @@ test "a saved choice is only questioned when there's a new name" {
 test "a code that isn't a valid name gets one of its own" {
   expect outline(["a|b a/b"]) == ["a_b a_b_2"]
 }
+
+test "a shared code is named by its code, whatever else changed" {
+  expect outline(["1=Barpak;Jiri 2=Laprak", "1=Jiri;Barpak 2=Laprak"])
+    == ["1 2_laprak", "1 2_laprak"]
+  expect outline(["1=Barpak;Jiri", "1=Barpak;Jiri;Gati 2=Laprak"]) == ["1", "1? 2_laprak?"]
+  expect outline(["1=Barpak", "1=Barpak;Jiri", "1=Barpak", "1=Barpak;Gati"])
+    == ["1_barpak", "1?", "1_barpak", "1?"]
+  expect drafted(["1=Barpak", "1=Barpak;Jiri"])[1].items[0].review
+    == [`reworded from "Barpak" in v1`]
+}
+
+test "a shared code takes the name that staff chose, unless that is just one of its labels" {
+  expect outline(["1=Barpak;Jiri"], saved: ["1=Barpak;Jiri>first"]) == ["first", "first"]
+  expect outline(["1=Barpak;Jiri"], saved: ["1=Barpak;Jiri>1_barpak"]) == ["1_barpak", "1?"]
+}
+
+test "a shared code keeps its name when one of its labels is split" {
+  expect outline(["1=Barpak;Jiri", "2=Jiri-east 3=Jiri-west"])[0] == "1|2_jiri_east|3_jiri_west?"
+}

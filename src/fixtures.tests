@@ -13,11 +13,11 @@ pub fn asks(path: Str) -> Question {
   }
 }
 
-// `choices` is as in "stone brick" or "1=Stone 2=Brick".
+// `choices` is as in "stone brick" or "1=Stone 2=Brick", and a shared code as in "1=Barpak;Jiri".
 pub fn offers(path: Str, choices: Str) -> Question {
   listed = choices.words().map(word => {
     (code, label) = word.cut('=')
-    Choice { code, wording: worded(label else code) }
+    Choice { code, wordings: (label else code).split(';').map(text => worded(text)) }
   })
 
   Question { ..asks(path), kind: :one_choice, choices: listed }

@@ -19,7 +19,11 @@ pub data Question {
   formula: Text? = none,
 }
 
-pub data Choice { code: Text, wording: Wording = Wording {} }
+// A code has several wordings if it's shared, as in a list where each district numbers its
+// villages.
+pub data Choice { code: Text, wordings: Wordings }
+
+pub type Wordings = List<Wording> where it.size > 0
 
 // A label in each of the form's languages.
 pub data Wording { translations: List<Text> = [] }
@@ -52,6 +56,20 @@ pub fn version_order(version: Str) -> List<(Int, List<u8>)> {
 
 pub fn Form.question(self, path: Str) -> read Question? {
   @questions.first_where(question => question.path == path)
+}
+
+pub fn Choice.is_shared(self) -> Bool { @wordings.size > 1 }
+
+// Every one of its labels, in every language.
+pub fn Choice.labels(self) -> List<Text> { @wordings.flat_map(wording => wording.translations) }
+
+pub fn Choice.display(self) -> Text {
+  @wordings.map(wording => wording.display()).filter(label => label != "").join("; ")
+}
+
+pub fn Choice.is_worded_like(self, other: Choice) -> Bool {
+  @wordings.all(own => other.wordings.any(theirs => own.matches(theirs)))
+    and other.wordings.all(theirs => @wordings.any(own => own.matches(theirs)))
 }
 
 pub fn Wording.display(self) -> Text { @translations.join(" / ") }

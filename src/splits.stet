@@ -14,7 +14,7 @@ pub fn words_of(text: Str) -> List<Text> {
 pub type Terms { phrases: List<List<Text>> }
 
 pub fn Terms.new(choice: Choice) -> Terms {
-  var phrases = choice.wording.translations.map(label => words_of(label))
+  var phrases = choice.labels().map(label => words_of(label))
   if choice.code.to_int() is none { phrases.push(words_of(choice.code)) }
   Terms { phrases: phrases.filter(words => not words.is_empty()) }
 }
@@ -46,7 +46,7 @@ pub fn overlooked_splits(placement: Placement, others: [Placement]) -> List<Over
       terms = Terms(choice)
       for (candidate, candidate_terms, name) in candidates {
         is_split_there = other.names_of(candidate).has(own_name)
-          and (candidate.code == choice.code or candidate.wording.matches(choice.wording))
+          and (candidate.code == choice.code or candidate.is_worded_like(choice))
         if is_split_there
             or (candidate_terms.is_narrower_than(terms) and other.names().has(own_name)) {
           found[choice.code] = Overlooked { code: choice.code, name, version: other.version }

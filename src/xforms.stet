@@ -142,22 +142,36 @@ fn Definition.question(self, path: Str, node: Element) -> Question? {
 
   if control is some(shown) {
     question.wording = @label_of(shown)
-    for choice in @inline_choices(shown) { add_choice(edit question, choice) }
+    var items = @inline_items(shown)
     if shown.child("itemset") is some(itemset) {
-      listed = @itemset_choices(itemset)
+      listed = @itemset_items(itemset)
       question.has_outside_choices = listed is none
-      for choice in listed else [] { add_choice(edit question, choice) }
+      items.append(listed else [])
     }
+
+    question.choices = choices_of(items)
   }
 
   question
 }
 
-// A filtered list, such as the wards of every district, repeats its codes. A choice with no code
+// One entry of a list of choices.
+type Item { code: Text, wording: Wording }
+
+// A filtered list, such as the wards of every district, repeats its codes. An item with no code
 // can't be told from a blank.
-fn add_choice(edit question: Question, choice: Choice) {
-  if choice.code == "" or question.choices.any(known => known.code == choice.code) { return }
-  question.choices.push(choice)
+fn choices_of(items: [Item]) -> List<Choice> {
+  var by_code = Map<Text, List<Wording>>()
+  for item in items {
+    if item.code != "" {
+      by_code.get_or_insert(item.code, []).push_unique(item.wording)
+    }
+  }
+
+  by_code.map((code, wordings) => {
+    are_alike = wordings.all(one => wordings.all(other => one.matches(other)))
+    Choice { code, wordings: if are_alike { [wordings[0]] } else { wordings } }
+  })
 }
 
 fn Definition.bind_attribute(self, path: Str, name: Str) -> Str? {
@@ -195,15 +209,15 @@ fn kind_of(control: Str, bind_type: Str) -> Kind {
   }
 }
 
-fn Definition.inline_choices(self, control: Element) -> List<Choice> {
+fn Definition.inline_items(self, control: Element) -> List<Item> {
   control.children.filter(child => child.name == "item").filter_map(item => {
     value = try item.child("value")
-    Choice { code: value.text, wording: @label_of(item) }
+    Item { code: value.text, wording: @label_of(item) }
   })
 }
 
 // Returns none if the items are in an attached file, or are built from other answers.
-fn Definition.itemset_choices(self, itemset: Element) -> List<Choice>? {
+fn Definition.itemset_items(self, itemset: Element) -> List<Item>? {
   nodeset = try itemset.attribute("nodeset")
   id = try argument_of(nodeset.trim().trim_prefix("randomize("), "instance")
   instance = try @model.children.first_where(child => {
@@ -213,7 +227,7 @@ fn Definition.itemset_choices(self, itemset: Element) -> List<Choice>? {
   list = try instance.children.first()
   code_field = try itemset.child("value")?.attribute("ref")
   label_field = itemset.child("label")?.attribute("ref") else ""
-  var choices = List<Choice>()
+  var items = List<Item>()
   for item in list.children {
     code = try item.child(code_field)
     wording = match argument_of(label_field, "jr:itext") {
@@ -221,10 +235,10 @@ fn Definition.itemset_choices(self, itemset: Element) -> List<Choice>? {
       none => untranslated(item.child(label_field)?.text else "")
     }
 
-    choices.push(Choice { code: code.text, wording })
+    items.push(Item { code: code.text, wording })
   }
 
-  choices
+  items
 }
 
 fn Definition.label_of(self, element: Element) -> Wording {

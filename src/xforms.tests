@@ -50,13 +50,31 @@ test "choices are read from items and from itemsets, in each language" {
       + `<value ref="name"/></itemset></select1>`,
   )
 
-  tin = Choice { code: "tin", wording: worded(["Tin", "जस्ता"]) }
-  stone = Choice { code: "stone", wording: worded(["Stone"]) }
+  tin = Choice { code: "tin", wordings: [worded(["Tin", "जस्ता"])] }
+  stone = Choice { code: "stone", wordings: [worded(["Stone"]), worded([])] }
   expect form.questions == [
     Question { path: "roof", kind: :one_choice, choices: [tin] },
     Question { path: "wall", kind: :many_choices, choices: [stone] },
     Question { path: "ward", kind: :one_choice, has_outside_choices: true },
   ]
+}
+
+test "a repeated code is only shared if its labels differ" {
+  (label, count) = each(
+    ("<label>Ward 1</label>", 1),
+    (`<label ref="jr:itext('w')"/>`, 1),
+    ("<label>Jiri</label>", 2),
+  )
+
+  form = form_of(
+    "<ward/>",
+    `<itext><translation lang="en"><text id="w"><value>Ward 1</value></text></translation>`
+      + `<translation lang="ne"><text id="w"><value>वडा १</value></text></translation></itext>`,
+    `<select1 ref="/data/ward"><item><label>Ward 1</label><value>1</value></item>`
+      + "<item>{label}<value>1</value></item></select1>",
+  )
+
+  expect form.questions[0].choices.map(choice => choice.wordings.size) == [count]
 }
 
 test "a node that nobody could answer isn't a question, but one that the phone fills in is" {

@@ -6,18 +6,21 @@ import ./mapping { Additions, Row, empty_mapping, read_mapping, with_additions }
 pub fn in_empty_folder(scene: fn()) { scenarios.run(main.main, autostart: false, scene) }
 
 pub fn write_form(version: Int, nodes: Str, body: Str, model: Str = "") {
-  write_file("forms/{version}.xml", """
-    <?xml version="1.0"?>
-    <h:html xmlns="http://www.w3.org/2002/xforms" xmlns:h="http://www.w3.org/1999/xhtml">
-      <h:head><model>
-        <instance>
-          <data id="house" version="{version}">{nodes}<meta><instanceID/></meta></data>
-        </instance>
-        {model}
-      </model></h:head>
-      <h:body>{body}</h:body>
-    </h:html>
-    """)
+  write_file(
+    "forms/{version}.xml",
+    """
+      <?xml version="1.0"?>
+      <h:html xmlns="http://www.w3.org/2002/xforms" xmlns:h="http://www.w3.org/1999/xhtml">
+        <h:head><model>
+          <instance>
+            <data id="house" version="{version}">{nodes}<meta><instanceID/></meta></data>
+          </instance>
+          {model}
+        </model></h:head>
+        <h:body>{body}</h:body>
+      </h:html>
+      """,
+  )
 }
 
 // `choices` is as in "stone brick" or "1=Stone 2=Brick".
@@ -54,7 +57,9 @@ pub fn write_mapping(rows: [Row]) {
   write_file("mapping.csv", with_additions(empty_mapping(), Additions { rows: copy rows }))
 }
 
-pub fn accept_draft() { write_mapping(mapping_rows().map(row => Row { ..row, review: "" })) }
+pub fn accept_draft() {
+  write_mapping(mapping_rows().map(row => Row { ..row, review: "" }))
+}
 
 // Returns each house's value and status in the last column.
 pub fn last_answers() -> List<Text> {
