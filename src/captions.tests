@@ -106,3 +106,98 @@ test "a hint that was only translated is the same hint" with scenarios {
     expect codebook_on("houses.area")[0] == "**Comparable.**"
   })
 }
+
+// The rest makes up what a phone shows for one question, changes it, and writes both as XML.
+type Place = label | hint | guidance | outer_title | inner_title | choice
+type Person = owner | tenant
+type People = List<Person> where it.size <= 2
+data Phrase { is_metric: Bool, inserted: People }
+data Caption { english: Phrase, nepali: Phrase }
+type Screen = Map<Place, Caption>
+type Change = remove | english(Phrase) | nepali(Phrase)
+type Languages = untranslated | english | both
+
+fn Phrase.xml(self, place: Place, language: Str) -> Text {
+  outputs = @inserted.map(person => "<output value=' /data/{person.name} '/>").join("")
+  "{language} {place.name} in {if @is_metric { "metres" } else { "feet" }} {outputs}"
+}
+
+fn caption_xml(screen: Screen, languages: Languages, tag: Str, place: Place) -> Text {
+  has_guidance = place == :hint and screen.has(:guidance)
+  if not screen.has(place) and not has_guidance { return "" }
+  if languages != :untranslated or has_guidance {
+    return "<{tag} ref=\"jr:itext('{place.name}')\"/>"
+  }
+
+  "<{tag}>{screen[place].english.xml(place, "en")}</{tag}>"
+}
+
+fn translation_xml(screen: Screen, language: Str) -> Text {
+  var entries = Map<Place, Text>()
+  for place, caption in screen {
+    words = (if language == "en" { caption.english } else { caption.nepali }).xml(place, language)
+    if place == :guidance {
+      entries.get_or_insert(:hint, "").add("<value form='guidance'>{words}</value>")
+    } else {
+      entries.get_or_insert(place, "").add("<value>{words}</value>")
+    }
+  }
+
+  texts = entries.map((place, values) => "<text id='{place.name}'>{values}</text>").join("")
+  "<translation lang='{language}'>{texts}</translation>"
+}
+
+// The inner group only arranges the screen, and has no node of its own.
+fn write_screen(version: Int, screen: Screen, languages: Languages) {
+  body = """
+    <group ref="/data/g">
+      {caption_xml(screen, languages, "label", :outer_title)}
+      <group appearance="field-list">
+        {caption_xml(screen, languages, "label", :inner_title)}
+        <select1 ref="/data/g/size">
+          {caption_xml(screen, languages, "label", :label)}
+          {caption_xml(screen, languages, "hint", :hint)}
+          <item>{caption_xml(screen, languages, "label", :choice)}<value>big</value></item>
+        </select1>
+      </group>
+    </group>
+    """
+
+  nepali = if languages == :both { translation_xml(screen, "ne") } else { "" }
+  itext = "<itext>{translation_xml(screen, "en")}{nepali}</itext>"
+  write_form(version, "<g><size/></g>", body, itext)
+}
+
+fn changed(screen: Screen, place: Place, change: Change) -> Screen {
+  plain = Phrase { is_metric: false, inserted: [] }
+  caption = screen.get(place) else Caption { english: plain, nepali: plain }
+  var result = copy screen
+  match change {
+    :remove => _ = result.swap_remove(place)
+    :english(phrase) => result[place] = Caption { ..caption, english: phrase }
+    :nepali(phrase) => result[place] = Caption { ..caption, nepali: phrase }
+  }
+
+  result
+}
+
+test "a question is comparable and unflagged exactly when the phone shows the same words" (
+  captions: List<(Place, Caption)>,
+  change: Change,
+  languages: (Languages, Languages),
+) with scenarios {
+  place = each(Place.all)
+  before = Map.of_pairs(captions)
+  after = changed(before, place, change)
+  is_same = before.get(place)?.english == after.get(place)?.english
+    and (languages != (:both, :both) or before.get(place)?.nepali == after.get(place)?.nepali)
+
+  in_empty_folder(() => {
+    write_screen(1, before, languages.0)
+    write_screen(2, after, languages.1)
+    expect run_draft() == added(4, to_review: if is_same { 0 } else { 1 })
+    merge_as_drafted()
+    expect codebook_on("houses.size")[0]
+      == if is_same { "**Comparable.**" } else { "**Compare with care.**" }
+  })
+}
