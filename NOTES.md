@@ -9,7 +9,7 @@
 3. Every room is written once, and names the submission that it came from, which is in the table of houses.
 4. No submission disappears or is counted twice unnoticed: each file is either a house or is listed with the reason why not.
 5. What staff have corrected in the mapping is never overwritten, and no guess is used until they have checked it.
-6. The codebook never calls answers comparable if their versions asked for different things.
+6. The codebook never calls answers comparable if their versions asked for different things, or showed different words with the question.
 7. No answer is written under the label of a different choice, unless staff mapped it so.
 
 ## Other rules
@@ -22,7 +22,10 @@
 - A note, a node that nothing shows or fills in, a question whose condition is `false()`, and everything under `meta` aren't questions. Calculated and preloaded values are.
 - A question that staff omit in only some versions is unasked in those. An omitted question's choices get no rows until it's given a table and the draft is run again.
 - Conditions aren't evaluated. A missing element is not_shown if its question or a group around it has a condition, and otherwise unanswered. A blank element is always unanswered.
-- The codebook compares conditions and formulas as text, so one that mentions a renamed question counts as changed.
+- The codebook compares conditions, formulas and inserted answers as text, so one that mentions a renamed question counts as changed.
+- A question is at best "Compare with care" if its hint, its groups' titles or the answers that these or its label insert differ between versions. The draft follows it as if they didn't, and flags its row. A hint or a title that only one version has is a difference, and an added translation isn't.
+- A guidance hint counts as part of the hint, a group's hint as one of its titles, and words in markup such as `<b>` as inserted. A calculated value has the titles of the groups that it's in. A choice whose label inserts another answer is reworded.
+- Where both versions ask about a room by name, its hint, titles and inserted answers are compared with that room's alone.
 - Answers other than choices are copied as written, without the white space around them. Numbers and dates aren't checked or converted.
 - Choices from an attached file or from other answers pass through as they are, unless staff add rows for them.
 - A code that's in a list several times is one choice. If its labels differ, it's a shared code: it's drafted by its code alone, as in `1`, and the mapping and the codebook give all of its labels. It's reworded if another version has other labels for it, in whatever order. A missing label counts as a different one.

@@ -1,6 +1,7 @@
 // Writes codebook.md, which explains the tables and says which answers can be compared.
 import ./cell { Cell, Status }
 import ./comparison { Comparison, compare }
+import ./form { Wording }
 import ./plan {
   Column, Placement, Plan, Table, link_columns, room_count_column, room_position_column,
   status_suffix,
@@ -110,15 +111,22 @@ fn status_table(versions: [(Text, Counts)]) -> Text {
 fn source_of(placement: Placement) -> Text {
   question = placement.question
   room = if placement.subject is :named_room(name) { ", for the room {name}" } else { "" }
-  wording = question.wording.display()
-  label = if wording == "" { "" } else { ": \"{wording}\"" }
+  label = if question.wording.translations.is_empty() { "" } else { ": {quoted(question.wording)}" }
   heading = "{placement.version}, {question.path}{room}{label} ({question.kind.description})"
 
-  var details = question.conditions.map(condition => "Shown if {condition}")
+  var details = question.titles.map(group => "In the group {quoted(group)}")
+  for (name, hint) in [("Hint", question.hint), ("Guidance", question.guidance)] {
+    if not hint.translations.is_empty() { details.push("{name}: {quoted(hint)}") }
+  }
+
+  for condition in question.conditions { details.push("Shown if {condition}") }
   if question.formula is some(formula) { details.push("Calculated as {formula}") }
-  wordings = Map.of(question.choices, choice => (choice.code, choice.display()))
+  wordings = Map.of(question.choices, choice => {
+    (choice.code, "\"{choice.display()}\"{inserting(choice.wordings)}")
+  })
+
   for code, names in placement.meanings {
-    choice = if wordings.get(code) is some(text) { "{code} \"{text}\"" } else { code }
+    choice = if wordings.get(code) is some(text) { "{code} {text}" } else { code }
     details.push(
       if names.size > 1 {
         "{choice} was split, and could be {names.join(" or ")}"
@@ -132,6 +140,13 @@ fn source_of(placement: Placement) -> Text {
 
   for note in placement.notes { details.push("Note: {note}") }
   "- {escaped(heading)}\n" + details.map(detail => "  - {escaped(detail)}\n").join("")
+}
+
+fn quoted(wording: Wording) -> Text { "\"{wording.display()}\"{inserting([wording])}" }
+
+fn inserting(wordings: [Wording]) -> Text {
+  lists = wordings.flat_map(wording => wording.inserts()).map(inserts => inserts.join(" and "))
+  if lists.is_empty() { "" } else { ", inserting {lists.join(" / ")}" }
 }
 
 fn omitted(plan: Plan) -> Text {

@@ -18,6 +18,9 @@ pub table Difference | verdict: Verdict | explanation: Str {
   outside_choices    | :with_care       | "The choices come from outside the form, so changes to them can't be seen."
   choice_wording     | :with_care       | "Some choices were reworded or merged."
   wording            | :with_care       | "The question was reworded."
+  hint               | :with_care       | "The hint differs."
+  titles             | :with_care       | "The titles of the groups around it differ."
+  inserts            | :with_care       | "Different answers are inserted in its words."
   conditions         | :with_care       | "The condition for showing it differs, so it may have been put to different houses."
   formula            | :with_care       | "It was calculated in different ways."
   room_limit         | :with_care       | "Some versions had space for only certain rooms, so they may have missed others."
@@ -72,13 +75,23 @@ fn differs(difference: Difference, a: Placement, b: Placement, column: [Placemen
         })
       })
     }
-    :wording => not a.question.wording.matches(b.question.wording)
+    :wording => not a.question.wording.has_same_words(b.question.wording)
+    :hint => not a.question.has_same_hint(b.question) and corresponds(a, b, column)
+    :titles => not a.question.has_same_titles(b.question) and corresponds(a, b, column)
+    :inserts => not a.question.has_same_inserts(b.question) and corresponds(a, b, column)
     :conditions => a.question.conditions != b.question.conditions
     :formula => a.question.formula != b.question.formula
     :room_limit => not column.any(other => {
       other.version == b.version and room_name(other) == room_name(a)
     })
   }
+}
+
+// Whether b stands in for a in another version. The groups "Room 1" and "Room 2" don't make two
+// versions differ if both have both.
+fn corresponds(a: Placement, b: Placement, column: [Placement]) -> Bool {
+  a.subject == b.subject
+    or not column.any(other => other.version == b.version and other.subject == a.subject)
 }
 
 fn room_name(placement: Placement) -> Str? {

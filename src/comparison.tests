@@ -65,6 +65,18 @@ test "any other change to a question is named, whichever version came first" {
     == Comparison { verdict, differences: [difference], alike_versions: [], choice_groups: [] }
 }
 
+test "each room's title is compared with that room's in the other version" {
+  rooms = [("v1", "1"), ("v1", "2"), ("v2", "1"), ("v2", "2")].map(((version, room)) => {
+    placed(version, Question { ..asks("a"), titles: [worded("Room {room}")] }, :named_room(room))
+  })
+
+  expect compare(rooms[..2]).verdict == :one_version
+  expect compare(rooms).verdict == :comparable
+  expect compare(rooms[..3] + [placed("v2", subject: :named_room("2"))]).differences == [:titles]
+  expect compare(rooms[..2] + [placed("v2", subject: :each_row("room"))]).differences
+    == [:titles, :room_limit]
+}
+
 test "space for fewer rooms calls for care" {
   first = placed("v1", subject: :named_room("1"))
   again = placed("v2", subject: :named_room("1"))

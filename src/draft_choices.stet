@@ -132,7 +132,7 @@ fn code_name(choice: Choice) -> Text { choice.code.split_in(not_in_names).join("
 // every 1 to the other's 1, whatever each meant.
 fn labeled_name(choice: Choice, wording: Wording) -> Text {
   code = code_name(choice)
-  label = words_of(wording.translations.first() else "").join("_")
+  label = words_of(wording.texts().first() else "").join("_")
   if code.to_int() is not none and label != "" and label != code { "{code}_{label}" } else { code }
 }
 

@@ -78,8 +78,9 @@ fn follow(clue: Clue, form: Form, question: Question, mapped: [Mapped]) -> Row? 
     if is_taken(target, form.version, question, mapped) { continue }
 
     source = "{clue.reason} {earlier.row.version} {earlier.question.path}"
-    review = if earlier.question.kind != question.kind {
-      "{source}, but that was {earlier.question.kind.description}"
+    changes = changes_from(earlier, form.version, question)
+    review = if not changes.is_empty() {
+      "{source}, but {changes.join(" and ")}"
     } else if clue != :path_and_wording {
       source
     } else if earlier.row.needs_review() {
@@ -94,14 +95,26 @@ fn follow(clue: Clue, form: Form, question: Question, mapped: [Mapped]) -> Row? 
   none
 }
 
+// What no clue looks at, though it may change what the answers mean.
+fn changes_from(earlier: Mapped, version: Str, question: Question) -> List<Text> {
+  before = earlier.question
+  var changes = List<Text>()
+  if before.kind != question.kind { changes.push("that was {before.kind.description}") }
+  if earlier.row.version == version { return changes }
+  if not before.has_same_hint(question) { changes.push("its hint differs") }
+  if not before.has_same_titles(question) { changes.push("its groups' titles differ") }
+  if not before.has_same_inserts(question) { changes.push("it inserts other answers") }
+  changes
+}
+
 fn points_to(clue: Clue, question: Question, key: Str, earlier: Mapped) -> Bool {
   is_same_path = earlier.question.path == question.path
-  is_same_wording = earlier.question.wording.matches(question.wording)
+  is_same_wording = earlier.question.wording.has_same_words(question.wording)
   match clue {
     :path_and_wording =>
       is_same_path and is_same_wording and earlier.question.repeat == question.repeat
     :name_and_wording => earlier.key == key and is_same_wording
-    :wording => is_same_wording and not question.wording.translations.is_empty()
+    :wording => is_same_wording and question.wording.has_words()
     :path => is_same_path
     :name => earlier.key == key
   }

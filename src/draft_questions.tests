@@ -1,6 +1,12 @@
 import ./fixtures { asks, form_with, rows_of, worded }
+import ./form { Translation, Wording }
 
 fn labeled(path: Str, label: Str) -> Question { Question { ..asks(path), wording: worded(label) } }
+
+fn age_of(path: Str, person: Str) -> Question {
+  translation = Translation { text: "Age of", inserts: [person] }
+  Question { path, wording: Wording { translations: [translation] } }
+}
 
 // The versions are v1, v2 and so on.
 fn drafted(versions: [List<Question>], saved: Str = "") -> List<Text> {
@@ -29,6 +35,10 @@ test "any other match is a guess" {
       Question { ..asks("wall"), kind: :number },
       "v2 wall > houses.wall (same as v1 wall, but that was text)",
     ),
+    (
+      Question { ..asks("g/wall"), hint: worded("Outside"), titles: [worded("Before")] },
+      "v2 g/wall > houses.wall (moved from v1 wall, but its hint differs and its groups' titles differ)",
+    ),
   )
 
   expect drafted([[asks("wall")], [changed]])[1] == line
@@ -42,6 +52,11 @@ test "a row that rests on a guess needs review too" {
 test "renumbered questions are followed by their wording" {
   expect drafted([[labeled("q1", "Wall")], [labeled("q1", "Owner"), labeled("q2", "Wall")]])[1..]
     == ["v2 q1 > houses.q1_2", "v2 q2 > houses.q1 (worded like v1 q1)"]
+}
+
+test "a question is followed by its words, whatever answers they insert" {
+  expect drafted([[age_of("q1", "/data/owner")], [age_of("q2", "/data/head")]])[1]
+    == "v2 q2 > houses.q1 (worded like v1 q1, but it inserts other answers)"
 }
 
 test "numbered rooms join the repeating group that replaced them" {

@@ -1,8 +1,8 @@
 // Short ways to write forms and mappings in tests.
-import ./form { Choice, Form, Question, Wording }
+import ./form { Choice, Form, Question, Translation, Wording }
 import ./mapping { Row, read_mapping }
 
-pub fn worded(text: Str) -> Wording { Wording { translations: [text] } }
+pub fn worded(text: Str) -> Wording { Wording { translations: [Translation { text }] } }
 
 // A question below room/ is in that repeating group. Its label is its name.
 pub fn asks(path: Str) -> Question {

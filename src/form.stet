@@ -13,6 +13,9 @@ pub data Question {
   repeat: Text? = none,  // the innermost repeating group that it's in
   kind: Kind = :text,
   wording: Wording = Wording {},
+  hint: Wording = Wording {},
+  guidance: Wording = Wording {},  // a longer hint, which a phone may keep folded
+  titles: List<Wording> = [],      // of the groups around it, from the outermost
   choices: List<Choice> = [],
   has_outside_choices: Bool = false,  // whether its choices come from outside the form's file
   conditions: List<Text> = [],        // it's only shown when all these hold
@@ -25,8 +28,11 @@ pub data Choice { code: Text, wordings: Wordings }
 
 pub type Wordings = List<Wording> where it.size > 0
 
-// A label in each of the form's languages.
-pub data Wording { translations: List<Text> = [] }
+// A label, a hint or a title, in each of the form's languages.
+pub data Wording { translations: List<Translation> = [] }
+
+// `inserts` are the expressions whose answers the phone puts in the text, as in /data/owner.
+pub data Translation { text: Text, inserts: List<Text> = [] }
 
 pub table Kind | description: Str  | has_choices: Bool {
   one_choice   | "one choice"      | true
@@ -58,10 +64,26 @@ pub fn Form.question(self, path: Str) -> read Question? {
   @questions.first_where(question => question.path == path)
 }
 
+pub fn Question.has_same_hint(self, other: Question) -> Bool {
+  @hint.matches(other.hint) and @guidance.matches(other.guidance)
+}
+
+pub fn Question.has_same_titles(self, other: Question) -> Bool {
+  @titles.size == other.titles.size
+    and every at in 0..@titles.size { @titles[at].matches(other.titles[at]) }
+}
+
+// Whether the labels insert the same answers. A hint's or a title's count as part of it.
+pub fn Question.has_same_inserts(self, other: Question) -> Bool {
+  // While the words are the same, they show which translation each insert belongs to.
+  if @wording.has_same_words(other.wording) { return @wording.matches(other.wording) }
+  Set.of(@wording.inserts()) == Set.of(other.wording.inserts())
+}
+
 pub fn Choice.is_shared(self) -> Bool { @wordings.size > 1 }
 
 // Every one of its labels, in every language.
-pub fn Choice.labels(self) -> List<Text> { @wordings.flat_map(wording => wording.translations) }
+pub fn Choice.labels(self) -> List<Text> { @wordings.flat_map(wording => wording.texts()) }
 
 pub fn Choice.display(self) -> Text {
   @wordings.map(wording => wording.display()).filter(label => label != "").join("; ")
@@ -72,13 +94,35 @@ pub fn Choice.is_worded_like(self, other: Choice) -> Bool {
     and other.wordings.all(theirs => @wordings.any(own => own.matches(theirs)))
 }
 
-pub fn Wording.display(self) -> Text { @translations.join(" / ") }
+pub fn Wording.has_words(self) -> Bool { @translations.any(each => each.text != "") }
+
+pub fn Wording.texts(self) -> List<Text> {
+  Set.of(@translations.map(each => each.text).filter(text => text != "")).keys()
+}
+
+// What each translation inserts, without repeats.
+pub fn Wording.inserts(self) -> List<List<Text>> {
+  Set.of(@translations.map(each => each.inserts).filter(inserts => not inserts.is_empty())).keys()
+}
+
+pub fn Wording.display(self) -> Text { @texts().join(" / ") }
 
 // Adding a translation doesn't change a wording, but editing any one of them does.
 pub fn Wording.matches(self, other: Wording) -> Bool {
   if @translations.is_empty() != other.translations.is_empty() { return false }
-  @translations.all(text => other.translations.has(text))
-    or other.translations.all(text => @translations.has(text))
+  @translations.all(each => other.translations.has(each))
+    or other.translations.all(each => @translations.has(each))
+}
+
+// Like `matches`, but whatever answers they insert.
+pub fn Wording.has_same_words(self, other: Wording) -> Bool {
+  @has_words() == other.has_words() and (@has_words_of(other) or other.has_words_of(self))
+}
+
+fn Wording.has_words_of(self, other: Wording) -> Bool {
+  other.translations.all(theirs => {
+    theirs.text == "" or @translations.any(own => own.text == theirs.text)
+  })
 }
 
 pub fn child_path(parent: Str, name: Str) -> Text {

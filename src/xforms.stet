@@ -1,5 +1,7 @@
 // Reads an XForms definition, in the dialect that ODK, KoboToolbox and XLSForm write.
-import ./form { Choice, Form, Kind, Question, Wording, child_path, is_below, version_name }
+import ./form {
+  Choice, Form, Kind, Question, Translation, Wording, child_path, is_below, version_name,
+}
 import ./xml { Element }
 
 pub data InvalidForm { reason: Text }
@@ -8,9 +10,11 @@ pub data InvalidForm { reason: Text }
 // the last two by path.
 type Definition {
   model: Element,
-  translations: Map<Text, List<Text>>,
+  translations: Map<Text, Wording>,
+  guidance: Map<Text, Wording>,
   binds: Map<Text, Element> = Map(),
   controls: Map<Text, Element> = Map(),
+  titles: Map<Text, List<Wording>> = Map(),  // those shown above each control, or inside each group
   repeats: List<Text> = [],
   set_by_actions: Set<Text> = Set(),
 }
@@ -22,9 +26,14 @@ pub fn read_form(html: Element) -> Form {
     else fail InvalidForm { reason: "it has no instance" }
   id = root.attribute("id") else fail InvalidForm { reason: "its instance has no id" }
 
-  var definition = Definition { model, translations: read_translations(model) }
-  definition.index(model, "")
-  definition.index(body, "")
+  var definition = Definition {
+    model,
+    translations: read_translations(model, "long"),
+    guidance: read_translations(model, "guidance"),
+  }
+
+  definition.index(model, "", [])
+  definition.index(body, "", [])
 
   var nodes = Map<Text, Element>()
   collect_nodes(root, "", edit nodes)
@@ -50,37 +59,66 @@ fn collect_nodes(parent: Element, parent_path: Str, edit nodes: Map<Text, Elemen
   }
 }
 
-fn read_translations(model: Element) -> Map<Text, List<Text>> {
-  var translations = Map<Text, List<Text>>()
-  itext = model.child("itext") else return translations
+// `form` says which of an entry's values to read, since it may also have pictures and sounds.
+fn read_translations(model: Element, form: Str) -> Map<Text, Wording> {
+  var wordings = Map<Text, Wording>()
+  itext = model.child("itext") else return wordings
   for language in itext.children {
     for entry in language.children {
       id = entry.attribute("id") else continue
-
-      // The other values are pictures and sounds. XLSForm writes a dash for a missing translation.
-      value = entry.children.first_where(each => each.attribute("form") is none | some("long"))
+      value = entry.children.first_where(each => (each.attribute("form") else "long") == form)
         else continue
-      if value.text is not "" | "-" { translations.get_or_insert(id, []).push_unique(value.text) }
+
+      // XLSForm writes a dash for a missing translation.
+      if value.text == "-" and value.children.is_empty() { continue }
+      for translation in untranslated(value).translations {
+        wordings.get_or_insert(id, Wording {}).translations.push_unique(translation)
+      }
     }
   }
 
-  translations
+  wordings
 }
 
-fn Definition.index(edit self, parent: Element, context: Str) {
+fn Definition.index(edit self, parent: Element, context: Str, outer_titles: [Wording]) {
   for element in parent.children {
     if element.name is "instance" | "itext" | "itemset" | "item" | "label" | "hint" { continue }
     path = @target_of(element, context)
+    titles = outer_titles + @own_titles(element)
     match element.name {
       "bind" => @binds[path] = element
-      "repeat" => @repeats.push_unique(path)
+
+      // A group that only arranges the screen has its parent's path, and mustn't retitle that.
+      "group" => if path != context { @titles[path] = titles }
+      "repeat" => {
+        @repeats.push_unique(path)
+        @titles[path] = titles
+      }
       "input" | "select1" | "select" | "rank" | "range" | "upload" | "trigger" | "secret"
-        | "textarea" => @controls[path] = element
+          | "textarea" => {
+        @controls[path] = element
+        @titles[path] = titles
+      }
       else => if element.attribute("event") is not none { @set_by_actions.add(path) }
     }
 
-    @index(element, path)
+    @index(element, path, titles)
   }
+}
+
+// A group's hint is shown above its questions, as its label is.
+fn Definition.own_titles(self, element: Element) -> List<Wording> {
+  if element.name is not "group" | "repeat" { return [] }
+  ["label", "hint"]
+    .map(part => @wording_of(element, part))
+    .filter(title => not title.translations.is_empty())
+}
+
+// A calculated value has no control, so it takes the titles of the nearest group that it's in.
+fn Definition.titles_around(self, path: Str) -> List<Wording> {
+  if @titles.get(path) is some(titles) { return titles }
+  (group, some(_)) = path.cut_last('/') else return []
+  @titles_around(group)
 }
 
 fn Definition.target_of(self, element: Element, context: Str) -> Text {
@@ -136,12 +174,16 @@ fn Definition.question(self, path: Str, node: Element) -> Question? {
     path,
     repeat: @repeats.filter(repeat => is_below(path, repeat)).max_by(repeat => repeat.size),
     kind: kind_of(control?.name else "", @bind_attribute(path, "type") else ""),
+    titles: @titles_around(path),
     conditions,
     formula,
   }
 
   if control is some(shown) {
-    question.wording = @label_of(shown)
+    question.wording = @wording_of(shown, "label")
+    question.hint = @wording_of(shown, "hint")
+    question.guidance = @guidance_of(shown) else Wording {}
+
     var items = @inline_items(shown)
     if shown.child("itemset") is some(itemset) {
       listed = @itemset_items(itemset)
@@ -212,7 +254,7 @@ fn kind_of(control: Str, bind_type: Str) -> Kind {
 fn Definition.inline_items(self, control: Element) -> List<Item> {
   control.children.filter(child => child.name == "item").filter_map(item => {
     value = try item.child("value")
-    Item { code: value.text, wording: @label_of(item) }
+    Item { code: value.text, wording: @wording_of(item, "label") }
   })
 }
 
@@ -232,7 +274,7 @@ fn Definition.itemset_items(self, itemset: Element) -> List<Item>? {
     code = try item.child(code_field)
     wording = match argument_of(label_field, "jr:itext") {
       some(id_field) => @translated(item.child(id_field)?.text else "")
-      none => untranslated(item.child(label_field)?.text else "")
+      none => if item.child(label_field) is some(label) { untranslated(label) } else { Wording {} }
     }
 
     items.push(Item { code: code.text, wording })
@@ -241,19 +283,44 @@ fn Definition.itemset_items(self, itemset: Element) -> List<Item>? {
   items
 }
 
-fn Definition.label_of(self, element: Element) -> Wording {
-  label = element.child("label") else return Wording {}
-  id = argument_of(label.attribute("ref") else "", "jr:itext") else return untranslated(label.text)
+// `part` is label or hint.
+fn Definition.wording_of(self, element: Element, part: Str) -> Wording {
+  caption = element.child(part) else return Wording {}
+  id = itext_id(caption) else return untranslated(caption)
   @translated(id)
 }
 
-fn Definition.translated(self, id: Str) -> Wording {
-  texts = @translations.get(id) else return Wording {}
-  Wording { translations: texts.map(text => single_spaced(text)) }
+fn Definition.guidance_of(self, control: Element) -> Wording? {
+  hint = try control.child("hint")
+  @guidance.get(try itext_id(hint))
 }
 
-fn untranslated(text: Str) -> Wording {
-  if text == "" { Wording {} } else { Wording { translations: [single_spaced(text)] } }
+fn itext_id(caption: Element) -> Str? { argument_of(try caption.attribute("ref"), "jr:itext") }
+
+fn Definition.translated(self, id: Str) -> Wording { @translations.get(id) else Wording {} }
+
+fn untranslated(caption: Element) -> Wording {
+  translation = Translation { text: single_spaced(caption.text), inserts: inserts_in(caption) }
+  if translation == Translation { text: "" } {
+    Wording {}
+  } else {
+    Wording { translations: [translation] }
+  }
+}
+
+// Words in markup such as <b> aren't in their parent's text, so they count as inserted too.
+fn inserts_in(element: Element) -> List<Text> {
+  var inserts = List<Text>()
+  if (element.attribute("value") else element.attribute("ref")) is some(expression) {
+    inserts.push(single_spaced(expression))
+  }
+
+  for child in element.children {
+    if child.text != "" { inserts.push("'{single_spaced(child.text)}'") }
+    inserts.append(inserts_in(child))
+  }
+
+  inserts
 }
 
 fn single_spaced(text: Str) -> Text { text.words().list().join(" ") }

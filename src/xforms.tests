@@ -11,7 +11,9 @@ fn form_of(instance: Str, model: Str, body: Str) -> Form {
     """))
 }
 
-fn worded(translations: [Text]) -> Wording { Wording { translations: copy translations } }
+fn worded(texts: [Text]) -> Wording {
+  Wording { translations: texts.map(text => Translation { text }) }
+}
 
 test "a question has its kind, its repeating group and the conditions of its groups" {
   form = form_of(
@@ -75,6 +77,38 @@ test "a repeated code is only shared if its labels differ" {
   )
 
   expect form.questions[0].choices.map(choice => choice.wordings.size) == [count]
+}
+
+test "a question has the titles of the groups around it, even if it's calculated" {
+  form = form_of(
+    "<room><area/><total/></room><owner/>",
+    `<bind nodeset="/data/room/total" calculate="1"/>`,
+    `<group ref="/data/room"><label>Rooms</label><repeat nodeset="/data/room"><label>Room</label>`
+      + `<group><label>Size</label><hint>Inside</hint><input ref="area"/></group></repeat></group>`
+      + `<group><input ref="/data/owner"/></group>`,
+  )
+
+  expect form.questions.map(question => question.titles.map(title => title.display()).join(", "))
+    == ["Rooms, Room, Size, Inside", "Rooms, Room", ""]
+}
+
+test "what a label inserts is read, however it's written" {
+  (label, text, insert) = each(
+    (`<label>Age of <output value=" /data/owner "/> now</label>`, "Age of now", "/data/owner"),
+    (`<label><b><output ref="/data/owner"/></b></label>`, "", "/data/owner"),
+    (`<label ref="/data/owner"/>`, "", "/data/owner"),
+    (`<label ref="jr:itext('a')"/>`, "", "/data/owner"),
+    ("<label>Age in <b>years</b></label>", "Age in", "'years'"),
+  )
+
+  form = form_of(
+    "<age/>",
+    `<itext><translation><text id="a"><value><output value="/data/owner"/></value></text>`
+      + "</translation></itext>",
+    "<input ref='/data/age'>{label}</input>",
+  )
+
+  expect form.questions[0].wording.translations == [Translation { text, inserts: [insert] }]
 }
 
 test "a node that nobody could answer isn't a question, but one that the phone fills in is" {
