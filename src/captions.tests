@@ -107,6 +107,29 @@ test "a hint that was only translated is the same hint" with scenarios {
   })
 }
 
+test "a hint that was edited in one language differs, though another has the old words"
+    with scenarios {
+  in_empty_folder(() => {
+    for (version, unit) in [(1, "sq ft"), (2, "sq m")] {
+      write_form(
+        version,
+        "<area/>",
+        `<input ref="/data/area"><hint ref="jr:itext('h')"/></input>`,
+        """
+          <itext>
+            <translation lang="English"><text id="h"><value>{unit}</value></text></translation>
+            <translation lang="Nepali"><text id="h"><value>sq ft</value></text></translation>
+          </itext>
+          """,
+      )
+    }
+
+    expect run_draft() == added(2, to_review: 1)
+    merge_as_drafted()
+    expect codebook_on("houses.area")[0] == "**Compare with care.**"
+  })
+}
+
 // The rest makes up what a phone shows for one question, changes it, and writes both as XML.
 type Place = label | hint | guidance | outer_title | inner_title | choice
 type Person = owner | tenant
