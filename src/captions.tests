@@ -138,7 +138,14 @@ data Phrase { is_metric: Bool, inserted: People }
 data Caption { english: Phrase, nepali: Phrase }
 type Screen = Map<Place, Caption>
 type Change = remove | english(Phrase) | nepali(Phrase)
-type Languages = untranslated | english | both
+
+// With `copied`, the Nepali column has English words, as it does before anyone translates it.
+type Languages = untranslated | english | both | copied
+
+// A form with no languages doesn't say which of two English texts is its own, and translating a
+// copy changes every place at once.
+type LanguagePair = (Languages, Languages)
+  where it is not (:untranslated | :both, :copied) and it is not (:copied, :untranslated | :both)
 
 fn Phrase.xml(self, place: Place, language: Str) -> Text {
   outputs = @inserted.map(person => "<output value=' /data/{person.name} '/>").join("")
@@ -155,10 +162,10 @@ fn caption_xml(screen: Screen, languages: Languages, tag: Str, place: Place) -> 
   "<{tag}>{screen[place].english.xml(place, "en")}</{tag}>"
 }
 
-fn translation_xml(screen: Screen, language: Str) -> Text {
+fn translation_xml(screen: Screen, language: Str, written_in: Str) -> Text {
   var entries = Map<Place, Text>()
   for place, caption in screen {
-    words = (if language == "en" { caption.english } else { caption.nepali }).xml(place, language)
+    words = (if language == "en" { caption.english } else { caption.nepali }).xml(place, written_in)
     if place == :guidance {
       entries.get_or_insert(:hint, "").add("<value form='guidance'>{words}</value>")
     } else {
@@ -186,8 +193,13 @@ fn write_screen(version: Int, screen: Screen, languages: Languages) {
     </group>
     """
 
-  nepali = if languages == :both { translation_xml(screen, "ne") } else { "" }
-  itext = "<itext>{translation_xml(screen, "en")}{nepali}</itext>"
+  nepali = match languages {
+    :untranslated | :english => ""
+    :both => translation_xml(screen, "ne", written_in: "ne")
+    :copied => translation_xml(screen, "ne", written_in: "en")
+  }
+
+  itext = "<itext>{translation_xml(screen, "en", written_in: "en")}{nepali}</itext>"
   write_form(version, "<g><size/></g>", body, itext)
 }
 
@@ -207,13 +219,15 @@ fn changed(screen: Screen, place: Place, change: Change) -> Screen {
 test "a question is comparable and unflagged exactly when the phone shows the same words" (
   captions: List<(Place, Caption)>,
   change: Change,
-  languages: (Languages, Languages),
+  languages: LanguagePair,
 ) with scenarios {
   place = each(Place.all)
   before = Map.of_pairs(captions)
   after = changed(before, place, change)
-  is_same = before.get(place)?.english == after.get(place)?.english
-    and (languages != (:both, :both) or before.get(place)?.nepali == after.get(place)?.nepali)
+  is_same = before.get(place)?.english == after.get(place)?.english and match languages {
+    (:both, :both) | (:copied, :copied) => before.get(place)?.nepali == after.get(place)?.nepali
+    else => true
+  }
 
   in_empty_folder(() => {
     write_screen(1, before, languages.0)
