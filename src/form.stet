@@ -31,8 +31,11 @@ pub type Wordings = List<Wording> where it.size > 0
 // A label, a hint or a title, in each of the form's languages.
 pub data Wording { translations: List<Translation> = [] }
 
-// `inserts` are the expressions whose answers the phone puts in the text, as in /data/owner.
-pub data Translation { text: Text, inserts: List<Text> = [] }
+pub data Translation {
+  text: Text,
+  inserts: List<Text> = [],  // the answers that the phone puts in the text, as in /data/owner
+  language: Text? = none,
+}
 
 pub table Kind | description: Str  | has_choices: Bool {
   one_choice   | "one choice"      | true
@@ -109,19 +112,28 @@ pub fn Wording.display(self) -> Text { @texts().join(" / ") }
 
 // Adding a translation doesn't change a wording, but editing any one of them does.
 pub fn Wording.matches(self, other: Wording) -> Bool {
-  if @translations.is_empty() != other.translations.is_empty() { return false }
-  @translations.all(each => other.translations.has(each))
-    or other.translations.all(each => @translations.has(each))
+  @agrees_with(other, (own, theirs) => own.text == theirs.text and own.inserts == theirs.inserts)
 }
 
 // Like `matches`, but whatever answers they insert.
 pub fn Wording.has_same_words(self, other: Wording) -> Bool {
-  @has_words() == other.has_words() and (@has_words_of(other) or other.has_words_of(self))
+  if not @has_words() { return not other.has_words() }
+  @agrees_with(other, (own, theirs) => own.text == theirs.text)
 }
 
-fn Wording.has_words_of(self, other: Wording) -> Bool {
-  other.translations.all(theirs => {
-    theirs.text == "" or @translations.any(own => own.text == theirs.text)
+// A revision may rename its languages, so they only count where both have the same name.
+fn Wording.agrees_with(
+  self,
+  other: Wording,
+  is_same: fn(Translation, Translation) -> Bool,
+) -> Bool {
+  if @translations.is_empty() != other.translations.is_empty() { return false }
+  has_all = @translations.all(own => other.translations.any(theirs => is_same(own, theirs)))
+    or other.translations.all(theirs => @translations.any(own => is_same(own, theirs)))
+  has_all and @translations.all(own => {
+    own.language is none
+      or other.translations.all(theirs => theirs.language != own.language)
+      or other.translations.any(theirs => theirs.language == own.language and is_same(own, theirs))
   })
 }
 

@@ -72,7 +72,11 @@ fn read_translations(model: Element, form: Str) -> Map<Text, Wording> {
       // XLSForm writes a dash for a missing translation.
       if value.text == "-" and value.children.is_empty() { continue }
       for translation in untranslated(value).translations {
-        wordings.get_or_insert(id, Wording {}).translations.push_unique(translation)
+        edit wording = wordings.get_or_insert(id, Wording {})
+        wording.translations.push(Translation {
+          ..translation,
+          language: language.attribute("lang"),
+        })
       }
     }
   }

@@ -15,6 +15,10 @@ fn worded(texts: [Text]) -> Wording {
   Wording { translations: texts.map(text => Translation { text }) }
 }
 
+fn in_languages(texts: [(Text, Text)]) -> Wording {
+  Wording { translations: texts.map(((language, text)) => Translation { text, language }) }
+}
+
 test "a question has its kind, its repeating group and the conditions of its groups" {
   form = form_of(
     `<room jr:template=""><size><area/></size></room><room><size><area/></size></room>`,
@@ -52,8 +56,8 @@ test "choices are read from items and from itemsets, in each language" {
       + `<value ref="name"/></itemset></select1>`,
   )
 
-  tin = Choice { code: "tin", wordings: [worded(["Tin", "जस्ता"])] }
-  stone = Choice { code: "stone", wordings: [worded(["Stone"]), worded([])] }
+  tin = Choice { code: "tin", wordings: [in_languages([("en", "Tin"), ("ne", "जस्ता")])] }
+  stone = Choice { code: "stone", wordings: [in_languages([("en", "Stone")]), worded([])] }
   expect form.questions == [
     Question { path: "roof", kind: :one_choice, choices: [tin] },
     Question { path: "wall", kind: :many_choices, choices: [stone] },
@@ -137,4 +141,6 @@ test "a new translation doesn't change a wording, but an edited one does" {
   expect worded(["Tin"]).matches(worded(["जस्ता", "Tin"]))
   expect not worded(["Tin", "टिन"]).matches(worded(["Tin", "जस्ता"]))
   expect not worded([]).matches(worded(["Tin"]))
+  expect in_languages([("default", "Tin")]).matches(in_languages([("en", "Tin"), ("ne", "जस्ता")]))
+  expect not in_languages([("en", "Tin")]).matches(in_languages([("en", "Iron"), ("ne", "Tin")]))
 }
