@@ -1,6 +1,8 @@
 // A choice that was split, and one of whose successors was split again.
 import server/scenarios { CommandResult }
-import ./fixtures { rows_of }
+import ./comparison { compare }
+import ./fixtures { one_question, rows_of }
+import ./plan { make_plan }
 import ./xlsform {
   codebook_on, in_empty_folder, items, last_answers, run_merge, write_form, write_house,
   write_mapping,
@@ -54,4 +56,69 @@ test "with its last successors, it's grouped with them all" with scenarios {
     expect codebook_on("houses.wall").filter(line => line.starts_with("- Count"))
       == ["- Count these together: ashlar, brick, rubble."]
   })
+}
+
+// Each of four versions divides the walls further. These are the names that each has for a wall.
+table Wall | first: Str | second: Str | third: Str | fourth: Str {
+  dry      | "masonry"  | "stone"     | "rubble"   | "dry"
+  bonded   | "masonry"  | "stone"     | "rubble"   | "bonded"
+  ashlar   | "masonry"  | "stone"     | "ashlar"   | "ashlar"
+  fired    | "masonry"  | "brick"     | "brick"    | "fired"
+  adobe    | "masonry"  | "brick"     | "brick"    | "adobe"
+  plank    | "timber"   | "timber"    | "plank"    | "plank"
+  bamboo   | "timber"   | "timber"    | "bamboo"   | "bamboo"
+}
+
+fn Wall.label_in(self, version: Int) -> Text { [@first, @second, @third, @fourth][version] }
+
+// Whether the codes are words or numbers, and how staff write a successor that was split again.
+type Style = words | drafted_names | bare_numbers
+
+fn code_of(label: Str, style: Style) -> Text {
+  if style == :words { label } else { "{label.bytes.sum(byte => Int(byte))}" }
+}
+
+fn name_of(label: Str, style: Style) -> Text {
+  is_last = Wall.all.any(wall => wall.fourth == label)
+  code = code_of(label, style)
+  if style == :words or (style == :bare_numbers and not is_last) { code } else { "{code}_{label}" }
+}
+
+// `neglected` has the rows that staff last corrected for the next version, and not the last one.
+test "a merge only runs if the codebook keeps each wall's answers together" (
+  neglected: List<(Wall, Bool)>,
+  style: Style,
+) {
+  var versions = List<Text>(), is_up_to_date = true
+  for version in 0..4 {
+    var choices = List<Text>()
+    for label, walls in Wall.all.group_by(wall => wall.label_in(version)) {
+      is_neglected = neglected.any(((wall, is_first)) => {
+        walls.has(wall) and version == if is_first { 0 } else { 1 }
+      })
+
+      successors = walls.map(wall => wall.label_in(if is_neglected { version + 1 } else { 3 }))
+      if successors != walls.map(wall => wall.label_in(3)) { is_up_to_date = false }
+      becomes = Set.of(successors).map(successor => name_of(successor, style)).join("|")
+      choices.push("{code_of(label, style)}={label}>{becomes}")
+    }
+
+    versions.push(choices.join(" "))
+  }
+
+  (forms, rows) = one_question(versions.map(choices => choices[..]))
+  plan = make_plan(forms, rows) catch _ {
+    expect not is_up_to_date
+    return
+  }
+
+  groups = compare(plan.placements).choice_groups
+  for wall in Wall.all {
+    var names = List<Text>()
+    for version, placement in plan.placements {
+      names.extend(placement.meanings[code_of(wall.label_in(version), style)])
+    }
+
+    expect groups.any(group => names.all(name => group.has(name)))
+  }
 }
