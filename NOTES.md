@@ -2,6 +2,7 @@
 
 ## Open questions
 - **What about a mapping that already names a shared code after one of its labels,** as in `1_barpak` for both Barpak and Jiri? It can't be told from what staff wrote, so it's kept and used, and the codebook shows all of the labels. Staff have to correct those rows, or delete them and draft again.
+- **Does "Other" offer the choices that it may cover?** Taken as no. If version 1 has `other|rubble|ashlar`, its masonry still has to list rubble and ashlar, or those houses would be left out of masonry's group.
 
 ## Rules that must always hold
 1. A question that a version of the form didn't have is marked unasked, and never as a skipped answer. A question that it did have is never marked unasked in its column.
@@ -17,6 +18,7 @@
 - An answer about the whole house stays in houses.csv once its question moves into the rooms, and isn't copied to any room. It only becomes a room's if the mapping names that room.
 - The questions of repeating groups that aren't rooms, such as household members, floors or a room's cracks, are omitted, and the codebook lists them.
 - Submissions that share an id but differ, or are rival edits of one original, are all left out and reported, until staff remove the wrong file.
+- If a choice's `becomes` names another version's choice in that column, by its code or as the draft would name it, and that choice is split, it also has to list each of those successors that its own version doesn't otherwise offer. If not, the merge is refused, unless the row has `not split` under review.
 - A version is named by its form's id and version, as in `house:2`. Two different forms with one name are refused. Versions are ordered by name, with numbers by value, which only affects the order of rows and columns and the draft's proposals.
 - A column takes its name from the first version that has it. A choice whose code is a bare number is drafted with its label, as in `1_mud`.
 - A note, a node that nothing shows or fills in, a question whose condition is `false()`, and everything under `meta` aren't questions. Calculated and preloaded values are.

@@ -29,7 +29,7 @@ pub fn Offer.new(version: Str, question: Question, saved: [Row]) -> Offer {
 // `offers` are in the order of their versions.
 pub fn draft_choices(edit offers: List<Offer>) {
   saved_names = names_in(offers)
-  for at in 0..offers.size { offers[at].items = named_items(offers[at], offers) }
+  for at in 0..offers.size { offers[at].items = named_items(offers[at], offers, Clue.all) }
 
   // The latest goes first, so that a choice that was split twice gets the finest successors.
   for at in reverse 0..offers.size {
@@ -41,6 +41,14 @@ pub fn draft_choices(edit offers: List<Offer>) {
   }
 }
 
+// Names each choice as a draft would before it looks for splits. A code alone isn't followed, since
+// it may have been reused for something else.
+pub fn name_by_wording(edit offers: List<Offer>) {
+  for at in 0..offers.size {
+    offers[at].items = named_items(offers[at], offers, [:code_and_wording, :wording])
+  }
+}
+
 fn names_in(offers: [Offer]) -> Set<Text> {
   Set.of(offers.flat_map(offer => offer.items.flat_map(item => item.names)))
 }
@@ -48,14 +56,14 @@ fn names_in(offers: [Offer]) -> Set<Text> {
 // Signs that two choices are the same, from the strongest.
 type Clue = code_and_wording | wording | code
 
-fn named_items(offer: Offer, offers: [Offer]) -> List<Item> {
+fn named_items(offer: Offer, offers: [Offer], clues: [Clue]) -> List<Item> {
   var items = copy offer.items, claimed = names_in([offer]), used = names_in(offers)
   named = offers.filter(other => {
     (other.version, other.question) != (offer.version, offer.question)
       and other.items.any(item => not item.names.is_empty())
   })
 
-  for clue in Clue.all {
+  for clue in clues {
     for other in reverse named {
       // Beside new choices, a reworded one is likely to have been narrowed.
       codes = Set.of(other.items.map(item => item.choice.code))
@@ -136,13 +144,12 @@ fn labeled_name(choice: Choice, wording: Wording) -> Text {
   if code.to_int() is not none and label != "" and label != code { "{code}_{label}" } else { code }
 }
 
-fn free_name(choice: Choice, used: Set<Text>) -> Text {
-  base = if choice.wordings is [wording] {
-    labeled_name(choice, wording)
-  } else {
-    code_name(choice)
-  }
+pub fn base_name(choice: Choice) -> Text {
+  if choice.wordings is [wording] { labeled_name(choice, wording) } else { code_name(choice) }
+}
 
+fn free_name(choice: Choice, used: Set<Text>) -> Text {
+  base = base_name(choice)
   var name = base, number = 1
   while used.has(name) {
     number += 1
@@ -204,7 +211,7 @@ fn with_catch_all(offer: Offer, offers: [Offer], saved_names: Set<Text>) -> List
 
 const catch_all_words: List<Text> = ["other", "others", "अन्य"]
 
-fn is_catch_all(choice: Choice) -> Bool {
+pub fn is_catch_all(choice: Choice) -> Bool {
   (choice.labels() + [choice.code]).any(text => {
     words_of(text).first() is some(word) and catch_all_words.has(word)
   })

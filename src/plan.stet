@@ -1,6 +1,7 @@
 // Checks the mapping against the forms, and works out where each question's answers go.
 import ./form { Choice, Form, Question, is_below }
 import ./mapping { Row, not_split }
+import ./repeated_splits { unlisted_successors }
 import ./splits { overlooked_splits }
 
 pub type Table = houses | rooms
@@ -118,6 +119,15 @@ fn check_splits(plan: Plan, index: RowIndex) {
           at_row(row, "{row.choice} may include {split.name} of {split.version}, so {advice}")
         )
       }
+    }
+
+    for unlisted in unlisted_successors(placements) {
+      row = index[(unlisted.version, unlisted.question, unlisted.code)]
+      if row.is_confirmed_whole() { continue }
+      reason = "{row.choice} becomes {unlisted.name}, which another version splits"
+      advice =
+        "add {unlisted.successors.join("|")} to becomes, or write \"{not_split}\" under review"
+      mistakes.push(at_row(row, "{reason}, so {advice}"))
     }
   }
 

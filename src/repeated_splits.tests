@@ -2,7 +2,7 @@
 import server/scenarios { CommandResult }
 import ./comparison { compare }
 import ./fixtures { one_question, rows_of }
-import ./plan { make_plan }
+import ./plan { Mistakes, make_plan }
 import ./xlsform {
   codebook_on, in_empty_folder, items, last_answers, run_merge, write_form, write_house,
   write_mapping,
@@ -56,6 +56,47 @@ test "with its last successors, it's grouped with them all" with scenarios {
     expect codebook_on("houses.wall").filter(line => line.starts_with("- Count"))
       == ["- Count these together: ashlar, brick, rubble."]
   })
+}
+
+// Returns what each refusal says before its advice on review.
+fn refusals(versions: [Str], first_review: Str = "") -> List<Text> {
+  var (forms, rows) = one_question(versions)
+  rows[1].review = first_review
+  _ = make_plan(forms, rows) catch Mistakes(found) {
+    return found.messages.map(message => Text(message.cut_text(" to becomes").0))
+  }
+
+  []
+}
+
+fn stops_at(name: Str, missing: Str) -> Text {
+  "row 3: masonry becomes {name}, which another version splits, so add {missing}"
+}
+
+test "a split successor is known by its code, or by the draft's name for it" {
+  (name, choice) = each(("1", "1=Stone"), ("1_stone", "1=Stone"), ("masonry_2", "masonry=Stone"))
+  expect refusals(["masonry>{name}|brick", "{choice}>rubble|ashlar brick", "rubble ashlar brick"])
+    == [stops_at(name, "rubble|ashlar")]
+}
+
+test "a number that was reused for a split choice doesn't name it" {
+  expect refusals(["1=Mud>1_mud", "1=Stone>rubble|ashlar", "rubble ashlar"]).is_empty()
+}
+
+test "only the successors that its version doesn't offer are missing, and other offers none" {
+  (first, missing) = each(
+    ("masonry>stone|brick rubble", "ashlar"),
+    ("masonry>stone|brick|ashlar", "rubble"),
+    ("masonry>stone|brick other>other|rubble|ashlar", "rubble|ashlar"),
+  )
+
+  later = "stone>rubble|ashlar brick"
+  expect refusals([first, later, later, "rubble ashlar brick"]) == [stops_at("stone", missing)]
+  expect refusals(["masonry>stone|brick rubble ashlar", later]).is_empty()
+}
+
+test "staff can confirm that a choice doesn't include those successors" {
+  expect refusals(["masonry>stone|brick", "stone>rubble|ashlar brick"], "not split").is_empty()
 }
 
 // Each of four versions divides the walls further. These are the names that each has for a wall.
