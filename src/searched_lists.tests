@@ -1,8 +1,8 @@
 // A question whose appearance is search(…), which takes its choices from an attached file.
 import server/scenarios { CommandResult }
 import ./xlsform {
-  added, in_empty_folder, items, last_answers, mapping_rows, run_draft, run_merge, write_form,
-  write_house, write_mapping,
+  added, in_empty_folder, last_answers, mapping_rows, run_draft, run_merge, write_form, write_house,
+  write_mapping,
 }
 import ./mapping { Row }
 
@@ -40,5 +40,56 @@ test "its mapping may have a row for a village, or one for the file's columns" w
     write_mapping(mapping_rows() + [row, Row { ..row, choice: "vdc_key", becomes: "vdc_key" }])
     expect run_merge().exit_code == 0
     expect last_answers() == ["barpak_gorkha,answered", "99_not_listed,answered"]
+  })
+}
+
+const column_names = "<item><label>vdc_label</label><value>vdc_key</value></item>"
+const one_village = "<item><label>Barpak</label><value>barpak</value></item>"
+const itemset = `<itemset nodeset="instance('villages')/root/item"><value ref="name"/></itemset>`
+
+// Each way for a form to list villages, and whether the phone then offers those of an attached
+// file.
+table Source   | is_attached: Bool | list: Str    | appearance: Str {
+  written_out  | false             | one_village  | ""
+  autocomplete | false             | one_village  | "minimal search"
+  searched     | true              | column_names | "search('villages')"
+  filtered     | true              | column_names | "quick search('villages', 'matches', 'd', /data/d )"
+  attached     | true              | itemset      | ""
+}
+
+table Extra | code: Str {
+  zero      | "0"
+  padded    | "07"
+  refused   | "-98"
+  unlisted  | "99"
+}
+
+test "whatever the phone offered is answered, and only its own choices get rows" (
+  source: Source,
+  extras: List<Extra>,
+  is_multiple: Bool,
+) with scenarios {
+  control = if is_multiple { "select" } else { "select1" }
+  codes = Set.of(extras.map(extra => Text(extra.code))).keys()
+  extra_items = codes.map(code => "<item><value>{code}</value></item>").join("")
+  in_empty_folder(() => {
+    attributes = "ref='/data/vdc' appearance=\"{source.appearance}\""
+    write_form(
+      1,
+      "<vdc/>",
+      "<{control} {attributes}>{source.list}{extra_items}</{control}>",
+      `<instance id="villages" src="jr://file-csv/villages.csv"/>`,
+    )
+
+    expect run_draft().exit_code == 0
+    rows = mapping_rows()[1..].map(row => row.choice)
+    expect rows == if source.is_attached { codes } else { [Text("barpak")] + codes }
+
+    // Only an attached file could have jiri.
+    for at, answer in codes + ["barpak", "jiri"] { write_house("{at}", 1, "<vdc>{answer}</vdc>") }
+    expect run_merge().exit_code == if source.is_attached { 0 } else { 1 }
+    expect last_answers()
+      == (codes + ["barpak"]).map(code => "{code},answered")
+        + [if source.is_attached { "jiri,answered" } else { ",invalid" }]
   })
 }

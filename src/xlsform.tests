@@ -1,4 +1,5 @@
 // Writes forms as XLSForm does, and runs the real commands on them, on a simulated machine.
+import csv
 import server/scenarios { CommandResult, read_file, run_command, write_file }
 import ./main
 import ./mapping { Additions, Row, empty_mapping, read_mapping, with_additions }
@@ -63,7 +64,10 @@ pub fn accept_draft() {
 
 // Returns each house's value and status in the last column.
 pub fn last_answers() -> List<Text> {
-  text_of("out/houses.csv").lines()[1..].map(line => line.split(',').list().last_items(2).join(","))
+  houses = text_of("out/houses.csv")
+  var reader = csv.named_reader(houses, ','), answers = List<Text>()
+  while reader.next() { answers.push(reader.row.last_items(2).join(",")) }
+  answers
 }
 
 // Returns the codebook's lines about one column, beginning with its verdict.
