@@ -31,6 +31,7 @@
 - Where both versions ask about a room by name, its hint, titles and inserted answers are compared with that room's alone.
 - Answers other than choices are copied as written, without the white space around them. Numbers and dates aren't checked or converted.
 - Choices from an attached file or from other answers pass through as they are, unless staff add rows for them.
+- A choice question with the appearance `search(…)` takes its choices from an attached file. Only its items whose codes are whole numbers, such as 99 or -98, are choices of its own and are drafted.
 - A code that's in a list several times is one choice. If its labels differ, it's a shared code: it's drafted by its code alone, as in `1`, and the mapping and the codebook give all of its labels. It's reworded if another version has other labels for it, in whatever order. A missing label counts as a different one.
 - A shared code takes the name that another version has for the same labels, unless that is a name such as `1_barpak`. It's then drafted by its code, and flagged.
 - Every row of a repeating group of rooms is a room, even a blank one. A room that an older form asked about by name exists only if one of its questions has an answer.

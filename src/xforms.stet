@@ -195,6 +195,12 @@ fn Definition.question(self, path: Str, node: Element) -> Question? {
       items.append(listed else [])
     }
 
+    // In a searched list, any other item only names the columns of the attached file.
+    if question.kind.has_choices and (shown.attribute("appearance") else "").contains("search(") {
+      question.has_outside_choices = true
+      items.retain(item => item.code.to_int() is not none)
+    }
+
     question.choices = choices_of(items)
   }
 
