@@ -93,8 +93,26 @@ pub fn Choice.display(self) -> Text {
 }
 
 pub fn Choice.is_worded_like(self, other: Choice) -> Bool {
-  @wordings.all(own => other.wordings.any(theirs => own.matches(theirs)))
-    and other.wordings.all(theirs => @wordings.any(own => own.matches(theirs)))
+  are_among(@wordings, other.wordings) and are_among(other.wordings, @wordings)
+}
+
+// Whether each wording matches one of the others. A ward's number may have thousands of labels, so
+// after the first, a wording is only compared with those that have one of its texts.
+fn are_among(wordings: Wordings, others: [Wording]) -> Bool {
+  if not others.any(other => other.matches(wordings[0])) { return false }
+  if wordings.size == 1 { return true }
+
+  var by_text = Map<Text, List<Size>>()
+  for at, other in others {
+    for translation in other.translations { by_text.get_or_insert(translation.text, []).push(at) }
+  }
+
+  wordings.all(wording => {
+    if wording.translations.is_empty() { return others.has(wording) }
+    wording.translations.any(translation => {
+      by_text.get(translation.text) is some(found) and found.any(at => others[at].matches(wording))
+    })
+  })
 }
 
 pub fn Wording.has_words(self) -> Bool { @translations.any(each => each.text != "") }
@@ -121,20 +139,23 @@ pub fn Wording.has_same_words(self, other: Wording) -> Bool {
   @agrees_with(other, (own, theirs) => own.text == theirs.text)
 }
 
-// A revision may rename its languages, so they only count where both have the same name.
 fn Wording.agrees_with(
   self,
   other: Wording,
   is_same: fn(Translation, Translation) -> Bool,
 ) -> Bool {
-  if @translations.is_empty() != other.translations.is_empty() { return false }
-  has_all = @translations.all(own => other.translations.any(theirs => is_same(own, theirs)))
-    or other.translations.all(theirs => @translations.any(own => is_same(own, theirs)))
-  has_all and @translations.all(own => {
-    own.language is none
-      or other.translations.all(theirs => theirs.language != own.language)
-      or other.translations.any(theirs => theirs.language == own.language and is_same(own, theirs))
-  })
+  @translations.is_empty() == other.translations.is_empty()
+    and (@is_kept_in(other, is_same) or other.is_kept_in(self, is_same))
+}
+
+// A revision may rename its languages, so a language only counts if the other has it too.
+fn Wording.is_kept_in(self, other: Wording, is_same: fn(Translation, Translation) -> Bool) -> Bool {
+  @translations.all(own => other.translations.any(theirs => {
+    is_same(own, theirs)
+      and (own.language == theirs.language
+        or own.language is none
+        or other.translations.all(each => each.language != own.language))
+  }))
 }
 
 pub fn child_path(parent: Str, name: Str) -> Text {

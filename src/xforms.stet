@@ -213,14 +213,13 @@ type Item { code: Text, wording: Wording }
 // A filtered list, such as the wards of every district, repeats its codes. An item with no code
 // can't be told from a blank.
 fn choices_of(items: [Item]) -> List<Choice> {
-  var by_code = Map<Text, List<Wording>>()
+  var by_code = Map<Text, Set<Wording>>()
   for item in items {
-    if item.code != "" {
-      by_code.get_or_insert(item.code, []).push_unique(item.wording)
-    }
+    if item.code != "" { by_code.get_or_insert(item.code, Set()).add(item.wording) }
   }
 
-  by_code.map((code, wordings) => {
+  by_code.map((code, distinct) => {
+    wordings = distinct.keys()
     are_alike = wordings.all(one => wordings.all(other => one.matches(other)))
     Choice { code, wordings: if are_alike { [wordings[0]] } else { wordings } }
   })

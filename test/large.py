@@ -2,6 +2,7 @@
 """Drafts and merges a large survey with the built program, $PROGRAM, and checks the tables.
 
 There are eight versions with 120 questions each, and a list of 4,000 villages that changes in each.
+Every village numbers its own nine wards.
 The optional argument is the number of houses.
 """
 import csv
@@ -23,13 +24,23 @@ def select(path, label, choices):
     return f'<select1 ref="/d/{path}"><label>{label}</label>{items}</select1>'
 
 
+def ward_select(villages):
+    items = "".join(
+        f"<item><label>{village} ward {ward}</label><value>{ward}</value></item>"
+        for village in villages
+        for ward in range(1, 10)
+    )
+    return f'<select1 ref="/d/ward"><label>Ward</label>{items}</select1>'
+
+
 def write_form(version):
     names = [f"q{q}" for q in questions_in(version)]
     walls = ["stone"] if version < 4 else ["stone_mud", "stone_cement"]
     villages = [f"village_{v}" for v in range(version * 100, version * 100 + VILLAGES)]
-    instance = "".join(f"<{name}/>" for name in names) + "<wall/><village/><room><area/></room>"
+    instance = "".join(f"<{name}/>" for name in names)
+    instance += "<wall/><village/><ward/><room><area/></room>"
     body = "".join(select(name, f"Question {name}", ["yes", "no", "unsure"]) for name in names)
-    body += select("wall", "Wall", walls) + select("village", "Village", villages)
+    body += select("wall", "Wall", walls) + select("village", "Village", villages) + ward_select(villages)
     body += '<repeat nodeset="/d/room"><input ref="area"/></repeat>'
     model = f'<model><instance><d id="h" version="{version}">{instance}</d></instance></model>'
     with open(f"forms/{version}.xml", "w") as file:
@@ -40,7 +51,7 @@ def write_submission(house):
     version = house % VERSIONS
     answers = "".join(f"<q{q}>yes</q{q}>" for q in questions_in(version))
     answers += f"<wall>{'stone' if version < 4 else 'stone_mud'}</wall>"
-    answers += f"<village>village_{1000 + house % 3000}</village>"
+    answers += f"<village>village_{1000 + house % 3000}</village><ward>{house % 9 + 1}</ward>"
     answers += f"<room><area>{house}</area></room>" * (house % 7)
     meta = f"<meta><instanceID>uuid:{house}</instanceID></meta>"
     os.makedirs(f"sent/{house // 1000}", exist_ok=True)
@@ -76,6 +87,7 @@ def check_tables():
         version = house % VERSIONS
         assert row["q0__status"] == ("answered" if version == 0 else "unasked"), row
         assert row["wall"] == ("stone_mud|stone_cement" if version < 4 else "stone_mud"), row
+        assert row["ward"] == str(house % 9 + 1), row
     assert sorted(houses) == list(range(HOUSES))
 
     rooms = 0
