@@ -6,7 +6,7 @@ import ./submission { Identity }
 pub type Fate = kept | copy_of(Size) | replaced_by(Size) | conflicts_with(Size)
 
 // They share an id, one is an edit of the other, or both are edits of one original.
-pub spec fn are_one_visit(a: Identity, b: Identity) -> Bool {
+spec fn are_one_visit(a: Identity, b: Identity) -> Bool {
   mentions(b, a.id) or (a.replaces is some(id) and mentions(b, id))
 }
 
@@ -14,11 +14,11 @@ spec fn mentions(identity: Identity, id: Text) -> Bool {
   identity.id == id or identity.replaces == id
 }
 
-spec fn is_edited(id: Text, identities: [Identity]) -> Bool {
+pub spec fn is_edited(id: Text, identities: [Identity]) -> Bool {
   any other in identities { other.replaces == id and other.id != id }
 }
 
-spec fn is_alone(at: Int, identities: [Identity]) -> Bool {
+pub spec fn is_alone(at: Int, identities: [Identity]) -> Bool {
   every other in 0..identities.size {
     other == at or not (identities.get(at) is some(own) and are_one_visit(own, identities[other]))
   }

@@ -119,8 +119,22 @@ fn run_draft(options: Draft) -> u8 {
 }
 
 fn load_survey(folder: cli.File, plan: Plan) -> Survey {
+  // Each file that was found is a house or is listed as left out, once, and no other file is.
+  claim if succeeds {
+    last xml_files(searched) returned entries and identical(searched, folder) and every file: Text {
+      result.times_listed(file) == entries.count(entry => entry.name == file)
+    }
+  }
+
+  claim if succeeds { result.has_distinct_ids() }
+
   var intake = Intake(plan)
-  for entry in xml_files(folder) {
+  entries = xml_files(folder)
+  for at, entry in entries {
+    invariant every file: Text {
+      intake.times_added(file) == entries[..at].count(each => each.name == file)
+    }
+
     root = read_xml(entry) catch Unreadable(e) {
       intake.add_unreadable(entry.name, e.reason)
       continue
@@ -159,6 +173,11 @@ fn run_merge(merge: Merge) -> u8 {
   // Nothing is saved unless the mapping passed its checks, and a merge only writes its results.
   claim before save_results(_, _, _) { make_plan returned _ }
   claim never uses files except [files.read, save_results]
+
+  // The exit code is 0 only if nothing in the saved results needs attention.
+  claim if succeeds {
+    last save_results(_, _, saved) returned _ and (result == 0) == not saved.needs_attention()
+  }
 
   forms = load_forms(merge.forms)
   (_, rows) = parse_mapping(merge.mapping, io.read(merge.mapping.path()))

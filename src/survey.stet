@@ -1,5 +1,5 @@
 // Gathers the submissions, so that each file ends up as a house or as a reason why it isn't one.
-import ./duplicates { decide_fates }
+import ./duplicates { decide_fates, is_alone, is_edited }
 import ./house { House, Layout }
 import ./plan { Plan }
 import ./submission { Identity, identify, read_submission }
@@ -21,26 +21,60 @@ pub table ProblemKind | is_left_out: Bool | needs_attention: Bool {
   answer_left_out     | false             | true
 }
 
+// How many times a file is a house, or is listed as left out.
+pub spec fn Survey.times_listed(self, file: Text) -> Int {
+  @visits.count(visit => visit.file == file)
+    + @problems.count(problem => problem.file == file and problem.kind.is_left_out)
+}
+
+pub spec fn Survey.has_distinct_ids(self) -> Bool { @visits.all_distinct(visit => visit.id) }
+
+pub spec fn Survey.needs_attention(self) -> Bool {
+  any problem in @problems { problem.kind.needs_attention }
+}
+
 pub type Intake {
   layouts: Map<Text, Layout>,
   arrivals: List<Arrival> = [],
   problems: List<Problem> = [],
 }
+  claim every problem in @problems { problem.kind == :unreadable }
+  claim every arrival in @arrivals {
+    if arrival.outcome is :unusable(kind, _) { kind.needs_attention }
+  }
 
 // One that can't be used is still weighed against the others, so that an edit that can't be read
 // doesn't bring back the submission that it replaced.
 type Arrival { file: Text, identity: Identity, outcome: Outcome }
-type Outcome = usable(House) | unusable(ProblemKind, Text)
+type Outcome = usable(House) | unusable(Reason, Text)
+type Reason = ProblemKind where it.is_left_out
+
+spec fn Intake.identities(self) -> [Identity] { @arrivals.map(arrival => arrival.identity) }
+
+pub spec fn Intake.times_added(self, file: Text) -> Int {
+  @arrivals.count(arrival => arrival.file == file)
+    + @problems.count(problem => problem.file == file and problem.kind.is_left_out)
+}
 
 pub fn Intake.new(plan: Plan) -> Intake {
+  claim every file: Text { result.times_added(file) == 0 }
+
   Intake { layouts: Map.of(plan.forms, form => (form.version, Layout(plan, form))) }
 }
 
 pub fn Intake.add_unreadable(edit self, file: Str, reason: Str) {
+  claim every name: Text {
+    @times_added(name) == (old self).times_added(name) + Int(name == file)
+  }
+
   @problems.push(Problem { file, id: "", kind: :unreadable, detail: reason })
 }
 
 pub fn Intake.add(edit self, file: Str, root: Element) {
+  claim every name: Text {
+    @times_added(name) == (old self).times_added(name) + Int(name == file)
+  }
+
   identity = identify(root, file) catch e { return @add_unreadable(file, e.reason) }
   outcome = @outcome_of(root, identity.version)
   @arrivals.push(Arrival { file, identity, outcome })
@@ -57,12 +91,59 @@ fn Intake.outcome_of(self, root: Element, version: Str) -> Outcome {
 }
 
 pub fn Intake.finish(take self) -> Survey {
+  // Each file becomes one house or one reason why it's left out, and never both.
+  claim every file: Text { result.times_listed(file) == (old self).times_added(file) }
+
+  // No two houses have one id, so an id in rooms.csv can only mean one of them.
+  claim result.has_distinct_ids()
+
+  // A usable submission is a house, unless another is about the same visit.
+  claim every at, arrival in old @arrivals {
+    if arrival.outcome is :usable(_) and is_alone(at, (old self).identities()) {
+      any visit in result.visits { visit.file == arrival.file }
+    }
+  }
+
+  // If nothing needs attention, every file could be read, and every id that wasn't edited is a
+  // house.
+  claim result.needs_attention()
+    or ((old @problems).is_empty() and every arrival in old @arrivals {
+      is_edited(arrival.identity.id, (old self).identities())
+        or any visit in result.visits { visit.id == arrival.identity.id }
+    })
+
+  spec all = @arrivals
+  spec unreadable = @problems
   Intake { arrivals, problems, .. } = take self
   files = arrivals.map(arrival => arrival.file)
   fates = decide_fates(arrivals.map(arrival => arrival.identity))
 
   var survey = Survey { visits: [], problems: problems + possible_duplicates(arrivals) }
   for at, arrival in take arrivals {
+    invariant every name: Text {
+      survey.times_listed(name)
+        == all[..at].count(each => each.file == name)
+          + unreadable.count(problem => problem.file == name and problem.kind.is_left_out)
+    }
+
+    invariant every visit in survey.visits {
+      any done in 0..at { fates[done] == :kept and all[done].identity.id == visit.id }
+    }
+
+    invariant survey.has_distinct_ids()
+    invariant survey.needs_attention()
+      or (unreadable.is_empty() and every done in 0..at {
+        fates[done] is not :conflicts_with(_)
+          and (fates[done] != :kept
+            or any visit in survey.visits { visit.id == all[done].identity.id })
+      })
+
+    invariant every done in 0..at {
+      if fates[done] == :kept and all[done].outcome is :usable(_) {
+        any visit in survey.visits { visit.file == all[done].file }
+      }
+    }
+
     Arrival { file, identity, outcome } = take arrival
     final: Outcome = match fates[at] {
       :kept => outcome
@@ -83,6 +164,8 @@ pub fn Intake.finish(take self) -> Survey {
 
 // With no ids, a copied file can't be told from a second house with the same answers, so both stay.
 fn possible_duplicates(arrivals: [Arrival]) -> List<Problem> {
+  claim every problem in result { not problem.kind.is_left_out }
+
   var first_files = Map<[u8; 32], Text>(), problems = List<Problem>()
   for arrival in arrivals {
     if not arrival.identity.is_known_by_file() or arrival.outcome is not :usable(_) { continue }
@@ -100,6 +183,23 @@ fn possible_duplicates(arrivals: [Arrival]) -> List<Problem> {
 }
 
 fn Survey.record(edit self, file: Str, identity: Identity, take outcome: Outcome) {
+  claim every name: Text {
+    @times_listed(name) == (old self).times_listed(name) + Int(name == file)
+  }
+
+  claim if (old self).needs_attention()
+      or (old outcome is :unusable(kind, _) and kind.needs_attention) {
+    @needs_attention()
+  }
+
+  claim match old outcome {
+    :usable(house) => identical(
+      @visits,
+      old @visits + [Visit { id: identity.id, version: identity.version, file, house }],
+    )
+    :unusable(_, _) => identical(@visits, old @visits)
+  }
+
   match take outcome {
     :unusable(kind, detail) => @problems.push(Problem { file, id: identity.id, kind, detail })
     :usable(house) => {
