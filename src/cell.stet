@@ -12,11 +12,91 @@ pub table Status | explanation: Str {
 
 pub data Cell { status: Status, value: Text = "" }
 
+// Whether this cell says what was answered, in the names that the mapping gives.
+pub spec fn Cell.records(self, placement: Placement, answer: Str?) -> Bool {
+  opaque
+  text = answer else ""
+  if text == "" {
+    is_hidden = answer is none and placement.question.conditions.size > 0
+    return @value == "" and @status == if is_hidden { :not_shown } else { :unanswered }
+  }
+
+  match placement.question.kind {
+    :one_choice => @has_status_of(placement, [text.bytes])
+      and (@status == :invalid or @value == written_as(placement, text))
+    :many_choices | :ranking => @has_status_of(placement, text.bytes.word_list())
+      and (@status == :invalid or lists_exactly(@value, placement, text.bytes.word_list()))
+    else => @status == :answered and @value == text
+  }
+}
+
+spec fn Cell.has_status_of(self, placement: Placement, codes: [[u8]]) -> Bool {
+  is_offered = every code in codes {
+    placement.question.has_outside_choices or placement.meanings.has(code)
+  }
+
+  is_split = any code in codes {
+    placement.meanings.get(code) is some(names) and names.size > 1
+  }
+
+  if not is_offered {
+    @status == :invalid and @value == ""
+  } else if is_split {
+    @status == :split
+  } else {
+    @status == :answered
+  }
+}
+
+// A choice is written as all of its names, or as its code if it has no row in the mapping.
+spec fn written_as(placement: Placement, code: [u8]) -> [u8] {
+  if placement.meanings.get(code) is some(names) { names.join("|") } else { code }
+}
+
+// The value's words are these choices, and no others.
+spec fn lists_exactly(value: [u8], placement: Placement, codes: [[u8]]) -> Bool {
+  if codes.size == 0 { return value == "" }
+  (every code in codes { value.parts(' ').has(written_as(placement, code)) })
+    and every word in value.parts(' ') {
+      any code in codes { word == written_as(placement, code) }
+    }
+}
+
+// What is written for a split choice reads back as all of its successors, and isn't any one of
+// them.
+pub proof fn split_keeps_its_successors(successors: Meaning) {
+  claim successors.join("|").parts('|') == successors
+  claim if successors.size > 1 {
+    every successor in successors { successors.join("|") != successor }
+  }
+
+  join_reads_back(successors, '|')
+}
+
+proof fn join_reads_back(items: [[u8]], separator: u8) {
+  require items.size > 0, every item in items { not item.has(separator) }
+  claim items.join([separator]).parts(separator) == items
+
+  if items.size > 1 {
+    join_reads_back(items[..items.size - 1], separator)
+    parts_join(items[..items.size - 1].join([separator]), separator, items[items.size - 1])
+  } else {
+    parts_one(items[0], separator)
+  }
+}
+
+proof fn join_has_no_space(names: [[u8]]) {
+  require every name in names { not name.has(' ') }
+  claim not names.join("|").has(' ')
+}
+
 // `source` is the question that fills this column in the submission's version, if any does.
 // `answer` is none if the submission has no element for it.
 pub fn cell_for(source: Placement?, answer: Str?) -> Cell {
   // A question is unasked exactly when the version lacks it, whatever the submission has.
   claim (result.status == :unasked) == (source is none)
+
+  claim if source is some(placement) { result.records(placement, answer) }
 
   // Only a question that the version has can look skipped, and only if it's blank.
   claim (result.status is :unanswered | :not_shown)
@@ -77,18 +157,33 @@ fn codes_in(placement: Placement, answer: Str) -> List<Str> {
 
 // Two choices that were merged into one are written once.
 fn choices_cell(placement: Placement, codes: [Str]) -> Cell {
+  proved require every code in codes { not code.bytes.has(' ') }
+  claim result.has_status_of(placement, codes)
+  claim result.status == :invalid or lists_exactly(result.value, placement, codes)
+
   var status = Status.answered, values = List<Text>()
-  for code in codes {
+  for at, code in codes {
+    invariant status is :answered | :split and Cell { status }.has_status_of(placement, codes[..at])
+    invariant every done in codes[..at] {
+      any value in values { value == written_as(placement, done) }
+    }
+
+    invariant every value in values {
+      not value.bytes.has(' ') and any done in codes[..at] { value == written_as(placement, done) }
+    }
+
     meaning = meaning_of(placement, code) else return Cell { status: :invalid }
+    proof join_has_no_space(meaning)
     if meaning.size > 1 { status = :split }
     values.push_unique(meaning.join("|"))
   }
 
+  proof if values.size > 0 { join_reads_back(values, ' ') }
   Cell { status, value: values.join(" ") }
 }
 
 // The choices of an outside list aren't known, so those that staff haven't mapped stay as they are.
-fn meaning_of(placement: Placement, code: Str) -> Meaning? {
+fn meaning_of(placement: Placement, code: Str) -> List<Text>? {
   if placement.meanings.get(code) is some(meaning) { return meaning }
   if placement.question.has_outside_choices { [Text(code)] } else { none }
 }

@@ -14,7 +14,7 @@ pub data Column { table: Table, name: Text }
 
 // The names that a choice has in the tables. With more than one, the choice was split, and an
 // answer could be any of them.
-pub type Meaning = List<Text> where it.size > 0
+pub type Meaning = List<Text> where it.size > 0 and it.all(name => is_name(name))
 
 // A question of one version, and the column that it fills.
 pub data Placement {
@@ -43,7 +43,11 @@ pub const room_count_column = "rooms_listed"
 // In the tables, spaces and bars separate choices. Slashes and brackets are in rooms' positions.
 pub const not_in_names = ascii_set(" \t\r\n|/[]")
 
-pub fn is_name(text: Str) -> Bool { text != "" and text.find_in(not_in_names) is none }
+pub fn is_name(text: Str) -> Bool {
+  claim if result { not text.bytes.has(' ') and not text.bytes.has('|') }
+
+  text != "" and text.find_in(not_in_names) is none
+}
 
 pub fn is_column_name(name: Str) -> Bool {
   is_name(name)
