@@ -32,7 +32,23 @@ pub fn Row.is_confirmed_whole(self) -> Bool { @review.lower_ascii() == not_split
 
 pub fn Row.needs_review(self) -> Bool { @review != "" and not @is_confirmed_whole() }
 
-pub fn Row.successors(self) -> List<Text> { @becomes.split('|').map(name => Text(name.trim())) }
+pub fn Row.successors(self) -> List<Text> {
+  claim @lists(result)
+
+  @becomes.split('|').map(name => Text(name.trim()))
+}
+
+// Whether these are the names under becomes, in their order.
+pub spec fn Row.lists(self, names: [Text]) -> Bool {
+  opaque
+  parts = @becomes.bytes.parts('|')
+  names.size == parts.size and every at, part in parts { names[at] == part.trim() }
+}
+
+// The choice is blank for the question's own row.
+pub spec fn Row.is_for(self, version: Text, question: Text, choice: Text) -> Bool {
+  @version == version and @question == question and @choice == choice
+}
 
 // Spreadsheets save with commas or semicolons, and staff may add columns or move them.
 pub fn read_mapping(text: Str) -> List<Row> {

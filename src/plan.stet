@@ -78,15 +78,121 @@ pub fn Plan.column_names(self, table: Table) -> List<Text> {
   @columns().filter(column => column.table == table).map(column => column.name)
 }
 
+// Whether it's one of these forms' questions, goes where its row says, and has the names that its
+// choices' rows give.
+spec fn Placement.is_mapped_by(self, forms: [Form], rows: [Row]) -> Bool {
+  opaque
+  (any form in forms { form.version == @version and form.questions.has(@question) })
+    and (any row in rows {
+      row.is_for(@version, @question.path, "") and goes_to(row, @question, @subject, @column)
+    })
+    and @is_named_by(rows)
+    and every choice in @question.choices { choice.code == "" or @meanings.has(choice.code) }
+}
+
+spec fn goes_to(row: Row, question: Question, subject: Subject, column: Text) -> Bool {
+  row.column == column and match subject {
+    :house => row.table_name == "houses" and question.repeat is none
+    :each_row(repeat) => row.table_name == "rooms" and question.repeat == repeat
+    :named_room(name) => row.table_name == "rooms" and question.repeat is none and row.room == name
+  }
+}
+
+spec fn Placement.is_named_by(self, rows: [Row]) -> Bool {
+  (every code, names in @meanings {
+    code != "" and any row in rows {
+      row.is_for(@version, @question.path, code) and row.lists(names)
+    }
+  })
+    and every row in rows {
+      if row.choice != "" and row.is_for(@version, @question.path, row.choice) {
+        @meanings.has(row.choice)
+      }
+    }
+}
+
+spec fn is_omitted(version: Text, question: Text, rows: [Row]) -> Bool {
+  any row in rows {
+    row.is_for(version, question, "") and row.table_name == "omit"
+  }
+}
+
+spec fn is_placed(version: Text, question: Question, placements: [Placement]) -> Bool {
+  any placement in placements {
+    placement.version == version and placement.question == question
+  }
+}
+
+// Nobody has to review the choices of a question that is omitted.
+spec fn is_reviewed(row: Row, rows: [Row]) -> Bool {
+  row.review == ""
+    or row.review.bytes.lower_ascii() == "not split"
+    or (row.choice != "" and is_omitted(row.version, row.question, rows))
+}
+
 // Every question and choice has to have a row. One that was left out by accident would look as if
 // its version had never asked it.
 pub fn make_plan(forms: [Form], rows: [Row]) -> Plan {
+  // The plan says what the rows say, and they can't contradict each other.
+  claim if succeeds {
+    every placement in result.placements { placement.is_mapped_by(forms, rows) }
+  }
+
+  claim if succeeds {
+    rows.all_distinct(row => (row.version, row.question, row.choice))
+  }
+
+  // Only staff can leave a question out, and no two questions compete for a cell.
+  claim if succeeds {
+    every form in forms {
+      every question in form.questions {
+        is_placed(form.version, question, result.placements)
+          or is_omitted(form.version, question.path, rows)
+      }
+    }
+  }
+
+  claim if succeeds {
+    result.placements.all_distinct(each => (each.version, each.subject, each.column))
+  }
+
+  // No guess is used until staff have checked it.
+  claim if succeeds {
+    every row in rows { is_reviewed(row, rows) }
+  }
+
   var mistakes = List<Text>()
   index = index_rows(forms, rows, edit mistakes)
 
   var placements = List<Placement>()
-  for form in forms {
-    for question in form.questions {
+  spec is_indexed = mistakes.is_empty()
+  for form_at, form in forms {
+    invariant is_indexed or mistakes.size > 0
+    invariant placements.all_distinct(each => (each.version, each.subject, each.column))
+    invariant mistakes.size > 0
+      or every placement in placements { placement.is_mapped_by(forms, rows) }
+    invariant mistakes.size > 0 or every done in forms[..form_at] {
+      every question in done.questions {
+        is_placed(done.version, question, placements)
+          or is_omitted(done.version, question.path, rows)
+      }
+    }
+
+    for at, question in form.questions {
+      invariant is_indexed or mistakes.size > 0
+      invariant placements.all_distinct(each => (each.version, each.subject, each.column))
+      invariant mistakes.size > 0
+        or every placement in placements { placement.is_mapped_by(forms, rows) }
+      invariant mistakes.size > 0 or every done in forms[..form_at] {
+        every each in done.questions {
+          is_placed(done.version, each, placements) or is_omitted(done.version, each.path, rows)
+        }
+      }
+
+      invariant mistakes.size > 0 or every each in form.questions[..at] {
+        is_placed(form.version, each, placements) or is_omitted(form.version, each.path, rows)
+      }
+
       row = index.get((form.version, question.path, "")) else {
         mistakes.push("{form.version} {question.path} has no row, so run draft again")
         continue
@@ -141,9 +247,26 @@ fn check_splits(plan: Plan, index: RowIndex) {
 // Rows by their version, question and choice.
 type RowIndex = Map<(Text, Text, Text), Row>
 
+spec fn has_only(index: RowIndex, rows: [Row]) -> Bool {
+  every key, row in index { rows.has(row) and row.is_for(key.0, key.1, key.2) }
+}
+
 fn index_rows(forms: [Form], rows: [Row], edit mistakes: List<Text>) -> RowIndex {
+  claim has_only(result, rows)
+  claim mistakes.size > 0
+    or ((every row in rows { is_reviewed(row, rows) })
+      and rows.all_distinct(row => (row.version, row.question, row.choice)))
+
   var index = RowIndex()
-  for row in rows {
+  for at, row in rows {
+    invariant has_only(index, rows)
+    invariant mistakes.size > 0 or every done in rows[..at] {
+      index.get((done.version, done.question, done.choice)) == done
+    }
+
+    invariant mistakes.size > 0
+      or rows[..at].all_distinct(done => (done.version, done.question, done.choice))
+
     key = (row.version, row.question, row.choice)
     if index.get(key) is some(first) {
       mistakes.push(at_row(row, "it repeats row {first.number}"))
@@ -154,8 +277,11 @@ fn index_rows(forms: [Form], rows: [Row], edit mistakes: List<Text>) -> RowIndex
     index[key] = row
   }
 
-  // Nobody has to review the choices of a question that is omitted.
+  spec has_all_rows = mistakes.is_empty()
   for _, row in index {
+    invariant mistakes.size > 0
+      or (has_all_rows and every key, done in index { _rest.has(key) or is_reviewed(done, rows) })
+
     is_unused = row.is_choice() and index.get((row.version, row.question, ""))?.table_name == omit
     if row.needs_review() and not is_unused {
       mistakes.push(at_row(row, "check it, and then clear its review cell: {row.review}"))
@@ -178,6 +304,18 @@ fn check_exists(row: Row, forms: [Form]) {
 }
 
 fn place(question: Question, row: Row, earlier: [Placement]) -> Placement {
+  claim if succeeds {
+    result.version == row.version
+      and identical(result.question, question)
+      and result.meanings.size == 0
+      and goes_to(row, question, result.subject, result.column)
+      and every other in earlier {
+        other.version != row.version
+          or other.subject != result.subject
+          or other.column != result.column
+      }
+  }
+
   if row.becomes != "" {
     fail Mistake { reason: "only a choice's row can have becomes" }
   }
@@ -225,7 +363,26 @@ fn add_meanings(
   rows: [Row],
   edit mistakes: List<Text>,
 ) {
-  for choice in placement.question.choices {
+  proved require has_only(index, rows) and placement.meanings.size == 0
+  claim identical(placement, Placement {
+    ..old placement,
+    meanings: placement.meanings,
+    notes: placement.notes,
+  })
+
+  claim mistakes.size >= old mistakes.size
+  claim mistakes.size > 0 or placement.is_named_by(rows)
+  claim mistakes.size > 0 or every choice in placement.question.choices {
+    choice.code == "" or placement.meanings.has(choice.code)
+  }
+
+  for at, choice in placement.question.choices {
+    invariant mistakes.size > 0 or every done in placement.question.choices[..at] {
+      any row in rows {
+        row.is_for(placement.version, placement.question.path, done.code)
+      }
+    }
+
     if not index.has((placement.version, placement.question.path, choice.code)) {
       mistakes.push(
         "{placement.version} {placement.question.path} has no row for {choice.code}, so run draft again"
@@ -233,7 +390,11 @@ fn add_meanings(
     }
   }
 
-  for row in rows {
+  spec has_all_choices = mistakes.is_empty()
+  for at, row in rows {
+    invariant mistakes.size > 0 or has_all_choices
+    invariant mistakes.size > 0 or placement.is_named_by(rows[..at])
+
     if row.question != placement.question.path or row.version != placement.version { continue }
     if not row.is_choice() { continue }
     placement.meanings[row.choice] = meaning_of(row) catch e {
@@ -246,6 +407,8 @@ fn add_meanings(
 }
 
 fn meaning_of(row: Row) -> Meaning {
+  claim if succeeds { row.lists(result) }
+
   if row.table_name != "" or row.column != "" or row.room != "" {
     fail Mistake {
       reason: "a choice goes where its question does, so clear table, column and room",
