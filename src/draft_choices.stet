@@ -145,6 +145,9 @@ fn labeled_name(choice: Choice, wording: Wording) -> Text {
 }
 
 pub fn base_name(choice: Choice) -> Text {
+  claim never panics
+  claim terminates
+
   if choice.wordings is [wording] { labeled_name(choice, wording) } else { code_name(choice) }
 }
 
@@ -212,6 +215,9 @@ fn with_catch_all(offer: Offer, offers: [Offer], saved_names: Set<Text>) -> List
 const catch_all_words: List<Text> = ["other", "others", "अन्य"]
 
 pub fn is_catch_all(choice: Choice) -> Bool {
+  claim never panics
+  claim terminates
+
   (choice.labels() + [choice.code]).any(text => {
     words_of(text).first() is some(word) and catch_all_words.has(word)
   })

@@ -1,7 +1,7 @@
 // Checks the mapping against the forms, and works out where each question's answers go.
 import ./form { Choice, Form, Question, is_below }
 import ./mapping { Row, not_split }
-import ./repeated_splits { unlisted_successors }
+import ./repeated_splits { stops_short, unlisted_successors }
 import ./splits { overlooked_splits }
 
 pub type Table = houses | rooms
@@ -57,6 +57,14 @@ pub fn is_column_name(name: Str) -> Bool {
     and name != room_count_column
 }
 
+pub spec fn Placement.table(self) -> Table {
+  if @subject is :house { :houses } else { :rooms }
+}
+
+pub spec fn Placement.is_in(self, table: Table, column: Text) -> Bool {
+  @table() == table and @column == column
+}
+
 pub fn Placement.target(self) -> Column {
   Column { table: if @subject is :house { :houses } else { :rooms }, name: @column }
 }
@@ -67,6 +75,8 @@ pub fn Placement.names_of(self, choice: Choice) -> [Text] { @meanings.get(choice
 pub fn Placement.names(self) -> Set<Text> { Set.of(@meanings.values().flat_map(names => names)) }
 
 pub fn Plan.placements_in(self, column: Column) -> List<Placement> {
+  claim identical(result, @placements.filter(each => each.is_in(column.table, column.name)))
+
   @placements.filter(placement => placement.target() == column)
 }
 
@@ -130,6 +140,21 @@ spec fn is_reviewed(row: Row, rows: [Row]) -> Bool {
     or (row.choice != "" and is_omitted(row.version, row.question, rows))
 }
 
+spec fn is_split_fully(own: Placement, placements: [Placement], rows: [Row]) -> Bool {
+  every code, names in own.meanings {
+    is_confirmed_whole(own.version, own.question.path, code, rows) or every other in placements {
+      not other.is_in(own.table(), own.column) or not stops_short(own, names, other)
+    }
+  }
+}
+
+spec fn is_confirmed_whole(version: Text, question: Text, code: Text, rows: [Row]) -> Bool {
+  opaque
+  any row in rows {
+    row.is_for(version, question, code) and row.review.bytes.lower_ascii() == "not split"
+  }
+}
+
 // Every question and choice has to have a row. One that was left out by accident would look as if
 // its version had never asked it.
 pub fn make_plan(forms: [Form], rows: [Row]) -> Plan {
@@ -154,6 +179,11 @@ pub fn make_plan(forms: [Form], rows: [Row]) -> Plan {
 
   claim if succeeds {
     result.placements.all_distinct(each => (each.version, each.subject, each.column))
+  }
+
+  // No choice stops at a successor that was split again, unless staff confirmed it.
+  claim if succeeds {
+    every own in result.placements { is_split_fully(own, result.placements, rows) }
   }
 
   // No guess is used until staff have checked it.
@@ -212,36 +242,72 @@ pub fn make_plan(forms: [Form], rows: [Row]) -> Plan {
   if not mistakes.is_empty() { fail Mistakes { messages: mistakes } }
 
   plan = Plan { forms: copy forms, placements }
-  check_splits(plan, index)
+  check_splits(plan, index, proof_only(rows))
   plan
 }
 
-fn check_splits(plan: Plan, index: RowIndex) {
+fn check_splits(plan: Plan, index: RowIndex, rows: ProofOnly<List<Row>>) {
+  proved require has_only(index, rows)
+  claim if succeeds {
+    every own in plan.placements { is_split_fully(own, plan.placements, rows) }
+  }
+
   var mistakes = List<Text>()
-  for column in plan.columns() {
-    placements = plan.placements_in(column)
-    for placement in placements {
-      for split in overlooked_splits(placement, placements) {
-        row = index[(placement.version, placement.question.path, split.code)]
-        if row.is_confirmed_whole() { continue }
-        advice = "add that to becomes, or write \"{not_split}\" under review"
-        mistakes.push(
-          at_row(row, "{row.choice} may include {split.name} of {split.version}, so {advice}")
-        )
+  columns = plan.columns()
+  for at, column in columns {
+    invariant mistakes.size > 0 or every own in plan.placements {
+      if (any done in columns[..at] { own.is_in(done.table, done.name) }) {
+        is_split_fully(own, plan.placements, rows)
       }
     }
 
-    for unlisted in unlisted_successors(placements) {
-      row = index[(unlisted.version, unlisted.question, unlisted.code)]
-      if row.is_confirmed_whole() { continue }
-      reason = "{row.choice} becomes {unlisted.name}, which another version splits"
-      advice =
-        "add {unlisted.successors.join("|")} to becomes, or write \"{not_split}\" under review"
-      mistakes.push(at_row(row, "{reason}, so {advice}"))
-    }
+    placements = plan.placements_in(column)
+    mistakes.append(overlooked_mistakes(placements, index))
+    mistakes.append(unlisted_mistakes(placements, index, rows))
   }
 
   if not mistakes.is_empty() { fail Mistakes { messages: mistakes } }
+}
+
+fn overlooked_mistakes(placements: [Placement], index: RowIndex) -> List<Text> {
+  var mistakes = List<Text>()
+  for placement in placements {
+    for split in overlooked_splits(placement, placements) {
+      row = index[(placement.version, placement.question.path, split.code)]
+      if row.is_confirmed_whole() { continue }
+      advice = "add that to becomes, or write \"{not_split}\" under review"
+      mistakes.push(
+        at_row(row, "{row.choice} may include {split.name} of {split.version}, so {advice}")
+      )
+    }
+  }
+
+  mistakes
+}
+
+fn unlisted_mistakes(
+  placements: [Placement],
+  index: RowIndex,
+  rows: ProofOnly<List<Row>>,
+) -> List<Text> {
+  proved require has_only(index, rows)
+  claim result.size > 0 or every own in placements { is_split_fully(own, placements, rows) }
+
+  var mistakes = List<Text>()
+  found = unlisted_successors(placements)
+  for at, unlisted in found {
+    invariant mistakes.size > 0 or every done in found[..at] {
+      is_confirmed_whole(done.version, done.question, done.code, rows)
+    }
+
+    row = index[(unlisted.version, unlisted.question, unlisted.code)]
+    if row.is_confirmed_whole() { continue }
+    reason = "{row.choice} becomes {unlisted.name}, which another version splits"
+    advice = "add {unlisted.successors.join("|")} to becomes, or write \"{not_split}\" under review"
+    mistakes.push(at_row(row, "{reason}, so {advice}"))
+  }
+
+  mistakes
 }
 
 // Rows by their version, question and choice.
