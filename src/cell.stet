@@ -32,12 +32,10 @@ pub spec fn Cell.records(self, placement: Placement, answer: Str?) -> Bool {
 
 spec fn Cell.has_status_of(self, placement: Placement, codes: [[u8]]) -> Bool {
   is_offered = every code in codes {
-    placement.question.has_outside_choices or placement.meanings.has(code)
+    placement.question.has_outside_choices or names_for(placement, code) is not none
   }
 
-  is_split = any code in codes {
-    placement.meanings.get(code) is some(names) and names.size > 1
-  }
+  is_split = any code in codes { names_for(placement, code) is some(names) and names.size > 1 }
 
   if not is_offered {
     @status == :invalid and @value == ""
@@ -50,7 +48,11 @@ spec fn Cell.has_status_of(self, placement: Placement, codes: [[u8]]) -> Bool {
 
 // A choice is written as all of its names, or as its code if it has no row in the mapping.
 spec fn written_as(placement: Placement, code: [u8]) -> [u8] {
-  if placement.meanings.get(code) is some(names) { names.join("|") } else { code }
+  if names_for(placement, code) is some(names) { names.join("|") } else { code }
+}
+
+spec fn names_for(placement: Placement, code: [u8]) -> Meaning? {
+  if is_utf8(code) and code.size <= Size.max_items() { placement.meanings.get(code) } else { none }
 }
 
 // The value's words are these choices, and no others.

@@ -2,7 +2,7 @@
 import ./cell { Cell, cell_for }
 import ./form { Form, is_below }
 import ./plan { Placement, Plan, Subject }
-import ./submission { Answers, Submission }
+import ./submission { Answers, RepeatRow, Submission }
 
 // A house owns its rooms, so a room has no link of its own that could go wrong.
 pub data House {
@@ -10,9 +10,101 @@ pub data House {
   rooms: List<Room>,
   could_list_rooms: Bool,  // whether its version asked about rooms at all
   warnings: List<Text>,
+  source: ProofOnly<Submission>,
 }
 
 pub data Room { position: Text, cells: List<Cell> }
+
+// Whether the house and its rooms are what the plan makes of their submission, for this version.
+pub spec fn House.follows(self, plan: Plan, version: Text) -> Bool {
+  opaque
+  rows = @source.rows.filter(row => has_subject(plan, version, :each_row(row.repeat)))
+  named_count = @rooms.size - rows.size
+  named_count >= 0
+    and are_cells_of(@cells, plan, version, :house, @source.answers)
+    and are_named_rooms(@rooms[..named_count], plan, version, @source.answers)
+    and are_repeated_rooms(@rooms[named_count..], plan, version, rows)
+    and @could_list_rooms
+      == any each in plan.placements { each.version == version and each.subject != :house }
+}
+
+spec fn has_subject(plan: Plan, version: Text, subject: Subject) -> Bool {
+  any each in plan.placements { each.version == version and each.subject == subject }
+}
+
+// A room that's asked about by name is there once if any of its questions has an answer.
+spec fn are_named_rooms(rooms: [Room], plan: Plan, version: Text, answers: Answers) -> Bool {
+  rooms.all_distinct(room => room.position)
+    and (every room in rooms {
+      are_cells_of(room.cells, plan, version, :named_room(room.position), answers)
+    })
+    and every name: Text {
+      (any room in rooms { room.position == name })
+        == has_answer(plan, version, :named_room(name), answers)
+    }
+}
+
+spec fn has_answer(plan: Plan, version: Text, subject: Subject, answers: Answers) -> Bool {
+  any each in plan.placements {
+    each.version == version
+      and each.subject == subject
+      and (answers.get(each.question.path) else "") != ""
+  }
+}
+
+spec fn are_repeated_rooms(rooms: [Room], plan: Plan, version: Text, rows: [RepeatRow]) -> Bool {
+  rooms.size == rows.size and every at, row in rows {
+    rooms[at].position == row.position
+      and are_cells_of(rooms[at].cells, plan, version, :each_row(row.repeat), row.answers)
+  }
+}
+
+pub spec fn columns_for(plan: Plan, subject: Subject) -> [Text] {
+  if subject is :house { plan.house_columns } else { plan.room_columns }
+}
+
+pub spec fn are_cells_of(
+  cells: [Cell],
+  plan: Plan,
+  version: Text,
+  subject: Subject,
+  answers: Answers,
+) -> Bool {
+  columns = columns_for(plan, subject)
+  cells.size == columns.size and every at, column in columns {
+    is_cell_of(cells[at], plan, version, subject, column, answers)
+  }
+}
+
+// A cell is unasked exactly when its version has no question for it. Otherwise, it has the answer
+// to that question.
+pub spec fn is_cell_of(
+  cell: Cell,
+  plan: Plan,
+  version: Text,
+  subject: Subject,
+  column: Text,
+  answers: Answers,
+) -> Bool {
+  opaque
+  is_asked = any each in plan.placements { each.fills(version, subject, column) }
+  if not is_asked { return cell.status == :unasked and cell.value == "" }
+  cell.status != :unasked and every each in plan.placements {
+    if each.fills(version, subject, column) { cell.records(each, answers.get(each.question.path)) }
+  }
+}
+
+spec fn are_sources(sources: [Placement?], plan: Plan, version: Text, subject: Subject) -> Bool {
+  opaque
+  columns = columns_for(plan, subject)
+  sources.size == columns.size and every at, column in columns {
+    match sources[at] {
+      some(source) => source.fills(version, subject, column)
+        and any each in plan.placements { identical(each, source) }
+      none => every each in plan.placements { not each.fills(version, subject, column) }
+    }
+  }
+}
 
 // For each column of a table, the question that fills it, if there is one.
 type Sources = List<Placement?>
@@ -23,48 +115,81 @@ pub type Layout {
   questions: Set<Text>,
   selects: Map<Text, Placement?>,  // the questions with choices that aren't omitted, by path
   house: Sources,
-  named_rooms: Map<Text, Sources> = Map(),
-  room_repeats: Map<Text, Sources> = Map(),
+  named_rooms: Map<Text, Sources>,
+  room_repeats: Map<Text, Sources>,
+  pub readonly plan: ProofOnly<Plan>,
+  pub readonly version: ProofOnly<Text>,
 }
+  claim are_sources(@house, @plan, @version, :house)
+  claim every name, sources in @named_rooms {
+    are_sources(sources, @plan, @version, :named_room(name))
+  }
+  claim every repeat, sources in @room_repeats {
+    are_sources(sources, @plan, @version, :each_row(repeat))
+  }
+  claim every name: Text {
+    @named_rooms.has(name) == has_subject(@plan, @version, :named_room(name))
+  }
+  claim every repeat: Text {
+    @room_repeats.has(repeat) == has_subject(@plan, @version, :each_row(repeat))
+  }
 
 pub fn Layout.new(plan: Plan, form: Form) -> Layout {
+  claim identical(result.plan, plan)
+    and result.version == form.version
+    and result.repeats == form.repeats
+
   placements = plan.placements.filter(placement => placement.version == form.version)
+  var named_rooms = Map<Text, Sources>(), room_repeats = Map<Text, Sources>()
+  subjects = Set.of(placements.map(placement => placement.subject))
+  prove every subject: Subject {
+    subjects.has(subject) == has_subject(plan, form.version, subject)
+  }
+
+  for subject in subjects {
+    invariant every name, sources in named_rooms {
+      are_sources(sources, plan, form.version, :named_room(name))
+    }
+
+    invariant every repeat, sources in room_repeats {
+      are_sources(sources, plan, form.version, :each_row(repeat))
+    }
+
+    invariant every name: Text {
+      named_rooms.has(name)
+        == (subjects.has(:named_room(name)) and not _rest.has(:named_room(name)))
+    }
+
+    invariant every repeat: Text {
+      room_repeats.has(repeat)
+        == (subjects.has(:each_row(repeat)) and not _rest.has(:each_row(repeat)))
+    }
+
+    match subject {
+      :house => {}
+      :named_room(name) => named_rooms[name] = sources_for(plan, form.version, subject)
+      :each_row(repeat) => room_repeats[repeat] = sources_for(plan, form.version, subject)
+    }
+  }
+
   selects = placements.filter(placement => placement.question.kind.has_choices)
-  var layout = Layout {
+  Layout {
     repeats: form.repeats,
     questions: Set.of(form.questions.map(question => question.path)),
     selects: Map.of(selects, select => (select.question.path, some(select))),
-    house: sources_for(placements, form.version, :house, plan.column_names(:houses)),
+    house: sources_for(plan, form.version, :house),
+    named_rooms,
+    room_repeats,
+    plan: proof_only(plan),
+    version: proof_only(form.version),
   }
-
-  room_columns = plan.column_names(:rooms)
-  for subject in Set.of(placements.map(placement => placement.subject)) {
-    sources = sources_for(placements, form.version, subject, room_columns)
-    match subject {
-      :house => {}
-      :named_room(name) => layout.named_rooms[name] = sources
-      :each_row(repeat) => layout.room_repeats[repeat] = sources
-    }
-  }
-
-  layout
 }
 
-fn sources_for(
-  placements: [Placement],
-  version: Str,
-  subject: Subject,
-  columns: [Text],
-) -> Sources {
-  // A column has no source exactly when no question of this version is mapped to it.
-  claim result.size == columns.size
-  claim every at, column in columns {
-    (result[at] is none) == every placement in placements {
-      placement.version != version or placement.subject != subject or placement.column != column
-    }
-  }
+fn sources_for(plan: Plan, version: Str, subject: Subject) -> Sources {
+  claim are_sources(result, plan, version, subject)
 
-  columns.map(column => source_for(placements, version, subject, column))
+  columns = plan.column_names(if subject is :house { :houses } else { :rooms })
+  columns.map(column => source_for(plan.placements, version, subject, column))
 }
 
 fn source_for(placements: [Placement], version: Str, subject: Subject, column: Str) -> Placement? {
@@ -74,6 +199,8 @@ fn source_for(placements: [Placement], version: Str, subject: Subject, column: S
 }
 
 pub fn Layout.house_of(self, submission: Submission) -> House {
+  claim result.follows(@plan, @version) and identical(result.source, submission)
+
   // A house's cell is unasked exactly when its version has no question for that column.
   claim result.cells.size == @house.size
   claim every at, source in @house { (result.cells[at].status == :unasked) == (source is none) }
@@ -87,38 +214,99 @@ pub fn Layout.house_of(self, submission: Submission) -> House {
     warnings.append(@warnings(row.answers, " in {row.position}"))
   }
 
+  prove every each in @plan.placements {
+    if each.version == @version {
+      match each.subject {
+        :house => true
+        :named_room(name) => @named_rooms.has(name)
+        :each_row(repeat) => @room_repeats.has(repeat)
+      }
+    }
+  }
+
   House {
-    cells: cells_for(@house, submission.answers),
+    cells: @cells_for(@house, submission.answers),
     rooms: @rooms_by_name(submission) + @repeated_rooms(submission),
     could_list_rooms: not @named_rooms.is_empty() or not @room_repeats.is_empty(),
     warnings,
+    source: proof_only(submission),
   }
 }
 
 // A form with space for three rooms doesn't mean that the house has three, so one that was left
 // wholly blank isn't a room.
 fn Layout.rooms_by_name(self, submission: Submission) -> List<Room> {
-  @named_rooms
-    .map((name, sources) => Room { position: name, cells: cells_for(sources, submission.answers) })
-    .filter(room => room.cells.any(cell => cell.status is :answered | :split | :invalid))
-}
-
-// A row that the surveyor added is a room even if it's blank.
-fn Layout.repeated_rooms(self, submission: Submission) -> List<Room> {
-  claim result.size == submission.rows.count(row => @room_repeats.has(row.repeat))
+  claim are_named_rooms(result, @plan, @version, submission.answers)
 
   var rooms = List<Room>()
-  for row in submission.rows {
-    sources = @room_repeats.get(row.repeat) else continue
-    rooms.push(Room { position: row.position, cells: cells_for(sources, row.answers) })
+  for name, sources in @named_rooms {
+    invariant rooms.all_distinct(room => room.position)
+    invariant every room in rooms {
+      are_cells_of(room.cells, @plan, @version, :named_room(room.position), submission.answers)
+    }
+
+    invariant every done: Text {
+      (any room in rooms { room.position == done })
+        == (not _rest.has(done)
+          and has_answer(@plan, @version, :named_room(done), submission.answers))
+    }
+
+    cells = @cells_for(sources, submission.answers)
+    proof answers_show(cells, @plan, @version, :named_room(name), submission.answers)
+    if cells.any(cell => cell.status is :answered | :split | :invalid) {
+      rooms.push(Room { position: name, cells })
+    }
   }
 
   rooms
 }
 
-fn cells_for(sources: [Placement?], answers: Answers) -> List<Cell> {
+proof fn answers_show(
+  cells: [Cell],
+  plan: Plan,
+  version: Text,
+  subject: Subject,
+  answers: Answers,
+) {
+  require are_cells_of(cells, plan, version, subject, answers)
+  claim (any cell in cells { cell.status is :answered | :split | :invalid })
+    == has_answer(plan, version, subject, answers)
+}
+
+// A row that the surveyor added is a room even if it's blank.
+fn Layout.repeated_rooms(self, submission: Submission) -> List<Room> {
+  claim result.size == submission.rows.count(row => @room_repeats.has(row.repeat))
+  claim are_repeated_rooms(
+    result,
+    @plan,
+    @version,
+    submission.rows.filter(row => has_subject(@plan, @version, :each_row(row.repeat))),
+  )
+
+  var rooms = List<Room>()
+  for at, row in submission.rows {
+    invariant are_repeated_rooms(
+      rooms,
+      @plan,
+      @version,
+      submission.rows[..at].filter(done => has_subject(@plan, @version, :each_row(done.repeat))),
+    )
+
+    sources = @room_repeats.get(row.repeat) else continue
+    rooms.push(Room { position: row.position, cells: @cells_for(sources, row.answers) })
+  }
+
+  rooms
+}
+
+fn Layout.cells_for(self, sources: [Placement?], answers: Answers) -> List<Cell> {
   claim result.size == sources.size
   claim every at, source in sources { (result[at].status == :unasked) == (source is none) }
+  claim every subject: Subject {
+    if are_sources(sources, @plan, @version, subject) {
+      are_cells_of(result, @plan, @version, subject, answers)
+    }
+  }
 
   sources.map(source => cell_for(source, answer_to(source, answers)))
 }

@@ -26,7 +26,27 @@ pub data Placement {
   notes: List<Text> = [],
 }
 
-pub data Plan { forms: List<Form>, placements: List<Placement> }
+// Only make_plan creates one, from a mapping that passed its checks.
+pub type Plan {
+  pub readonly forms: List<Form>,
+  pub readonly placements: List<Placement>,
+  pub readonly house_columns: List<Text>,
+  pub readonly room_columns: List<Text>,
+}
+  // No two questions compete for a cell.
+  claim @placements.all_distinct(each => (each.version, each.subject, each.column))
+
+  // Each table has one column for each name that the mapping gives it, and no others.
+  claim are_columns_of(@house_columns, :houses, @placements)
+  claim are_columns_of(@room_columns, :rooms, @placements)
+
+spec fn are_columns_of(names: [Text], table: Table, placements: [Placement]) -> Bool {
+  names.all_distinct(name => name)
+    and (every name in names {
+      any each in placements { each.is_in(table, name) }
+    })
+    and every each in placements { each.table() != table or names.has(each.column) }
+}
 
 pub data Mistakes { messages: List<Text> }
 
@@ -65,6 +85,10 @@ pub spec fn Placement.is_in(self, table: Table, column: Text) -> Bool {
   @table() == table and @column == column
 }
 
+pub spec fn Placement.fills(self, version: Text, subject: Subject, column: Text) -> Bool {
+  @version == version and @subject == subject and @column == column
+}
+
 pub fn Placement.target(self) -> Column {
   Column { table: if @subject is :house { :houses } else { :rooms }, name: @column }
 }
@@ -84,8 +108,14 @@ pub fn Plan.columns(self) -> List<Column> {
   Set.of(@placements.map(placement => placement.target())).keys()
 }
 
-pub fn Plan.column_names(self, table: Table) -> List<Text> {
-  @columns().filter(column => column.table == table).map(column => column.name)
+pub fn Plan.column_names(self, table: Table) -> [Text] {
+  if table == :houses { @house_columns } else { @room_columns }
+}
+
+fn columns_of(table: Table, placements: [Placement]) -> List<Text> {
+  claim are_columns_of(result, table, placements)
+
+  Set.of(placements.filter(each => each.target().table == table).map(each => each.column)).keys()
 }
 
 // Whether it's one of these forms' questions, goes where its row says, and has the names that its
@@ -167,7 +197,7 @@ pub fn make_plan(forms: [Form], rows: [Row]) -> Plan {
     rows.all_distinct(row => (row.version, row.question, row.choice))
   }
 
-  // Only staff can leave a question out, and no two questions compete for a cell.
+  // Only staff can leave a question out.
   claim if succeeds {
     every form in forms {
       every question in form.questions {
@@ -177,9 +207,7 @@ pub fn make_plan(forms: [Form], rows: [Row]) -> Plan {
     }
   }
 
-  claim if succeeds {
-    result.placements.all_distinct(each => (each.version, each.subject, each.column))
-  }
+  claim if succeeds { identical(result.forms, forms) }
 
   // No choice stops at a successor that was split again, unless staff confirmed it.
   claim if succeeds {
@@ -241,7 +269,13 @@ pub fn make_plan(forms: [Form], rows: [Row]) -> Plan {
 
   if not mistakes.is_empty() { fail Mistakes { messages: mistakes } }
 
-  plan = Plan { forms: copy forms, placements }
+  plan = Plan {
+    forms: copy forms,
+    house_columns: columns_of(:houses, placements),
+    room_columns: columns_of(:rooms, placements),
+    placements,
+  }
+
   check_splits(plan, index, proof_only(rows))
   plan
 }
