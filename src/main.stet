@@ -126,7 +126,7 @@ fn load_survey(folder: cli.File, plan: Plan) -> Survey {
     }
   }
 
-  claim if succeeds { result.has_distinct_ids() }
+  claim if succeeds { result.has_distinct_ids() and result.follows(plan) }
 
   var intake = Intake(plan)
   entries = xml_files(folder)

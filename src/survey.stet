@@ -33,11 +33,26 @@ pub spec fn Survey.needs_attention(self) -> Bool {
   any problem in @problems { problem.kind.needs_attention }
 }
 
+// Each house was read by the part of the plan that's for its own version.
+pub spec fn Survey.follows(self, plan: Plan) -> Bool {
+  every visit in @visits { visit.house.follows(plan, visit.version) }
+}
+
 pub type Intake {
+  pub readonly plan: ProofOnly<Plan>,
   layouts: Map<Text, Layout>,
   arrivals: List<Arrival> = [],
   problems: List<Problem> = [],
 }
+  claim every form in @plan.forms { @layouts.has(form.version) }
+  claim every version, layout in @layouts {
+    identical(layout.plan, @plan)
+      and layout.version == version
+      and any form in @plan.forms { form.version == version and form.repeats == layout.repeats }
+  }
+  claim every arrival in @arrivals {
+    if arrival.outcome is :usable(house) { house.follows(@plan, arrival.identity.version) }
+  }
   claim every problem in @problems { problem.kind == :unreadable }
   claim every arrival in @arrivals {
     if arrival.outcome is :unusable(kind, _) { kind.needs_attention }
@@ -49,6 +64,14 @@ type Arrival { file: Text, identity: Identity, outcome: Outcome }
 type Outcome = usable(House) | unusable(Reason, Text)
 type Reason = ProblemKind where it.is_left_out
 
+spec fn Visit.is_from(self, arrival: Arrival) -> Bool {
+  @id == arrival.identity.id
+    and @version == arrival.identity.version
+    and @file == arrival.file
+    and arrival.outcome is :usable(house)
+    and identical(@house, house)
+}
+
 spec fn Intake.identities(self) -> [Identity] { @arrivals.map(arrival => arrival.identity) }
 
 pub spec fn Intake.times_added(self, file: Text) -> Int {
@@ -58,8 +81,12 @@ pub spec fn Intake.times_added(self, file: Text) -> Int {
 
 pub fn Intake.new(plan: Plan) -> Intake {
   claim every file: Text { result.times_added(file) == 0 }
+  claim identical(result.plan, plan)
 
-  Intake { layouts: Map.of(plan.forms, form => (form.version, Layout(plan, form))) }
+  Intake {
+    plan: proof_only(plan),
+    layouts: Map.of(plan.forms, form => (form.version, Layout(plan, form))),
+  }
 }
 
 pub fn Intake.add_unreadable(edit self, file: Str, reason: Str) {
@@ -73,6 +100,21 @@ pub fn Intake.add_unreadable(edit self, file: Str, reason: Str) {
 pub fn Intake.add(edit self, file: Str, root: Element) {
   claim every name: Text {
     @times_added(name) == (old self).times_added(name) + Int(name == file)
+  }
+
+  // A submission is known by the id and the version that it names, and has its own answers.
+  claim if identify(root, file) returns named {
+    @arrivals.last() is some(added)
+      and identical(@arrivals, old @arrivals + [added])
+      and added.file == file
+      and added.identity == named
+      and if added.outcome is :usable(house) {
+        any form in @plan.forms {
+          form.version == named.version
+            and read_submission(root, form.repeats) returns read
+            and identical(house.source, read)
+        }
+      }
   }
 
   identity = identify(root, file) catch e { return @add_unreadable(file, e.reason) }
@@ -94,6 +136,8 @@ pub fn Intake.finish(take self) -> Survey {
   // Each file becomes one house or one reason why it's left out, and never both.
   claim every file: Text { result.times_listed(file) == (old self).times_added(file) }
 
+  claim result.follows(old @plan)
+
   // No two houses have one id, so an id in rooms.csv can only mean one of them.
   claim result.has_distinct_ids()
 
@@ -112,6 +156,11 @@ pub fn Intake.finish(take self) -> Survey {
         or any visit in result.visits { visit.id == arrival.identity.id }
     })
 
+  // Each house is one submission's, and has that submission's id, version and file.
+  claim every visit in result.visits {
+    any arrival in old @arrivals { visit.is_from(arrival) }
+  }
+
   spec all = @arrivals
   spec unreadable = @problems
   Intake { arrivals, problems, .. } = take self
@@ -127,7 +176,7 @@ pub fn Intake.finish(take self) -> Survey {
     }
 
     invariant every visit in survey.visits {
-      any done in 0..at { fates[done] == :kept and all[done].identity.id == visit.id }
+      any done in 0..at { fates[done] == :kept and visit.is_from(all[done]) }
     }
 
     invariant survey.has_distinct_ids()
