@@ -148,6 +148,8 @@ fn load_survey(folder: cli.File, plan: Plan) -> Survey {
 
 // The folder is replaced whole, so that rooms.csv is never from another run than houses.csv.
 fn save_results(out: cli.File, plan: Plan, survey: Survey) {
+  proved require survey.follows(plan) and survey.has_distinct_ids()
+
   names = io.list_names(out.path()) catch io.Error { reason: :missing, .. } { List<Text>() }
   if names.first_where(name => not result_files.has(name)) is some(name) {
     fail failure("{out} can't be replaced, since it has {name}, which isn't from a merge")

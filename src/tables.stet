@@ -1,28 +1,69 @@
 // Lays out houses.csv, rooms.csv and problems.csv.
 import csv
 import ./cell { Cell }
+import ./house { Room }
 import ./plan { Plan, link_columns, room_count_column, room_position_column, status_suffix }
 import ./survey { Survey, Visit }
 
 pub fn write_houses<E>(plan: Plan, survey: Survey, add: fn([u8]) fails E) {
-  var sheet = start_sheet(
-    link_columns + headings([Text(room_count_column)] + plan.column_names(:houses)),
-    add,
-  )
-  for visit in survey.visits {
+  proved require survey.follows(plan) and survey.has_distinct_ids()
+
+  // The writer is given the header, and then one row for each house, in order.
+  claim before csv.Writer.write_row(_, row) {
+    done = csv.Writer.write_row.calls.size
+    if done == 0 {
+      is_house_header(row, plan)
+    } else {
+      survey.visits.get(done - 1) is some(visit) and is_house_row(row, visit)
+    }
+  } except [add]
+
+  claim if succeeds { csv.Writer.write_row.calls.size == 1 + survey.visits.size } except [add]
+
+  var sheet = start_sheet(house_header(plan), add)
+  for at, visit in survey.visits {
+    invariant csv.Writer.write_row.calls.size == 1 + at
+
     sheet.write_row(house_row(visit))
     add(sheet.take_text())
   }
 }
 
 pub fn write_rooms<E>(plan: Plan, survey: Survey, add: fn([u8]) fails E) {
-  var sheet =
-    start_sheet(link_columns + [room_position_column] + headings(plan.column_names(:rooms)), add)
-  for visit in survey.visits {
-    for row in room_rows(visit) { sheet.write_row(row) }
+  proved require survey.follows(plan) and survey.has_distinct_ids()
+
+  // The writer is given the header, and then one row for each room of each house, in order.
+  claim before csv.Writer.write_row(_, row) {
+    done = csv.Writer.write_row.calls.size
+    if done == 0 {
+      is_room_header(row, plan)
+    } else {
+      any at, visit in survey.visits {
+        visit.house.rooms.get(done - 1 - rooms_in(survey.visits[..at])) is some(room)
+          and is_room_row(row, visit, room)
+      }
+    }
+  } except [add]
+
+  claim if succeeds {
+    csv.Writer.write_row.calls.size == 1 + rooms_in(survey.visits)
+  } except [add]
+
+  var sheet = start_sheet(room_header(plan), add)
+  for at, visit in survey.visits {
+    invariant csv.Writer.write_row.calls.size == 1 + rooms_in(survey.visits[..at])
+
+    for number, row in room_rows(visit) {
+      invariant csv.Writer.write_row.calls.size == 1 + rooms_in(survey.visits[..at]) + number
+
+      sheet.write_row(row)
+    }
+
     add(sheet.take_text())
   }
 }
+
+spec fn rooms_in(visits: [Visit]) -> Int { visits.sum(visit => visit.house.rooms.size) }
 
 pub fn write_problems<E>(survey: Survey, add: fn([u8]) fails E) {
   var sheet = start_sheet(["source_file", "submission_id", "problem", "detail"], add)
@@ -40,18 +81,93 @@ fn start_sheet<E>(header: [Text], add: fn([u8]) fails E) -> csv.Writer {
   sheet
 }
 
-fn headings(columns: [Text]) -> List<Text> {
-  var names = List<Text>()
-  for name in columns { names.extend([name, "{name}{status_suffix}"]) }
-  names
+spec fn is_house_header(header: [Text], plan: Plan) -> Bool {
+  opaque
+  header.size >= 5
+    and has_link_headings(header)
+    and header[3] == "rooms_listed"
+    and header[4] == "rooms_listed__status"
+    and are_headings_of(header[5..], plan.house_columns)
+}
+
+spec fn is_house_row(row: [Text], visit: Visit) -> Bool {
+  opaque
+  row.size >= 5
+    and is_linked_to(row, visit)
+    and are_texts_of(row[5..], visit.house.cells)
+    and if visit.house.could_list_rooms {
+      row[3] == signed_decimal(visit.house.rooms.size) and row[4] == "answered"
+    } else {
+      row[3] == "" and row[4] == "unasked"
+    }
+}
+
+spec fn is_room_header(header: [Text], plan: Plan) -> Bool {
+  opaque
+  header.size >= 4
+    and has_link_headings(header)
+    and header[3] == "room_position"
+    and are_headings_of(header[4..], plan.room_columns)
+}
+
+spec fn is_room_row(row: [Text], visit: Visit, room: Room) -> Bool {
+  opaque
+  row.size >= 4
+    and is_linked_to(row, visit)
+    and row[3] == room.position
+    and are_texts_of(row[4..], room.cells)
+}
+
+spec fn has_link_headings(header: [Text]) -> Bool {
+  header.size >= 3
+    and header[0] == "submission_id"
+    and header[1] == "form_version"
+    and header[2] == "source_file"
 }
 
 spec fn is_linked_to(row: [Text], visit: Visit) -> Bool {
   row.size >= 3 and row[0] == visit.id and row[1] == visit.version and row[2] == visit.file
 }
 
+spec fn are_headings_of(names: [Text], columns: [Text]) -> Bool {
+  names.size == 2 * columns.size and every at, column in columns {
+    names[2 * at] == column and names[2 * at + 1] == column + "__status"
+  }
+}
+
+spec fn are_texts_of(row: [Text], cells: [Cell]) -> Bool {
+  row.size == 2 * cells.size and every at, cell in cells {
+    row[2 * at] == cell.value and row[2 * at + 1] == cell.status.name
+  }
+}
+
+fn house_header(plan: Plan) -> List<Text> {
+  claim is_house_header(result, plan)
+
+  link_columns + headings([room_count_column]) + headings(plan.house_columns)
+}
+
+fn room_header(plan: Plan) -> List<Text> {
+  claim is_room_header(result, plan)
+
+  link_columns + [room_position_column] + headings(plan.room_columns)
+}
+
+fn headings(columns: [Text]) -> List<Text> {
+  claim are_headings_of(result, columns)
+
+  var names = List<Text>()
+  for at, name in columns {
+    invariant are_headings_of(names, columns[..at])
+
+    names.extend([name, "{name}{status_suffix}"])
+  }
+
+  names
+}
+
 fn house_row(visit: Visit) -> List<Text> {
-  claim is_linked_to(result, visit)
+  claim is_house_row(result, visit)
 
   room_count = if visit.house.could_list_rooms {
     Cell { status: :answered, value: "{visit.house.rooms.size}" }
@@ -65,9 +181,7 @@ fn house_row(visit: Visit) -> List<Text> {
 fn room_rows(visit: Visit) -> List<List<Text>> {
   // Each room has one row, which names its submission as the house's row does, and its place in it.
   claim result.size == visit.house.rooms.size
-  claim every at, room in visit.house.rooms {
-    is_linked_to(result[at], visit) and result[at].get(3) == room.position
-  }
+  claim every at, room in visit.house.rooms { is_room_row(result[at], visit, room) }
 
   visit.house.rooms.map(room => link(visit) + [room.position] + texts(room.cells))
 }
@@ -75,8 +189,12 @@ fn room_rows(visit: Visit) -> List<List<Text>> {
 fn link(visit: Visit) -> List<Text> { [visit.id, visit.version, visit.file] }
 
 fn texts(cells: [Cell]) -> List<Text> {
+  claim are_texts_of(result, cells)
+
   var row = List<Text>()
-  for cell in cells {
+  for at, cell in cells {
+    invariant are_texts_of(row, cells[..at])
+
     row.push(cell.value)
     row.push(cell.status.name)
   }
