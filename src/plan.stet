@@ -36,6 +36,8 @@ pub type Plan {
   // No two questions compete for a cell.
   claim @placements.all_distinct(each => (each.version, each.subject, each.column))
 
+  claim every each in @placements { is_free_heading(each.column) }
+
   // Each table has one column for each name that the mapping gives it, and no others.
   claim are_columns_of(@house_columns, :houses, @placements)
   claim are_columns_of(@room_columns, :rooms, @placements)
@@ -69,7 +71,22 @@ pub fn is_name(text: Str) -> Bool {
   text != "" and text.find_in(not_in_names) is none
 }
 
+pub spec fn is_own_heading(name: [u8]) -> Bool {
+  name == "submission_id"
+    or name == "form_version"
+    or name == "source_file"
+    or name == "room_position"
+    or name == "rooms_listed"
+    or name == "rooms_listed__status"
+}
+
+pub spec fn is_free_heading(name: Text) -> Bool {
+  not is_own_heading(name) and not name.ends_with("__status")
+}
+
 pub fn is_column_name(name: Str) -> Bool {
+  claim if result { is_free_heading(name) }
+
   is_name(name)
     and not name.ends_with(status_suffix)
     and not link_columns.has(name)
@@ -227,6 +244,7 @@ pub fn make_plan(forms: [Form], rows: [Row]) -> Plan {
   for form_at, form in forms {
     invariant is_indexed or mistakes.size > 0
     invariant placements.all_distinct(each => (each.version, each.subject, each.column))
+    invariant every each in placements { is_free_heading(each.column) }
     invariant mistakes.size > 0
       or every placement in placements { placement.is_mapped_by(forms, rows) }
     invariant mistakes.size > 0 or every done in forms[..form_at] {
@@ -239,6 +257,7 @@ pub fn make_plan(forms: [Form], rows: [Row]) -> Plan {
     for at, question in form.questions {
       invariant is_indexed or mistakes.size > 0
       invariant placements.all_distinct(each => (each.version, each.subject, each.column))
+      invariant every each in placements { is_free_heading(each.column) }
       invariant mistakes.size > 0
         or every placement in placements { placement.is_mapped_by(forms, rows) }
       invariant mistakes.size > 0 or every done in forms[..form_at] {
@@ -409,6 +428,7 @@ fn place(question: Question, row: Row, earlier: [Placement]) -> Placement {
       and identical(result.question, question)
       and result.meanings.size == 0
       and goes_to(row, question, result.subject, result.column)
+      and is_free_heading(result.column)
       and every other in earlier {
         other.version != row.version
           or other.subject != result.subject

@@ -1,8 +1,12 @@
 // Lays out houses.csv, rooms.csv and problems.csv.
 import csv
 import ./cell { Cell }
-import ./house { Room }
-import ./plan { Plan, link_columns, room_count_column, room_position_column, status_suffix }
+import ./house { Room, are_cells_of, columns_for, is_cell_of }
+import ./plan {
+  Plan, Subject, is_free_heading, is_own_heading, link_columns, room_count_column,
+  room_position_column, status_suffix,
+}
+import ./submission { Answers }
 import ./survey { Survey, Visit }
 
 pub fn write_houses<E>(plan: Plan, survey: Survey, add: fn([u8]) fails E) {
@@ -141,16 +145,134 @@ spec fn are_texts_of(row: [Text], cells: [Cell]) -> Bool {
   }
 }
 
-fn house_header(plan: Plan) -> List<Text> {
-  claim is_house_header(result, plan)
+// Under a column's two headings, the row says unasked exactly when the version has no question for
+// it, and otherwise has the answer to that question.
+spec fn reads_as(
+  header: [Text],
+  row: [Text],
+  plan: Plan,
+  version: Text,
+  subject: Subject,
+  answers: Answers,
+) -> Bool {
+  row.size == header.size and every column in columns_for(plan, subject) {
+    any at in 0..header.size - 1 {
+      header[at] == column
+        and header[at + 1] == column + "__status"
+        and (row[at + 1] == "unasked")
+          == (every each in plan.placements { not each.fills(version, subject, column) })
+        and any cell: Cell {
+          row[at] == cell.value
+            and row[at + 1] == cell.status.name
+            and is_cell_of(cell, plan, version, subject, column, answers)
+        }
+    }
+  }
+}
 
-  link_columns + headings([room_count_column]) + headings(plan.house_columns)
+// Rule 1 of NOTES.md, for the rows that write_houses and write_rooms write.
+pub proof fn house_row_follows_plan(header: [Text], row: [Text], plan: Plan, visit: Visit) {
+  require visit.house.follows(plan, visit.version),
+    is_house_header(header, plan),
+    is_house_row(row, visit)
+  claim reads_as(header, row, plan, visit.version, :house, visit.house.source.answers)
+
+  cells_read_as(
+    header,
+    row,
+    5,
+    visit.house.cells,
+    plan,
+    visit.version,
+    :house,
+    visit.house.source.answers,
+  )
+}
+
+pub proof fn room_row_follows_plan(
+  header: [Text],
+  row: [Text],
+  plan: Plan,
+  visit: Visit,
+  at: Size,
+) {
+  require visit.house.follows(plan, visit.version), is_room_header(header, plan)
+  require at < visit.house.rooms.size, is_room_row(row, visit, visit.house.rooms[at])
+  claim row.size >= 4
+    and (reads_as(header, row, plan, visit.version, :named_room(row[3]), visit.house.source.answers)
+      or any each in visit.house.source.rows {
+        each.position == row[3]
+          and reads_as(header, row, plan, visit.version, :each_row(each.repeat), each.answers)
+      })
+
+  room = visit.house.rooms[at]
+  source = visit.house.source
+  prove every subject: Subject {
+    every answers: Answers {
+      if subject != :house and are_cells_of(room.cells, plan, visit.version, subject, answers) {
+        reads_as(header, row, plan, visit.version, subject, answers)
+      }
+    }
+  } by {
+    cells_read_as(header, row, 4, room.cells, plan, visit.version, subject, answers)
+  }
+
+  prove are_cells_of(room.cells, plan, visit.version, :named_room(room.position), source.answers)
+    or any each in source.rows {
+      each.position == room.position
+        and are_cells_of(room.cells, plan, visit.version, :each_row(each.repeat), each.answers)
+    }
+}
+
+proof fn cells_read_as(
+  header: [Text],
+  row: [Text],
+  first: Int,
+  cells: [Cell],
+  plan: Plan,
+  version: Text,
+  subject: Subject,
+  answers: Answers,
+) {
+  require 0 <= first <= header.size, first <= row.size
+  require are_headings_of(header[first..], columns_for(plan, subject)),
+    are_texts_of(row[first..], cells)
+  require are_cells_of(cells, plan, version, subject, answers)
+  claim reads_as(header, row, plan, version, subject, answers)
+
+  prove every at, column in columns_for(plan, subject) {
+    header[first + 2 * at] == column
+      and header[first + 2 * at + 1] == column + "__status"
+      and row[first + 2 * at] == cells[at].value
+      and row[first + 2 * at + 1] == cells[at].status.name
+  }
+}
+
+proof fn headings_are_distinct(names: [Text], columns: [Text]) {
+  require are_headings_of(names, columns), columns.all_distinct(name => name)
+  require every name in columns { is_free_heading(name) }
+  claim names.all_distinct(name => name)
+  claim every name in names { not is_own_heading(name) }
+
+  prove every at, name in names {
+    name == if at % 2 == 0 { columns[at / 2].bytes } else { columns[at / 2].bytes + "__status" }
+  }
+}
+
+fn house_header(plan: Plan) -> List<Text> {
+  claim is_house_header(result, plan) and result.all_distinct(name => name)
+
+  names = headings(plan.house_columns)
+  proof headings_are_distinct(names, plan.house_columns)
+  link_columns + headings([room_count_column]) + names
 }
 
 fn room_header(plan: Plan) -> List<Text> {
-  claim is_room_header(result, plan)
+  claim is_room_header(result, plan) and result.all_distinct(name => name)
 
-  link_columns + [room_position_column] + headings(plan.room_columns)
+  names = headings(plan.room_columns)
+  proof headings_are_distinct(names, plan.room_columns)
+  link_columns + [room_position_column] + names
 }
 
 fn headings(columns: [Text]) -> List<Text> {
