@@ -58,10 +58,7 @@ fn differences_among(placements: [Placement]) -> List<Difference> {
 fn differs(difference: Difference, a: Placement, b: Placement, column: [Placement]) -> Bool {
   match difference {
     :kind => a.question.kind != b.question.kind
-    :split => {
-      others = choices_by_meaning(b)
-      a.meanings.any((_, names) => names.size > 1 and not others.has(names.sorted()))
-    }
+    :split => is_divided_by(a, b)
     :choices => a.names() != b.names()
     :outside_choices => a.question.has_outside_choices
     :choice_wording => {
@@ -85,6 +82,17 @@ fn differs(difference: Difference, a: Placement, b: Placement, column: [Placemen
       other.version == b.version and room_name(other) == room_name(a)
     })
   }
+}
+
+// Whether a has a split choice that b lacks, or that b also offers a part of by itself.
+fn is_divided_by(a: Placement, b: Placement) -> Bool {
+  own = choices_by_meaning(a)
+  others = choices_by_meaning(b)
+  a.meanings.any((_, names) => {
+    names.size > 1
+      and (not others.has(names.sorted())
+        or names.any(name => others.has([name]) and not own.has([name])))
+  })
 }
 
 // Whether b stands in for a in another version. The groups "Room 1" and "Room 2" don't make two

@@ -33,6 +33,14 @@ test "split choices are compared in groups" {
     }
 }
 
+test "a split choice isn't comparable with a list that also offers its successors" {
+  coarse = "stone>rubble|ashlar"
+  fine = each("stone>rubble|ashlar rubble", "stone>rubble|ashlar rubble ashlar")
+  comparison = compare_choices(each([coarse, fine], [fine, coarse]))
+  expect comparison.verdict == :by_groups and comparison.choice_groups == [["ashlar", "rubble"]]
+  expect compare_choices([fine, fine]).verdict == :comparable
+}
+
 test "choices that were added, reworded or merged call for care" {
   expect compare_choices(["a", "a b"]).differences == [:choices]
   expect compare_choices(["a=Mud", "a=Earth"]).differences == [:choice_wording]
