@@ -67,6 +67,54 @@ pub fn Form.question(self, path: Str) -> read Question? {
   @questions.first_where(question => question.path == path)
 }
 
+// Whether a reader of one would see the same words as a reader of the other. `view` is the part of
+// a translation that counts. A language that both name has the same words in each, and all that one
+// of them says is in the other.
+spec fn are_same<T: Exact>(a: Wording, b: Wording, view: fn(Translation) -> T) -> Bool {
+  (a.translations.size == 0) == (b.translations.size == 0)
+    and (is_within(a, b, view) or is_within(b, a, view))
+}
+
+spec fn is_within<T: Exact>(a: Wording, b: Wording, view: fn(Translation) -> T) -> Bool {
+  every own in a.translations {
+    is_named_by_both = own.language is not none
+      and any theirs in b.translations { theirs.language == own.language }
+    any theirs in b.translations {
+      view(own) == view(theirs) and (theirs.language == own.language or not is_named_by_both)
+    }
+  }
+}
+
+pub spec fn Wording.shows_same(self, other: Wording) -> Bool {
+  opaque
+  are_same(self, other, each => (each.text, each.inserts))
+}
+
+// The same, but whatever answers they insert.
+pub spec fn Wording.says_same(self, other: Wording) -> Bool {
+  opaque
+  is_wordless = every each in @translations + other.translations { each.text == "" }
+  is_wordless or are_same(self, other, each => each.text)
+}
+
+// Each of its labels is one of the other's.
+pub spec fn Choice.has_labels_of(self, other: Choice) -> Bool {
+  opaque
+  every own in @wordings {
+    any theirs in other.wordings { own.shows_same(theirs) }
+  }
+}
+
+// Words that were edited in one language never pass for the same, whatever the others say.
+pub proof fn edit_is_noticed(a: Wording, b: Wording, own: Translation, theirs: Translation) {
+  require a.translations.has(own), b.translations.has(theirs)
+  require own.language is not none, own.language == theirs.language
+  require every each in a.translations { each.language != own.language or each == own }
+  require every each in b.translations { each.language != own.language or each == theirs }
+  claim if own != theirs { not a.shows_same(b) }
+  claim if own.text != theirs.text { not a.says_same(b) }
+}
+
 pub fn Question.has_same_hint(self, other: Question) -> Bool {
   @hint.matches(other.hint) and @guidance.matches(other.guidance)
 }
@@ -93,12 +141,20 @@ pub fn Choice.display(self) -> Text {
 }
 
 pub fn Choice.is_worded_like(self, other: Choice) -> Bool {
+  claim if result { @has_labels_of(other) and other.has_labels_of(self) }
+
   are_among(@wordings, other.wordings) and are_among(other.wordings, @wordings)
 }
 
 // Whether each wording matches one of the others. A ward's number may have thousands of labels, so
 // after the first, a wording is only compared with those that have one of its texts.
 fn are_among(wordings: Wordings, others: [Wording]) -> Bool {
+  claim if result {
+    every own in wordings {
+      any theirs in others { own.shows_same(theirs) }
+    }
+  }
+
   if not others.any(other => other.matches(wordings[0])) { return false }
   if wordings.size == 1 { return true }
 
@@ -130,11 +186,15 @@ pub fn Wording.display(self) -> Text { @texts().join(" / ") }
 
 // Adding a translation doesn't change a wording, but editing any one of them does.
 pub fn Wording.matches(self, other: Wording) -> Bool {
+  claim result == @shows_same(other) and result == other.shows_same(self)
+
   @agrees_with(other, (own, theirs) => own.text == theirs.text and own.inserts == theirs.inserts)
 }
 
 // Like `matches`, but whatever answers they insert.
 pub fn Wording.has_same_words(self, other: Wording) -> Bool {
+  claim if result { @says_same(other) }
+
   if not @has_words() { return not other.has_words() }
   @agrees_with(other, (own, theirs) => own.text == theirs.text)
 }
