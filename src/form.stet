@@ -51,6 +51,19 @@ pub table Kind | description: Str  | has_choices: Bool {
   file         | "a file's name"   | false
 }
 
+// No two forms have one version, no two of a form's questions have one path, and each choice has a
+// code.
+pub spec fn are_well_formed(forms: [Form]) -> Bool {
+  forms.all_distinct(form => form.version) and every form in forms { form.is_well_formed() }
+}
+
+pub spec fn Form.is_well_formed(self) -> Bool {
+  opaque
+  @questions.all_distinct(question => question.path) and every question in @questions {
+    every choice in question.choices { choice.code != "" }
+  }
+}
+
 // Both parts are needed, since a revision may change the form's id and leave its version alone.
 pub fn version_name(id: Str, version: Str?) -> Text {
   if version is some(name) and name != "" { "{id}:{name}" } else { id }

@@ -8,7 +8,7 @@ import io
 import system
 import ./codebook { codebook }
 import ./draft { draft }
-import ./form { Form, version_order }
+import ./form { Form, are_well_formed, version_order }
 import ./mapping { Row, empty_mapping, read_mapping, with_additions }
 import ./plan { Plan, make_plan }
 import ./survey { Intake, Survey }
@@ -76,8 +76,12 @@ fn read_xml(entry: io.WalkEntry) -> Element {
 }
 
 fn load_forms(folder: cli.File) -> List<Form> {
+  claim if succeeds { are_well_formed(result) }
+
   var forms = List<Form>()
   for entry in xml_files(folder) {
+    invariant are_well_formed(forms)
+
     root = read_xml(entry) catch Unreadable(e) { fail failure("{folder}/{entry.name}: {e.reason}") }
     form = read_form(root) catch e {
       fail failure("{folder}/{entry.name} isn't a usable form: {e.reason}")

@@ -1,5 +1,5 @@
 // Checks the mapping against the forms, and works out where each question's answers go.
-import ./form { Choice, Form, Question, is_below }
+import ./form { Choice, Form, Question, are_well_formed, is_below }
 import ./mapping { Row, not_split }
 import ./repeated_splits { stops_short, unlisted_successors }
 import ./splits { overlooked_splits }
@@ -36,7 +36,7 @@ pub type Plan {
   // No two questions compete for a cell.
   claim @placements.all_distinct(each => (each.version, each.subject, each.column))
 
-  claim every each in @placements { is_free_heading(each.column) }
+  claim every each in @placements { is_free_heading(each.column) and each.names_its_choices() }
 
   // Each table has one column for each name that the mapping gives it, and no others.
   claim are_columns_of(@house_columns, :houses, @placements)
@@ -92,6 +92,36 @@ pub fn is_column_name(name: Str) -> Bool {
     and not link_columns.has(name)
     and name != room_position_column
     and name != room_count_column
+}
+
+// Each of its choices has names, and nothing else has unless its choices come from outside.
+pub spec fn Placement.names_its_choices(self) -> Bool {
+  opaque
+  (every choice in @question.choices { @meanings.has(choice.code) })
+    and every code, _ in @meanings { is_offered(@question, code) }
+}
+
+spec fn is_offered(question: Question, code: Text) -> Bool {
+  question.has_outside_choices or any choice in question.choices { choice.code == code }
+}
+
+// Whether a choice's row is for a choice that its question has.
+spec fn is_in_forms(row: Row, forms: [Form]) -> Bool {
+  opaque
+  row.choice == "" or every form in forms {
+    every question in form.questions {
+      if form.version == row.version and question.path == row.question {
+        is_offered(question, row.choice)
+      }
+    }
+  }
+}
+
+proof fn mapped_names_its_choices(placement: Placement, forms: [Form], rows: [Row]) {
+  require are_well_formed(forms),
+    placement.is_mapped_by(forms, rows),
+    every row in rows { is_in_forms(row, forms) }
+  claim placement.names_its_choices()
 }
 
 pub spec fn Placement.table(self) -> Table {
@@ -205,6 +235,8 @@ spec fn is_confirmed_whole(version: Text, question: Text, code: Text, rows: [Row
 // Every question and choice has to have a row. One that was left out by accident would look as if
 // its version had never asked it.
 pub fn make_plan(forms: [Form], rows: [Row]) -> Plan {
+  proved require are_well_formed(forms)
+
   // The plan says what the rows say, and they can't contradict each other.
   claim if succeeds {
     every placement in result.placements { placement.is_mapped_by(forms, rows) }
@@ -287,6 +319,10 @@ pub fn make_plan(forms: [Form], rows: [Row]) -> Plan {
   }
 
   if not mistakes.is_empty() { fail Mistakes { messages: mistakes } }
+
+  prove every each in placements { each.names_its_choices() } by {
+    mapped_names_its_choices(each, forms, rows)
+  }
 
   plan = Plan {
     forms: copy forms,
@@ -371,7 +407,9 @@ spec fn has_only(index: RowIndex, rows: [Row]) -> Bool {
 }
 
 fn index_rows(forms: [Form], rows: [Row], edit mistakes: List<Text>) -> RowIndex {
+  proved require are_well_formed(forms)
   claim has_only(result, rows)
+  claim mistakes.size > 0 or every row in rows { is_in_forms(row, forms) }
   claim mistakes.size > 0
     or ((every row in rows { is_reviewed(row, rows) })
       and rows.all_distinct(row => (row.version, row.question, row.choice)))
@@ -379,6 +417,7 @@ fn index_rows(forms: [Form], rows: [Row], edit mistakes: List<Text>) -> RowIndex
   var index = RowIndex()
   for at, row in rows {
     invariant has_only(index, rows)
+    invariant mistakes.size > 0 or every done in rows[..at] { is_in_forms(done, forms) }
     invariant mistakes.size > 0 or every done in rows[..at] {
       index.get((done.version, done.question, done.choice)) == done
     }
@@ -411,6 +450,9 @@ fn index_rows(forms: [Form], rows: [Row], edit mistakes: List<Text>) -> RowIndex
 }
 
 fn check_exists(row: Row, forms: [Form]) {
+  proved require are_well_formed(forms)
+  claim if succeeds { is_in_forms(row, forms) }
+
   form = forms.first_where(each => each.version == row.version)
     else fail Mistake { reason: "there's no form for version {row.version}" }
   question = form.question(row.question)

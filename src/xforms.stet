@@ -20,6 +20,8 @@ type Definition {
 }
 
 pub fn read_form(html: Element) -> Form {
+  claim if succeeds { result.is_well_formed() }
+
   model = html.child("head")?.child("model") else fail InvalidForm { reason: "it has no model" }
   body = html.child("body") else fail InvalidForm { reason: "it has no body" }
   root = model.child("instance")?.children.first()
@@ -45,7 +47,7 @@ pub fn read_form(html: Element) -> Form {
 
   Form {
     version: version_name(id, root.attribute("version")),
-    questions: nodes.filter_map((path, node) => definition.question(path, node)),
+    questions: definition.questions(nodes),
     repeats: definition.repeats,
   }
 }
@@ -156,9 +158,30 @@ fn resolve(reference: Str, context: Str) -> Text {
   path.join("/")
 }
 
+fn Definition.questions(self, nodes: Map<Text, Element>) -> List<Question> {
+  claim result.all_distinct(question => question.path)
+  claim every question in result {
+    every choice in question.choices { choice.code != "" }
+  }
+
+  var questions = List<Question>()
+  for path, node in nodes {
+    invariant questions.all_distinct(question => question.path)
+    invariant every question in questions { not _rest.has(question.path) }
+
+    if @question(path, node) is some(question) { questions.push(question) }
+  }
+
+  questions
+}
+
 // Returns none for a node that nobody could have answered, such as a note, or a question that was
 // retired but left in the instance. Its blank would otherwise look like a skipped answer.
 fn Definition.question(self, path: Str, node: Element) -> Question? {
+  claim if result is some(found) {
+    found.path == path and every choice in found.choices { choice.code != "" }
+  }
+
   if not node.children.is_empty() or @repeats.has(path) or is_below(path, "meta") { return none }
   conditions = @conditions(path)
   if conditions.has("false()") { return none }
@@ -213,16 +236,21 @@ type Item { code: Text, wording: Wording }
 // A filtered list, such as the wards of every district, repeats its codes. An item with no code
 // can't be told from a blank.
 fn choices_of(items: [Item]) -> List<Choice> {
+  claim every choice in result { choice.code != "" }
+
   var by_code = Map<Text, Set<Wording>>()
   for item in items {
     if item.code != "" { by_code.get_or_insert(item.code, Set()).add(item.wording) }
   }
 
-  by_code.map((code, distinct) => {
+  var choices = List<Choice>()
+  for code, distinct in by_code {
     wordings = distinct.keys()
     are_alike = wordings.all(one => wordings.all(other => one.matches(other)))
-    Choice { code, wordings: if are_alike { [wordings[0]] } else { wordings } }
-  })
+    choices.push(Choice { code, wordings: if are_alike { [wordings[0]] } else { wordings } })
+  }
+
+  choices
 }
 
 fn Definition.bind_attribute(self, path: Str, name: Str) -> Str? {
