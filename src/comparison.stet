@@ -1,6 +1,8 @@
 // Decides how far the answers in one column can be compared between versions.
-import ./form { Choice }
-import ./plan { Placement }
+import ./form { Choice, Question }
+import ./plan { Placement, Subject }
+
+part proofs/comparison
 
 // From the best to the worst.
 pub table Verdict | text: Str {
@@ -33,8 +35,84 @@ pub data Comparison {
   choice_groups: List<List<Text>>,   // the names that have to be counted together
 }
 
+// Rule 6 of NOTES.md: whatever one of these versions asked in this column, the others asked too.
+spec fn are_comparable(versions: [Text], column: [Placement]) -> Bool {
+  every a in column {
+    every b in column {
+      if a.version != b.version and versions.has(a.version) and versions.has(b.version) {
+        is_asked_alike(a, b, column)
+      }
+    }
+  }
+}
+
+spec fn is_asked_alike(a: Placement, b: Placement, column: [Placement]) -> Bool {
+  opaque
+  a.question.kind == b.question.kind
+    and a.question.conditions == b.question.conditions
+    and a.question.formula == b.question.formula
+    and a.question.wording.says_same(b.question.wording)
+    and has_choices_of(b, a)
+    and has_room_for(a.subject, b.version, column)
+    and (has_same_captions(a.question, b.question)
+      or (a.subject != b.subject and asks_about(a.subject, b.version, column)))
+}
+
+// Each of a's choices is one of b's, with the same names and labels.
+spec fn has_choices_of(b: Placement, a: Placement) -> Bool {
+  not a.question.has_outside_choices and every own in a.question.choices {
+    any theirs in b.question.choices {
+      names_of(a, own) == names_of(b, theirs)
+        and own.has_labels_of(theirs)
+        and theirs.has_labels_of(own)
+    }
+  }
+}
+
+spec fn names_of(placement: Placement, choice: Choice) -> [Text] {
+  (placement.meanings.get(choice.code) else []).sorted()
+}
+
+spec fn has_same_captions(a: Question, b: Question) -> Bool {
+  a.wording.shows_same(b.wording)
+    and a.hint.shows_same(b.hint)
+    and a.guidance.shows_same(b.guidance)
+    and a.titles.size == b.titles.size
+    and every at, title in a.titles { title.shows_same(b.titles[at]) }
+}
+
+spec fn asks_about(subject: Subject, version: Text, column: [Placement]) -> Bool {
+  any each in column { each.version == version and each.subject == subject }
+}
+
+// A repeating group stands in for another, whatever it's called, but a named room only for itself.
+spec fn has_room_for(subject: Subject, version: Text, column: [Placement]) -> Bool {
+  if subject is :named_room(_) { return asks_about(subject, version, column) }
+  any each in column {
+    each.version == version and each.subject is not :named_room(_)
+  }
+}
+
 // `placements` are all those of one column.
 pub fn compare(placements: [Placement]) -> Comparison {
+  proved require every each in placements { each.names_its_choices() }
+
+  // Answers are only called comparable if they were asked alike, in all versions or in a few.
+  claim if result.verdict is :comparable | :one_version {
+    are_comparable(placements.map(each => each.version), placements)
+  }
+
+  claim every versions in result.alike_versions { are_comparable(versions, placements) }
+
+  // Different kinds of answer are never comparable at all.
+  claim every a in placements {
+    every b in placements {
+      if a.version != b.version and a.question.kind != b.question.kind {
+        result.verdict == :not_comparable
+      }
+    }
+  }
+
   versions = Set.of(placements.map(placement => placement.version)).keys()
   differences = differences_among(placements)
   worst = differences.map(difference => difference.verdict).max_by(verdict => Int(verdict))
@@ -47,15 +125,40 @@ pub fn compare(placements: [Placement]) -> Comparison {
 }
 
 fn differences_among(placements: [Placement]) -> List<Difference> {
-  Difference.all.filter(difference => {
+  proved require every each in placements { each.names_its_choices() }
+  claim if result.is_empty() {
+    every a in placements {
+      every b in placements { a.version == b.version or is_asked_alike(a, b, placements) }
+    }
+  }
+
+  claim every a in placements {
+    every b in placements {
+      if a.version != b.version and a.question.kind != b.question.kind { result.has(:kind) }
+    }
+  }
+
+  found = Difference.all.filter(difference => {
     placements.any(a => placements.any(b => {
       (a.version != b.version or a.subject != b.subject) and differs(difference, a, b, placements)
     }))
   })
+
+  prove every a in placements {
+    every b in placements {
+      if found.is_empty() and a.version != b.version { is_asked_alike(a, b, placements) }
+    }
+  } by {
+    no_difference_is_alike(a, b, placements)
+  }
+
+  found
 }
 
 // It's asked both ways round, so it only has to look from a to b.
 fn differs(difference: Difference, a: Placement, b: Placement, column: [Placement]) -> Bool {
+  claim result or is_ruled_out(difference, a, b, column)
+
   match difference {
     :kind => a.question.kind != b.question.kind
     :split => is_divided_by(a, b)
@@ -86,6 +189,8 @@ fn differs(difference: Difference, a: Placement, b: Placement, column: [Placemen
 
 // Whether a has a split choice that b lacks, or that b also offers a part of by itself.
 fn is_divided_by(a: Placement, b: Placement) -> Bool {
+  claim result or has_splits_of(b, a)
+
   own = choices_by_meaning(a)
   others = choices_by_meaning(b)
   a.meanings.any((_, names) => {
@@ -107,26 +212,50 @@ fn room_name(placement: Placement) -> Str? {
 }
 
 fn choices_by_meaning(placement: Placement) -> Map<List<Text>, List<Choice>> {
+  claim are_grouped(result, placement, placement.question.choices)
+  claim every names: List<Text> { result.has(names) == offers(placement, names) }
+
   var choices = Map<List<Text>, List<Choice>>()
-  for choice in placement.question.choices {
+  for at, choice in placement.question.choices {
+    invariant are_grouped(choices, placement, placement.question.choices[..at])
+
     choices.get_or_insert(placement.names_of(choice).sorted(), []).push(choice)
   }
 
+  proof grouped_are_offered(choices, placement)
   choices
 }
 
 fn alike_versions(versions: [Text], placements: [Placement]) -> List<List<Text>> {
+  proved require every each in placements { each.names_its_choices() }
+  claim every group in result { are_comparable(group, placements) }
+
   var groups = List<List<Text>>()
   for version in versions {
-    fitting = groups.find_where(group => {
-      together = placements.filter(each => each.version == version or group.has(each.version))
-      differences_among(together).is_empty()
-    })
+    invariant every group in groups { are_comparable(group, placements) }
 
+    fitting = groups.find_where(group => can_join(version, group, placements))
     if fitting is some(at) { groups[at].push(version) } else { groups.push([version]) }
   }
 
   groups.filter(group => group.size > 1)
+}
+
+fn can_join(version: Text, group: [Text], placements: [Placement]) -> Bool {
+  proved require every each in placements { each.names_its_choices() }
+  claim if result { are_comparable(group + [version], placements) }
+
+  together = placements.filter(each => each.version == version or group.has(each.version))
+  is_alike = differences_among(together).is_empty()
+  prove every a in together {
+    every b in together {
+      if is_alike and a.version != b.version { is_asked_alike(a, b, placements) }
+    }
+  } by {
+    alike_in_whole(a, b, together, placements)
+  }
+
+  is_alike
 }
 
 // Splits that overlap, as a|b and b|c do, make one group.

@@ -106,8 +106,11 @@ pub spec fn Wording.shows_same(self, other: Wording) -> Bool {
 // The same, but whatever answers they insert.
 pub spec fn Wording.says_same(self, other: Wording) -> Bool {
   opaque
-  is_wordless = every each in @translations + other.translations { each.text == "" }
-  is_wordless or are_same(self, other, each => each.text)
+  if every each in @translations { each.text == "" } {
+    every each in other.translations { each.text == "" }
+  } else {
+    are_same(self, other, each => each.text)
+  }
 }
 
 // Each of its labels is one of the other's.
@@ -206,7 +209,7 @@ pub fn Wording.matches(self, other: Wording) -> Bool {
 
 // Like `matches`, but whatever answers they insert.
 pub fn Wording.has_same_words(self, other: Wording) -> Bool {
-  claim if result { @says_same(other) }
+  claim result == @says_same(other)
 
   if not @has_words() { return not other.has_words() }
   @agrees_with(other, (own, theirs) => own.text == theirs.text)

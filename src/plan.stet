@@ -143,7 +143,13 @@ pub fn Placement.target(self) -> Column {
 pub fn Placement.names_of(self, choice: Choice) -> [Text] { @meanings.get(choice.code) else [] }
 
 // Every name that an answer to this question could have.
-pub fn Placement.names(self) -> Set<Text> { Set.of(@meanings.values().flat_map(names => names)) }
+pub fn Placement.names(self) -> Set<Text> {
+  claim every name: Text {
+    result.has(name) == any _, names in @meanings { names.has(name) }
+  }
+
+  Set.of(@meanings.values().flat_map(names => names))
+}
 
 pub fn Plan.placements_in(self, column: Column) -> List<Placement> {
   claim identical(result, @placements.filter(each => each.is_in(column.table, column.name)))
