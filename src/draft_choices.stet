@@ -15,7 +15,56 @@ pub data Item {
   review: List<Text> = [],  // only what this draft has to add
 }
 
+// Whether each of its items has its row of the mapping, if there is one.
+pub spec fn Offer.knows(self, saved: [Row]) -> Bool {
+  every item in @items {
+    match item.saved {
+      some(row) => saved.has(row)
+      none => every row in saved { not row.is_for(@version, @question, item.choice.code) }
+    }
+  }
+}
+
+spec fn are_same_choices(items: [Item], before: [Item]) -> Bool {
+  items.size == before.size and every at, item in items {
+    identical(item.choice, before[at].choice) and item.saved == before[at].saved
+  }
+}
+
+// An item that needs no review is as it was before.
+spec fn flags_changes(items: [Item], before: [Item]) -> Bool {
+  are_same_choices(items, before)
+    and every at, item in items { item.review.size > 0 or identical(item, before[at]) }
+}
+
+// Whether the item has the names of a choice with the same code and labels, which isn't in doubt.
+spec fn repeats_a_sure_choice(item: Item, offers: [Offer]) -> Bool {
+  opaque
+  any other in offers {
+    any twin in other.items {
+      twin.choice.code == item.choice.code
+        and twin.choice.has_labels_of(item.choice)
+        and item.choice.has_labels_of(twin.choice)
+        and twin.names == item.names
+        and twin.review.size == 0
+        and (twin.saved is none or (twin.saved is some(row) and row.is_reviewed()))
+    }
+  }
+}
+
+// Whether the item at this position has one name, which no other choice of the column has.
+spec fn has_own_name(at: Int, items: [Item], offers: [Offer]) -> Bool {
+  items.get(at) is some(item)
+    and item.names is [name]
+    and (every other_at, other in items { other_at == at or not other.names.has(name) })
+    and every offer in offers {
+      every other in offer.items { not other.names.has(name) }
+    }
+}
+
 pub fn Offer.new(version: Str, question: Question, saved: [Row]) -> Offer {
+  claim result.knows(saved)
+
   own_rows = saved.filter(row => row.question == question.path and row.version == version)
   rows = Map.of(own_rows, row => (row.choice, row))
   items = question.choices.map(choice => {
@@ -26,17 +75,35 @@ pub fn Offer.new(version: Str, question: Question, saved: [Row]) -> Offer {
   Offer { version, question: question.path, items }
 }
 
+pub spec fn are_same_offers(offers: [Offer], before: [Offer]) -> Bool {
+  offers.size == before.size and every at, offer in offers {
+    offer.version == before[at].version
+      and offer.question == before[at].question
+      and are_same_choices(offer.items, before[at].items)
+  }
+}
+
 // `offers` are in the order of their versions.
 pub fn draft_choices(edit offers: List<Offer>) {
+  claim are_same_offers(offers, old offers)
+
   saved_names = names_in(offers)
-  for at in 0..offers.size { offers[at].items = named_items(offers[at], offers, Clue.all) }
+  for at in 0..offers.size {
+    invariant are_same_offers(offers, old offers)
+
+    offers[at].items = named_items(offers[at], offers, Clue.all)
+  }
 
   // The latest goes first, so that a choice that was split twice gets the finest successors.
   for at in reverse 0..offers.size {
+    invariant are_same_offers(offers, old offers)
+
     offers[at].items = with_splits(offers[at], offers, saved_names)
   }
 
   for at in 0..offers.size {
+    invariant are_same_offers(offers, old offers)
+
     offers[at].items = with_catch_all(offers[at], offers, saved_names)
   }
 }
@@ -50,6 +117,12 @@ pub fn name_by_wording(edit offers: List<Offer>) {
 }
 
 fn names_in(offers: [Offer]) -> Set<Text> {
+  claim every offer in offers {
+    every item in offer.items {
+      every name in item.names { result.has(name) }
+    }
+  }
+
   Set.of(offers.flat_map(offer => offer.items.flat_map(item => item.names)))
 }
 
@@ -57,28 +130,40 @@ fn names_in(offers: [Offer]) -> Set<Text> {
 type Clue = code_and_wording | wording | code
 
 fn named_items(offer: Offer, offers: [Offer], clues: [Clue]) -> List<Item> {
-  var items = copy offer.items, claimed = names_in([offer]), used = names_in(offers)
+  proved require any each in offers { identical(each, offer) }
+  claim are_same_choices(result, offer.items)
+
+  // Unless it's flagged, a new choice never takes the name of a different one.
+  claim every at, item in result {
+    identical(item, offer.items[at])
+      or item.review.size > 0
+      or repeats_a_sure_choice(item, offers)
+      or has_own_name(at, result, offers)
+  }
+
   named = offers.filter(other => {
     (other.version, other.question) != (offer.version, offer.question)
       and other.items.any(item => not item.names.is_empty())
   })
 
-  for clue in clues {
-    for other in reverse named {
-      // Beside new choices, a reworded one is likely to have been narrowed.
-      codes = Set.of(other.items.map(item => item.choice.code))
-      is_doubtful = clue == :code and not items.all(item => codes.has(item.choice.code))
-      for edit item in items {
-        if not item.names.is_empty() or (is_doubtful and not item.choice.is_shared()) { continue }
-        twin = other.items.first_where(each => is_twin(clue, item, each, claimed)) else continue
-        item.names = twin.names
-        item.review = twin_review(clue, twin, other.version)
-        claimed.extend(twin.names)
+  var items = followed_items(offer, named, clues), used = names_in(offers)
+  spec followed = items
+  for at, edit item in items {
+    invariant are_same_choices(items, offer.items)
+    invariant every each in offers {
+      every other in each.items {
+        every name in other.names { used.has(name) }
       }
     }
-  }
 
-  for edit item in items {
+    invariant every other in items {
+      every name in other.names { used.has(name) }
+    }
+
+    invariant every done, each in items {
+      identical(each, followed[done]) or (done < at and has_own_name(done, items, offers))
+    }
+
     if not item.names.is_empty() { continue }
     name = free_name(item.choice, used)
     used.add(name)
@@ -89,7 +174,47 @@ fn named_items(offer: Offer, offers: [Offer], clues: [Clue]) -> List<Item> {
   items
 }
 
+spec fn are_followed(items: [Item], before: [Item], named: [Offer]) -> Bool {
+  are_same_choices(items, before) and every at, item in items {
+    identical(item, before[at])
+      or ((item.review.size > 0 or repeats_a_sure_choice(item, named)) and any other in named {
+        any twin in other.items { twin.names == item.names }
+      })
+  }
+}
+
+// Gives each choice the names of its twin in another version, if it has one.
+fn followed_items(offer: Offer, named: [Offer], clues: [Clue]) -> List<Item> {
+  claim are_followed(result, offer.items, named)
+
+  var items = copy offer.items, claimed = names_in([offer])
+  for clue in clues {
+    invariant are_followed(items, offer.items, named)
+
+    for other in reverse named {
+      invariant are_followed(items, offer.items, named)
+
+      // Beside new choices, a reworded one is likely to have been narrowed.
+      codes = Set.of(other.items.map(item => item.choice.code))
+      is_doubtful = clue == :code and not items.all(item => codes.has(item.choice.code))
+      for edit item in items {
+        invariant are_followed(items, offer.items, named)
+
+        if not item.names.is_empty() or (is_doubtful and not item.choice.is_shared()) { continue }
+        twin = other.items.first_where(each => is_twin(clue, item, each, claimed)) else continue
+        item.names = twin.names
+        item.review = twin_review(clue, twin, other.version)
+        claimed.extend(twin.names)
+      }
+    }
+  }
+
+  items
+}
+
 fn new_name_review(choice: Choice, name: Str, named: [Offer]) -> List<Text> {
+  claim result.size > 0
+
   advice = "so add {name} to becomes for any older choice that included it"
   if not choice.is_shared() { return ["new, {advice}"] }
   for other in reverse named {
@@ -152,6 +277,8 @@ pub fn base_name(choice: Choice) -> Text {
 }
 
 fn free_name(choice: Choice, used: Set<Text>) -> Text {
+  claim not used.has(result)
+
   base = base_name(choice)
   var name = base, number = 1
   while used.has(name) {
@@ -163,6 +290,8 @@ fn free_name(choice: Choice, used: Set<Text>) -> Text {
 }
 
 fn with_splits(offer: Offer, offers: [Offer], saved_names: Set<Text>) -> List<Item> {
+  claim flags_changes(result, offer.items)
+
   offered = names_in([offer])
   var candidates = List<(Terms, Text, Size)>()
   for at, other in offers {
@@ -176,6 +305,8 @@ fn with_splits(offer: Offer, offers: [Offer], saved_names: Set<Text>) -> List<It
   names_by_offer = offers.map(other => names_in([other]))
   var items = copy offer.items
   for edit item in items {
+    invariant flags_changes(items, offer.items)
+
     terms = Terms(item.choice)
     narrower = candidates.filter(((other, name, _)) => {
       other.is_narrower_than(terms) and is_news(item, name, saved_names)
@@ -199,9 +330,13 @@ fn with_splits(offer: Offer, offers: [Offer], saved_names: Set<Text>) -> List<It
 
 // "Other" covers whatever its version didn't list.
 fn with_catch_all(offer: Offer, offers: [Offer], saved_names: Set<Text>) -> List<Item> {
+  claim flags_changes(result, offer.items)
+
   unlisted = names_in(offers).difference(names_in([offer])).keys()
   var items = copy offer.items
   for edit item in items {
+    invariant flags_changes(items, offer.items)
+
     if not is_catch_all(item.choice) { continue }
     covered = unlisted.filter(name => is_news(item, name, saved_names))
     if covered.is_empty() { continue }

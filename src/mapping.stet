@@ -30,7 +30,15 @@ pub fn Row.is_choice(self) -> Bool { @choice != "" }
 
 pub fn Row.is_confirmed_whole(self) -> Bool { @review.lower_ascii() == not_split }
 
-pub fn Row.needs_review(self) -> Bool { @review != "" and not @is_confirmed_whole() }
+pub fn Row.needs_review(self) -> Bool {
+  claim result == not @is_reviewed()
+
+  @review != "" and not @is_confirmed_whole()
+}
+
+pub spec fn Row.is_reviewed(self) -> Bool {
+  @review == "" or @review.bytes.lower_ascii() == "not split"
+}
 
 pub fn Row.successors(self) -> List<Text> {
   claim @lists(result)

@@ -217,10 +217,8 @@ spec fn is_placed(version: Text, question: Question, placements: [Placement]) ->
 }
 
 // Nobody has to review the choices of a question that is omitted.
-spec fn is_reviewed(row: Row, rows: [Row]) -> Bool {
-  row.review == ""
-    or row.review.bytes.lower_ascii() == "not split"
-    or (row.choice != "" and is_omitted(row.version, row.question, rows))
+spec fn is_cleared(row: Row, rows: [Row]) -> Bool {
+  row.is_reviewed() or (row.choice != "" and is_omitted(row.version, row.question, rows))
 }
 
 spec fn is_split_fully(own: Placement, placements: [Placement], rows: [Row]) -> Bool {
@@ -271,7 +269,7 @@ pub fn make_plan(forms: [Form], rows: [Row]) -> Plan {
 
   // No guess is used until staff have checked it.
   claim if succeeds {
-    every row in rows { is_reviewed(row, rows) }
+    every row in rows { is_cleared(row, rows) }
   }
 
   var mistakes = List<Text>()
@@ -417,7 +415,7 @@ fn index_rows(forms: [Form], rows: [Row], edit mistakes: List<Text>) -> RowIndex
   claim has_only(result, rows)
   claim mistakes.size > 0 or every row in rows { is_in_forms(row, forms) }
   claim mistakes.size > 0
-    or ((every row in rows { is_reviewed(row, rows) })
+    or ((every row in rows { is_cleared(row, rows) })
       and rows.all_distinct(row => (row.version, row.question, row.choice)))
 
   var index = RowIndex()
@@ -444,7 +442,7 @@ fn index_rows(forms: [Form], rows: [Row], edit mistakes: List<Text>) -> RowIndex
   spec has_all_rows = mistakes.is_empty()
   for _, row in index {
     invariant mistakes.size > 0
-      or (has_all_rows and every key, done in index { _rest.has(key) or is_reviewed(done, rows) })
+      or (has_all_rows and every key, done in index { _rest.has(key) or is_cleared(done, rows) })
 
     is_unused = row.is_choice() and index.get((row.version, row.question, ""))?.table_name == omit
     if row.needs_review() and not is_unused {
