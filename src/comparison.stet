@@ -1,5 +1,5 @@
 // Decides how far the answers in one column can be compared between versions.
-import ./form { Choice, Question }
+import ./form { Choice }
 import ./plan { Placement, Subject }
 
 part proofs/comparison
@@ -54,7 +54,7 @@ spec fn is_asked_alike(a: Placement, b: Placement, column: [Placement]) -> Bool 
     and a.question.wording.says_same(b.question.wording)
     and has_choices_of(b, a)
     and has_room_for(a.subject, b.version, column)
-    and (has_same_captions(a.question, b.question)
+    and (a.question.has_captions_of(b.question)
       or (a.subject != b.subject and asks_about(a.subject, b.version, column)))
 }
 
@@ -71,14 +71,6 @@ spec fn has_choices_of(b: Placement, a: Placement) -> Bool {
 
 spec fn names_of(placement: Placement, choice: Choice) -> [Text] {
   (placement.meanings.get(choice.code) else []).sorted()
-}
-
-spec fn has_same_captions(a: Question, b: Question) -> Bool {
-  a.wording.shows_same(b.wording)
-    and a.hint.shows_same(b.hint)
-    and a.guidance.shows_same(b.guidance)
-    and a.titles.size == b.titles.size
-    and every at, title in a.titles { title.shows_same(b.titles[at]) }
 }
 
 spec fn asks_about(subject: Subject, version: Text, column: [Placement]) -> Bool {

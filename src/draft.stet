@@ -6,16 +6,26 @@ import ./mapping { Additions, Row }
 import ./plan { omit }
 
 pub fn draft(forms: [Form], saved: [Row]) -> Additions {
+  claim result.respects(saved)
+
   new_rows = by_question(draft_questions(forms, saved))
   offers = drafted_offers(forms, by_question(saved + new_rows.values()), saved)
 
   var additions = Additions {}
   for form in forms {
+    invariant additions.respects(saved)
+
     for question in form.questions {
+      invariant additions.respects(saved)
+
       key = (form.version, question.path)
       if new_rows.get(key) is some(row) { additions.rows.push(row) }
       offer = offers.get(key) else continue
-      for item in offer.items { add_item(edit additions, offer, item) }
+      for item in offer.items {
+        invariant additions.respects(saved)
+
+        add_item(edit additions, offer, item)
+      }
     }
   }
 
@@ -33,9 +43,19 @@ fn drafted_offers(
   question_rows: Map<(Text, Text), Row>,
   saved: [Row],
 ) -> Map<(Text, Text), Offer> {
+  claim every _, offer in result { offer.knows(saved) }
+
   var columns = Map<(Text, Text), List<Offer>>()
   for form in forms {
+    invariant every _, offers in columns {
+      every offer in offers { offer.knows(saved) }
+    }
+
     for question in form.questions {
+      invariant every _, offers in columns {
+        every offer in offers { offer.knows(saved) }
+      }
+
       row = question_rows[(form.version, question.path)]
       if row.table_name == omit or question.choices.is_empty() { continue }
       offer = Offer(form.version, question, saved)
@@ -44,11 +64,23 @@ fn drafted_offers(
   }
 
   var all = columns.values()
-  for edit offers in all { draft_choices(edit offers) }
+  for edit offers in all {
+    invariant every column in all {
+      every offer in column { offer.knows(saved) }
+    }
+
+    draft_choices(edit offers)
+  }
+
   Map.of(all.flat_map(offers => offers), offer => ((offer.version, offer.question), offer))
 }
 
 fn add_item(edit additions: Additions, offer: Offer, item: Item) {
+  // A choice that was flagged has a review in the mapping.
+  claim if item.saved is none and item.review.size > 0 and item.review[0] != "" {
+    additions.rows.last() is some(row) and row.review != ""
+  }
+
   review = item.review.join("; ")
   match item.saved {
     some(row) => if review != "" { additions.reviews.push((row, review)) }

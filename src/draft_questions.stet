@@ -23,6 +23,8 @@ table Clue         | reason: Str {
 
 // Returns the new rows, in the order of the forms' questions.
 pub fn draft_questions(forms: [Form], saved: [Row]) -> List<Row> {
+  claim every row in result { row.is_missing_from(saved) }
+
   var mapped = List<Mapped>(), added = List<Row>()
   for form in forms {
     for question in form.questions {
@@ -33,9 +35,15 @@ pub fn draft_questions(forms: [Form], saved: [Row]) -> List<Row> {
   }
 
   for form in forms {
+    invariant every row in added { row.is_missing_from(saved) }
+
     missing = form.questions.filter(each => question_row(saved, form.version, each.path) is none)
     rows = draft_form(form, missing, edit mapped)
-    for question in missing { added.push(rows[question.path]) }
+    for question in missing {
+      invariant every row in added { row.is_missing_from(saved) }
+
+      added.push(rows[question.path])
+    }
   }
 
   added
@@ -45,10 +53,65 @@ fn question_row(rows: [Row], version: Str, path: Str) -> read Row? {
   rows.first_where(row => not row.is_choice() and row.question == path and row.version == version)
 }
 
+// Whether the row repeats a decision for the same question, which isn't in doubt itself.
+spec fn repeats(row: Row, question: Question, earlier: Mapped) -> Bool {
+  opaque
+  before = earlier.question
+  earlier.row.is_reviewed()
+    and (row.table_name, row.column, row.room)
+      == (earlier.row.table_name, earlier.row.column, earlier.row.room)
+    and (question.path, question.repeat, question.kind) == (before.path, before.repeat, before.kind)
+    and before.wording.says_same(question.wording)
+    and (earlier.row.version == row.version or before.has_captions_of(question))
+}
+
+// Whether the row has a column of its own, and doesn't name a room.
+spec fn is_plainly_new(row: Row, mapped: [Mapped]) -> Bool {
+  row.table_name != "omit" and row.room == "" and every each in mapped {
+    each.row.table_name != row.table_name or each.row.column != row.column
+  }
+}
+
+// Any other row is a guess, and has to have a review.
+spec fn flags_any_guess(row: Row, question: Question, mapped: [Mapped]) -> Bool {
+  opaque
+  row.review != ""
+    or is_plainly_new(row, mapped)
+    or any earlier in mapped { repeats(row, question, earlier) }
+}
+
+// The first `known` of `mapped` were there before this form was drafted.
+spec fn are_drafted(
+  rows: Map<Text, Row>,
+  form: Form,
+  missing: [Question],
+  mapped: [Mapped],
+  known: Int,
+) -> Bool {
+  0 <= known <= mapped.size
+    and (every at in known..mapped.size {
+      flags_any_guess(mapped[at].row, mapped[at].question, mapped[..at])
+    })
+    and every path, row in rows {
+      row.is_for(form.version, path, "") and any at in known..mapped.size {
+        mapped[at].row == row
+          and missing.has(mapped[at].question)
+          and mapped[at].question.path == path
+      }
+    }
+}
+
 fn draft_form(form: Form, missing: [Question], edit mapped: List<Mapped>) -> Map<Text, Row> {
+  claim are_drafted(result, form, missing, mapped, (old mapped).size)
+
+  spec known = mapped.size
   var rows = Map<Text, Row>()
   for clue in Clue.all {
+    invariant are_drafted(rows, form, missing, mapped, known)
+
     for question in missing {
+      invariant are_drafted(rows, form, missing, mapped, known)
+
       if rows.has(question.path) { continue }
       row = follow(clue, form, question, mapped) else continue
       rows[question.path] = row
@@ -58,6 +121,8 @@ fn draft_form(form: Form, missing: [Question], edit mapped: List<Mapped>) -> Map
 
   unfilled = unfilled_columns(form.version, mapped)
   for question in missing {
+    invariant are_drafted(rows, form, missing, mapped, known)
+
     if rows.has(question.path) { continue }
 
     // The name is tried again, so that room2_area joins the column that room1_area has just begun.
@@ -71,6 +136,10 @@ fn draft_form(form: Form, missing: [Question], edit mapped: List<Mapped>) -> Map
 
 // Gives the question the column of the latest one that the clue points to, if that is free.
 fn follow(clue: Clue, form: Form, question: Question, mapped: [Mapped]) -> Row? {
+  claim if result is some(row) {
+    row.is_for(form.version, question.path, "") and flags_any_guess(row, question, mapped)
+  }
+
   key = key_of(question)
   for earlier in reverse mapped {
     if not points_to(clue, question, key, earlier) { continue }
@@ -97,6 +166,13 @@ fn follow(clue: Clue, form: Form, question: Question, mapped: [Mapped]) -> Row? 
 
 // What no clue looks at, though it may change what the answers mean.
 fn changes_from(earlier: Mapped, version: Str, question: Question) -> List<Text> {
+  claim if result.is_empty() {
+    earlier.question.kind == question.kind
+      and (earlier.row.version == version
+        or not earlier.question.wording.says_same(question.wording)
+        or earlier.question.has_captions_of(question))
+  }
+
   before = earlier.question
   var changes = List<Text>()
   if before.kind != question.kind { changes.push("that was {before.kind.description}") }
@@ -160,6 +236,8 @@ fn own_target(form: Form, question: Question, mapped: [Mapped]) -> Target {
 }
 
 fn new_column(form: Form, question: Question, mapped: [Mapped], unfilled: [Target]) -> Row {
+  claim result.is_for(form.version, question.path, "") and flags_any_guess(result, question, mapped)
+
   own = own_target(form, question, mapped)
   if own.table_name == omit {
     return row_for(form, question, own, "if its repeating group is rooms, set table and column")
@@ -195,6 +273,10 @@ fn unfilled_columns(version: Str, mapped: [Mapped]) -> List<Target> {
 }
 
 fn free_column(table_name: Str, name: Str, path: Str, mapped: [Mapped]) -> Text {
+  claim every each in mapped {
+    each.row.table_name != table_name or each.row.column != result
+  }
+
   used =
     Set.of(mapped.filter(each => each.row.table_name == table_name).map(each => each.row.column))
   if is_column_name(name) and not used.has(name) { return name }

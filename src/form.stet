@@ -113,6 +113,15 @@ pub spec fn Wording.says_same(self, other: Wording) -> Bool {
   }
 }
 
+// A phone shows the same label, hints and titles with both.
+pub spec fn Question.has_captions_of(self, other: Question) -> Bool {
+  @wording.shows_same(other.wording)
+    and @hint.shows_same(other.hint)
+    and @guidance.shows_same(other.guidance)
+    and @titles.size == other.titles.size
+    and every at, title in @titles { title.shows_same(other.titles[at]) }
+}
+
 // Each of its labels is one of the other's.
 pub spec fn Choice.has_labels_of(self, other: Choice) -> Bool {
   opaque

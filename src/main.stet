@@ -106,6 +106,12 @@ fn parse_mapping(file: cli.File, contents: [u8]) -> (Text, List<Row>) {
 }
 
 fn run_draft(options: Draft) -> u8 {
+  // A draft only writes by updating the mapping, and only adds what that file lacks.
+  claim never uses files except [files.read, io.update]
+  claim before with_additions(text, additions) {
+    last parse_mapping returned saved and text == saved.0 and additions.respects(saved.1)
+  }
+
   forms = load_forms(options.forms)
   var added = 0, to_review = 0
   io.update(options.mapping.path(), contents => {

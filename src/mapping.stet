@@ -82,13 +82,37 @@ pub fn read_mapping(text: Str) -> List<Row> {
 // All that a draft can do to the mapping: add rows, and add reasons to review saved ones.
 pub data Additions { rows: List<Row> = [], reviews: List<(Row, Text)> = [] }
 
+// Whether no new row competes with a saved one, and each review is for a saved row.
+pub spec fn Additions.respects(self, saved: [Row]) -> Bool {
+  (every row in @rows { row.is_missing_from(saved) })
+    and every review in @reviews { saved.has(review.0) }
+}
+
+pub spec fn Row.is_missing_from(self, saved: [Row]) -> Bool {
+  every other in saved { not other.is_for(@version, @question, @choice) }
+}
+
 pub fn empty_mapping() -> Text { "\u{feff}{csv.column_names<Row>().join(",")}\r\n" }
 
 // `text` has to be one that read_mapping accepts. The rest of it is kept byte for byte.
 pub fn with_additions(text: Str, additions: Additions) -> Text {
+  // The only cell that it changes is a row's review, which keeps what it said and gains a reason.
+  claim before csv.with_changes(original, _, changes) {
+    original == text and every change in changes {
+      change is :append(_)
+        or (change is :set(number, column, review)
+          and column_names(text).get(column) == "review"
+          and any each in additions.reviews {
+            each.0.number == number
+              and review.starts_with(each.0.review)
+              and review.ends_with(each.1)
+          })
+    }
+  }
+
   separator = csv.guess_separator(text)
   {
-    header = csv.named_reader(text, separator).names
+    header = column_names(text)
     review_column = header.find("review") else panic("a mapping has a review column")
     var changes = additions.reviews.map(((row, reason)) => {
       review = if row.review == "" { reason } else { "{row.review}; {reason}" }
@@ -104,6 +128,8 @@ pub fn with_additions(text: Str, additions: Additions) -> Text {
     panic("the mapping was read before: {e}")
   }
 }
+
+fn column_names(text: Str) -> List<Text> { csv.named_reader(text, csv.guess_separator(text)).names }
 
 fn Row.cell(self, heading: Str) -> Text {
   match heading {
