@@ -1,7 +1,9 @@
-// Makes up surveys, writes them as XML, and compares the tables with what SPEC.md says of each
-// house. The expected rows come from the made-up facts, and use none of the program's code.
-import server/scenarios { read_file, run_command, write_file }
+// Makes up surveys, writes them as XML, and compares the tables and the codebook with what SPEC.md
+// says of them. What's expected comes from the made-up facts, and uses none of the
+// program's code.
+import server/scenarios { run_command, write_file }
 import ./main
+import ./xlsform { codebook_on, text_of }
 
 type OwnerQuestion = absent | original | renamed
 type WallQuestion = absent | coarse | fine
@@ -11,7 +13,8 @@ data Version { owner: OwnerQuestion, wall: WallQuestion, rooms: RoomQuestion }
 // What is true of a house. A none is a question that the surveyor skips.
 type Wall = stone_mud | stone_cement | brick
 type Areas = List<u8?> where it.size <= 3
-data Facts { version: Pick, owner: u8?, wall: Wall?, areas: Areas, is_sent_twice: Bool }
+data Facts { version: Pick, owner: u8?, wall: Wall?, areas: Areas, delivery: Delivery }
+type Delivery = once | twice | edited | with_rival | damaged
 type Pick = Int where 0 <= it < 3
 type Houses = List<Facts> where 1 <= it.size <= 6
 
@@ -65,7 +68,7 @@ fn entered(number: u8?) -> Text {
   if number is some(value) { "{value}" } else { "" }
 }
 
-fn submission_of(facts: Facts, version: Version, id: Str) -> Text {
+fn submission_of(facts: Facts, version: Version, meta: Str) -> Text {
   var answers = ""
   if version.owner != :absent {
     answers.add("<{version.owner_path()}>{entered(facts.owner)}</{version.owner_path()}>")
@@ -84,7 +87,7 @@ fn submission_of(facts: Facts, version: Version, id: Str) -> Text {
     }
   }
 
-  "<d id='h' version='{facts.version}'>{answers}<meta><instanceID>{id}</instanceID></meta></d>"
+  "<d id='h' version='{facts.version}'>{answers}<meta>{meta}</meta></d>"
 }
 
 fn expected_cell(is_asked: Bool, value: Str) -> Text {
@@ -113,7 +116,7 @@ fn expected_rooms(facts: Facts, version: Version) -> List<Text> {
   rooms
 }
 
-test "the tables say what was asked and answered in each house" (
+test "the tables and the codebook say what was asked and answered in each house" (
   first: Version,
   second: Version,
   houses: Houses,
@@ -130,12 +133,11 @@ test "the tables say what was asked and answered in each house" (
 
     write_file("mapping.csv", mapping)
 
-    var house_rows = List<Text>(), room_rows = List<Text>()
+    var house_rows = List<Text>(), room_rows = List<Text>(), left_out = List<Text>()
     for number, facts in houses {
       version = versions[facts.version]
-      document = submission_of(facts, version, "id{number}")
-      write_file("sent/{number}.xml", document)
-      if facts.is_sent_twice { write_file("sent/again/{number}.xml", document) }
+      left_out.append(deliver(number, facts, version))
+      if facts.delivery is :with_rival | :damaged { continue }
 
       link = "id{number},h:{facts.version},{number}.xml"
       rooms = expected_rooms(facts, version)
@@ -145,15 +147,113 @@ test "the tables say what was asked and answered in each house" (
       for room in rooms { room_rows.push("{link},{room}") }
     }
 
+    needs_attention = houses.any(facts => facts.delivery is :with_rival | :damaged)
     expect run_command(
       "merge --forms forms --mapping mapping.csv --submissions sent --out out"
-    ).exit_code == 0
+    ).exit_code == if needs_attention { 1 } else { 0 }
     expect rows_in("out/houses.csv") == house_rows and rows_in("out/rooms.csv") == room_rows
-    expect rows_in("out/problems.csv").size == houses.count(facts => facts.is_sent_twice)
+    expect rows_in("out/problems.csv").map(row => "{field(row, 0)} {field(row, 2)}")
+      == left_out.sorted()
+
+    expect_column("houses.owner", versions.map(version => version.owner != :absent), "Comparable")
+    expect_column(
+      "houses.wall",
+      versions.map(version => version.wall != :absent),
+      if versions.any(version => version.wall == :coarse) {
+        "Compare only after grouping choices"
+      } else {
+        "Comparable"
+      },
+    )
+    expect_column(
+      "rooms.area",
+      versions.map(version => version.rooms != :absent),
+      if versions.any(version => version.rooms == :numbered) {
+        "Compare with care"
+      } else {
+        "Comparable"
+      },
+    )
+
+    expect codebook_on("houses.wall").has("- Count these together: stone_cement, stone_mud.")
+      == versions.any(version => version.wall == :coarse)
+    expect counts_of("houses.owner") == expected_counts(house_rows, status_at: 6)
+    expect counts_of("houses.wall") == expected_counts(house_rows, status_at: 8)
+    expect counts_of("rooms.area") == expected_counts(room_rows, status_at: 5)
   })
 }
 
-fn rows_in(path: Str) -> List<Text> {
-  text = read_file(path) else panic("{path} is missing")
-  text.lines()[1..].map(line => Text(line))
+// Writes a house's files. Returns those that have to be left out, each with its reason.
+fn deliver(number: Int, facts: Facts, version: Version) -> List<Text> {
+  (file, other) = ("{number}.xml", "again/{number}.xml")
+  id = "<instanceID>id{number}</instanceID>"
+  document = submission_of(facts, version, id)
+  write_file("sent/{file}", document)
+  match facts.delivery {
+    :once => []
+    :twice => {
+      write_file("sent/{other}", document)
+      ["{other} duplicate"]
+    }
+    :edited => {
+      original = Facts { ..facts, wall: :brick, areas: [1] }
+      write_file(
+        "sent/{other}",
+        submission_of(original, version, "<instanceID>was{number}</instanceID>"),
+      )
+      write_file(
+        "sent/{file}",
+        submission_of(facts, version, "{id}<deprecatedID>was{number}</deprecatedID>"),
+      )
+      ["{other} replaced"]
+    }
+    :with_rival => {
+      write_file("sent/{other}", submission_of(facts, version, "{id}<userID>Maya</userID>"))
+      ["{file} conflict", "{other} conflict"]
+    }
+    :damaged => {
+      write_file("sent/{file}", document.trim_suffix("</d>"))
+      ["{file} unreadable"]
+    }
+  }
 }
+
+// `is_asked` says which versions have the column. `verdict` is for when more than one does.
+fn expect_column(column: Str, is_asked: [Bool], verdict: Str) {
+  var asked = List<Text>(), unasked = List<Text>()
+  for number, has_column in is_asked {
+    if has_column { asked.push("h:{number}") } else { unasked.push("h:{number}") }
+  }
+
+  expected = if asked.size == 1 { "Only one version asked it" } else { verdict }
+  expect text_of("out/codebook.md").lines().has("| {column} | {asked.join(", ")} | {expected} |")
+
+  section = codebook_on(column)
+  expect section[0] == "**{expected}.**"
+  expect section.filter(line => line.starts_with("- Unasked in")).join("")
+    == if unasked.is_empty() {
+      ""
+    } else {
+      "- Unasked in {unasked.join(", ")}. Leave those rows out of any rate."
+    }
+}
+
+fn counts_of(column: Str) -> List<Text> {
+  codebook_on(column).filter(line => line.starts_with("| "))
+}
+
+fn expected_counts(rows: [Text], status_at: Int) -> List<Text> {
+  statuses = ["answered", "split", "unanswered", "not_shown", "unasked", "invalid"]
+  var lines: List<Text> = ["| Version | {statuses.join(" | ")} |"]
+  for number in 0..3 {
+    own = rows.filter(row => field(row, 1) == "h:{number}")
+    counts = statuses.map(status => "{own.count(row => field(row, status_at) == status)}")
+    lines.push("| h:{number} | {counts.join(" | ")} |")
+  }
+
+  lines
+}
+
+fn field(row: Str, at: Int) -> Str { row.split(',').get(at) else panic("{row} is too short") }
+
+fn rows_in(path: Str) -> List<Text> { text_of(path).lines()[1..].map(line => Text(line)) }
