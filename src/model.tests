@@ -7,13 +7,21 @@ import ./xlsform { codebook_on, text_of }
 
 type OwnerQuestion = absent | original | renamed
 type WallQuestion = absent | coarse | fine
-type RoomQuestion = absent | numbered | repeated
-data Version { owner: OwnerQuestion, wall: WallQuestion, rooms: RoomQuestion }
+type RoomQuestion = absent | numbered | repeated | on_floors
+
+data Version {
+  owner: OwnerQuestion,
+  wall: WallQuestion,
+  rooms: RoomQuestion,
+  room_walls: WallQuestion,
+}
 
 // What is true of a house. A none is a question that the surveyor skips.
 type Wall = stone_mud | stone_cement | brick
-type Areas = List<u8?> where it.size <= 3
-data Facts { version: Pick, owner: u8?, wall: Wall?, areas: Areas, delivery: Delivery }
+type Walls = List<Wall> where it.size <= 3
+data RoomFacts { area: u8?, walls: Walls }
+type Rooms = List<RoomFacts> where it.size <= 3
+data Facts { version: Pick, owner: u8?, wall: Wall?, rooms: Rooms, delivery: Delivery }
 type Delivery = once | twice | edited | with_rival | damaged
 type Pick = Int where 0 <= it < 3
 type Houses = List<Facts> where 1 <= it.size <= 6
@@ -22,8 +30,24 @@ fn Version.owner_path(self) -> Str {
   if @owner == :renamed { "head" } else { "owner" }
 }
 
-fn Version.wall_codes(self) -> List<Text> {
-  if @wall == :coarse { ["stone", "brick"] } else { ["stone_mud", "stone_cement", "brick"] }
+fn Version.asks_room_walls(self) -> Bool { @rooms != :absent and @room_walls != :absent }
+
+fn WallQuestion.code_of(self, wall: Wall) -> Text {
+  if self == :coarse { wall.name.cut('_').0 } else { wall.name }
+}
+
+fn WallQuestion.codes(self) -> List<Text> { Set.of(Wall.all.map(wall => @code_of(wall))).keys() }
+
+fn WallQuestion.items(self) -> Text {
+  @codes().map(code => "<item><value>{code}</value></item>").join("")
+}
+
+fn WallQuestion.choice_rows(self, number: Int, path: Str) -> Text {
+  @codes().map(code => "h:{number},{path},{code},,,,{written(code)},,,\n").join("")
+}
+
+fn written(code: Str) -> Text {
+  if code == "stone" { "stone_mud|stone_cement" } else { code }
 }
 
 // Returns the form's XML and its rows of the mapping.
@@ -36,32 +60,41 @@ fn Version.files(self, number: Int) -> (Text, Text) {
   }
 
   if @wall != :absent {
-    items = @wall_codes().map(code => "<item><value>{code}</value></item>").join("")
     instance.add("<wall/>")
-    body.add("<select1 ref='/d/wall'>{items}</select1>")
-    rows.add("h:{number},wall,,houses,wall,,,,,\n")
-    for code in @wall_codes() {
-      becomes = if code == "stone" { "stone_mud|stone_cement" } else { code }
-      rows.add("h:{number},wall,{code},,,,{becomes},,,\n")
-    }
+    body.add("<select1 ref='/d/wall'>{@wall.items()}</select1>")
+    rows.add("h:{number},wall,,houses,wall,,,,,\n{@wall.choice_rows(number, "wall")}")
   }
 
-  match @rooms {
-    :absent => {}
-    :numbered => for room in 1..=2 {
-      instance.add("<area{room}/>")
-      body.add("<input ref='/d/area{room}'/>")
-      rows.add("h:{number},area{room},,rooms,area,r{room},,,,\n")
-    }
-    :repeated => {
-      instance.add("<room><area/></room>")
-      body.add("<repeat nodeset='/d/room'><input ref='area'/></repeat>")
-      rows.add("h:{number},room/area,,rooms,area,,,,,\n")
-    }
+  // Each set of questions about a room has the path of its group, and the room that it names.
+  sets: List<(Text, Text)> = match @rooms {
+    :absent => []
+    :numbered => [("first", "r1"), ("second", "r2")]
+    :repeated => [("room", "")]
+    :on_floors => [("floor/room/inside", "")]
+  }
+
+  for (group, room) in sets {
+    instance.add(nested(group, "<area/>" + if @asks_room_walls() { "<walls/>" } else { "" }))
+    body.add("<input ref='/d/{group}/area'/>")
+    rows.add("h:{number},{group}/area,,rooms,area,{room},,,,\n")
+    if not @asks_room_walls() { continue }
+    body.add("<select ref='/d/{group}/walls'>{@room_walls.items()}</select>")
+    rows.add("h:{number},{group}/walls,,rooms,walls,{room},,,,\n")
+    rows.add(@room_walls.choice_rows(number, "{group}/walls"))
+  }
+
+  if @rooms == :repeated { body.add("<repeat nodeset='/d/room'/>") }
+  if @rooms == :on_floors {
+    body.add("<repeat nodeset='/d/floor'><repeat nodeset='room'/></repeat>")
   }
 
   model = "<model><instance><d id='h' version='{number}'>{instance}</d></instance></model>"
   ("<html><head>{model}</head><body>{body}</body></html>", rows)
+}
+
+fn nested(path: Str, content: Str) -> Text {
+  (name, rest) = path.cut('/')
+  "<{name}>{if rest is some(inner) { nested(inner, content) } else { Text(content) }}</{name}>"
 }
 
 fn entered(number: u8?) -> Text {
@@ -75,19 +108,36 @@ fn submission_of(facts: Facts, version: Version, meta: Str) -> Text {
   }
 
   if version.wall != :absent {
-    code = facts.wall?.name else ""
-    answers.add("<wall>{if version.wall == :coarse { code.cut('_').0 } else { code }}</wall>")
+    answers.add("<wall>{facts.wall.map(wall => version.wall.code_of(wall)) else ""}</wall>")
   }
 
-  for at, area in facts.areas {
-    match version.rooms {
-      :numbered if at < 2 => answers.add("<area{at + 1}>{entered(area)}</area{at + 1}>")
-      :repeated => answers.add("<room><area>{entered(area)}</area></room>")
-      else => {}
+  rooms = facts.rooms.map(room => {
+    walls = if version.asks_room_walls() {
+      nested("walls", ticked(room, version).join(" "))
+    } else {
+      ""
+    }
+
+    nested("area", entered(room.area)) + walls
+  })
+
+  match version.rooms {
+    :absent => {}
+    :numbered => for at, room in rooms.first_items(2) {
+      answers.add(nested(["first", "second"][at], room))
+    }
+    :repeated => for room in rooms { answers.add(nested("room", room)) }
+    :on_floors => for floor in rooms.chunks(2) {
+      answers.add(nested("floor", floor.map(room => nested("room/inside", room)).join("")))
     }
   }
 
   "<d id='h' version='{facts.version}'>{answers}<meta>{meta}</meta></d>"
+}
+
+fn ticked(room: RoomFacts, version: Version) -> List<Text> {
+  if not version.asks_room_walls() { return [] }
+  Set.of(room.walls.map(wall => version.room_walls.code_of(wall))).keys()
 }
 
 fn expected_cell(is_asked: Bool, value: Str) -> Text {
@@ -104,11 +154,21 @@ fn expected_wall(facts: Facts, version: Version) -> Text {
 
 fn expected_rooms(facts: Facts, version: Version) -> List<Text> {
   var rooms = List<Text>()
-  for at, area in facts.areas {
-    cell = expected_cell(true, entered(area))
+  for at, room in facts.rooms {
+    codes = ticked(room, version)
+    value = codes.map(code => written(code)).join(" ")
+    walls = if codes.has("stone") {
+      "{value},split"
+    } else {
+      expected_cell(version.asks_room_walls(), value)
+    }
+
+    cells = "{expected_cell(true, entered(room.area))},{walls}"
+    is_blank = room.area is none and codes.is_empty()
     match version.rooms {
-      :numbered if at < 2 and area is not none => rooms.push("r{at + 1},{cell}")
-      :repeated => rooms.push("room[{at + 1}],{cell}")
+      :numbered if at < 2 and not is_blank => rooms.push("r{at + 1},{cells}")
+      :repeated => rooms.push("room[{at + 1}],{cells}")
+      :on_floors => rooms.push("floor[{at / 2 + 1}]/room[{at % 2 + 1}],{cells}")
       else => {}
     }
   }
@@ -122,7 +182,11 @@ test "the tables and the codebook say what was asked and answered in each house"
   houses: Houses,
 ) with scenarios {
   // The first form asks everything, so that the columns are always the same.
-  versions = [Version { owner: :original, wall: :fine, rooms: :repeated }, first, second]
+  versions = [
+    Version { owner: :original, wall: :fine, rooms: :repeated, room_walls: :fine },
+    first,
+    second,
+  ]
   scenarios.run(main.main, autostart: false, () => {
     var mapping = "version,question,choice,table,column,room,becomes,review,note,label\n"
     for number, version in versions {
@@ -175,11 +239,24 @@ test "the tables and the codebook say what was asked and answered in each house"
       },
     )
 
+    expect_column(
+      "rooms.walls",
+      versions.map(version => version.asks_room_walls()),
+      if versions.any(version => version.asks_room_walls() and version.room_walls == :coarse) {
+        "Compare only after grouping choices"
+      } else if versions.any(version => version.asks_room_walls() and version.rooms == :numbered) {
+        "Compare with care"
+      } else {
+        "Comparable"
+      },
+    )
+
     expect codebook_on("houses.wall").has("- Count these together: stone_cement, stone_mud.")
       == versions.any(version => version.wall == :coarse)
     expect counts_of("houses.owner") == expected_counts(house_rows, status_at: 6)
     expect counts_of("houses.wall") == expected_counts(house_rows, status_at: 8)
     expect counts_of("rooms.area") == expected_counts(room_rows, status_at: 5)
+    expect counts_of("rooms.walls") == expected_counts(room_rows, status_at: 7)
   })
 }
 
@@ -196,7 +273,7 @@ fn deliver(number: Int, facts: Facts, version: Version) -> List<Text> {
       ["{other} duplicate"]
     }
     :edited => {
-      original = Facts { ..facts, wall: :brick, areas: [1] }
+      original = Facts { ..facts, wall: :brick, rooms: [RoomFacts { area: 1, walls: [] }] }
       write_file(
         "sent/{other}",
         submission_of(original, version, "<instanceID>was{number}</instanceID>"),
