@@ -1,0 +1,129 @@
+// Revises one question's kind, conditions and formula in any combination, over several versions,
+// and compares the codebook with what changed. captions.tests does that for its words.
+import server/scenarios
+import ./xlsform {
+  accept_draft, codebook_on, in_empty_folder, items, run_draft, run_merge, write_form, write_house,
+}
+
+// Those with the same `kind` ask for the same thing.
+table Control | tag: Str  | bind_type: Str | kind: Str {
+  words       | "input"   | "string"       | "text"
+  untyped     | "input"   | ""             | "text"
+  whole       | "input"   | "int"          | "number"
+  decimal     | "input"   | "xsd:decimal"  | "number"
+  slider      | "range"   | "int"          | "number"
+  day         | "input"   | "date"         | "date"
+  clock       | "input"   | "time"         | "time"
+  moment      | "input"   | "dateTime"     | "date and time"
+  spot        | "input"   | "geopoint"     | "point"
+  plot        | "input"   | "geoshape"     | "shape"
+  photo       | "upload"  | "binary"       | "file"
+  one         | "select1" | "string"       | "one choice"
+  several     | "select"  | "string"       | "several choices"
+  ranked      | "rank"    | "odk:rank"     | "ranking"
+}
+
+table Condition | attribute: Str                  | meaning: Str {
+  absent        | ""                              | ""
+  trivial       | `relevant="true()"`             | ""
+  damaged       | `relevant="/data/grade > 2"`    | "damaged"
+  spaced        | `relevant=" /data/grade  > 2 "` | "damaged"
+  destroyed     | `relevant="/data/grade > 4"`    | "destroyed"
+}
+
+table Formula | attributes: Str                 | meaning: Str {
+  absent      | ""                              | ""
+  doubled     | `calculate="/data/grade * 2"`   | "doubled"
+  padded      | `calculate=" /data/grade * 2 "` | "doubled"
+  tripled     | `calculate="/data/grade * 3"`   | "tripled"
+}
+
+data Version {
+  control: Control,
+  condition: Condition,
+  group_condition: Condition,
+  formula: Formula,
+}
+
+type Edit = control(Control) | condition(Condition) | group_condition(Condition) | formula(Formula)
+type Edits = List<Edit> where it.size <= 3
+type Revisions = List<Edits> where 1 <= it.size <= 3
+
+fn Version.edited(self, edits: [Edit]) -> Version {
+  var next = self
+  for change in edits {
+    match change {
+      :control(control) => next.control = control
+      :condition(condition) => next.condition = condition
+      :group_condition(condition) => next.group_condition = condition
+      :formula(formula) => next.formula = formula
+    }
+  }
+
+  next
+}
+
+fn Version.write(self, number: Int) {
+  choices = if @control.tag is "select1" | "select" | "rank" { items("a b") } else { "" }
+  write_form(
+    number,
+    "<g><cost/></g>",
+    "<{@control.tag} ref='/data/g/cost'><label>Cost</label>{choices}</{@control.tag}>",
+    """
+      <bind nodeset="/data/g" {@group_condition.attribute}/>
+      <bind nodeset="/data/g/cost" type="{@control.bind_type}"
+        {@condition.attribute} {@formula.attributes}/>
+      """,
+  )
+}
+
+// The kind of answer, the houses that it's put to, and how the phone fills it in.
+fn Version.meaning(self) -> (Text, List<Text>, Text) {
+  conditions =
+    [@group_condition, @condition].map(each => Text(each.meaning)).filter(each => each != "")
+  (@control.kind, conditions, @formula.meaning)
+}
+
+test "the codebook names every change of kind, condition and formula, and no others" (
+  first: Version,
+  revisions: Revisions,
+) with scenarios {
+  versions = [first] + revisions.map(edits => first.edited(edits))
+  meanings = versions.map(version => version.meaning())
+  kind_differs = meanings.any(each => each.0 != meanings[0].0)
+  condition_differs = meanings.any(each => each.1 != meanings[0].1)
+  formula_differs = meanings.any(each => each.2 != meanings[0].2)
+
+  var alike = Map<(Text, List<Text>, Text), List<Text>>()
+  for number, meaning in meanings { alike.get_or_insert(meaning, []).push("house:{number}") }
+
+  in_empty_folder(() => {
+    for number, version in versions { version.write(number) }
+    expect run_draft().exit_code == 0
+    accept_draft()
+    write_house("1", 0, "")
+    expect run_merge().exit_code == 0
+
+    section = codebook_on("houses.cost")
+    expect section[0]
+      == if kind_differs {
+        "**Not comparable.**"
+      } else if alike.size > 1 {
+        "**Compare with care.**"
+      } else {
+        "**Comparable.**"
+      }
+
+    expect section.has("- The kind of answer differs.") == kind_differs
+    expect section.any(line => line.starts_with("- The condition for showing")) == condition_differs
+    expect section.has("- It was calculated in different ways.") == formula_differs
+
+    listed = section.filter_map(
+      line => line.strip_prefix("- These can be compared with each other as they are: ")
+        .map(rest => Text(rest))
+    )
+    expect listed == alike.values()
+      .filter(group => 1 < group.size < versions.size)
+      .map(group => "{group.join(", ")}.")
+  })
+}
