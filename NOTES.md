@@ -26,6 +26,7 @@
 - Conditions aren't evaluated. A missing element is not_shown if its question or a group around it has a condition, and otherwise unanswered. A blank element is always unanswered.
 - If two versions have the same split choice, and only one also offers a successor of it by itself, they're only compared after grouping.
 - The codebook compares conditions, formulas and inserted answers as text, so one that mentions a renamed question counts as changed.
+- What the phone preloads, such as the start time, and what an action such as `setvalue` sets, count as a formula. An action that only gives a shown question its default doesn't.
 - A question is at best "Compare with care" if its hint, its groups' titles or the answers that these or its label insert differ between versions. The draft follows it as if they didn't, and flags its row. A hint or a title that only one version has is a difference, and an added translation isn't.
 - Words that change in a language that both versions name are a difference, even if the old ones were a copy of another language's.
 - A guidance hint counts as part of the hint, a group's hint as one of its titles, and words in markup such as `<b>` as inserted. A calculated value has the titles of the groups that it's in. A choice whose label inserts another answer is reworded.

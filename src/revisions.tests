@@ -31,11 +31,17 @@ table Condition | attribute: Str                  | meaning: Str {
   destroyed     | `relevant="/data/grade > 4"`    | "destroyed"
 }
 
-table Formula | attributes: Str                 | meaning: Str {
-  absent      | ""                              | ""
-  doubled     | `calculate="/data/grade * 2"`   | "doubled"
-  padded      | `calculate=" /data/grade * 2 "` | "doubled"
-  tripled     | `calculate="/data/grade * 3"`   | "tripled"
+// A default only proposes an answer, so it isn't a formula.
+table Formula | attributes: Str                 | action: Str          | meaning: Str {
+  absent      | ""                              | ""                   | ""
+  doubled     | `calculate="/data/grade * 2"`   | ""                   | "doubled"
+  padded      | `calculate=" /data/grade * 2 "` | ""                   | "doubled"
+  tripled     | `calculate="/data/grade * 3"`   | ""                   | "tripled"
+  started     | `jr:preload="timestamp" jr:preloadParams="start"` | "" | "start"
+  ended       | `jr:preload="timestamp" jr:preloadParams="end"` | ""   | "end"
+  set_double  | ""                              | `event="xforms-value-changed" value="../x * 2"` | "set double"
+  set_triple  | ""                              | `event="xforms-value-changed" value="../x * 3"` | "set triple"
+  proposed    | ""                              | `event="odk-instance-first-load" value="1"` | ""
 }
 
 data Version {
@@ -65,6 +71,12 @@ fn Version.edited(self, edits: [Edit]) -> Version {
 
 fn Version.write(self, number: Int) {
   choices = if @control.tag is "select1" | "select" | "rank" { items("a b") } else { "" }
+  action = if @formula.action == "" {
+    ""
+  } else {
+    "<setvalue ref='/data/g/cost' {@formula.action}/>"
+  }
+
   write_form(
     number,
     "<g><cost/></g>",
@@ -73,6 +85,7 @@ fn Version.write(self, number: Int) {
       <bind nodeset="/data/g" {@group_condition.attribute}/>
       <bind nodeset="/data/g/cost" type="{@control.bind_type}"
         {@condition.attribute} {@formula.attributes}/>
+      {action}
       """,
   )
 }
@@ -125,5 +138,40 @@ test "the codebook names every change of kind, condition and formula, and no oth
     expect listed == alike.values()
       .filter(group => 1 < group.size < versions.size)
       .map(group => "{group.join(", ")}.")
+  })
+}
+
+test "a value that the phone fills in from something else isn't comparable" with scenarios {
+  (model, before, after, shown) = each(
+    (
+      `<bind nodeset="/data/at" jr:preload="timestamp" jr:preloadParams="X"/>`,
+      "start",
+      "end",
+      "preload(timestamp, end)",
+    ),
+    (
+      `<setvalue ref="/data/at" event="xforms-value-changed" value="X"/>`,
+      "now()",
+      "today()",
+      "setvalue(today())",
+    ),
+    (
+      `<setvalue ref="/data/at" event="odk-instance-first-load">X</setvalue>`,
+      "1",
+      "2",
+      "setvalue(2)",
+    ),
+  )
+
+  in_empty_folder(() => {
+    write_form(1, "<at/>", "", model.replace("X", before))
+    write_form(2, "<at/>", "", model.replace("X", after))
+    expect run_draft().exit_code == 0
+    write_house("1", 1, "")
+    expect run_merge().exit_code == 0
+
+    section = codebook_on("houses.at")
+    expect section[..3] == ["**Compare with care.**", "", "- It was calculated in different ways."]
+    expect section.has("  - Calculated as {shown}")
   })
 }

@@ -16,7 +16,7 @@ type Definition {
   controls: Map<Text, Element> = Map(),
   titles: Map<Text, List<Wording>> = Map(),  // those shown above each control, or inside each group
   repeats: List<Text> = [],
-  set_by_actions: Set<Text> = Set(),
+  actions: Map<Text, List<Element>> = Map(),  // those that set each node
 }
 
 pub fn read_form(html: Element) -> Form {
@@ -105,7 +105,9 @@ fn Definition.index(edit self, parent: Element, context: Str, outer_titles: [Wor
         @controls[path] = element
         @titles[path] = titles
       }
-      else => if element.attribute("event") is not none { @set_by_actions.add(path) }
+      else => if element.attribute("event") is not none {
+        @actions.get_or_insert(path, []).push(element)
+      }
     }
 
     @index(element, path, titles)
@@ -187,14 +189,11 @@ fn Definition.question(self, path: Str, node: Element) -> Question? {
   if conditions.has("false()") { return none }
 
   control = @controls.get(path)
-  formula = @bind_attribute(path, "calculate")
   is_asked = control is some(shown)
     and shown.attribute("appearance") != "label"
     and @bind_attribute(path, "readonly") != "true()"
-  is_filled_in = formula is not none
-    or @bind_attribute(path, "preload") is not none
-    or @set_by_actions.has(path)
-    or node.text != ""
+  formula = @formula(path, is_asked)
+  is_filled_in = formula is not none or node.text != ""
   if not is_asked and not is_filled_in { return none }
 
   var question = Question {
@@ -228,6 +227,29 @@ fn Definition.question(self, path: Str, node: Element) -> Question? {
   }
 
   question
+}
+
+// All the ways in which the phone fills a node in.
+fn Definition.formula(self, path: Str, is_asked: Bool) -> Text? {
+  var ways = List<Text>()
+  if @bind_attribute(path, "calculate") is some(expression) { ways.push(expression) }
+  if @bind_attribute(path, "preload") is some(source) {
+    ways.push("preload({source}, {@bind_attribute(path, "preloadParams") else ""})")
+  }
+
+  for action in @actions.get(path) else [] {
+    if is_asked and is_default(action) { continue }
+    ways.push("{action.name}({single_spaced(action.attribute("value") else action.text)})")
+  }
+
+  if ways.is_empty() { none } else { ways.join("; ") }
+}
+
+// It only runs when a form or a row is new, so the surveyor can still change the answer.
+fn is_default(action: Element) -> Bool {
+  (action.attribute("event") else "").words().all(
+    event => event is "odk-instance-first-load" | "odk-new-repeat" | "xforms-ready" | "jr-insert"
+  )
 }
 
 // One entry of a list of choices.
