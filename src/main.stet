@@ -138,6 +138,11 @@ fn load_survey(folder: cli.File, plan: Plan) -> Survey {
 
   claim if succeeds { result.has_distinct_ids() and result.follows(plan) }
 
+  // A submission is filed under the name of the file that it was read from.
+  claim before Intake.add(_, file, root) {
+    last read_xml(entry) returned parsed and entry.name == file and identical(parsed, root)
+  }
+
   var intake = Intake(plan)
   entries = xml_files(folder)
   for at, entry in entries {
@@ -183,7 +188,12 @@ fn save_results(out: cli.File, plan: Plan, survey: Survey) {
 
 fn run_merge(merge: Merge) -> u8 {
   // Nothing is saved unless the mapping passed its checks, and a merge only writes its results.
-  claim before save_results(_, _, _) { make_plan returned _ }
+  claim before save_results(_, plan, survey) {
+    (last make_plan returned checked and identical(checked, plan))
+      and last load_survey returned loaded
+      and identical(loaded, survey)
+  }
+
   claim never uses files except [files.read, save_results]
 
   // The exit code is 0 only if nothing in the saved results needs attention.

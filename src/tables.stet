@@ -70,8 +70,20 @@ pub fn write_rooms<E>(plan: Plan, survey: Survey, add: fn([u8]) fails E) {
 spec fn rooms_in(visits: [Visit]) -> Int { visits.sum(visit => visit.house.rooms.size) }
 
 pub fn write_problems<E>(survey: Survey, add: fn([u8]) fails E) {
+  // After the header, the writer is given one row for each problem, with its file and its reason.
+  claim before csv.Writer.write_row(_, row) {
+    done = csv.Writer.write_row.calls.size
+    done == 0
+      or (survey.problems.get(done - 1) is some(problem)
+        and row == [problem.file, problem.id, problem.kind.name, problem.detail])
+  } except [add]
+
+  claim if succeeds { csv.Writer.write_row.calls.size == 1 + survey.problems.size } except [add]
+
   var sheet = start_sheet(["source_file", "submission_id", "problem", "detail"], add)
-  for problem in survey.problems {
+  for at, problem in survey.problems {
+    invariant csv.Writer.write_row.calls.size == 1 + at
+
     sheet.write_row([problem.file, problem.id, problem.kind.name, problem.detail])
     add(sheet.take_text())
   }
