@@ -76,6 +76,10 @@ test "a shared code is named by its code, whatever else changed" {
     == [`reworded from "Barpak" in v1`]
 }
 
+test "a shared code that is new needs review" {
+  expect outline(["1=Barpak", "1=Barpak 2=Laprak;Jiri"]) == ["1_barpak", "1_barpak 2?"]
+}
+
 test "a shared code takes the name that staff chose, unless that is just one of its labels" {
   expect outline(["1=Barpak;Jiri"], saved: ["1=Barpak;Jiri>first"]) == ["first", "first"]
   expect outline(["1=Barpak;Jiri"], saved: ["1=Barpak;Jiri>1_barpak"]) == ["1_barpak", "1?"]

@@ -82,6 +82,14 @@ test "nothing is written if the forms or the mapping can't be trusted" with scen
   })
 }
 
+test "a second copy of a form changes nothing" with scenarios {
+  with_example(() => {
+    write_file("forms/again/v3.xml", text_of("forms/v3.xml"))
+    expect run_command(merge).exit_code == 0
+    expect text_of("out/codebook.md") == text_of("codebook.md")
+  })
+}
+
 test "the wrong folder doesn't give empty tables" with scenarios {
   with_example(() => {
     write_file("photos/1.jpg", [0xff, 0xd8])

@@ -117,6 +117,15 @@ pub fn Intake.add(edit self, file: Str, root: Element) {
       }
   }
 
+  // It's usable if there's a form for its version, by which it can be read.
+  claim if identify(root, file) returns named
+      and (any form in @plan.forms { form.version == named.version })
+      and every form in @plan.forms {
+        form.version != named.version or read_submission(root, form.repeats) returns _
+      } {
+    @arrivals.last() is some(added) and added.outcome is :usable(_)
+  }
+
   identity = identify(root, file) catch e { return @add_unreadable(file, e.reason) }
   outcome = @outcome_of(root, identity.version)
   @arrivals.push(Arrival { file, identity, outcome })

@@ -39,6 +39,11 @@ test "a question has its kind, its repeating group and the conditions of its gro
   expect form == Form { version: "house:2", questions: [area], repeats: ["room"] }
 }
 
+test "a control may refer to a node outside its group" {
+  form = form_of("<g><a/></g><b/>", "", `<group ref="/data/g"><input ref="../b"/></group>`)
+  expect form.questions.map(question => question.path) == ["b"]
+}
+
 test "choices are read from items and from itemsets, in each language" {
   form = form_of(
     "<roof/><wall/><ward/>",
