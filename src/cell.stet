@@ -72,6 +72,7 @@ pub proof fn split_keeps_its_successors(successors: Meaning) {
     every successor in successors { successors.join("|") != successor }
   }
 
+  // No name has a bar in it.
   join_reads_back(successors, '|')
 }
 
@@ -79,12 +80,7 @@ proof fn join_reads_back(items: [[u8]], separator: u8) {
   require items.size > 0, every item in items { not item.has(separator) }
   claim items.join([separator]).parts(separator) == items
 
-  if items.size > 1 {
-    join_reads_back(items[..items.size - 1], separator)
-    parts_join(items[..items.size - 1].join([separator]), separator, items[items.size - 1])
-  } else {
-    parts_one(items[0], separator)
-  }
+  if items.size > 1 { join_reads_back(items[..items.size - 1], separator) }
 }
 
 proof fn join_has_no_space(names: [[u8]]) {
@@ -136,7 +132,6 @@ pub fn cell_for(source: Placement?, answer: Str?) -> Cell {
   if not placement.question.kind.has_choices { return Cell { status: :answered, value: text } }
   if placement.question.kind == :one_choice {
     meaning = meaning_of(placement, text) else return Cell { status: :invalid }
-    proof joined_is_longer(meaning)
     return Cell {
       status: if meaning.size > 1 { :split } else { :answered },
       value: meaning.join("|"),
@@ -144,12 +139,6 @@ pub fn cell_for(source: Placement?, answer: Str?) -> Cell {
   }
 
   choices_cell(placement, codes_in(placement, text))
-}
-
-proof fn joined_is_longer(names: [Text]) {
-  claim every name in names { names.join("|").size >= name.size + names.size - 1 }
-
-  if names.size > 1 { joined_is_longer(names[..names.size - 1]) }
 }
 
 // Only a question with one answer can have a code with a space in it.

@@ -16,16 +16,10 @@ pub fn draft(forms: [Form], saved: [Row]) -> Additions {
     invariant additions.respects(saved)
 
     for question in form.questions {
-      invariant additions.respects(saved)
-
       key = (form.version, question.path)
       if new_rows.get(key) is some(row) { additions.rows.push(row) }
       offer = offers.get(key) else continue
-      for item in offer.items {
-        invariant additions.respects(saved)
-
-        add_item(edit additions, offer, item)
-      }
+      for item in offer.items { add_item(edit additions, offer, item) }
     }
   }
 
@@ -52,10 +46,6 @@ fn drafted_offers(
     }
 
     for question in form.questions {
-      invariant every _, offers in columns {
-        every offer in offers { offer.knows(saved) }
-      }
-
       row = question_rows[(form.version, question.path)]
       if row.table_name == omit or question.choices.is_empty() { continue }
       offer = Offer(form.version, question, saved)

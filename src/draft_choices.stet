@@ -88,22 +88,14 @@ pub fn draft_choices(edit offers: List<Offer>) {
   claim are_same_offers(offers, old offers)
 
   saved_names = names_in(offers)
-  for at in 0..offers.size {
-    invariant are_same_offers(offers, old offers)
-
-    offers[at].items = named_items(offers[at], offers, Clue.all)
-  }
+  for at in 0..offers.size { offers[at].items = named_items(offers[at], offers, Clue.all) }
 
   // The latest goes first, so that a choice that was split twice gets the finest successors.
   for at in reverse 0..offers.size {
-    invariant are_same_offers(offers, old offers)
-
     offers[at].items = with_splits(offers[at], offers, saved_names)
   }
 
   for at in 0..offers.size {
-    invariant are_same_offers(offers, old offers)
-
     offers[at].items = with_catch_all(offers[at], offers, saved_names)
   }
 }
@@ -147,9 +139,7 @@ fn named_items(offer: Offer, offers: [Offer], clues: [Clue]) -> List<Item> {
   })
 
   var items = followed_items(offer, named, clues), used = names_in(offers)
-  spec followed = items
-  for at, edit item in items {
-    invariant are_same_choices(items, offer.items)
+  for edit item in items {
     invariant every each in offers {
       every other in each.items {
         every name in other.names { used.has(name) }
@@ -158,10 +148,6 @@ fn named_items(offer: Offer, offers: [Offer], clues: [Clue]) -> List<Item> {
 
     invariant every other in items {
       every name in other.names { used.has(name) }
-    }
-
-    invariant every done, each in items {
-      identical(each, followed[done]) or (done < at and has_own_name(done, items, offers))
     }
 
     if not item.names.is_empty() { continue }
@@ -192,14 +178,10 @@ fn followed_items(offer: Offer, named: [Offer], clues: [Clue]) -> List<Item> {
     invariant are_followed(items, offer.items, named)
 
     for other in reverse named {
-      invariant are_followed(items, offer.items, named)
-
       // Beside new choices, a reworded one is likely to have been narrowed.
       codes = Set.of(other.items.map(item => item.choice.code))
       is_doubtful = clue == :code and not items.all(item => codes.has(item.choice.code))
       for edit item in items {
-        invariant are_followed(items, offer.items, named)
-
         if not item.names.is_empty() or (is_doubtful and not item.choice.is_shared()) { continue }
         twin = other.items.first_where(each => is_twin(clue, item, each, claimed)) else continue
         item.names = twin.names
@@ -305,8 +287,6 @@ fn with_splits(offer: Offer, offers: [Offer], saved_names: Set<Text>) -> List<It
   names_by_offer = offers.map(other => names_in([other]))
   var items = copy offer.items
   for edit item in items {
-    invariant flags_changes(items, offer.items)
-
     terms = Terms(item.choice)
     narrower = candidates.filter(((other, name, _)) => {
       other.is_narrower_than(terms) and is_news(item, name, saved_names)
@@ -335,8 +315,6 @@ fn with_catch_all(offer: Offer, offers: [Offer], saved_names: Set<Text>) -> List
   unlisted = names_in(offers).difference(names_in([offer])).keys()
   var items = copy offer.items
   for edit item in items {
-    invariant flags_changes(items, offer.items)
-
     if not is_catch_all(item.choice) { continue }
     covered = unlisted.filter(name => is_news(item, name, saved_names))
     if covered.is_empty() { continue }

@@ -39,11 +39,7 @@ pub fn draft_questions(forms: [Form], saved: [Row]) -> List<Row> {
 
     missing = form.questions.filter(each => question_row(saved, form.version, each.path) is none)
     rows = draft_form(form, missing, edit mapped)
-    for question in missing {
-      invariant every row in added { row.is_missing_from(saved) }
-
-      added.push(rows[question.path])
-    }
+    for question in missing { added.push(rows[question.path]) }
   }
 
   added
@@ -121,8 +117,6 @@ fn draft_form(form: Form, missing: [Question], edit mapped: List<Mapped>) -> Map
 
   unfilled = unfilled_columns(form.version, mapped)
   for question in missing {
-    invariant are_drafted(rows, form, missing, mapped, known)
-
     if rows.has(question.path) { continue }
 
     // The name is tried again, so that room2_area joins the column that room1_area has just begun.

@@ -241,9 +241,6 @@ fn Layout.rooms_by_name(self, submission: Submission) -> List<Room> {
   var rooms = List<Room>()
   for name, sources in @named_rooms {
     invariant rooms.all_distinct(room => room.position)
-    invariant every room in rooms {
-      are_cells_of(room.cells, @plan, @version, :named_room(room.position), submission.answers)
-    }
 
     invariant every done: Text {
       (any room in rooms { room.position == done })

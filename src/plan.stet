@@ -71,7 +71,7 @@ pub fn is_name(text: Str) -> Bool {
   text != "" and text.find_in(not_in_names) is none
 }
 
-pub spec fn is_own_heading(name: [u8]) -> Bool {
+spec fn is_own_heading(name: [u8]) -> Bool {
   name == "submission_id"
     or name == "form_version"
     or name == "source_file"
@@ -80,7 +80,7 @@ pub spec fn is_own_heading(name: [u8]) -> Bool {
     or name == "rooms_listed__status"
 }
 
-pub spec fn is_free_heading(name: Text) -> Bool {
+spec fn is_free_heading(name: Text) -> Bool {
   not is_own_heading(name) and not name.ends_with("__status")
 }
 
@@ -276,13 +276,9 @@ pub fn make_plan(forms: [Form], rows: [Row]) -> Plan {
   index = index_rows(forms, rows, edit mistakes)
 
   var placements = List<Placement>()
-  spec is_indexed = mistakes.is_empty()
   for form_at, form in forms {
-    invariant is_indexed or mistakes.size > 0
     invariant placements.all_distinct(each => (each.version, each.subject, each.column))
     invariant every each in placements { is_free_heading(each.column) }
-    invariant mistakes.size > 0
-      or every placement in placements { placement.is_mapped_by(forms, rows) }
     invariant mistakes.size > 0 or every done in forms[..form_at] {
       every question in done.questions {
         is_placed(done.version, question, placements)
@@ -291,9 +287,7 @@ pub fn make_plan(forms: [Form], rows: [Row]) -> Plan {
     }
 
     for at, question in form.questions {
-      invariant is_indexed or mistakes.size > 0
       invariant placements.all_distinct(each => (each.version, each.subject, each.column))
-      invariant every each in placements { is_free_heading(each.column) }
       invariant mistakes.size > 0
         or every placement in placements { placement.is_mapped_by(forms, rows) }
       invariant mistakes.size > 0 or every done in forms[..form_at] {
@@ -556,9 +550,7 @@ fn add_meanings(
     }
   }
 
-  spec has_all_choices = mistakes.is_empty()
   for at, row in rows {
-    invariant mistakes.size > 0 or has_all_choices
     invariant mistakes.size > 0 or placement.is_named_by(rows[..at])
 
     if row.question != placement.question.path or row.version != placement.version { continue }

@@ -58,9 +58,7 @@ pub fn unlisted_successors(placements: [Placement]) -> List<Unlisted> {
 
   splits = splits_by_name(placements)
   var found = List<Unlisted>()
-  for at, placement in placements {
-    invariant every own in placements[..at] { are_all_found(own, placements, found) }
-
+  for placement in placements {
     found.append(unlisted_in(placement, splits, proof_only(placements)))
   }
 
@@ -200,10 +198,6 @@ fn splits_by_name(placements: [Placement]) -> Splits {
 
   var splits = Splits()
   for at, placement in placements {
-    invariant every done in placements[..at] {
-      every code, _ in done.meanings { is_listed(done, code, splits) }
-    }
-
     items = Map.of(offers[at].items, item => (item.choice.code, item))
     for code, successors in placement.meanings {
       invariant every done in placements[..at] {

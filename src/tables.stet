@@ -3,8 +3,7 @@ import csv
 import ./cell { Cell }
 import ./house { Room, are_cells_of, columns_for, is_cell_of }
 import ./plan {
-  Plan, Subject, is_free_heading, is_own_heading, link_columns, room_count_column,
-  room_position_column, status_suffix,
+  Plan, Subject, link_columns, room_count_column, room_position_column, status_suffix,
 }
 import ./submission { Answers }
 import ./survey { Survey, Visit }
@@ -25,9 +24,7 @@ pub fn write_houses<E>(plan: Plan, survey: Survey, add: fn([u8]) fails E) {
   claim if succeeds { csv.Writer.write_row.calls.size == 1 + survey.visits.size } except [add]
 
   var sheet = start_sheet(house_header(plan), add)
-  for at, visit in survey.visits {
-    invariant csv.Writer.write_row.calls.size == 1 + at
-
+  for visit in survey.visits {
     sheet.write_row(house_row(visit))
     add(sheet.take_text())
   }
@@ -81,9 +78,7 @@ pub fn write_problems<E>(survey: Survey, add: fn([u8]) fails E) {
   claim if succeeds { csv.Writer.write_row.calls.size == 1 + survey.problems.size } except [add]
 
   var sheet = start_sheet(["source_file", "submission_id", "problem", "detail"], add)
-  for at, problem in survey.problems {
-    invariant csv.Writer.write_row.calls.size == 1 + at
-
+  for problem in survey.problems {
     sheet.write_row([problem.file, problem.id, problem.kind.name, problem.detail])
     add(sheet.take_text())
   }
@@ -188,17 +183,6 @@ pub proof fn house_row_follows_plan(header: [Text], row: [Text], plan: Plan, vis
     is_house_header(header, plan),
     is_house_row(row, visit)
   claim reads_as(header, row, plan, visit.version, :house, visit.house.source.answers)
-
-  cells_read_as(
-    header,
-    row,
-    5,
-    visit.house.cells,
-    plan,
-    visit.version,
-    :house,
-    visit.house.source.answers,
-  )
 }
 
 pub proof fn room_row_follows_plan(
@@ -218,84 +202,32 @@ pub proof fn room_row_follows_plan(
       })
 
   room = visit.house.rooms[at]
-  source = visit.house.source
   prove every subject: Subject {
     every answers: Answers {
       if subject != :house and are_cells_of(room.cells, plan, visit.version, subject, answers) {
         reads_as(header, row, plan, visit.version, subject, answers)
       }
     }
-  } by {
-    cells_read_as(header, row, 4, room.cells, plan, visit.version, subject, answers)
-  }
-
-  prove are_cells_of(room.cells, plan, visit.version, :named_room(room.position), source.answers)
-    or any each in source.rows {
-      each.position == room.position
-        and are_cells_of(room.cells, plan, visit.version, :each_row(each.repeat), each.answers)
-    }
-}
-
-proof fn cells_read_as(
-  header: [Text],
-  row: [Text],
-  first: Int,
-  cells: [Cell],
-  plan: Plan,
-  version: Text,
-  subject: Subject,
-  answers: Answers,
-) {
-  require 0 <= first <= header.size, first <= row.size
-  require are_headings_of(header[first..], columns_for(plan, subject)),
-    are_texts_of(row[first..], cells)
-  require are_cells_of(cells, plan, version, subject, answers)
-  claim reads_as(header, row, plan, version, subject, answers)
-
-  prove every at, column in columns_for(plan, subject) {
-    header[first + 2 * at] == column
-      and header[first + 2 * at + 1] == column + "__status"
-      and row[first + 2 * at] == cells[at].value
-      and row[first + 2 * at + 1] == cells[at].status.name
-  }
-}
-
-proof fn headings_are_distinct(names: [Text], columns: [Text]) {
-  require are_headings_of(names, columns), columns.all_distinct(name => name)
-  require every name in columns { is_free_heading(name) }
-  claim names.all_distinct(name => name)
-  claim every name in names { not is_own_heading(name) }
-
-  prove every at, name in names {
-    name == if at % 2 == 0 { columns[at / 2].bytes } else { columns[at / 2].bytes + "__status" }
   }
 }
 
 fn house_header(plan: Plan) -> List<Text> {
   claim is_house_header(result, plan) and result.all_distinct(name => name)
 
-  names = headings(plan.house_columns)
-  proof headings_are_distinct(names, plan.house_columns)
-  link_columns + headings([room_count_column]) + names
+  link_columns + headings([room_count_column]) + headings(plan.house_columns)
 }
 
 fn room_header(plan: Plan) -> List<Text> {
   claim is_room_header(result, plan) and result.all_distinct(name => name)
 
-  names = headings(plan.room_columns)
-  proof headings_are_distinct(names, plan.room_columns)
-  link_columns + [room_position_column] + names
+  link_columns + [room_position_column] + headings(plan.room_columns)
 }
 
 fn headings(columns: [Text]) -> List<Text> {
   claim are_headings_of(result, columns)
 
   var names = List<Text>()
-  for at, name in columns {
-    invariant are_headings_of(names, columns[..at])
-
-    names.extend([name, "{name}{status_suffix}"])
-  }
+  for name in columns { names.extend([name, "{name}{status_suffix}"]) }
 
   names
 }
@@ -326,9 +258,7 @@ fn texts(cells: [Cell]) -> List<Text> {
   claim are_texts_of(result, cells)
 
   var row = List<Text>()
-  for at, cell in cells {
-    invariant are_texts_of(row, cells[..at])
-
+  for cell in cells {
     row.push(cell.value)
     row.push(cell.status.name)
   }

@@ -168,7 +168,6 @@ fn Definition.questions(self, nodes: Map<Text, Element>) -> List<Question> {
 
   var questions = List<Question>()
   for path, node in nodes {
-    invariant questions.all_distinct(question => question.path)
     invariant every question in questions { not _rest.has(question.path) }
 
     if @question(path, node) is some(question) { questions.push(question) }

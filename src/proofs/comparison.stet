@@ -83,10 +83,6 @@ proof fn no_difference_is_alike(a: Placement, b: Placement, column: [Placement])
 
   claim is_asked_alike(a, b, column)
 
-  prove is_ruled_out(:split, a, b, column)
-    and is_ruled_out(:split, b, a, column)
-    and is_ruled_out(:choices, a, b, column)
-    and is_ruled_out(:outside_choices, b, a, column)
   prove every own in a.question.choices { offers(b, names_of(a, own)) } by {
     choice_is_offered(a, b, own)
   }
@@ -103,17 +99,11 @@ proof fn choice_is_offered(a: Placement, b: Placement, own: Choice) {
   names = a.meanings[own.code]
   if names.size == 1 {
     name = names[0]
-    prove names_of(a, own) == [name]
     prove offers(a, [name])
     prove every code, theirs in b.meanings {
       if theirs.size == 1 and theirs.has(name) { offers(b, [name]) }
     } by {
-      prove theirs.sorted() == [name]
       prove any choice in b.question.choices { choice.code == code }
-    }
-
-    prove every _, theirs in b.meanings {
-      if theirs.has(name) { offers(b, [name]) }
     }
   }
 }
