@@ -6,7 +6,7 @@ import ./submission { Identity }
 pub type Fate = kept | copy_of(Size) | replaced_by(Size) | conflicts_with(Size)
 
 // They share an id, one is an edit of the other, or both are edits of one original.
-spec fn are_one_visit(a: Identity, b: Identity) -> Bool {
+pub spec fn are_one_visit(a: Identity, b: Identity) -> Bool {
   mentions(b, a.id) or (a.replaces is some(id) and mentions(b, id))
 }
 

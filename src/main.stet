@@ -137,6 +137,9 @@ fn load_survey(folder: cli.File, plan: Plan) -> Survey {
   }
 
   claim if succeeds { result.has_distinct_ids() and result.follows(plan) }
+  claim if succeeds {
+    last Intake.finish returned survey and identical(survey, result)
+  }
 
   // A submission is filed under the name of the file that it was read from.
   claim before Intake.add(_, file, root) {

@@ -1,5 +1,5 @@
 // Gathers the submissions, so that each file ends up as a house or as a reason why it isn't one.
-import ./duplicates { decide_fates, is_alone, is_edited }
+import ./duplicates { are_one_visit, decide_fates, is_alone, is_edited }
 import ./house { House, Layout }
 import ./plan { Plan }
 import ./submission { Identity, identify, read_submission }
@@ -149,6 +149,18 @@ pub fn Intake.finish(take self) -> Survey {
 
   // No two houses have one id, so an id in rooms.csv can only mean one of them.
   claim result.has_distinct_ids()
+
+  // A submission that was edited isn't a house, and no two houses are from one visit.
+  claim every visit in result.visits { not is_edited(visit.id, (old self).identities()) }
+  claim every first in result.visits {
+    every second in result.visits {
+      first.id == second.id or any a in old @arrivals {
+        any b in old @arrivals {
+          first.is_from(a) and second.is_from(b) and not are_one_visit(a.identity, b.identity)
+        }
+      }
+    }
+  }
 
   // A usable submission is a house, unless another is about the same visit.
   claim every at, arrival in old @arrivals {
