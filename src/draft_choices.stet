@@ -252,6 +252,7 @@ fn labeled_name(choice: Choice, wording: Wording) -> Text {
 }
 
 pub fn base_name(choice: Choice) -> Text {
+  // The claims of repeated_splits.stet call this and is_catch_all, so they have to return.
   claim never panics
   claim terminates
 

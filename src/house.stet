@@ -10,7 +10,7 @@ pub data House {
   rooms: List<Room>,
   could_list_rooms: Bool,  // whether its version asked about rooms at all
   warnings: List<Text>,
-  source: ProofOnly<Submission>,
+  source: ProofOnly<Submission>,  // what it was made from
 }
 
 pub data Room { position: Text, cells: List<Cell> }
@@ -120,6 +120,7 @@ pub type Layout {
   pub readonly plan: ProofOnly<Plan>,
   pub readonly version: ProofOnly<Text>,
 }
+  // It has the plan's sources for the house, and for just those rooms that its version asks about.
   claim are_sources(@house, @plan, @version, :house)
   claim every name, sources in @named_rooms {
     are_sources(sources, @plan, @version, :named_room(name))

@@ -36,6 +36,7 @@ pub type Plan {
   // No two questions compete for a cell.
   claim @placements.all_distinct(each => (each.version, each.subject, each.column))
 
+  // No column has one of the program's own headings, and each choice has its names.
   claim every each in @placements { is_free_heading(each.column) and each.names_its_choices() }
 
   // Each table has one column for each name that the mapping gives it, and no others.

@@ -44,6 +44,7 @@ pub type Intake {
   arrivals: List<Arrival> = [],
   problems: List<Problem> = [],
 }
+  // Each version has its own layout, and each house was read by that of its version.
   claim every form in @plan.forms { @layouts.has(form.version) }
   claim every version, layout in @layouts {
     identical(layout.plan, @plan)
@@ -53,6 +54,8 @@ pub type Intake {
   claim every arrival in @arrivals {
     if arrival.outcome is :usable(house) { house.follows(@plan, arrival.identity.version) }
   }
+
+  // Whatever couldn't be used needs attention.
   claim every problem in @problems { problem.kind == :unreadable }
   claim every arrival in @arrivals {
     if arrival.outcome is :unusable(kind, _) { kind.needs_attention }
