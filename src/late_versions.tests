@@ -46,3 +46,59 @@ test "and about a split that's copied to a version which offers the successor" w
     ]
   })
 }
+
+// A version that doesn't offer one of these has its houses under stone. No words give that away.
+type Masonry = rubble | ashlar | slate
+data Version { number: Number, finer: List<Masonry>, has_timber: Bool, is_drafted_at_once: Bool }
+type Number = Int where 1 <= it <= 4
+type Arrivals = List<Version> where 1 <= it.size <= 5
+
+fn Version.choices(self) -> Text {
+  finer = Set.of(@finer).map(masonry => " {masonry.name}").join("")
+  "stone{finer}" + if @has_timber { " timber" } else { "" }
+}
+
+// What a version's stone really covers, of what the versions so far tell apart.
+fn covered_in(version: Version, versions: [Version]) -> List<Masonry> {
+  Masonry.all.filter(each => {
+    not version.finer.has(each) and versions.any(other => other.finer.has(each))
+  })
+}
+
+// Staff know the truth, but only think about the choices that a review names.
+fn review_draft(versions: [Version]) {
+  asked = Masonry.all.filter(each => reviews().any(review => review.contains(each.name)))
+  write_mapping(mapping_rows().map(row => {
+    if row.choice != "stone" { return Row { ..row, review: "" } }
+    version = versions.first_where(each => row.version == "house:{each.number}")
+      else panic("each row is of a version")
+    names = Masonry.all.filter(each => if asked.has(each) {
+      covered_in(version, versions).has(each)
+    } else {
+      row.successors().has(each.name)
+    })
+
+    Row { ..row, becomes: "stone" + names.map(each => "|{each.name}").join(""), review: "" }
+  }))
+}
+
+test "in whatever order versions come, the reviews lead staff to each one's true split" (
+  arrivals: Arrivals,
+) with scenarios {
+  versions = Map.of(arrivals, version => (version.number, version)).values()
+  in_empty_folder(() => {
+    for at, version in versions {
+      write_walls(version.number, version.choices())
+      if not version.is_drafted_at_once and at < versions.size - 1 { continue }
+      expect run_draft().exit_code == 0
+      review_draft(versions[..at + 1])
+    }
+
+    for version in versions {
+      row = mapping_rows()
+        .first_where(each => each.version == "house:{version.number}" and each.choice == "stone")
+        .map(each => each.successors())
+      expect row == [Text("stone")] + covered_in(version, versions).map(each => Text(each.name))
+    }
+  })
+}
