@@ -98,6 +98,27 @@ pub fn draft_choices(edit offers: List<Offer>) {
   for at in 0..offers.size {
     offers[at].items = with_catch_all(offers[at], offers, saved_names)
   }
+
+  for at in 0..offers.size {
+    known = offers[..at] + offers[at + 1..].filter(offer => offer.has_saved_rows())
+    offers[at].items = with_mismatches(offers[at], known)
+  }
+}
+
+fn Offer.has_saved_rows(self) -> Bool { @items.any(item => item.saved is not none) }
+
+fn Offer.is_settled(self) -> Bool {
+  @items.all(item => item.review.is_empty() and item.saved?.needs_review() != true)
+}
+
+// Whether the two have the same choices, by their names and their words.
+fn Offer.has_choices_of(self, other: Offer) -> Bool {
+  if @items.size != other.items.size { return false }
+  theirs = other.items.group_by(item => item.names)
+  @items.all(item => {
+    theirs.get(item.names) is some(twins)
+      and twins.any(twin => twin.choice.is_worded_like(item.choice))
+  })
 }
 
 // Names each choice as a draft would before it looks for splits. A code alone isn't followed, since
@@ -324,6 +345,42 @@ fn with_catch_all(offer: Offer, offers: [Offer], saved_names: Set<Text>) -> List
   }
 
   items
+}
+
+// A name is only flagged as new once, but a version may come after it and divide things another
+// way, as when an old form turns up. `known` were named before this one.
+fn with_mismatches(offer: Offer, known: [Offer]) -> List<Item> {
+  claim flags_changes(result, offer.items)
+
+  var items = copy offer.items
+  first_new = items.find_where(item => item.saved is none) else return items
+  if known.any(other => other.is_settled() and offer.has_choices_of(other)) { return items }
+
+  whole = Set.of(items.filter(item => item.names.size == 1).map(item => item.names[0]))
+  for edit item in items {
+    if item.saved is not none or item.names.size == 1 { continue }
+    offered = item.names.filter(name => whole.has(name))
+    if offered.is_empty() { continue }
+    advice = "take that out of becomes unless this includes it too"
+    item.review.push("this version offers {listed(offered)} by itself, so {advice}")
+  }
+
+  lacking = names_in(known).difference(names_in([offer])).keys()
+  if not lacking.is_empty() {
+    at = items.find_where(item => not item.review.is_empty()) else first_new
+    advice = "add that to becomes for any of its choices that includes it"
+    items[at].review.push("this version lacks {listed(lacking)}, so {advice}")
+  }
+
+  items
+}
+
+// A list of villages may differ by thousands, and a spreadsheet's cell can't hold them all.
+const max_listed = 20
+
+fn listed(names: [Text]) -> Text {
+  more = if names.size > max_listed { " and {names.size - max_listed} more" } else { "" }
+  names.first_items(max_listed).join(", ") + more
 }
 
 const catch_all_words: List<Text> = ["other", "others", "अन्य"]

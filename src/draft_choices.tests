@@ -53,6 +53,14 @@ test "other covers what its version didn't list" {
     == ["stone_a|stone_b? 9_अन्य", "stone_a? stone_b? 9_अन्य"]
 }
 
+test "a version that lacks a choice is asked about once, and a long list is cut short" {
+  expect outline(["mud straw", "mud"]) == ["mud straw", "mud?"]
+  expect outline(["mud"], saved: ["mud straw", "mud"]) == ["mud straw", "mud", "mud"]
+
+  villages = List.filled_by(23, at => "v{at}").join(" ")
+  expect drafted([villages, "v0"])[1].items[0].review[0].contains("v19, v20 and 2 more, so")
+}
+
 test "a new version takes the names that staff chose" {
   expect outline(["cgi tin"], saved: ["cgi>metal tin>metal"]) == ["metal metal", "metal metal"]
 }
@@ -72,8 +80,10 @@ test "a shared code is named by its code, whatever else changed" {
   expect outline(["1=Barpak;Jiri", "1=Barpak;Jiri;Gati 2=Laprak"]) == ["1", "1? 2_laprak?"]
   expect outline(["1=Barpak", "1=Barpak;Jiri", "1=Barpak", "1=Barpak;Gati"])
     == ["1_barpak", "1?", "1_barpak", "1?"]
-  expect drafted(["1=Barpak", "1=Barpak;Jiri"])[1].items[0].review
-    == [`reworded from "Barpak" in v1`]
+  expect drafted(["1=Barpak", "1=Barpak;Jiri"])[1].items[0].review == [
+    `reworded from "Barpak" in v1`,
+    "this version lacks 1_barpak, so add that to becomes for any of its choices that includes it",
+  ]
 }
 
 test "a shared code that is new needs review" {
