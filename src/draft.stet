@@ -1,5 +1,6 @@
 // Works out what to add to the mapping for the forms, questions and choices that it lacks.
 import ./draft_choices { Item, Offer, draft_choices }
+import ./draft_joins { Columns, with_join_warnings }
 import ./draft_questions { draft_questions }
 import ./form { Form }
 import ./mapping { Additions, Row }
@@ -39,7 +40,7 @@ fn drafted_offers(
 ) -> Map<(Text, Text), Offer> {
   claim every _, offer in result { offer.knows(saved) }
 
-  var columns = Map<(Text, Text), List<Offer>>()
+  var columns = Columns()
   for form in forms {
     invariant every _, offers in columns {
       every offer in offers { offer.knows(saved) }
@@ -53,16 +54,25 @@ fn drafted_offers(
     }
   }
 
-  var all = columns.values()
-  for edit offers in all {
-    invariant every column in all {
+  for _, edit offers in columns {
+    invariant every _, column in columns {
       every offer in column { offer.knows(saved) }
     }
 
     draft_choices(edit offers)
   }
 
-  Map.of(all.flat_map(offers => offers), offer => ((offer.version, offer.question), offer))
+  var drafted = Map<(Text, Text), Offer>()
+  for _, offers in columns {
+    // If none of its questions is sure of the column, staff may well move them to another.
+    is_in_doubt = offers.all(offer => question_rows[(offer.version, offer.question)].needs_review())
+    for offer in offers {
+      items = if is_in_doubt { with_join_warnings(offer, columns) } else { offer.items }
+      drafted[(offer.version, offer.question)] = Offer { ..offer, items }
+    }
+  }
+
+  drafted
 }
 
 fn add_item(edit additions: Additions, offer: Offer, item: Item) {

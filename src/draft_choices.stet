@@ -32,7 +32,7 @@ spec fn are_same_choices(items: [Item], before: [Item]) -> Bool {
 }
 
 // An item that needs no review is as it was before.
-spec fn flags_changes(items: [Item], before: [Item]) -> Bool {
+pub spec fn flags_changes(items: [Item], before: [Item]) -> Bool {
   are_same_choices(items, before)
     and every at, item in items { item.review.size > 0 or identical(item, before[at]) }
 }
@@ -112,7 +112,7 @@ fn Offer.is_settled(self) -> Bool {
 }
 
 // Whether the two have the same choices, by their names and their words.
-fn Offer.has_choices_of(self, other: Offer) -> Bool {
+pub fn Offer.has_choices_of(self, other: Offer) -> Bool {
   if @items.size != other.items.size { return false }
   theirs = other.items.group_by(item => item.names)
   @items.all(item => {
@@ -129,7 +129,7 @@ pub fn name_by_wording(edit offers: List<Offer>) {
   }
 }
 
-fn names_in(offers: [Offer]) -> Set<Text> {
+pub fn names_in(offers: [Offer]) -> Set<Text> {
   claim every offer in offers {
     every item in offer.items {
       every name in item.names { result.has(name) }
@@ -378,7 +378,7 @@ fn with_mismatches(offer: Offer, known: [Offer]) -> List<Item> {
 // A list of villages may differ by thousands, and a spreadsheet's cell can't hold them all.
 const max_listed = 20
 
-fn listed(names: [Text]) -> Text {
+pub fn listed(names: [Text]) -> Text {
   more = if names.size > max_listed { " and {names.size - max_listed} more" } else { "" }
   names.first_items(max_listed).join(", ") + more
 }
