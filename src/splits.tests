@@ -41,3 +41,14 @@ test "staff can confirm that a choice wasn't split" {
   rows[1].review = "not split"
   expect make_plan(forms, rows).placements[0].meanings["brick"] == ["brick"]
 }
+
+test "nor can a choice be given to only some of its successors" {
+  expect mistakes_in(["stone>stone_mud|stone_cement", "stone_mud stone_cement stone_dry"])
+    == [warning(3, "stone", "stone_dry", "v2")]
+  expect mistakes_in(["wall>a|b", "wall>a|b|c", "a b c"]) == [warning(3, "wall", "c", "v2")]
+}
+
+test "a successor isn't accounted for just because other may cover it" {
+  expect mistakes_in(["stone>stone_mud other>other|stone_cement", "stone_mud stone_cement other"])
+    == [warning(3, "stone", "stone_cement", "v2")]
+}
