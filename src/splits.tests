@@ -52,3 +52,37 @@ test "a successor isn't accounted for just because other may cover it" {
   expect mistakes_in(["stone>stone_mud other>other|stone_cement", "stone_mud stone_cement other"])
     == [warning(3, "stone", "stone_cement", "v2")]
 }
+
+type Stone = stone_mud | stone_cement | stone_dry
+
+// What staff wrote for one of the versions that only has stone.
+data Coarse { successors: Stones, offered: List<Stone>, under_other: List<Stone> }
+type Stones = List<Stone> where it.size > 0
+type CoarseVersions = List<Coarse> where 1 <= it.size <= 2
+
+fn names_of(stones: [Stone]) -> List<Text> { Set.of(stones).map(stone => Text(stone.name)) }
+
+test "a merge refuses stone exactly if it leaves out a stone that its version didn't offer" (
+  coarse: CoarseVersions,
+) {
+  versions = coarse.map(version => {
+    other = [Text("other")] + names_of(version.under_other)
+    "stone>{names_of(version.successors).join("|")} other>{other.join("|")} "
+      + names_of(version.offered).join(" ")
+  })
+
+  (forms, rows) = one_question(versions.map(each => each[..]) + [names_of(Stone.all).join(" ")[..]])
+  mistakes = {
+    _ = make_plan(forms, rows)
+    List<Text>()
+  } catch Mistakes(found) {
+    found.messages
+  }
+
+  for at, version in coarse {
+    row = rows.first_where(each => each.version == "v{at + 1}" and each.choice == "stone")
+      else panic("each has stone")
+    expect mistakes.any(mistake => mistake.starts_with("row {row.number}: "))
+      == Stone.all.any(stone => not (version.successors + version.offered).has(stone))
+  }
+}
