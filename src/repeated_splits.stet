@@ -23,7 +23,7 @@ spec fn is_called(placement: Placement, code: Text, name: Text) -> Bool {
   }
 }
 
-spec fn offers(placement: Placement, name: Text) -> Bool {
+pub spec fn offers(placement: Placement, name: Text) -> Bool {
   any code, names in placement.meanings {
     names.has(name)
       and (names.size == 1 or is_called(placement, code, name) or not is_other(placement, code))
@@ -238,7 +238,7 @@ fn add_split(edit splits: Splits, names: Set<Text>, split: Split) {
 }
 
 // "Other" may cover what its version didn't list, but that isn't the same as offering it.
-fn offered_names(placement: Placement) -> Set<Text> {
+pub fn offered_names(placement: Placement) -> Set<Text> {
   claim every name in result { offers(placement, name) }
 
   catch_alls = placement.question.choices.filter(choice => is_catch_all(choice))

@@ -48,6 +48,12 @@ test "nor can a choice be given to only some of its successors" {
   expect mistakes_in(["wall>a|b", "wall>a|b|c", "a b c"]) == [warning(3, "wall", "c", "v2")]
 }
 
+test "two choices with one label aren't the same just because they share a successor" {
+  expect mistakes_in(["stone_mud", "1=stone>a|stone_mud", "stone>b|stone_mud 1=stone>a|stone_mud"])
+    .is_empty()
+  expect mistakes_in(["stone>a|b 1=stone>a|b|c", "stone>a|b", "a b"]).is_empty()
+}
+
 test "a successor isn't accounted for just because other may cover it" {
   expect mistakes_in(["stone>stone_mud other>other|stone_cement", "stone_mud stone_cement other"])
     == [warning(3, "stone", "stone_cement", "v2")]
