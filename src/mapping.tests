@@ -82,3 +82,14 @@ test "a spreadsheet may save empty columns at the right" {
   text = header.replace("\n", ",,\n") + "h:1,wall,,,omit,,,,,,,\n"
   expect read_mapping(with_additions(text, Additions { rows: read_mapping(text) })).size == 2
 }
+
+test "semicolons in the cells aren't taken for the separator" {
+  text = """
+    "version","question","choice","label","table","column","room","becomes","review","note"
+    "h:1","a","","a, ""b""; c","houses","ask Maya
+    again","","","","a, ""b""; c"
+    "h:1","b","","b","rooms","a, ""b""; c","r","","ask Maya
+    again","a, ""b""; c"
+    """
+  expect read_mapping(text).map(row => row.question) == ["a", "b"]
+}
