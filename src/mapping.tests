@@ -93,3 +93,38 @@ test "semicolons in the cells aren't taken for the separator" {
     """
   expect read_mapping(text).map(row => row.question) == ["a", "b"]
 }
+
+table Piece | text: Str {
+  word      | "a"
+  comma     | ","
+  semicolon | ";"
+  bar       | "|"
+  quote     | `"`
+  new_line  | "a\na"
+}
+
+table Spreadsheet | separator: Str {
+  commas          | ","
+  semicolons      | ";"
+  tabs            | "\t"
+}
+
+test "notes read back as they were typed, whatever separates the cells" (
+  notes: List<List<Piece>>,
+  spreadsheet: Spreadsheet,
+  quotes_all: Bool,
+) {
+  typed = notes.map(pieces => pieces.map(piece => piece.text).join(""))
+  sheet = [header.trim().split(',').map(name => Text(name))]
+    + typed.map(note => [Text("h:1")] + List.filled(9, note))
+  lines = sheet.map(
+    cells => cells
+      .map(cell => {
+        needs_quotes = [spreadsheet.separator, `"`, "\n"].any(mark => cell.contains(mark))
+        if quotes_all or needs_quotes { "\"{cell.replace(`"`, `""`)}\"" } else { cell }
+      })
+      .join(spreadsheet.separator)
+  )
+
+  expect read_mapping(lines.join("\r\n")).map(row => row.note) == typed
+}
