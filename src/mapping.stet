@@ -63,7 +63,7 @@ pub fn read_mapping(text: Str) -> List<Row> {
   options = csv.RecordOptions { trim_cells: true, unescape_formulas: true }
   var rows = List<Row>()
   {
-    var reader = csv.named_reader(text, csv.guess_separator(text))
+    var reader = csv.named_reader(text, separator_of(text))
     if csv.column_names<Row>().first_where(name => not reader.names.has(name)) is some(name) {
       fail InvalidMapping { reason: "it has no column named {name}" }
     }
@@ -77,6 +77,19 @@ pub fn read_mapping(text: Str) -> List<Row> {
   }
 
   rows
+}
+
+const separators: List<csv.Separator> = [',', ';', '\t', '|']
+
+// The header decides, since the cells may have any punctuation. If it's damaged, a guess gives the
+// most useful message.
+fn separator_of(text: Str) -> csv.Separator {
+  for separator in separators {
+    reader = csv.named_reader(text, separator) catch csv.ParseError(_) { continue }
+    if reader.names.has("version") { return separator }
+  }
+
+  csv.guess_separator(text)
 }
 
 // All that a draft can do to the mapping: add rows, and add reasons to review saved ones.
@@ -110,7 +123,7 @@ pub fn with_additions(text: Str, additions: Additions) -> Text {
     }
   }
 
-  separator = csv.guess_separator(text)
+  separator = separator_of(text)
   {
     header = column_names(text)
     review_column = header.find("review") else panic("a mapping has a review column")
@@ -129,7 +142,7 @@ pub fn with_additions(text: Str, additions: Additions) -> Text {
   }
 }
 
-fn column_names(text: Str) -> List<Text> { csv.named_reader(text, csv.guess_separator(text)).names }
+fn column_names(text: Str) -> List<Text> { csv.named_reader(text, separator_of(text)).names }
 
 fn Row.cell(self, heading: Str) -> Text {
   match heading {
