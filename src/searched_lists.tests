@@ -1,8 +1,9 @@
-// A question whose appearance is search(…), which takes its choices from an attached file.
+// Questions that take their choices from an attached file, as one whose appearance is search(…)
+// does.
 import server/scenarios { CommandResult }
 import ./xlsform {
-  added, in_empty_folder, last_answers, mapping_rows, run_draft, run_merge, write_form, write_house,
-  write_mapping,
+  added, codebook_on, in_empty_folder, last_answers, mapping_rows, run_draft, run_merge, write_form,
+  write_house, write_mapping,
 }
 import ./mapping { Row }
 
@@ -91,5 +92,22 @@ test "whatever the phone offered is answered, and only its own choices get rows"
     expect last_answers()
       == (codes + ["barpak"]).map(code => "{code},answered")
         + [if source.is_attached { "jiri,answered" } else { ",invalid" }]
+  })
+}
+
+// XLSForm writes select_one_external like this.
+const queried = `<input ref="/data/vdc" query="instance('villages')/root/item[d= /data/d ]"/>`
+
+test "a queried list is from an attached file too" with scenarios {
+  in_empty_folder(() => {
+    for version in 1..=2 { write_form(version, "<vdc/>", queried) }
+    write_house("1", 1, "<vdc>3</vdc>")
+    expect run_draft() == added(2, to_review: 0)
+    expect run_merge().exit_code == 0
+    expect codebook_on("houses.vdc")[0] == "**Compare with care.**"
+
+    row = Row { version: "house:1", question: "vdc", choice: "3", becomes: "barpak" }
+    write_mapping(mapping_rows() + [row])
+    expect run_merge().exit_code == 0 and last_answers() == ["barpak,answered"]
   })
 }
