@@ -111,3 +111,28 @@ test "a queried list is from an attached file too" with scenarios {
     expect run_merge().exit_code == 0 and last_answers() == ["barpak,answered"]
   })
 }
+
+// A source of none is a query.
+fn control_for(source: Source?) -> Text {
+  listed = source else return queried
+  "<select1 ref='/data/vdc' appearance=\"{listed.appearance}\">{listed.list}</select1>"
+}
+
+test "however two versions list villages, they're only comparable if both write them out" (
+  first: Source?,
+  second: Source?,
+) with scenarios {
+  in_empty_folder(() => {
+    for version, source in [first, second] {
+      attachment = `<instance id="villages" src="jr://file-csv/villages.csv"/>`
+      write_form(version, "<vdc/>", control_for(source), attachment)
+      write_house("{version}", version, "<vdc>barpak</vdc>")
+    }
+
+    expect run_draft().exit_code == 0 and run_merge().exit_code == 0
+    expect last_answers() == ["barpak,answered", "barpak,answered"]
+    is_attached = [first, second].any(source => source?.is_attached else true)
+    expect codebook_on("houses.vdc")[0]
+      == if is_attached { "**Compare with care.**" } else { "**Comparable.**" }
+  })
+}
