@@ -216,6 +216,12 @@ fn Definition.question(self, path: Str, node: Element) -> Question? {
       items.append(listed else [])
     }
 
+    // XLSForm's select_one_external is an input, whose query picks from an attached file.
+    if shown.attribute("query") is not none {
+      question.kind = :one_choice
+      question.has_outside_choices = true
+    }
+
     // In a searched list, any other item only names the columns of the attached file.
     if question.kind.has_choices and (shown.attribute("appearance") else "").contains("search(") {
       question.has_outside_choices = true
