@@ -175,3 +175,54 @@ test "a value that the phone fills in from something else isn't comparable" with
     expect section.has("  - Calculated as {shown}")
   })
 }
+
+test "a scale, a filter or a kind of file that changed isn't comparable" with scenarios {
+  (control, before, after, shown) = each(
+    (`<range ref="/data/q" start="1" end="X" step="1"/>`, "5", "10", "end 10"),
+    (`<upload ref="/data/q" mediatype="X/*"/>`, "image", "audio", `mediatype audio/\*`),
+    (
+      `<select1 ref="/data/q"><itemset nodeset="instance('walls')/root/itemX">`
+        + `<value ref="name"/></itemset></select1>`,
+      "",
+      "[name != 'mud']",
+      `filter \[name != 'mud']`,
+    ),
+  )
+
+  walls = "<root><item><name>mud</name></item><item><name>brick</name></item></root>"
+  in_empty_folder(() => {
+    for version, part in [before, after] {
+      write_form(
+        version,
+        "<q/>",
+        control.replace("X", part),
+        "<instance id='walls'>{walls}</instance>",
+      )
+    }
+
+    write_house("1", 1, "")
+    expect run_draft().exit_code == 0 and run_merge().exit_code == 0
+
+    section = codebook_on("houses.q")
+    expect section[..3] == ["**Compare with care.**", "", "- The answers that it allows differ."]
+    expect section.has("  - Limited by {shown}")
+  })
+}
+
+test "a line isn't comparable with a shape" with scenarios {
+  in_empty_folder(() => {
+    for version, kind in ["geotrace", "geoshape"] {
+      write_form(
+        version,
+        "<q/>",
+        "<input ref='/data/q'/>",
+        "<bind nodeset='/data/q' type='{kind}'/>",
+      )
+    }
+
+    write_house("1", 1, "")
+    expect run_draft().exit_code == 0
+    accept_draft()
+    expect run_merge().exit_code == 0 and codebook_on("houses.q")[0] == "**Not comparable.**"
+  })
+}
