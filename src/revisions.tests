@@ -1,8 +1,8 @@
-// Revises one question's kind, conditions and formula in any combination, over several versions,
-// and compares the codebook with what changed. captions.tests does that for its words.
+// Revises one question's kind, limits, conditions and formula in any combination, over several
+// versions, and compares the codebook with what changed. captions.tests does that for its words.
 import server/scenarios
 import ./xlsform {
-  accept_draft, codebook_on, in_empty_folder, items, run_draft, run_merge, write_form, write_house,
+  accept_draft, codebook_on, in_empty_folder, run_draft, run_merge, write_form, write_house,
 }
 
 // Those with the same `kind` ask for the same thing.
@@ -17,10 +17,27 @@ table Control | tag: Str  | bind_type: Str | kind: Str {
   moment      | "input"   | "dateTime"     | "date and time"
   spot        | "input"   | "geopoint"     | "point"
   plot        | "input"   | "geoshape"     | "shape"
+  track       | "input"   | "geotrace"     | "line"
   photo       | "upload"  | "binary"       | "file"
   one         | "select1" | "string"       | "one choice"
   several     | "select"  | "string"       | "several choices"
   ranked      | "rank"    | "odk:rank"     | "ranking"
+}
+
+// Each only applies to a control with this tag. Those with the same `meaning` allow the same
+// answers.
+table Limit | tag: Str  | attributes: Str              | filter: Str       | meaning: Str {
+  absent    | ""        | ""                           | ""                | ""
+  to_five   | "range"   | `start="1" end="5"`          | ""                | "1 to 5"
+  reordered | "range"   | `end=" 5" start="1"`         | ""                | "1 to 5"
+  to_ten    | "range"   | `start="1" end="10"`         | ""                | "1 to 10"
+  from_zero | "range"   | `start="0" end="5"`          | ""                | "0 to 5"
+  odd       | "range"   | `start="1" end="5" step="2"` | ""                | "1, 3 or 5"
+  image     | "upload"  | `mediatype="image/*"`        | ""                | "image"
+  audio     | "upload"  | `mediatype="audio/*"`        | ""                | "audio"
+  only_a    | "select1" | ""                           | "[name = 'a']"    | "a"
+  spaced_a  | "select1" | ""                           | "[name  =  'a'] " | "a"
+  only_b    | "select1" | ""                           | "[name = 'b']"    | "b"
 }
 
 table Condition | attribute: Str                  | meaning: Str {
@@ -46,12 +63,19 @@ table Formula | attributes: Str                 | action: Str          | meaning
 
 data Version {
   control: Control,
+  limit: Limit,
   condition: Condition,
   group_condition: Condition,
   formula: Formula,
 }
 
-type Edit = control(Control) | condition(Condition) | group_condition(Condition) | formula(Formula)
+type Edit =
+  | control(Control)
+  | limit(Limit)
+  | condition(Condition)
+  | group_condition(Condition)
+  | formula(Formula)
+
 type Edits = List<Edit> where it.size <= 3
 type Revisions = List<Edits> where 1 <= it.size <= 3
 
@@ -60,6 +84,10 @@ fn Version.edited(self, edits: [Edit]) -> Version {
   for change in edits {
     match change {
       :control(control) => next.control = control
+      :limit(limit) => {
+        next.limit = limit
+        next.control = Control.all.first_where(each => each.tag == limit.tag) else next.control
+      }
       :condition(condition) => next.condition = condition
       :group_condition(condition) => next.group_condition = condition
       :formula(formula) => next.formula = formula
@@ -69,8 +97,18 @@ fn Version.edited(self, edits: [Edit]) -> Version {
   next
 }
 
+fn Version.applied_limit(self) -> Limit {
+  if @limit.tag == @control.tag { @limit } else { :absent }
+}
+
 fn Version.write(self, number: Int) {
-  choices = if @control.tag is "select1" | "select" | "rank" { items("a b") } else { "" }
+  limit = @applied_limit()
+  choices = if @control.tag is "select1" | "select" | "rank" {
+    "<itemset nodeset=\"instance('list')/root/item{limit.filter}\"><value ref='name'/></itemset>"
+  } else {
+    ""
+  }
+
   action = if @formula.action == "" {
     ""
   } else {
@@ -80,8 +118,9 @@ fn Version.write(self, number: Int) {
   write_form(
     number,
     "<g><cost/></g>",
-    "<{@control.tag} ref='/data/g/cost'><label>Cost</label>{choices}</{@control.tag}>",
+    "<{@control.tag} ref='/data/g/cost' {limit.attributes}><label>Cost</label>{choices}</{@control.tag}>",
     """
+      <instance id="list"><root><item><name>a</name></item><item><name>b</name></item></root></instance>
       <bind nodeset="/data/g" {@group_condition.attribute}/>
       <bind nodeset="/data/g/cost" type="{@control.bind_type}"
         {@condition.attribute} {@formula.attributes}/>
@@ -90,14 +129,14 @@ fn Version.write(self, number: Int) {
   )
 }
 
-// The kind of answer, the houses that it's put to, and how the phone fills it in.
-fn Version.meaning(self) -> (Text, List<Text>, Text) {
+// The kind of answer, the houses that it's put to, how the phone fills it in, and what it allows.
+fn Version.meaning(self) -> (Text, List<Text>, Text, Text) {
   conditions =
     [@group_condition, @condition].map(each => Text(each.meaning)).filter(each => each != "")
-  (@control.kind, conditions, @formula.meaning)
+  (@control.kind, conditions, @formula.meaning, @applied_limit().meaning)
 }
 
-test "the codebook names every change of kind, condition and formula, and no others" (
+test "the codebook names every change of kind, limit, condition and formula, and no others" (
   first: Version,
   revisions: Revisions,
 ) with scenarios {
@@ -106,8 +145,9 @@ test "the codebook names every change of kind, condition and formula, and no oth
   kind_differs = meanings.any(each => each.0 != meanings[0].0)
   condition_differs = meanings.any(each => each.1 != meanings[0].1)
   formula_differs = meanings.any(each => each.2 != meanings[0].2)
+  limit_differs = meanings.any(each => each.3 != meanings[0].3)
 
-  var alike = Map<(Text, List<Text>, Text), List<Text>>()
+  var alike = Map<(Text, List<Text>, Text, Text), List<Text>>()
   for number, meaning in meanings { alike.get_or_insert(meaning, []).push("house:{number}") }
 
   in_empty_folder(() => {
@@ -130,6 +170,7 @@ test "the codebook names every change of kind, condition and formula, and no oth
     expect section.has("- The kind of answer differs.") == kind_differs
     expect section.any(line => line.starts_with("- The condition for showing")) == condition_differs
     expect section.has("- It was calculated in different ways.") == formula_differs
+    expect section.has("- The answers that it allows differ.") == limit_differs
 
     listed = section.filter_map(
       line => line.strip_prefix("- These can be compared with each other as they are: ")
