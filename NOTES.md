@@ -28,7 +28,7 @@
 - A question that staff omit in only some versions is unasked in those. An omitted question's choices get no rows until it's given a table and the draft is run again.
 - Conditions aren't evaluated. A missing element is not_shown if its question or a group around it has a condition, and otherwise unanswered. A blank element is always unanswered.
 - If two versions have the same split choice, and only one also offers a successor of it by itself, they're only compared after grouping.
-- The codebook compares conditions, formulas and inserted answers as text, so one that mentions a renamed question counts as changed.
+- The codebook compares conditions, formulas, filters and inserted answers as text, so one that mentions a renamed question counts as changed.
 - What the phone preloads, such as the start time, and what an action such as `setvalue` sets, count as a formula. An action that only gives a shown question its default doesn't.
 - A question is at best "Compare with care" if its hint, its groups' titles or the answers that these or its label insert differ between versions. The draft follows it as if they didn't, and flags its row. A hint or a title that only one version has is a difference, and an added translation isn't.
 - Words that change in a language that both versions name are a difference, even if the old ones were a copy of another language's.

@@ -121,6 +121,7 @@ fn source_of(placement: Placement) -> Text {
 
   for condition in question.conditions { details.push("Shown if {condition}") }
   if question.formula is some(formula) { details.push("Calculated as {formula}") }
+  for limit in question.limits { details.push("Limited by {limit}") }
   wordings = Map.of(question.choices, choice => {
     (choice.code, "\"{choice.display()}\"{inserting(choice.wordings)}")
   })

@@ -25,6 +25,7 @@ pub table Difference | verdict: Verdict | explanation: Str {
   inserts            | :with_care       | "Different answers are inserted in its words."
   conditions         | :with_care       | "The condition for showing it differs, so it may have been put to different houses."
   formula            | :with_care       | "It was calculated in different ways."
+  limits             | :with_care       | "The answers that it allows differ."
   room_limit         | :with_care       | "Some versions had space for only certain rooms, so they may have missed others."
 }
 
@@ -51,6 +52,7 @@ spec fn is_asked_alike(a: Placement, b: Placement, column: [Placement]) -> Bool 
   a.question.kind == b.question.kind
     and a.question.conditions == b.question.conditions
     and a.question.formula == b.question.formula
+    and a.question.limits == b.question.limits
     and a.question.wording.says_same(b.question.wording)
     and has_choices_of(b, a)
     and has_room_for(a.subject, b.version, column)
@@ -173,6 +175,7 @@ fn differs(difference: Difference, a: Placement, b: Placement, column: [Placemen
     :inserts => not a.question.has_same_inserts(b.question) and corresponds(a, b, column)
     :conditions => a.question.conditions != b.question.conditions
     :formula => a.question.formula != b.question.formula
+    :limits => a.question.limits != b.question.limits
     :room_limit => not column.any(other => {
       other.version == b.version and room_name(other) == room_name(a)
     })

@@ -20,6 +20,7 @@ pub data Question {
   has_outside_choices: Bool = false,  // whether its choices come from outside the form's file
   conditions: List<Text> = [],        // it's only shown when all these hold
   formula: Text? = none,
+  limits: List<Text> = [],  // what narrows its answers, such as a range's end or a list's filter
 }
 
 // A code has several wordings if it's shared, as in a list where each district numbers its
@@ -47,7 +48,8 @@ pub table Kind | description: Str  | has_choices: Bool {
   time         | "a time"          | false
   date_time    | "a date and time" | false
   point        | "a GPS point"     | false
-  outline      | "a line or shape" | false
+  line         | "a line"          | false
+  shape        | "a shape"         | false
   file         | "a file's name"   | false
 }
 

@@ -208,6 +208,7 @@ fn Definition.question(self, path: Str, node: Element) -> Question? {
     question.wording = @wording_of(shown, "label")
     question.hint = @wording_of(shown, "hint")
     question.guidance = @guidance_of(shown) else Wording {}
+    question.limits = limits_of(shown)
 
     var items = @inline_items(shown)
     if shown.child("itemset") is some(itemset) {
@@ -232,6 +233,22 @@ fn Definition.question(self, path: Str, node: Element) -> Question? {
   }
 
   question
+}
+
+const limiting_attributes: List<Text> = ["start", "end", "step", "mediatype"]
+
+fn limits_of(control: Element) -> List<Text> {
+  var limits = List<Text>()
+  for name in limiting_attributes {
+    if control.attribute(name) is some(value) { limits.push("{name} {value.trim()}") }
+  }
+
+  list = control.child("itemset")?.attribute("nodeset") else control.attribute("query") else ""
+  if list.cut('[').1 is some(rest) {
+    limits.push("filter [{single_spaced(rest.cut_last(']').0)}]")
+  }
+
+  limits
 }
 
 // All the ways in which the phone fills a node in.
@@ -308,7 +325,8 @@ fn kind_of(control: Str, bind_type: Str) -> Kind {
       "time" => :time
       "dateTime" => :date_time
       "geopoint" => :point
-      "geotrace" | "geoshape" => :outline
+      "geotrace" => :line
+      "geoshape" => :shape
       "binary" => :file
       else => :text
     }

@@ -27,6 +27,7 @@ spec fn is_ruled_out(
       or not own.wording.says_same(theirs.wording)
     :conditions => own.conditions == theirs.conditions
     :formula => own.formula == theirs.formula
+    :limits => own.limits == theirs.limits
     :room_limit => has_room_for(a.subject, b.version, column)
   }
 }
