@@ -93,3 +93,9 @@ test "space for fewer rooms calls for care" {
   expect compare([first, again, more]).differences == [:room_limit]
   expect compare([first, more]).differences == [:room_limit]
 }
+
+test "a version that asks in fewer repeating groups calls for care" {
+  both = ["downstairs", "upstairs"].map(repeat => placed("v1", subject: :each_row(repeat)))
+  expect compare(both + [placed("v2", subject: :each_row("downstairs"))]).differences
+    == [:room_limit]
+}
