@@ -55,7 +55,7 @@ spec fn is_asked_alike(a: Placement, b: Placement, column: [Placement]) -> Bool 
     and a.question.limits == b.question.limits
     and a.question.wording.says_same(b.question.wording)
     and has_choices_of(b, a)
-    and has_room_for(a.subject, b.version, column)
+    and has_room_for(a, b.version, column)
     and (a.question.has_captions_of(b.question)
       or (a.subject != b.subject and asks_about(a.subject, b.version, column)))
 }
@@ -79,12 +79,14 @@ spec fn asks_about(subject: Subject, version: Text, column: [Placement]) -> Bool
   any each in column { each.version == version and each.subject == subject }
 }
 
-// A repeating group stands in for another, whatever it's called, but a named room only for itself.
-spec fn has_room_for(subject: Subject, version: Text, column: [Placement]) -> Bool {
-  if subject is :named_room(_) { return asks_about(subject, version, column) }
-  any each in column {
-    each.version == version and each.subject is not :named_room(_)
-  }
+// A repeating group stands in for one that it replaced, but a named room only for itself.
+spec fn has_room_for(a: Placement, version: Text, column: [Placement]) -> Bool {
+  asks_about(a.subject, version, column)
+    or (a.subject is not :named_room(_) and any each in column {
+      each.version == version
+        and each.subject is not :named_room(_)
+        and not asks_about(each.subject, a.version, column)
+    })
 }
 
 // `placements` are all those of one column.

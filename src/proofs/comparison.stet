@@ -28,7 +28,7 @@ spec fn is_ruled_out(
     :conditions => own.conditions == theirs.conditions
     :formula => own.formula == theirs.formula
     :limits => own.limits == theirs.limits
-    :room_limit => has_room_for(a.subject, b.version, column)
+    :room_limit => has_room_for(a, b.version, column)
   }
 }
 
@@ -120,6 +120,10 @@ proof fn alike_in_whole(a: Placement, b: Placement, part: [Placement], column: [
     every each in part {
       any other in column { identical(other, each) }
     }
+
+  require every each in column {
+    each.version != a.version or any other in part { identical(other, each) }
+  }
 
   claim is_asked_alike(a, b, column)
 }
