@@ -33,6 +33,7 @@
 - A question is at best "Compare with care" if its hint, its groups' titles or the answers that these or its label insert differ between versions. The draft follows it as if they didn't, and flags its row. A hint or a title that only one version has is a difference, and an added translation isn't.
 - Words that change in a language that both versions name are a difference, even if the old ones were a copy of another language's.
 - A guidance hint counts as part of the hint, a group's hint as one of its titles, and words in markup such as `<b>` as inserted. A calculated value has the titles of the groups that it's in. A choice whose label inserts another answer is reworded.
+- A repeating group of rooms is compared with the same one in another version, or else with one that its own version lacks in that column. With neither, the column calls for care.
 - Where both versions ask about a room by name, its hint, titles and inserted answers are compared with that room's alone.
 - Answers other than choices are copied as written, without the white space around them. Numbers and dates aren't checked or converted.
 - Choices from an attached file or from other answers pass through as they are, unless staff add rows for them.

@@ -179,7 +179,7 @@ fn differs(difference: Difference, a: Placement, b: Placement, column: [Placemen
     :formula => a.question.formula != b.question.formula
     :limits => a.question.limits != b.question.limits
     :room_limit => not column.any(other => {
-      other.version == b.version and room_name(other) == room_name(a)
+      other.version == b.version and (other.subject == a.subject or replaces(other, a, column))
     })
   }
 }
@@ -204,8 +204,11 @@ fn corresponds(a: Placement, b: Placement, column: [Placement]) -> Bool {
     or not column.any(other => other.version == b.version and other.subject == a.subject)
 }
 
-fn room_name(placement: Placement) -> Str? {
-  if placement.subject is :named_room(name) { name } else { none }
+// Whether a's repeating group could be b's under another name.
+fn replaces(a: Placement, b: Placement, column: [Placement]) -> Bool {
+  a.subject is :each_row(_)
+    and b.subject is :each_row(_)
+    and not column.any(other => other.version == b.version and other.subject == a.subject)
 }
 
 fn choices_by_meaning(placement: Placement) -> Map<List<Text>, List<Choice>> {
