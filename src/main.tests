@@ -108,6 +108,15 @@ test "only the results of an earlier merge are replaced" with scenarios {
   })
 }
 
+test "a file isn't taken for a merge's just because of its name" with scenarios {
+  with_example(() => {
+    write_file("out/houses.csv", "owner,ward\nSita,4\n")
+    expect run_command(merge)
+      == refusal("out can't be replaced, since it has houses.csv, which isn't from a merge")
+    expect text_of("out/houses.csv") == "owner,ward\nSita,4\n"
+  })
+}
+
 test "a draft has to be reviewed, and then gives the example's tables" with scenarios {
   with_example(() => {
     expect run_command(merge).exit_code == 0
