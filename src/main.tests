@@ -117,6 +117,31 @@ test "a file isn't taken for a merge's just because of its name" with scenarios 
   })
 }
 
+// What became of one of an earlier merge's files.
+type Leftover = kept | removed | someone_elses | emptied | folder
+
+test "a merge runs over what is left of its own results, and never over anything else" (
+  leftovers: [Leftover; 4],
+) with scenarios {
+  with_example(() => {
+    expect run_command(merge).exit_code == 0
+    var others = Map<Text, Text>()
+    for at, name in ["houses.csv", "rooms.csv", "problems.csv", "codebook.md"] {
+      if leftovers[at] != :kept { remove_file("out/{name}") }
+      match leftovers[at] {
+        :kept | :removed => {}
+        :someone_elses => others["out/{name}"] = "# Codebook\nsubmission_id,owner\n"
+        :emptied => others["out/{name}"] = ""
+        :folder => others["out/{name}/notes.txt"] = "a week's work"
+      }
+    }
+
+    for path, text in others { write_file(path, text) }
+    expect run_command(merge).exit_code == if others.is_empty() { 0 } else { 2 }
+    for path, text in others { expect read_file(path) == text }
+  })
+}
+
 test "a draft has to be reviewed, and then gives the example's tables" with scenarios {
   with_example(() => {
     expect run_command(merge).exit_code == 0
