@@ -47,6 +47,6 @@
 - A submission is left out and reported if it's malformed, not UTF-8, nested more than 100 deep, encrypted, of an unknown version, or has an element twice that its form doesn't repeat. A disk error stops the whole merge.
 - An answer to something that isn't a question of its version is reported, and stays out of the tables.
 - Folders are searched at any depth for `.xml` files, and one with none is refused. Links aren't followed: one among the submissions is reported, and one among the forms is refused.
-- `--out` is replaced whole, and only if it has nothing but an earlier merge's files. Its parent has to exist. A second merge that's saving to it at the same moment is refused.
+- `--out` is replaced whole, and only if it has nothing but an earlier merge's files, which are known by their names and first headings. Its parent has to exist. A second merge that's saving to it at the same moment is refused.
 - CSV files have a byte-order mark and CR LF, for Excel. A cell that would run as a formula gets a `'` in front, and in the mapping so does a code such as `01`.
 - The mapping may use commas or semicolons, and staff may reorder its rows and columns, or add columns of their own.

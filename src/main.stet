@@ -49,7 +49,14 @@ Merge is cli.Cli {
 const exit_needs_attention: u8 = 1
 const exit_failed: u8 = 2
 
-const result_files: List<Text> = ["houses.csv", "rooms.csv", "problems.csv", "codebook.md"]
+// The files that a merge writes, each with words from its first bytes.
+table result_mark(name: Str) -> Str? {
+  "houses.csv" or "rooms.csv" or "problems.csv" => "source_file"
+  "codebook.md" => "Which answers can be compared"
+  else          => none
+}
+
+const mark_bytes = 64
 
 type Failure { messages: List<Text> }
 type Unreadable { reason: Text }
@@ -164,12 +171,23 @@ fn load_survey(folder: cli.File, plan: Plan) -> Survey {
   intake.finish()
 }
 
+// A name isn't enough, since a team may have a houses.csv of its own.
+fn is_result(out: cli.File, name: Str) -> Bool {
+  mark = result_mark(name) else return false
+  path: Path = "{out.path()}/{name}"
+  if io.stat(path)?.kind != :file { return false }
+
+  var start = List<u8>()
+  io.open(path).read_with(max_bytes: mark_bytes, chunk => start.extend(chunk))
+  start.contains(mark)
+}
+
 // The folder is replaced whole, so that rooms.csv is never from another run than houses.csv.
 fn save_results(out: cli.File, plan: Plan, survey: Survey) {
   proved require survey.follows(plan) and survey.has_distinct_ids()
 
   names = io.list_names(out.path()) catch io.Error { reason: :missing, .. } { List<Text>() }
-  if names.first_where(name => not result_files.has(name)) is some(name) {
+  if names.first_where(name => not is_result(out, name)) is some(name) {
     fail failure("{out} can't be replaced, since it has {name}, which isn't from a merge")
   }
 
