@@ -50,3 +50,9 @@ test "a submission that would be misread is refused" {
     "g/room",
   ]) fails InvalidSubmission { reason: "it has g twice, which its form doesn't repeat" }
 }
+
+test "a blank in meta doesn't hide a server's id, and spaces aren't part of a version" {
+  sent = identity_of(`<data id="h" version="2 " instanceID="a"><meta><instanceID/></meta></data>`)
+  expect sent.id == "a"
+  expect sent.version == "h:2"
+}

@@ -149,3 +149,13 @@ test "a new translation doesn't change a wording, but an edited one does" {
   expect in_languages([("default", "Tin")]).matches(in_languages([("en", "Tin"), ("ne", "जस्ता")]))
   expect not in_languages([("en", "Tin")]).matches(in_languages([("en", "Iron"), ("ne", "Tin")]))
 }
+
+test "a node's binds all count, and a grid's heading isn't a question" {
+  form = form_of(
+    "<cost/><heading/>",
+    `<bind nodeset="/data/cost" relevant="../paid"/><bind nodeset="/data/cost" type="int"/>`,
+    `<input ref="/data/cost"/><select1 ref="/data/heading" appearance="label w3"/>`,
+  )
+
+  expect form.questions == [Question { path: "cost", kind: :number, conditions: ["../paid"] }]
+}
