@@ -68,7 +68,8 @@ pub spec fn Form.is_well_formed(self) -> Bool {
 
 // Both parts are needed, since a revision may change the form's id and leave its version alone.
 pub fn version_name(id: Str, version: Str?) -> Text {
-  if version is some(name) and name != "" { "{id}:{name}" } else { id }
+  name = (version else "").trim()
+  if name == "" { id.trim() } else { "{id.trim()}:{name}" }
 }
 
 // A key that sorts version 9 before version 10.

@@ -41,7 +41,8 @@ pub fn identify(root: Element, file: Str) -> Identity {
 
 // Some servers move these fields to the root's attributes when they export a submission.
 fn meta_field(root: Element, name: Str) -> Text? {
-  value = try (root.child("meta")?.child(name)?.text else root.attribute(name))
+  if root.child("meta")?.child(name) is some(field) and field.text != "" { return field.text }
+  value = try root.attribute(name)
   if value == "" { none } else { value }
 }
 

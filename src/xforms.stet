@@ -12,7 +12,7 @@ type Definition {
   model: Element,
   translations: Map<Text, Wording>,
   guidance: Map<Text, Wording>,
-  binds: Map<Text, Element> = Map(),
+  binds: Map<Text, List<Element>> = Map(),
   controls: Map<Text, Element> = Map(),
   titles: Map<Text, List<Wording>> = Map(),  // those shown above each control, or inside each group
   repeats: List<Text> = [],
@@ -92,7 +92,7 @@ fn Definition.index(edit self, parent: Element, context: Str, outer_titles: [Wor
     path = @target_of(element, context)
     titles = outer_titles + @own_titles(element)
     match element.name {
-      "bind" => @binds[path] = element
+      "bind" => @binds.get_or_insert(path, []).push(element)
 
       // A group that only arranges the screen has its parent's path, and mustn't retitle that.
       "group" => if path != context { @titles[path] = titles }
@@ -131,8 +131,8 @@ fn Definition.titles_around(self, path: Str) -> List<Wording> {
 
 fn Definition.target_of(self, element: Element, context: Str) -> Text {
   if element.attribute("bind") is some(id) {
-    for path, bind in @binds {
-      if bind.attribute("id") == id { return path }
+    for path, binds in @binds {
+      if binds.any(bind => bind.attribute("id") == id) { return path }
     }
   }
 
@@ -189,7 +189,7 @@ fn Definition.question(self, path: Str, node: Element) -> Question? {
 
   control = @controls.get(path)
   is_asked = control is some(shown)
-    and shown.attribute("appearance") != "label"
+    and not (shown.attribute("appearance") else "").words().has("label")
     and @bind_attribute(path, "readonly") != "true()"
   formula = @formula(path, is_asked)
   is_filled_in = formula is not none or node.text != ""
@@ -298,7 +298,8 @@ fn choices_of(items: [Item]) -> List<Choice> {
 }
 
 fn Definition.bind_attribute(self, path: Str, name: Str) -> Str? {
-  value = try @binds.get(path)?.attribute(name)
+  bind = try @binds.get(path)?.last_where(each => each.attribute(name) is not none)
+  value = try bind.attribute(name)
   value.trim()
 }
 
