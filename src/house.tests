@@ -62,3 +62,8 @@ test "a choice that wasn't offered is reported, unless its question is omitted" 
     == ["room/use in room[1] has a choice that this version doesn't offer: cook"]
   expect house_in(1, "<phone>9841</phone>").warnings.is_empty()
 }
+
+test "text directly in a repeating group's row is reported" {
+  expect house_in(3, "<room>kitchen</room>").warnings
+    == ["room in room[1] has an answer, but isn't a question in this version"]
+}
