@@ -56,3 +56,39 @@ test "a blank in meta doesn't hide a server's id, and spaces aren't part of a ve
   expect sent.id == "a"
   expect sent.version == "h:2"
 }
+
+type Name = a | b | c
+data Node { name: Name, is_filled: Bool, children: List<Node> }
+
+// Each filled node gets a text of its own, which is added to `texts`.
+fn xml_of(nodes: [Node], edit texts: List<Text>, depth: Int = 0) -> Text {
+  var xml = ""
+  for node in nodes {
+    xml.add("<{node.name.name}>")
+    if node.is_filled {
+      xml.add("t{texts.size}")
+      texts.push("t{texts.size}")
+    }
+
+    if depth < 3 { xml.add(xml_of(node.children, edit texts, depth + 1)) }
+    xml.add("</{node.name.name}>")
+  }
+
+  xml
+}
+
+test "each text of a submission is read once, unless an element is there twice" (
+  nodes: List<Node>,
+  repeats: List<List<Name>>,
+) {
+  var texts = List<Text>()
+  root = Xml.parse("<data>{xml_of(nodes, edit texts)}</data>")
+  paths = repeats.map(path => path.map(step => step.name).join("/"))
+  submission = read_submission(root, paths) catch e {
+    expect e.reason.contains("twice")
+    return
+  }
+
+  read = submission.answers.values() + submission.rows.flat_map(row => row.answers.values())
+  expect read.filter(text => text != "").sorted() == texts.sorted()
+}
