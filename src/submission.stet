@@ -84,6 +84,7 @@ fn collect(
       number += 1
       position = child_path(parent_position, "{child.name}[{number}]")
       var row_answers = Answers()
+      if child.text != "" { row_answers[path] = child.text }
       collect(child, path, position, repeats, edit row_answers, edit rows)
       rows.push(RepeatRow { repeat: path, position, answers: row_answers })
       continue
