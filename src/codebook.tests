@@ -18,3 +18,9 @@ test "formulas, notes and omitted questions are listed, and can't change the lay
       "- v1, phone",
     ]
 }
+
+test "a note says why a question is omitted" {
+  plan = make_plan([form_with("v1", [asks("phone")])], rows_of("v1,phone,,omit,,,,,private"))
+  expect codebook(plan, Survey { visits: [], problems: [] }).lines().last_items(2)
+    == ["- v1, phone", "  - Note: private"]
+}
