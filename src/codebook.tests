@@ -1,4 +1,4 @@
-import ./fixtures { asks, form_with, rows_of, worded }
+import ./fixtures { asks, form_with, offers, rows_of, worded }
 import ./form { Question }
 import ./plan { make_plan }
 
@@ -23,4 +23,17 @@ test "a note says why a question is omitted" {
   plan = make_plan([form_with("v1", [asks("phone")])], rows_of("v1,phone,,omit,,,,,private"))
   expect codebook(plan, Survey { visits: [], problems: [] }).lines().last_items(2)
     == ["- v1, phone", "  - Note: private"]
+}
+
+test "each row's note is in the codebook once" (has_note: [Bool; 4], is_omitted: [Bool; 2]) {
+  forms = ["v1", "v2"].map(version => form_with(version, [offers("wall", "mud")]))
+  var rows =
+    rows_of("v1,wall,,houses,wall\nv1,wall,mud,,,,mud\nv2,wall,,houses,wall\nv2,wall,mud,,,,mud")
+  for at, edit row in rows {
+    if has_note[at] { row.note = "remark{at}" }
+    if is_omitted[at / 2] and not row.is_choice() { row.table_name = "omit" }
+  }
+
+  text = codebook(make_plan(forms, rows), Survey { visits: [], problems: [] })
+  for at in 0..4 { expect text.count("remark{at}") == Int(has_note[at]) }
 }
