@@ -21,7 +21,10 @@ pub fn codebook(plan: Plan, survey: Survey) -> Text {
       sections.add("\n## {escaped(title(column))}\n\n")
       sections.add(findings(plan, column, asked_in, comparison))
       sections.add(status_table(counts.map((version, columns) => (version, columns[at]))))
-      for placement in placements { sections.add(source_of(placement)) }
+      for placement in placements {
+        sections.add(source_of(placement))
+        sections.add(notes_on(plan, placement.version, placement.question.path))
+      }
     }
   }
 
@@ -139,8 +142,12 @@ fn source_of(placement: Placement) -> Text {
     )
   }
 
-  for note in placement.notes { details.push("Note: {note}") }
   "- {escaped(heading)}\n" + details.map(detail => "  - {escaped(detail)}\n").join("")
+}
+
+fn notes_on(plan: Plan, version: Str, path: Str) -> Text {
+  notes = plan.notes.get((version, path)) else return ""
+  notes.map(note => "  - Note: {escaped(note)}\n").join("")
 }
 
 fn quoted(wording: Wording) -> Text { "\"{wording.display()}\"{inserting([wording])}" }
@@ -157,6 +164,7 @@ fn omitted(plan: Plan) -> Text {
     for question in form.questions {
       if placed.has((form.version, question.path)) { continue }
       list.add("- {escaped("{form.version}, {question.path}")}\n")
+      list.add(notes_on(plan, form.version, question.path))
     }
   }
 

@@ -23,7 +23,6 @@ pub data Placement {
   subject: Subject,
   column: Text,
   meanings: Map<Text, Meaning> = Map(),  // by the choice's code
-  notes: List<Text> = [],
 }
 
 // Only make_plan creates one, from a mapping that passed its checks.
@@ -32,6 +31,7 @@ pub type Plan {
   pub readonly placements: List<Placement>,
   pub readonly house_columns: List<Text>,
   pub readonly room_columns: List<Text>,
+  pub readonly notes: Map<(Text, Text), List<Text>>,  // by version and question, even if omitted
 }
   // No two questions compete for a cell.
   claim @placements.all_distinct(each => (each.version, each.subject, each.column))
@@ -328,10 +328,22 @@ pub fn make_plan(forms: [Form], rows: [Row]) -> Plan {
     house_columns: columns_of(:houses, placements),
     room_columns: columns_of(:rooms, placements),
     placements,
+    notes: notes_in(rows),
   }
 
   check_splits(plan, index, proof_only(rows))
   plan
+}
+
+// A question's own note comes before those of its choices.
+fn notes_in(rows: [Row]) -> Map<(Text, Text), List<Text>> {
+  var notes = Map<(Text, Text), List<Text>>()
+  for row in rows.filter(each => each.note != "").sorted_by(each => each.is_choice()) {
+    note = if row.is_choice() { "{row.choice}: {row.note}" } else { row.note }
+    notes.get_or_insert((row.version, row.question), []).push(note)
+  }
+
+  notes
 }
 
 fn check_splits(plan: Plan, index: RowIndex, rows: ProofOnly<List<Row>>) {
@@ -499,8 +511,7 @@ fn place(question: Question, row: Row, earlier: [Placement]) -> Placement {
     }
   }
 
-  notes = if row.note == "" { List<Text>() } else { [row.note] }
-  Placement { version: row.version, question, subject, column: row.column, notes }
+  Placement { version: row.version, question, subject, column: row.column }
 }
 
 // An answer about the whole house is never copied to rooms, nor one room's to the house.
@@ -525,11 +536,7 @@ fn add_meanings(
   edit mistakes: List<Text>,
 ) {
   proved require has_only(index, rows) and placement.meanings.size == 0
-  claim identical(placement, Placement {
-    ..old placement,
-    meanings: placement.meanings,
-    notes: placement.notes,
-  })
+  claim identical(placement, Placement { ..old placement, meanings: placement.meanings })
 
   claim mistakes.size >= old mistakes.size
   claim mistakes.size > 0 or placement.is_named_by(rows)
@@ -560,8 +567,6 @@ fn add_meanings(
       mistakes.push(at_row(row, e.reason))
       continue
     }
-
-    if row.note != "" { placement.notes.push("{row.choice}: {row.note}") }
   }
 }
 

@@ -28,7 +28,7 @@ test "renamed and moved questions share a column" {
   expect plan.placements.map(each => each.subject)
     == [:house, :named_room("kitchen"), :house, :each_row("room")]
   expect plan.placements[0].meanings["stone"] == ["mud", "cement"]
-  expect plan.placements[0].notes == ["seen from outside", "stone: see the manual"]
+  expect plan.notes[("v1", "wall")] == ["seen from outside", "stone: see the manual"]
 }
 
 test "every question and choice has exactly one row" {
