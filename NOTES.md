@@ -1,6 +1,12 @@
 # Notes
 
 ## Open questions
+- **What if a form was changed but kept its version?** The one file in the folder is taken for all of them. A submission from before a question was added is then unanswered there, not unasked, and if the file is replaced by one with renumbered choices, the old rows still name them. A merge could report a missing element that has no condition, though some exports drop all blanks, and could refuse a row whose `label` is no longer the form's.
+- **Is a room there if it only has a calculated value or a default?** Taken as yes. An untouched second room whose area is calculated as 0 gets a row, and counts in rooms_listed, unless staff omit that question. The alternative is to need an answer that the surveyor was asked for.
+- **Has a house no rooms if a condition hid its rooms?** Taken as yes, so rooms_listed is 0 and answered, as for a collapsed house. It could be not_shown.
+- **What about a house that was edited twice, when the middle edit is missing?** The original and the last edit don't name each other, so both are houses, and nothing is reported. KoboToolbox's `rootUuid` would link them, but isn't read. Until then, don't mix phones' files with a server's export.
+- **Should more changes call for care?** README.md lists what a verdict doesn't look at. These could mislead, and are Comparable today: a unit that changed in a note above the question, a choice whose picture changed, a scale set by a constraint, a limit on the number of rooms, villages that swapped districts, and a condition such as `grade = 1` after the grades were renumbered. Comparing them would also mark many columns whose changes are harmless.
+- **May a successor be a name that no version offers?** Taken as yes, so a slip such as `stone|brik` is accepted, and leaves brick out of its group. Refusing it would also refuse a split that staff map before its form is in the folder.
 - **What about a mapping that already names a shared code after one of its labels,** as in `1_barpak` for both Barpak and Jiri? It can't be told from what staff wrote, so it's kept and used, and the codebook shows all of the labels. Staff have to correct those rows, or delete them and draft again.
 - **Does "Other" offer the choices that it may cover?** Taken as no. If version 1 has `other|rubble|ashlar`, its masonry still has to list rubble and ashlar, or those houses would be left out of masonry's group.
 
