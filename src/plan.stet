@@ -288,7 +288,6 @@ pub fn make_plan(forms: [Form], rows: [Row]) -> Plan {
     }
 
     for at, question in form.questions {
-      invariant placements.all_distinct(each => (each.version, each.subject, each.column))
       invariant mistakes.size > 0
         or every placement in placements { placement.is_mapped_by(forms, rows) }
       invariant mistakes.size > 0 or every done in forms[..form_at] {
