@@ -62,6 +62,11 @@ pub fn accept_draft() {
   write_mapping(mapping_rows().map(row => Row { ..row, review: "" }))
 }
 
+// Returns the rows of houses, rooms or problems, each with commas between its cells.
+pub fn table_rows(name: Str) -> List<Text> {
+  csv.rows(text_of("out/{name}.csv"), ',')[1..].map(row => row.join(","))
+}
+
 // Returns each house's value and status in the last column.
 pub fn last_answers() -> List<Text> {
   houses = text_of("out/houses.csv")
