@@ -1,7 +1,6 @@
 # Notes
 
 ## Open questions
-- **What if a form was changed but kept its version?** The one file in the folder is taken for all of them. A submission from before a question was added is then unanswered there, not unasked, and if the file is replaced by one with renumbered choices, the old rows still name them. A merge could report a missing element that has no condition, though some exports drop all blanks, and could refuse a row whose `label` is no longer the form's.
 - **Is a room there if it only has a calculated value or a default?** Taken as yes. An untouched second room whose area is calculated as 0 gets a row, and counts in rooms_listed, unless staff omit that question. The alternative is to need an answer that the surveyor was asked for.
 - **Has a house no rooms if a condition hid its rooms?** Taken as yes, so rooms_listed is 0 and answered, as for a collapsed house. It could be not_shown.
 - **What about a house that was edited twice, when the middle edit is missing?** The original and the last edit don't name each other, so both are houses, and nothing is reported. KoboToolbox's `rootUuid` would link them, but isn't read. Until then, don't mix phones' files with a server's export.
@@ -33,6 +32,7 @@
 - A note, a node that nothing shows or fills in, a question whose condition is `false()`, and everything under `meta` aren't questions. Calculated and preloaded values are.
 - A question that staff omit in only some versions is unasked in those. An omitted question's choices get no rows until it's given a table and the draft is run again.
 - Conditions aren't evaluated. A missing element is not_shown if its question or a group around it has a condition, and otherwise unanswered. A blank element is always unanswered.
+- A house with a cell that's unanswered only because its element is missing is listed as `question_missing`, if some house of its version has a blank answer. That's a blank element of any of the form's questions, even an omitted one. A blank group, note or `meta` field doesn't count, and nor does a file that's left out.
 - If two versions have the same split choice, and only one also offers a successor of it by itself, they're only compared after grouping.
 - The codebook compares conditions, formulas, filters and inserted answers as text, so one that mentions a renamed question counts as changed.
 - What the phone preloads, such as the start time, and what an action such as `setvalue` sets, count as a formula. An action that only gives a shown question its default doesn't.

@@ -10,6 +10,8 @@ pub data House {
   rooms: List<Room>,
   could_list_rooms: Bool,  // whether its version asked about rooms at all
   warnings: List<Text>,
+  missing_questions: List<Text>,  // those with a cell that's unanswered because it has no element
+  has_blank_answer: Bool,
   source: ProofOnly<Submission>,  // what it was made from
 }
 
@@ -225,11 +227,16 @@ pub fn Layout.house_of(self, submission: Submission) -> House {
     }
   }
 
+  named_rooms = @rooms_by_name(submission)
+  missing_questions = @missing_questions(submission, named_rooms)
   House {
     cells: @cells_for(@house, submission.answers),
-    rooms: @rooms_by_name(submission) + @repeated_rooms(submission),
+    rooms: named_rooms + @repeated_rooms(submission),
     could_list_rooms: not @named_rooms.is_empty() or not @room_repeats.is_empty(),
     warnings,
+    missing_questions,
+    has_blank_answer: @has_blank_answer(submission.answers)
+      or submission.rows.any(row => @has_blank_answer(row.answers)),
     source: proof_only(submission),
   }
 }
@@ -312,6 +319,36 @@ fn Layout.cells_for(self, sources: [Placement?], answers: Answers) -> List<Cell>
 fn answer_to(source: Placement?, answers: Answers) -> Str? {
   placement = try source
   answers.get(placement.question.path)
+}
+
+// Only the named rooms that exist have cells.
+fn Layout.missing_questions(self, submission: Submission, named_rooms: [Room]) -> List<Text> {
+  var paths = Set<Text>()
+  add_missing(edit paths, @house, submission.answers)
+  for room in named_rooms {
+    add_missing(edit paths, @named_rooms[room.position], submission.answers)
+  }
+
+  for row in submission.rows {
+    if @room_repeats.get(row.repeat) is some(sources) {
+      add_missing(edit paths, sources, row.answers)
+    }
+  }
+
+  paths.keys()
+}
+
+fn add_missing(edit paths: Set<Text>, sources: [Placement?], answers: Answers) {
+  for source in sources {
+    placement = source else continue
+    path = placement.question.path
+    if not answers.has(path) and cell_for(source, none).status == :unanswered { paths.add(path) }
+  }
+}
+
+// A group's element has no text either, and nor has a note's.
+fn Layout.has_blank_answer(self, answers: Answers) -> Bool {
+  answers.any((path, answer) => answer == "" and @questions.has(path))
 }
 
 // Names the answers that won't reach the tables, although staff didn't omit them.

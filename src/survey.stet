@@ -19,6 +19,7 @@ pub table ProblemKind | is_left_out: Bool | needs_attention: Bool {
   replaced            | true              | false
   possible_duplicate  | false             | true
   answer_left_out     | false             | true
+  question_missing    | false             | true
 }
 
 // How many times a file is a house, or is listed as left out.
@@ -231,6 +232,7 @@ pub fn Intake.finish(take self) -> Survey {
     survey.record(file, identity, final)
   }
 
+  survey.problems.append(missing_questions(survey.visits))
   survey.problems.sort_by(problem => problem.file[..])
   survey
 }
@@ -249,6 +251,30 @@ fn possible_duplicates(arrivals: [Arrival]) -> List<Problem> {
       id: arrival.identity.id,
       kind: :possible_duplicate,
       detail: "it has no instanceID, and the same answers as {first}",
+    })
+  }
+
+  problems
+}
+
+// A form may have gained a question and kept its version. But some exports drop all blanks, so a
+// missing element only shows that if a house of its version has a blank one.
+fn missing_questions(visits: [Visit]) -> List<Problem> {
+  claim every problem in result { not problem.kind.is_left_out }
+
+  var with_blanks = Set<Text>(), problems = List<Problem>()
+  for visit in visits {
+    if visit.house.has_blank_answer { with_blanks.add(visit.version) }
+  }
+
+  for visit in visits {
+    if visit.house.missing_questions.is_empty() or not with_blanks.has(visit.version) { continue }
+    reason = "these are unanswered but aren't in the file, so its phone may not have asked them"
+    problems.push(Problem {
+      file: visit.file,
+      id: visit.id,
+      kind: :question_missing,
+      detail: "{reason}: {visit.house.missing_questions.join(", ")}",
     })
   }
 
