@@ -1,5 +1,10 @@
 // Choices that were renumbered in a form's file after the mapping was drafted.
 import server/scenarios { CommandResult }
+import ./draft { draft }
+import ./fixtures { asks, form_with, one_question }
+import ./form { Choice, Form, Question, Translation, Wording }
+import ./mapping { Row }
+import ./plan { Mistakes, make_plan }
 import ./xlsform { in_empty_folder, items, run_draft, run_merge, write_form, write_house }
 
 fn write_walls(choices: Str) {
@@ -23,4 +28,65 @@ test "a merge is refused once two choices have swapped their labels" with scenar
         """,
     }
   })
+}
+
+fn refused_rows(forms: [Form], rows: [Row]) -> List<Text> {
+  _ = make_plan(forms, rows) catch Mistakes(found) {
+    return found.messages.map(message => Text(message.cut(':').0))
+  }
+
+  []
+}
+
+test "a label that staff edited or cleared passes, and so does that of an omitted question" {
+  var (forms, rows) = one_question(["1=Mud 2=Brick 3=Mixed", "1=Stone"])
+  rows[3].label = each("", "Mud walls", "Mud / Brick", "Stone")
+  expect refused_rows(forms, rows).is_empty()
+
+  rows[0].table_name = "omit"
+  rows[1].label = "Brick"
+  expect refused_rows(forms, rows).is_empty()
+}
+
+table Wall | nepali: Str {
+  mud      | "माटो"
+  brick    | "ईंटा"
+  stone    | "ढुंगा"
+  timber   | "काठ"
+}
+
+// The walls that each of three codes stands for. A code with two is shared.
+data Listing { codes: [Walls; 3], is_translated: Bool }
+type Walls = List<Wall> where 1 <= it.size <= 2
+
+fn Listing.form(self) -> Form {
+  var choices = List<Choice>()
+  for code, walls in @codes {
+    wordings = Set.of(walls).map(wall => {
+      texts = if @is_translated { [wall.name, wall.nepali][..] } else { [wall.name][..] }
+      Wording { translations: texts.map(text => Translation { text }) }
+    })
+
+    choices.push(Choice { code: "{code}", wordings })
+  }
+
+  form_with("v1", [Question { ..asks("wall"), kind: :one_choice, choices }])
+}
+
+test "a merge refuses just the rows with a wall that has gone to another code" (
+  before: Listing,
+  codes: [Walls?; 3],
+  gains_translation: Bool,
+) {
+  var after = Listing { ..before, is_translated: before.is_translated or gains_translation }
+  for code, walls in codes { after.codes[code] = walls else before.codes[code] }
+
+  var rows = draft([before.form()], []).rows, expected = List<Text>()
+  for at, edit row in rows { row = Row { ..row, number: at, review: "" } }
+  for code, walls in before.codes {
+    gone = walls.filter(wall => not after.codes[code].has(wall))
+    if gone.any(wall => after.codes.any(now => now.has(wall))) { expected.push("row {code + 1}") }
+  }
+
+  expect refused_rows([after.form()], rows) == expected
 }
