@@ -25,6 +25,7 @@
 - Submissions that share an id but differ, or are rival edits of one original, are all left out and reported, until staff remove the wrong file.
 - If a choice's `becomes` names another version's choice in that column, by its code or as the draft would name it, and that choice is split, it also has to list each of those successors that its own version doesn't otherwise offer. If not, the merge is refused, unless the row has `not split` under review.
 - If a choice shares a name with another version, it also has to list that version's narrower choices, such as "Stone with mud" for "Stone", and whatever that version's row for the same choice adds to its names, unless its own version offers them. `not split` overrides this too.
+- A merge refuses a choice's row if the form gives its label only to another code of that question. Each of a shared code's labels counts by itself, and so does each translation while the list has translations. The choices of an omitted question aren't checked.
 - The draft flags a new version that lacks a choice of the versions drafted before it, or that offers a successor by itself as well as in a split. It doesn't if a settled version has just the same choices.
 - While all of a column's questions need review, the draft flags its choices if a column that their version leaves unfilled has one of their names, but not just the same choices.
 - A version is named by its form's id and version, as in `house:2`. Two different forms with one name are refused. Versions are ordered by name, with numbers by value, which only affects the order of rows and columns and the draft's proposals.

@@ -6,7 +6,7 @@ pub data Row {
   version: Text,
   question: Text,
   choice: Text = "",  // blank in the question's own row
-  label: Text = "",   // only there to help the reader
+  label: Text = "",   // helps the reader, and shows if the form's choices were renumbered
   table_name: Text = "",
   column: Text = "",
   room: Text = "",     // which room a question outside any repeating group is about

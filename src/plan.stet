@@ -1,6 +1,7 @@
 // Checks the mapping against the forms, and works out where each question's answers go.
 import ./form { Choice, Form, Question, are_well_formed, is_below }
 import ./mapping { Row, not_split }
+import ./moved_labels { moved_labels }
 import ./repeated_splits { stops_short, unlisted_successors }
 import ./splits { overlooked_splits }
 
@@ -312,6 +313,7 @@ pub fn make_plan(forms: [Form], rows: [Row]) -> Plan {
       }
 
       add_meanings(edit placement, index, rows, edit mistakes)
+      mistakes.append(label_mistakes(placement, index))
       placements.push(placement)
     }
   }
@@ -567,6 +569,19 @@ fn add_meanings(
       continue
     }
   }
+}
+
+fn label_mistakes(placement: Placement, index: RowIndex) -> List<Text> {
+  rows = placement.meanings.map((code, _) => {
+    index[(placement.version, placement.question.path, code)]
+  })
+
+  advice = "put the old form back and give the changed one a new version, "
+    + "or if no phone used the old one, delete this row and draft again"
+  moved_labels(placement.question, rows).map(moved => {
+    reason = "the form now gives \"{moved.label}\" to {moved.code} and not to {moved.row.choice}"
+    at_row(moved.row, "{reason}, so {advice}")
+  })
 }
 
 fn meaning_of(row: Row) -> Meaning {
