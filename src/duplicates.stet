@@ -5,17 +5,19 @@ import ./submission { Identity }
 // The number is the position of the other submission.
 pub type Fate = kept | copy_of(Size) | replaced_by(Size) | conflicts_with(Size)
 
-// They share an id, one is an edit of the other, or both are edits of one original.
+// They share an id or a root, one is an edit of the other, or both are edits of one original.
 pub spec fn are_one_visit(a: Identity, b: Identity) -> Bool {
-  mentions(b, a.id) or (a.replaces is some(id) and mentions(b, id))
+  mentions(b, a.id)
+    or (a.replaces is some(id) and mentions(b, id))
+    or (a.root is some(root) and mentions(b, root))
 }
 
 spec fn mentions(identity: Identity, id: Text) -> Bool {
-  identity.id == id or identity.replaces == id
+  identity.id == id or identity.replaces == id or identity.root == id
 }
 
 pub spec fn is_edited(id: Text, identities: [Identity]) -> Bool {
-  any other in identities { other.replaces == id and other.id != id }
+  any other in identities { (other.replaces == id or other.root == id) and other.id != id }
 }
 
 pub spec fn is_alone(at: Int, identities: [Identity]) -> Bool {

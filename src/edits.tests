@@ -57,3 +57,56 @@ test "two edits of one root are rivals, if nothing says which is later" with sce
     expect listed() == ["a.xml conflict", "b.xml conflict", "d.xml conflict"]
   })
 }
+
+// One step in the history of one of two houses. Its first is the original, and each other is an
+// edit of the latest, or of the one before that.
+data Step { is_second_house: Bool, skips_latest: Bool, is_lost: Bool }
+type Steps = List<Step> where it.size <= 7
+data Saved { name: Text, parent: Text?, is_lost: Bool }
+
+fn history_of(house: Str, steps: [Step]) -> List<Saved> {
+  var history = List<Saved>()
+  for at, step in steps {
+    back = if step.skips_latest and at > 1 { 2 } else { 1 }
+    parent: Text? = if at == 0 { none } else { history[at - back].name }
+    history.push(Saved { name: "{house}{at}", parent, is_lost: step.is_lost })
+  }
+
+  history
+}
+
+test "whichever files are lost, a house is its one latest edit, or is reported as a conflict" (
+  steps: Steps,
+  originals_name_themselves: Bool,
+) with scenarios {
+  with_form(() => {
+    var houses = List<Text>(), problems = List<Text>()
+    for house in ["a", "b"] {
+      history = history_of(house, steps.filter(step => step.is_second_house == (house == "b")))
+      found = history.filter(saved => not saved.is_lost)
+      for saved in found {
+        has_root = saved.parent is not none or originals_name_themselves
+        write_edit(saved.name, saved.parent, if has_root { history[0].name } else { none })
+      }
+
+      latest = found.filter(saved => {
+        if saved.parent is none { return found.size == 1 }
+        not found.any(other => other.parent == saved.name)
+      })
+
+      for saved in found {
+        if latest.size > 1 {
+          problems.push("{saved.name}.xml conflict")
+        } else if latest.has(saved) {
+          houses.push("uuid:{saved.name}")
+        } else {
+          problems.push("{saved.name}.xml replaced")
+        }
+      }
+    }
+
+    write_edit("c")
+    expect run_merge().exit_code == u8(problems.any(problem => problem.ends_with("conflict")))
+    expect house_ids() == houses + ["uuid:c"] and listed() == problems
+  })
+}
