@@ -3,7 +3,6 @@
 ## Open questions
 - **Is a room there if it only has a calculated value or a default?** Taken as yes. An untouched second room whose area is calculated as 0 gets a row, and counts in rooms_listed, unless staff omit that question. The alternative is to need an answer that the surveyor was asked for.
 - **Has a house no rooms if a condition hid its rooms?** Taken as yes, so rooms_listed is 0 and answered, as for a collapsed house. It could be not_shown.
-- **What about a house that was edited twice, when the middle edit is missing?** The original and the last edit don't name each other, so both are houses, and nothing is reported. KoboToolbox's `rootUuid` would link them, but isn't read. Until then, don't mix phones' files with a server's export.
 - **Should more changes call for care?** README.md lists what a verdict doesn't look at. These could mislead, and are Comparable today: a unit that changed in a note above the question, a choice whose picture changed, a scale set by a constraint, a limit on the number of rooms, villages that swapped districts, and a condition such as `grade = 1` after the grades were renumbered. Comparing them would also mark many columns whose changes are harmless.
 - **May a successor be a name that no version offers?** Taken as yes, so a slip such as `stone|brik` is accepted, and leaves brick out of its group. Refusing it would also refuse a split that staff map before its form is in the folder.
 - **What about a mapping that already names a shared code after one of its labels,** as in `1_barpak` for both Barpak and Jiri? It can't be told from what staff wrote, so it's kept and used, and the codebook shows all of the labels. Staff have to correct those rows, or delete them and draft again.
@@ -17,6 +16,7 @@
 5. What staff have corrected in the mapping is never overwritten, and no guess is used until they have checked it.
 6. The codebook never calls answers comparable if their versions asked for different things, or showed different words with the question.
 7. No answer is written under the label of a different choice, unless staff mapped it so.
+8. No house is counted twice when its files name the same root.
 
 ## Other rules
 - Staff decide in the mapping that a choice was split, since a form can't say so. A merge refuses to run while any of the draft's guesses is unreviewed.
@@ -49,7 +49,7 @@
 - A shared code takes the name that another version has for the same labels, unless that is a name such as `1_barpak`. It's then drafted by its code, and flagged.
 - Every row of a repeating group of rooms is a room, even a blank one. A room that an older form asked about by name exists only if one of its questions has an answer.
 - rooms_listed counts a house's rows in rooms.csv, and is unasked if its version has no questions about rooms.
-- Identical submissions with one instanceID count once. An edit (deprecatedID) replaces its original, and its rooms are linked to the edit. Neither needs attention.
+- Identical submissions with one instanceID count once. An edit replaces the submissions that its deprecatedID and its rootUuid name, other than itself, and its rooms are linked to the edit. Neither needs attention. These ids may be under `meta` or be attributes of the root element, and are compared exactly.
 - A submission with no instanceID gets the id `file:` and its path. Two of those with the same answers are both kept, and reported.
 - A submission is left out and reported if it's malformed, not UTF-8, nested more than 100 deep, encrypted, of an unknown version, or has an element twice that its form doesn't repeat. A disk error stops the whole merge.
 - An answer to something that isn't a question of its version is reported, and stays out of the tables.

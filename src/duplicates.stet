@@ -17,7 +17,9 @@ spec fn mentions(identity: Identity, id: Text) -> Bool {
 }
 
 pub spec fn is_edited(id: Text, identities: [Identity]) -> Bool {
-  any other in identities { (other.replaces == id or other.root == id) and other.id != id }
+  any other in identities {
+    (other.replaces == id or other.root == id) and other.id != id
+  }
 }
 
 pub spec fn is_alone(at: Int, identities: [Identity]) -> Bool {
@@ -113,9 +115,13 @@ fn latest_edit(family: [Size], identities: [Identity], replaced: Set<Text>) -> S
 fn replaced_ids(identities: [Identity]) -> Set<Text> {
   claim every id: Text { result.has(id) == is_edited(id, identities) }
 
-  Set.of(identities.filter_map(identity => {
-    if identity.replaces == identity.id { none } else { identity.replaces }
-  }))
+  var ids = Set<Text>()
+  for identity in identities {
+    if identity.replaces is some(id) and id != identity.id { ids.add(id) }
+    if identity.root is some(id) and id != identity.id { ids.add(id) }
+  }
+
+  ids
 }
 
 fn is_same(a: Identity, b: Identity) -> Bool { a.id == b.id and a.fingerprint == b.fingerprint }
@@ -151,6 +157,13 @@ fn family_labels(identities: [Identity]) -> List<Size> {
       }
     }
 
+    invariant every done in 0..at {
+      if identities[done].root is some(id) {
+        first_mention.get(id) is some(first)
+          and sets.smallest_in_set(first) == sets.smallest_in_set(done)
+      }
+    }
+
     invariant every a in 0..identities.size {
       if is_alone(a, identities) {
         every b in 0..identities.size {
@@ -161,6 +174,7 @@ fn family_labels(identities: [Identity]) -> List<Size> {
 
     _ = sets.union(at, first_mention.get_or_insert(identity.id, at))
     if identity.replaces is some(id) { _ = sets.union(at, first_mention.get_or_insert(id, at)) }
+    if identity.root is some(id) { _ = sets.union(at, first_mention.get_or_insert(id, at)) }
   }
 
   sets.labels(identities.size)

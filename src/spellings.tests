@@ -51,11 +51,12 @@ fn Spelling.form(self, properties: [Property], is_heading: Bool) -> Text {
 }
 
 fn Spelling.submission(self) -> Text {
-  attributes = if @place == :meta { "" } else { `instanceID="b" deprecatedID="a"` }
+  attributes = if @place == :meta { "" } else { `instanceID="b" deprecatedID="a" rootUuid="r"` }
   meta = match @place {
-    :meta | :both => "<instanceID>b</instanceID><deprecatedID>a</deprecatedID>"
+    :meta | :both =>
+      "<instanceID>b</instanceID><deprecatedID>a</deprecatedID><rootUuid>r</rootUuid>"
     :root => ""
-    :root_and_blank_meta => "<instanceID/><deprecatedID/>"
+    :root_and_blank_meta => "<instanceID/><deprecatedID/><rootUuid/>"
   }
 
   "<d {@names_form()} {attributes}><meta>{meta}</meta></d>"
@@ -74,5 +75,5 @@ test "a submission has the same id, original and version however it's spelled" (
   spelling: Spelling,
 ) {
   sent = identify(Xml.parse(spelling.submission()), "1.xml")
-  expect sent.id == "b" and sent.replaces == "a" and sent.version == "h:2"
+  expect sent.id == "b" and sent.replaces == "a" and sent.root == "r" and sent.version == "h:2"
 }

@@ -7,7 +7,7 @@ pub data InvalidSubmission { reason: Text }
 
 pub data Identity {
   id: Text,
-  replaces: Text?,  // the id of the submission that this one is an edit of
+  replaces: Text?,     // the id of the submission that this one is an edit of
   root: Text? = none,  // the id of the first submission of its visit, which may be its own
   version: Text,
   fingerprint: [u8; 32],  // the same for two files that have the same answers
