@@ -34,3 +34,58 @@ test "a house that was unsafe to enter has no count of rooms" with scenarios {
     expect room_counts() == [",not_shown", "1,answered"]
   })
 }
+
+// One way of asking about rooms, as in g0/room/area. The inner element is a repeating group, or
+// else the group of a room that's asked about by name.
+data Section { is_repeated: Bool, condition: Place, sent: Sent, is_omitted: Bool }
+type Sections = List<Section> where it.size <= 3
+type Sent = left_out | blank | filled
+
+table Place | path: Str {
+  nowhere   | "/elsewhere"
+  around    | ""
+  room      | "/room"
+  question  | "/room/area"
+}
+
+fn Section.has_room(self) -> Bool { @sent == :filled or (@sent == :blank and @is_repeated) }
+
+// A condition on the questions in a row doesn't stop the surveyor from adding rows.
+fn Section.was_hidden(self) -> Bool {
+  @sent == :left_out and @condition != :nowhere and not (@is_repeated and @condition == :question)
+}
+
+test "the count is not_shown just if every way to list a room was hidden" (sections: Sections)
+    with scenarios {
+  var nodes = "", body = "", binds = "", rows = "", answers = ""
+  for at, section in sections {
+    group = "g{at}"
+    nodes.add("<{group}><room><area/></room></{group}>")
+    body.add("<input ref='/data/{group}/room/area'/>")
+    if section.is_repeated { body.add("<repeat nodeset='/data/{group}/room'/>") }
+    binds.add("<bind nodeset='/data/{group}{section.condition.path}' relevant='/data/safe'/>")
+
+    room = if section.is_repeated { "" } else { group[..] }
+    target = if section.is_omitted { Text("omit") } else { "rooms,area,{room}" }
+    rows.add("house:1,{group}/room/area,,{target}\n")
+    if section.sent == :left_out { continue }
+    area = if section.sent == :filled { "9" } else { "" }
+    answers.add("<{group}><room><area>{area}</area></room></{group}>")
+  }
+
+  mapped = sections.filter(section => not section.is_omitted)
+  expected: Text = if mapped.is_empty() {
+    ",unasked"
+  } else if mapped.all(section => section.was_hidden()) {
+    ",not_shown"
+  } else {
+    "{mapped.count(section => section.has_room())},answered"
+  }
+
+  in_empty_folder(() => {
+    write_form(1, nodes, body, binds)
+    write_mapping(rows_of(rows))
+    write_house("a", 1, answers)
+    expect run_merge().exit_code == 0 and room_counts() == [expected]
+  })
+}
