@@ -10,7 +10,8 @@ pub data Form {
 
 pub data Question {
   path: Text,
-  repeat: Text? = none,  // the innermost repeating group that it's in
+  repeat: Text? = none,                 // the innermost repeating group that it's in
+  is_repeat_conditional: Bool = false,  // whether that group has a condition on it or around it
   kind: Kind = :text,
   wording: Wording = Wording {},
   hint: Wording = Wording {},

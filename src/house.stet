@@ -1,5 +1,5 @@
 // Turns one submission into a house and its rooms.
-import ./cell { Cell, cell_for }
+import ./cell { Cell, Status, cell_for }
 import ./form { Form, is_below }
 import ./plan { Placement, Plan, Subject }
 import ./submission { Answers, RepeatRow, Submission }
@@ -8,7 +8,7 @@ import ./submission { Answers, RepeatRow, Submission }
 pub data House {
   cells: List<Cell>,  // in the order of the table's columns
   rooms: List<Room>,
-  could_list_rooms: Bool,  // whether its version asked about rooms at all
+  room_count_status: Status,  // the number of its rooms only says something if this is answered
   warnings: List<Text>,
   missing_questions: List<Text>,  // those with a cell that's unanswered because it has no element
   has_blank_answer: Bool,
@@ -26,8 +26,39 @@ pub spec fn House.follows(self, plan: Plan, version: Text) -> Bool {
     and are_cells_of(@cells, plan, version, :house, @source.answers)
     and are_named_rooms(@rooms[..named_count], plan, version, @source.answers)
     and are_repeated_rooms(@rooms[named_count..], plan, version, rows)
-    and @could_list_rooms
-      == any each in plan.placements { each.version == version and each.subject != :house }
+    and @room_count_status == count_status_of(plan, version, @source)
+}
+
+// Rule 9 of NOTES.md.
+spec fn count_status_of(plan: Plan, version: Text, submission: Submission) -> Status {
+  if every each in plan.placements { each.version != version or each.subject == :house } {
+    :unasked
+  } else if are_rooms_hidden(plan, version, submission) {
+    :not_shown
+  } else {
+    :answered
+  }
+}
+
+spec fn are_rooms_hidden(plan: Plan, version: Text, submission: Submission) -> Bool {
+  every each in plan.placements {
+    each.version != version or each.subject == :house or was_hidden(each, submission)
+  }
+}
+
+spec fn was_hidden(placement: Placement, submission: Submission) -> Bool {
+  question = placement.question
+  if placement.subject is :each_row(repeat) {
+    question.is_repeat_conditional and every row in submission.rows { row.repeat != repeat }
+  } else {
+    question.conditions.size > 0 and not submission.answers.has(question.path)
+  }
+}
+
+spec fn is_hidden(subject: Subject, plan: Plan, version: Text, submission: Submission) -> Bool {
+  every each in plan.placements {
+    if each.version == version and each.subject == subject { was_hidden(each, submission) }
+  }
 }
 
 spec fn has_subject(plan: Plan, version: Text, subject: Subject) -> Bool {
@@ -204,6 +235,9 @@ fn source_for(placements: [Placement], version: Str, subject: Subject, column: S
 pub fn Layout.house_of(self, submission: Submission) -> House {
   claim result.follows(@plan, @version) and identical(result.source, submission)
 
+  // A house that has a room always has a count.
+  claim result.rooms.size == 0 or result.room_count_status == :answered
+
   // A house's cell is unasked exactly when its version has no question for that column.
   claim result.cells.size == @house.size
   claim every at, source in @house { (result.cells[at].status == :unasked) == (source is none) }
@@ -217,6 +251,27 @@ pub fn Layout.house_of(self, submission: Submission) -> House {
     warnings.append(@warnings(row.answers, " in {row.position}"))
   }
 
+  named_rooms = @rooms_by_name(submission)
+  prove if named_rooms.size > 0 {
+    has_answer(@plan, @version, :named_room(named_rooms[0].position), submission.answers)
+  }
+
+  missing_questions = @missing_questions(submission, named_rooms)
+  House {
+    cells: @cells_for(@house, submission.answers),
+    rooms: named_rooms + @repeated_rooms(submission),
+    room_count_status: @room_count_status(submission),
+    warnings,
+    missing_questions,
+    has_blank_answer: @has_blank_answer(submission.answers)
+      or submission.rows.any(row => @has_blank_answer(row.answers)),
+    source: proof_only(submission),
+  }
+}
+
+fn Layout.room_count_status(self, submission: Submission) -> Status {
+  claim result == count_status_of(@plan, @version, submission)
+
   prove every each in @plan.placements {
     if each.version == @version {
       match each.subject {
@@ -227,18 +282,26 @@ pub fn Layout.house_of(self, submission: Submission) -> House {
     }
   }
 
-  named_rooms = @rooms_by_name(submission)
-  missing_questions = @missing_questions(submission, named_rooms)
-  House {
-    cells: @cells_for(@house, submission.answers),
-    rooms: named_rooms + @repeated_rooms(submission),
-    could_list_rooms: not @named_rooms.is_empty() or not @room_repeats.is_empty(),
-    warnings,
-    missing_questions,
-    has_blank_answer: @has_blank_answer(submission.answers)
-      or submission.rows.any(row => @has_blank_answer(row.answers)),
-    source: proof_only(submission),
-  }
+  if @named_rooms.is_empty() and @room_repeats.is_empty() { return :unasked }
+  are_hidden = @room_repeats.all((repeat, _) => @hides_repeat(repeat, submission))
+    and @named_rooms.all((name, _) => @hides_named_room(name, submission))
+  if are_hidden { :not_shown } else { :answered }
+}
+
+fn Layout.hides_repeat(self, repeat: Text, submission: Submission) -> Bool {
+  require @room_repeats.has(repeat)
+  claim result == is_hidden(:each_row(repeat), @plan, @version, submission)
+
+  not submission.rows.any(row => row.repeat == repeat)
+    and @room_repeats[repeat].all(source => source?.question.is_repeat_conditional != false)
+}
+
+fn Layout.hides_named_room(self, name: Text, submission: Submission) -> Bool {
+  require @named_rooms.has(name)
+  claim result == is_hidden(:named_room(name), @plan, @version, submission)
+
+  cells = @cells_for(@named_rooms[name], submission.answers)
+  cells.all(cell => cell.status is :not_shown | :unasked)
 }
 
 // A form with space for three rooms doesn't mean that the house has three, so one that was left

@@ -35,8 +35,8 @@ fn House.room_lines(self) -> List<Text> {
 }
 
 test "a version without rooms isn't a house without rooms" {
-  expect not house_in(1, "").could_list_rooms
-  expect house_in(each(2, 3), "").could_list_rooms
+  expect house_in(1, "").room_count_status == :unasked
+  expect house_in(each(2, 3), "").room_count_status == :answered
 }
 
 test "a named room exists if any of its questions was answered" {

@@ -106,10 +106,11 @@ spec fn is_house_row(row: [Text], visit: Visit) -> Bool {
   row.size >= 5
     and is_linked_to(row, visit)
     and are_texts_of(row[5..], visit.house.cells)
-    and if visit.house.could_list_rooms {
-      row[3] == signed_decimal(visit.house.rooms.size) and row[4] == "answered"
+    and row[4] == visit.house.room_count_status.name
+    and if row[4] == "answered" {
+      row[3] == signed_decimal(visit.house.rooms.size)
     } else {
-      row[3] == "" and row[4] == "unasked"
+      row[3] == ""
     }
 }
 
@@ -235,10 +236,10 @@ fn headings(columns: [Text]) -> List<Text> {
 fn house_row(visit: Visit) -> List<Text> {
   claim is_house_row(result, visit)
 
-  room_count = if visit.house.could_list_rooms {
-    Cell { status: :answered, value: "{visit.house.rooms.size}" }
-  } else {
-    Cell { status: :unasked }
+  status = visit.house.room_count_status
+  room_count = Cell {
+    status,
+    value: if status == :answered { "{visit.house.rooms.size}" } else { "" },
   }
 
   link(visit) + texts([room_count]) + texts(visit.house.cells)

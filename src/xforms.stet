@@ -195,9 +195,11 @@ fn Definition.question(self, path: Str, node: Element) -> Question? {
   is_filled_in = formula is not none or node.text != ""
   if not is_asked and not is_filled_in { return none }
 
+  repeat: Text? = @repeats.filter(each => is_below(path, each)).max_by(each => each.size)
   var question = Question {
     path,
-    repeat: @repeats.filter(repeat => is_below(path, repeat)).max_by(repeat => repeat.size),
+    repeat,
+    is_repeat_conditional: repeat is some(group) and not @conditions(group).is_empty(),
     kind: kind_of(control?.name else "", @bind_attribute(path, "type") else ""),
     titles: @titles_around(path),
     conditions,

@@ -31,6 +31,7 @@ test "a question has its kind, its repeating group and the conditions of its gro
   area = Question {
     path: "room/size/area",
     repeat: "room",
+    is_repeat_conditional: true,
     kind: :number,
     wording: worded(["Floor area"]),
     conditions: ["/data/standing = 'yes'", "../x > 1"],
