@@ -1,7 +1,8 @@
 # Notes
 
 ## Open questions
-- **Is a room there if it only has a calculated value or a default?** Taken as yes. An untouched second room whose area is calculated as 0 gets a row, and counts in rooms_listed, unless staff omit that question. The alternative is to need an answer that the surveyor was asked for.
+- **What if a room's questions were hidden, but its calculated 0 was sent?** A calculated value is a question about that room, and it wasn't left out, so rooms_listed is 0 and answered. It's not_shown if the calculation has the condition too, or if staff omit it. The alternative is to pass over such values there as well.
+- **Is a named room there if it only has a default, or a 0 from a formula that the surveyor could type over?** Taken as yes, since neither can be told from what was typed.
 - **What if a condition held, and the surveyor added no rooms?** The phone leaves the repeating group out then too, and conditions aren't evaluated, so rooms_listed is not_shown and not 0. That raises the average if such houses really have none.
 - **Should more changes call for care?** README.md lists what a verdict doesn't look at. These could mislead, and are Comparable today: a unit that changed in a note above the question, a choice whose picture changed, a scale set by a constraint, a limit on the number of rooms, villages that swapped districts, and a condition such as `grade = 1` after the grades were renumbered. Comparing them would also mark many columns whose changes are harmless.
 - **May a successor be a name that no version offers?** Taken as yes, so a slip such as `stone|brik` is accepted, and leaves brick out of its group. Refusing it would also refuse a split that staff map before its form is in the folder.
@@ -18,6 +19,7 @@
 7. No answer is written under the label of a different choice, unless staff mapped it so.
 8. No house is counted twice when its files name the same root.
 9. A house whose rooms were all hidden by a condition, and left out, is never counted as having none.
+10. A room is never dropped if a surveyor answered one of its mapped questions.
 
 ## Other rules
 - Staff decide in the mapping that a choice was split, since a form can't say so. A merge refuses to run while any of the draft's guesses is unreviewed.
@@ -48,7 +50,7 @@
 - A choice question with the appearance `search(…)` takes its choices from an attached file. Only its items whose codes are whole numbers, such as 99 or -98, are choices of its own and are drafted.
 - A code that's in a list several times is one choice. If its labels differ, it's a shared code: it's drafted by its code alone, as in `1`, and the mapping and the codebook give all of its labels. It's reworded if another version has other labels for it, in whatever order. A missing label counts as a different one.
 - A shared code takes the name that another version has for the same labels, unless that is a name such as `1_barpak`. It's then drafted by its code, and flagged.
-- Every row of a repeating group of rooms is a room, even a blank one. A room that an older form asked about by name exists only if one of its questions has an answer.
+- Every row of a repeating group of rooms is a room, even a blank one. A room that an older form asked about by name exists only if one of its questions has an answer, other than a calculated zero or `NaN`. A value is calculated if it has a formula, and is read-only or isn't shown.
 - rooms_listed counts a house's rows in rooms.csv, and is unasked if its version has no questions about rooms. Questions that staff omit don't count towards that, or towards its being not_shown.
 - Identical submissions with one instanceID count once. An edit replaces the submissions that its deprecatedID and its rootUuid name, other than itself, and its rooms are linked to the edit. Neither needs attention. These ids may be under `meta` or be attributes of the root element, and are compared exactly.
 - A submission with no instanceID gets the id `file:` and its path. Two of those with the same answers are both kept, and reported.

@@ -21,6 +21,7 @@ pub data Question {
   has_outside_choices: Bool = false,  // whether its choices come from outside the form's file
   conditions: List<Text> = [],        // it's only shown when all these hold
   formula: Text? = none,
+  is_calculated: Bool = false,  // whether it has a formula, which the surveyor can't type over
   limits: List<Text> = [],  // what narrows its answers, such as a range's end or a list's filter
 }
 

@@ -65,7 +65,8 @@ spec fn has_subject(plan: Plan, version: Text, subject: Subject) -> Bool {
   any each in plan.placements { each.version == version and each.subject == subject }
 }
 
-// A room that's asked about by name is there once if any of its questions has an answer.
+// A room that's asked about by name is there once if any of its questions has an answer, other than
+// a calculated zero.
 spec fn are_named_rooms(rooms: [Room], plan: Plan, version: Text, answers: Answers) -> Bool {
   rooms.all_distinct(room => room.position)
     and (every room in rooms {
@@ -81,8 +82,22 @@ spec fn has_answer(plan: Plan, version: Text, subject: Subject, answers: Answers
   any each in plan.placements {
     each.version == version
       and each.subject == subject
-      and (answers.get(each.question.path) else "") != ""
+      and answers.get(each.question.path) is some(answer)
+      and answer != ""
+      and not (each.question.is_calculated and is_zero_or_nan(answer))
   }
+}
+
+// Rule 10 of NOTES.md: whatever a surveyor could have typed keeps its room.
+pub proof fn answered_room_is_kept(house: House, plan: Plan, at: Size, name: Text) {
+  require plan.placements.get(at) is some(placement)
+    and house.follows(plan, placement.version)
+    and placement.subject == :named_room(name)
+    and not placement.question.is_calculated
+    and (house.source.answers.get(placement.question.path) else "") != ""
+  claim any room in house.rooms { room.position == name }
+
+  prove has_answer(plan, plan.placements[at].version, :named_room(name), house.source.answers)
 }
 
 spec fn are_repeated_rooms(rooms: [Room], plan: Plan, version: Text, rows: [RepeatRow]) -> Bool {
@@ -319,26 +334,31 @@ fn Layout.rooms_by_name(self, submission: Submission) -> List<Room> {
           and has_answer(@plan, @version, :named_room(done), submission.answers))
     }
 
-    cells = @cells_for(sources, submission.answers)
-    proof answers_show(cells, @plan, @version, :named_room(name), submission.answers)
-    if cells.any(cell => cell.status is :answered | :split | :invalid) {
-      rooms.push(Room { position: name, cells })
+    if @is_touched(name, submission.answers) {
+      rooms.push(Room { position: name, cells: @cells_for(sources, submission.answers) })
     }
   }
 
   rooms
 }
 
-proof fn answers_show(
-  cells: [Cell],
-  plan: Plan,
-  version: Text,
-  subject: Subject,
-  answers: Answers,
-) {
-  require are_cells_of(cells, plan, version, subject, answers)
-  claim (any cell in cells { cell.status is :answered | :split | :invalid })
-    == has_answer(plan, version, subject, answers)
+fn Layout.is_touched(self, name: Text, answers: Answers) -> Bool {
+  require @named_rooms.has(name)
+  claim result == has_answer(@plan, @version, :named_room(name), answers)
+
+  @named_rooms[name].any(source => {
+    answer = answer_to(source, answers) else ""
+    answer != "" and not (source?.question.is_calculated == true and is_zero_or_nan(answer))
+  })
+}
+
+// What a formula gives when the answers that it uses are blank.
+fn is_zero_or_nan(value: Str) -> Bool {
+  // has_answer calls this, so it has to return.
+  claim never panics
+  claim terminates
+
+  value == "NaN" or value.to_float() == 0.0
 }
 
 // A row that the surveyor added is a room even if it's blank.

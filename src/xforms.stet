@@ -204,6 +204,7 @@ fn Definition.question(self, path: Str, node: Element) -> Question? {
     titles: @titles_around(path),
     conditions,
     formula,
+    is_calculated: formula is not none and not is_asked,
   }
 
   if control is some(shown) {
