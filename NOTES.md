@@ -5,7 +5,7 @@
 - **Is a named room there if it only has a default, or a 0 from a formula that the surveyor could type over?** Taken as yes, since neither can be told from what was typed.
 - **What if a condition held, and the surveyor added no rooms?** The phone leaves the repeating group out then too, and conditions aren't evaluated, so rooms_listed is not_shown and not 0. That raises the average if such houses really have none.
 - **Should more changes call for care?** README.md lists what a verdict doesn't look at. These could mislead, and are Comparable today: a unit that changed in a note above the question, a choice whose picture changed, a scale set by a constraint, a limit on the number of rooms, villages that swapped districts, and a condition such as `grade = 1` after the grades were renumbered. Comparing them would also mark many columns whose changes are harmless.
-- **May a successor be a name that no version offers?** Taken as yes, so a slip such as `stone|brik` is accepted, and leaves brick out of its group. Refusing it would also refuse a split that staff map before its form is in the folder.
+- **May a split keep a name that staff made up?** Taken as no, unless a different `becomes` has it too. If staff renamed stone to `rock`, and the next version only offers `stone_mud`, the draft's review of that row suggests `rock|stone_mud`. That can't be told from a slip, so it's refused, and the message says to write `stone|stone_mud`.
 - **What about a mapping that already names a shared code after one of its labels,** as in `1_barpak` for both Barpak and Jiri? It can't be told from what staff wrote, so it's kept and used, and the codebook shows all of the labels. Staff have to correct those rows, or delete them and draft again.
 - **Does "Other" offer the choices that it may cover?** Taken as no. If version 1 has `other|rubble|ashlar`, its masonry still has to list rubble and ashlar, or those houses would be left out of masonry's group.
 
@@ -28,6 +28,7 @@
 - Submissions that share an id but differ, or are rival edits of one original, are all left out and reported, until staff remove the wrong file.
 - If a choice's `becomes` names another version's choice in that column, by its code or as the draft would name it, and that choice is split, it also has to list each of those successors that its own version doesn't otherwise offer. If not, the merge is refused, unless the row has `not split` under review.
 - If a choice shares a name with another version, it also has to list that version's narrower choices, such as "Stone with mud" for "Stone", and whatever that version's row for the same choice adds to its names, unless its own version offers them. `not split` overrides this too.
+- A merge refuses a split's successor that's nowhere else in its column, and `not split` doesn't override that. A choice's drafted name includes a numbered one, such as `stone_2`, if the draft could have given it that.
 - A merge refuses a choice's row if the form gives its label only to another code of that question. Each of a shared code's labels counts by itself, and so does each translation while the list has translations. The choices of an omitted question aren't checked.
 - The draft flags a new version that lacks a choice of the versions drafted before it, or that offers a successor by itself as well as in a split. It doesn't if a settled version has just the same choices.
 - While all of a column's questions need review, the draft flags its choices if a column that their version leaves unfilled has one of their names, but not just the same choices.

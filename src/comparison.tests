@@ -2,9 +2,10 @@ import ./fixtures { asks, one_question, worded }
 import ./form { Question }
 import ./plan { Subject, make_plan }
 
-fn compare_choices(versions: [Str]) -> Comparison {
-  (forms, rows) = one_question(versions)
-  compare(make_plan(forms, rows).placements)
+// A later version, which isn't compared, offers any `successors` that these don't.
+fn compare_choices(versions: [Str], successors: Str = "") -> Comparison {
+  (forms, rows) = one_question(versions + [successors])
+  compare(make_plan(forms, rows).placements[..versions.size])
 }
 
 fn placed(version: Str, question: Question = asks("a"), subject: Subject = :house) -> Placement {
@@ -19,8 +20,8 @@ test "new names and codes don't get in the way" {
     choice_groups: [],
   }
 
-  expect compare_choices(["stone>a|b"]).verdict == :one_version
-  expect compare_choices(["stone>a|b", "stone>b|a"]).verdict == :comparable
+  expect compare_choices(["stone>a|b"], "a b").verdict == :one_version
+  expect compare_choices(["stone>a|b", "stone>b|a"], "a b").verdict == :comparable
 }
 
 test "split choices are compared in groups" {
@@ -36,9 +37,9 @@ test "split choices are compared in groups" {
 test "a split choice isn't comparable with a list that also offers its successors" {
   coarse = "stone>rubble|ashlar"
   fine = each("stone>rubble|ashlar rubble", "stone>rubble|ashlar rubble ashlar")
-  comparison = compare_choices(each([coarse, fine], [fine, coarse]))
+  comparison = compare_choices(each([coarse, fine], [fine, coarse]), "ashlar")
   expect comparison.verdict == :by_groups and comparison.choice_groups == [["ashlar", "rubble"]]
-  expect compare_choices([fine, fine]).verdict == :comparable
+  expect compare_choices([fine, fine], "ashlar").verdict == :comparable
 }
 
 test "choices that were added, reworded or merged call for care" {

@@ -280,7 +280,7 @@ pub fn base_name(choice: Choice) -> Text {
   if choice.wordings is [wording] { labeled_name(choice, wording) } else { code_name(choice) }
 }
 
-fn free_name(choice: Choice, used: Set<Text>) -> Text {
+pub fn free_name(choice: Choice, used: Set<Text>) -> Text {
   claim not used.has(result)
 
   base = base_name(choice)

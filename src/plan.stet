@@ -4,6 +4,7 @@ import ./mapping { Row, not_split }
 import ./moved_labels { moved_labels }
 import ./repeated_splits { stops_short, unlisted_successors }
 import ./splits { overlooked_splits }
+import ./unknown_successors { unknown_successors }
 
 pub type Table = houses | rooms
 
@@ -363,11 +364,21 @@ fn check_splits(plan: Plan, index: RowIndex, rows: ProofOnly<List<Row>>) {
     }
 
     placements = plan.placements_in(column)
+    mistakes.append(unknown_mistakes(placements, index))
     mistakes.append(overlooked_mistakes(placements, index))
     mistakes.append(unlisted_mistakes(placements, index, rows))
   }
 
   if not mistakes.is_empty() { fail Mistakes { messages: mistakes } }
+}
+
+fn unknown_mistakes(placements: [Placement], index: RowIndex) -> List<Text> {
+  unknown_successors(placements).map(unknown => {
+    row = index[(unknown.version, unknown.question, unknown.code)]
+    advice = "correct it, add the form that offers it, "
+      + "or write {row.choice} in its place if it means the rest of this choice"
+    at_row(row, "{unknown.name} is nowhere else in its column, so {advice}")
+  })
 }
 
 fn overlooked_mistakes(placements: [Placement], index: RowIndex) -> List<Text> {

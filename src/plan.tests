@@ -11,7 +11,7 @@ fn mistakes_in(questions: [Question], lines: Str) -> List<Text> {
 test "renamed and moved questions share a column" {
   forms = [
     form_with("v1", [offers("wall", "stone"), asks("kitchen_area"), asks("phone")]),
-    form_with("v2", [asks("walls"), asks("room/area")]),
+    form_with("v2", [offers("walls", "mud cement"), asks("room/area")]),
   ]
 
   plan = make_plan(forms, rows_of("""
@@ -20,6 +20,8 @@ test "renamed and moved questions share a column" {
     v1,kitchen_area,,rooms,area,kitchen
     v1,phone,,omit
     v2,walls,,houses,wall
+    v2,walls,mud,,,,mud
+    v2,walls,cement,,,,cement
     v2,room/area,,rooms,area
     """))
 

@@ -96,7 +96,8 @@ test "only the successors that its version doesn't offer are missing, and other 
 }
 
 test "staff can confirm that a choice doesn't include those successors" {
-  expect refusals(["masonry>stone|brick", "stone>rubble|ashlar brick"], "not split").is_empty()
+  versions = ["masonry>stone|brick", "stone>rubble|ashlar brick", "rubble ashlar brick"]
+  expect refusals(versions, "not split").is_empty()
 }
 
 // Each of four versions divides the walls further. These are the names that each has for a wall.

@@ -49,9 +49,13 @@ test "nor can a choice be given to only some of its successors" {
 }
 
 test "two choices with one label aren't the same just because they share a successor" {
-  expect mistakes_in(["stone_mud", "1=stone>a|stone_mud", "stone>b|stone_mud 1=stone>a|stone_mud"])
-    .is_empty()
-  expect mistakes_in(["stone>a|b 1=stone>a|b|c", "stone>a|b", "a b"]).is_empty()
+  expect mistakes_in([
+    "stone_mud",
+    "1=stone>a|stone_mud",
+    "stone>b|stone_mud 1=stone>a|stone_mud",
+    "a b",
+  ]).is_empty()
+  expect mistakes_in(["stone>a|b 1=stone>a|b|c", "stone>a|b", "a b c"]).is_empty()
 }
 
 test "a successor isn't accounted for just because other may cover it" {

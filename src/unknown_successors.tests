@@ -79,13 +79,29 @@ test "a successor is refused just if no form and no different row has its name" 
     if names.size == 1 or has_attached_file { continue }
     for name in names {
       is_elsewhere = name == stone or sets.any(other => other != names and other.has(name))
-      if not name.is_in_forms and not is_elsewhere {
+
+      // If staff call another choice brick, the draft has to number the real one.
+      is_drafted = name == :numbered and (stone == :word or sets.has(Set.of([Name.word])))
+      if not name.is_in_forms and not is_drafted and not is_elsewhere {
         expected.push("row {2 * at + 3}: {name.text}")
       }
     }
   }
 
   expect unknown_in(forms, rows) == expected
+}
+
+test "a choice may keep the number that the draft gave it, but can't have just any" {
+  versions = ["1>rock", "rock=Other>rock_2|rock", "rock=Brick>rock_N|fired", "fired"]
+  (number, refused) = each(("3", false), ("4", true))
+  numbered = versions.map(version => version.replace("N", number))
+  (forms, rows) = one_question(numbered.map(version => version[..]))
+  expect unknown_in(forms, rows).join("") == if refused { "row 7: rock_4" } else { "" }
+}
+
+test "a drafted name passes after staff have renamed its choice" {
+  (forms, rows) = one_question(["1>stone", "stone=Rock", "other>other|stone_2"])
+  expect unknown_in(forms, rows).is_empty()
 }
 
 type Code = stone | rock | other | one
