@@ -267,3 +267,28 @@ test "a line isn't comparable with a shape" with scenarios {
     expect run_merge().exit_code == 0 and codebook_on("houses.q")[0] == "**Not comparable.**"
   })
 }
+
+test "storeys that were capped at 3 and then at 9 aren't comparable" with scenarios {
+  in_empty_folder(() => {
+    for at, cap in [3, 9] {
+      write_form(
+        at + 1,
+        "<storeys/>",
+        "<input ref='/data/storeys'><label>Storeys</label></input>",
+        "<bind nodeset='/data/storeys' type='int' constraint='. &lt;= {cap}'/>",
+      )
+    }
+
+    write_house("a", 1, "<storeys>3</storeys>")
+    expect run_draft().exit_code == 0 and run_merge().exit_code == 0
+
+    section = codebook_on("houses.storeys")
+    expect section[..3] == ["**Compare with care.**", "", "- The answers that it allows differ."]
+    expect section.last_items(4) == [
+      `- house:1, storeys: "Storeys" (a number)`,
+      `  - Limited by constraint . \<= 3`,
+      `- house:2, storeys: "Storeys" (a number)`,
+      `  - Limited by constraint . \<= 9`,
+    ]
+  })
+}
