@@ -40,6 +40,15 @@ table Limit | tag: Str  | attributes: Str              | filter: Str       | mea
   only_b    | "select1" | ""                           | "[name = 'b']"    | "b"
 }
 
+table Constraint | attributes: Str             | meaning: Str {
+  absent         | ""                          | ""
+  blank          | `constraint=" "`            | ""
+  to_three       | `constraint=". &lt;= 3"`    | "3"
+  spaced         | `constraint=" .  &lt;= 3 "` | "3"
+  explained      | `constraint=". &lt;= 3" jr:constraintMsg="Too many"` | "3"
+  to_nine        | `constraint=". &lt;= 9"`    | "9"
+}
+
 table Condition | attribute: Str                  | meaning: Str {
   absent        | ""                              | ""
   trivial       | `relevant="true()"`             | ""
@@ -64,6 +73,7 @@ table Formula | attributes: Str                 | action: Str          | meaning
 data Version {
   control: Control,
   limit: Limit,
+  constraint: Constraint,
   condition: Condition,
   group_condition: Condition,
   formula: Formula,
@@ -72,6 +82,7 @@ data Version {
 type Edit =
   | control(Control)
   | limit(Limit)
+  | constraint(Constraint)
   | condition(Condition)
   | group_condition(Condition)
   | formula(Formula)
@@ -88,6 +99,7 @@ fn Version.edited(self, edits: [Edit]) -> Version {
         next.limit = limit
         next.control = Control.all.first_where(each => each.tag == limit.tag) else next.control
       }
+      :constraint(constraint) => next.constraint = constraint
       :condition(condition) => next.condition = condition
       :group_condition(condition) => next.group_condition = condition
       :formula(formula) => next.formula = formula
@@ -123,7 +135,7 @@ fn Version.write(self, number: Int) {
       <instance id="list"><root><item><name>a</name></item><item><name>b</name></item></root></instance>
       <bind nodeset="/data/g" {@group_condition.attribute}/>
       <bind nodeset="/data/g/cost" type="{@control.bind_type}"
-        {@condition.attribute} {@formula.attributes}/>
+        {@condition.attribute} {@formula.attributes} {@constraint.attributes}/>
       {action}
       """,
   )
@@ -133,7 +145,7 @@ fn Version.write(self, number: Int) {
 fn Version.meaning(self) -> (Text, List<Text>, Text, Text) {
   conditions =
     [@group_condition, @condition].map(each => Text(each.meaning)).filter(each => each != "")
-  (@control.kind, conditions, @formula.meaning, @applied_limit().meaning)
+  (@control.kind, conditions, @formula.meaning, "{@applied_limit().meaning};{@constraint.meaning}")
 }
 
 test "the codebook names every change of kind, limit, condition and formula, and no others" (
@@ -290,5 +302,17 @@ test "storeys that were capped at 3 and then at 9 aren't comparable" with scenar
       `- house:2, storeys: "Storeys" (a number)`,
       `  - Limited by constraint . \<= 9`,
     ]
+  })
+}
+
+test "a calculated value's constraint counts too, even if only one version has it" with scenarios {
+  in_empty_folder(() => {
+    for version, constraint in ["", "constraint='. > 0'"] {
+      write_form(version, "<q/>", "", "<bind nodeset='/data/q' calculate='1' {constraint}/>")
+    }
+
+    write_house("1", 1, "")
+    expect run_draft().exit_code == 0 and run_merge().exit_code == 0
+    expect codebook_on("houses.q")[0] == "**Compare with care.**"
   })
 }
