@@ -4,7 +4,7 @@
 - **What if a room's questions were hidden, but its calculated 0 was sent?** A calculated value is a question about that room, and it wasn't left out, so rooms_listed is 0 and answered. It's not_shown if the calculation has the condition too, or if staff omit it. The alternative is to pass over such values there as well.
 - **Is a named room there if it only has a default, or a 0 from a formula that the surveyor could type over?** Taken as yes, since neither can be told from what was typed.
 - **What if a condition held, and the surveyor added no rooms?** The phone leaves the repeating group out then too, and conditions aren't evaluated, so rooms_listed is not_shown and not 0. That raises the average if such houses really have none.
-- **Should more changes call for care?** README.md lists what a verdict doesn't look at. These could mislead, and are Comparable today: a unit that changed in a note above the question, a choice whose picture changed, a scale set by a constraint, a limit on the number of rooms, villages that swapped districts, and a condition such as `grade = 1` after the grades were renumbered. Comparing them would also mark many columns whose changes are harmless.
+- **Should more changes call for care?** README.md lists what a verdict doesn't look at. These could mislead, and are Comparable today: a unit that changed in a note above the question, a choice whose picture changed, a limit on the number of rooms, villages that swapped districts, and a condition such as `grade = 1` after the grades were renumbered. Comparing them would also mark many columns whose changes are harmless.
 - **May a split keep a name that staff made up?** Taken as no, unless a different `becomes` has it too. If staff renamed stone to `rock`, and the next version only offers `stone_mud`, the draft's review of that row suggests `rock|stone_mud`. That can't be told from a slip, so it's refused, and the message says to write `stone|stone_mud`.
 - **What about a mapping that already names a shared code after one of its labels,** as in `1_barpak` for both Barpak and Jiri? It can't be told from what staff wrote, so it's kept and used, and the codebook shows all of the labels. Staff have to correct those rows, or delete them and draft again.
 - **Does "Other" offer the choices that it may cover?** Taken as no. If version 1 has `other|rubble|ashlar`, its masonry still has to list rubble and ashlar, or those houses would be left out of masonry's group.
@@ -39,7 +39,7 @@
 - Conditions aren't evaluated. A missing element is not_shown if its question or a group around it has a condition, and otherwise unanswered. A blank element is always unanswered.
 - A house with a cell that's unanswered only because its element is missing is listed as `question_missing`, if some house of its version has a blank answer. That's a blank element of any of the form's questions, even an omitted one. A blank group, note or `meta` field doesn't count, and nor does a file that's left out.
 - If two versions have the same split choice, and only one also offers a successor of it by itself, they're only compared after grouping.
-- The codebook compares conditions, formulas, filters and inserted answers as text, so one that mentions a renamed question counts as changed.
+- The codebook compares conditions, formulas, constraints, filters and inserted answers as text, so one that mentions a renamed question counts as changed. A blank constraint is none.
 - What the phone preloads, such as the start time, and what an action such as `setvalue` sets, count as a formula. An action that only gives a shown question its default doesn't.
 - A question is at best "Compare with care" if its hint, its groups' titles or the answers that these or its label insert differ between versions. The draft follows it as if they didn't, and flags its row. A hint or a title that only one version has is a difference, and an added translation isn't.
 - Words that change in a language that both versions name are a difference, even if the old ones were a copy of another language's.

@@ -22,7 +22,7 @@ pub data Question {
   conditions: List<Text> = [],        // it's only shown when all these hold
   formula: Text? = none,
   is_calculated: Bool = false,  // whether it has a formula, which the surveyor can't type over
-  limits: List<Text> = [],  // what narrows its answers, such as a range's end or a list's filter
+  limits: List<Text> = [],      // what narrows its answers, such as a range's end or a constraint
 }
 
 // A code has several wordings if it's shared, as in a list where each district numbers its

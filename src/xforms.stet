@@ -235,6 +235,10 @@ fn Definition.question(self, path: Str, node: Element) -> Question? {
     question.choices = choices_of(items)
   }
 
+  if @bind_attribute(path, "constraint") is some(constraint) and constraint != "" {
+    question.limits.push("constraint {single_spaced(constraint)}")
+  }
+
   question
 }
 
