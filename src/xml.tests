@@ -47,3 +47,7 @@ test "a damaged byte anywhere gives a tree or a failure, and never a panic" {
   root = Xml.parse(document) catch _ { return }
   expect root.name == "a"
 }
+
+test "two references that make a surrogate pair are one character" {
+  expect Xml.parse("<remark>ok &#55357;&#56832;</remark>").text == "ok 😀"
+}
