@@ -51,3 +51,57 @@ test "a damaged byte anywhere gives a tree or a failure, and never a panic" {
 test "two references that make a surrogate pair are one character" {
   expect Xml.parse("<remark>ok &#55357;&#56832;</remark>").text == "ok 😀"
 }
+
+// A character outside the first plane, by the ten bits of each of its halves.
+type Bits = Int where 0 <= it < 1024
+type Base = decimal | padded | lower_hex | upper_hex
+
+// A comment or an instruction may have what looks like the start of CDATA.
+type Piece =
+  | pair(Bits, Bits, Base, Base)
+  | whole(Bits, Bits, Base)
+  | lone_high(Bits, Base)
+  | lone_low(Bits, Base)
+  | escaped_pair
+  | pair_in_cdata
+  | comment
+  | instruction
+
+fn Base.reference(self, code: Int) -> Text {
+  match self {
+    :decimal => "&#{code};"
+    :padded => "&#00{code};"
+    :lower_hex => "&#x{code.hex(1)};"
+    :upper_hex => "&#x0{code.hex(1).upper_ascii()};"
+  }
+}
+
+fn code_of(high: Bits, low: Bits) -> Int { 0x10000 + high * 1024 + low }
+
+fn character(code: Int) -> Text { "{Char.of(u32(code)) else panic("it isn't a surrogate")}" }
+
+// Returns how it's written, and what that says.
+fn Piece.spelling(self) -> (Text, Text) {
+  match self {
+    :pair(high, low, first, second) => (
+      first.reference(0xd800 + high) + second.reference(0xdc00 + low),
+      character(code_of(high, low)),
+    )
+    :whole(high, low, base) => (base.reference(code_of(high, low)), character(code_of(high, low)))
+    :lone_high(bits, base) => (base.reference(0xd800 + bits), "\u{fffd}")
+    :lone_low(bits, base) => ("x{base.reference(0xdc00 + bits)}", "x\u{fffd}")
+    :escaped_pair => ("&amp;#55357;&amp;#56832;", "&#55357;&#56832;")
+    :pair_in_cdata => ("<![CDATA[&#55357;&#56832;]]>", "&#55357;&#56832;")
+    :comment => ("<!-- <![CDATA[ -->", "")
+    :instruction => ("<?note <![CDATA[ ?>", "")
+  }
+}
+
+test "text and attributes say the same however their characters are written" (pieces: List<Piece>) {
+  in_text = pieces.map(piece => piece.spelling())
+  in_attribute = in_text.filter(each => not each.0.starts_with("<"))
+  value = in_attribute.map(each => each.0).join("")
+  root = Xml.parse("\u{feff}<a b='{value}'>{in_text.map(each => each.0).join("")}<c/></a>")
+  expect root.text == in_text.map(each => each.1).join("")
+  expect root.attribute("b") == in_attribute.map(each => each.1).join("")
+}
