@@ -7,6 +7,10 @@ import (
 	"errors"
 	"fmt"
 	"io"
+	"strconv"
+	"unicode"
+	"unicode/utf16"
+	"unicode/utf8"
 )
 
 // No form nests anywhere near this deep. The limit is what keeps a damaged file from overflowing
@@ -15,7 +19,8 @@ const maxDepth = 100
 
 // Parse returns the root of a document, which has to be well formed and in UTF-8.
 func Parse(document []byte) (Element, error) {
-	decoder := xml.NewDecoder(bytes.NewReader(bytes.TrimPrefix(document, []byte("\uFEFF"))))
+	document = withWholeCharacters(bytes.TrimPrefix(document, []byte("\uFEFF")))
+	decoder := xml.NewDecoder(bytes.NewReader(document))
 	decoder.CharsetReader = func(string, io.Reader) (io.Reader, error) {
 		return nil, errors.New("only UTF-8 can be read")
 	}
@@ -71,4 +76,71 @@ func attributesOf(start xml.StartElement) []Attribute {
 		}
 	}
 	return attributes
+}
+
+// withWholeCharacters joins the surrogate pairs in a document's text and attributes. Some phones
+// write an emoji as &#55357;&#56832;, and encoding/xml would replace each half with U+FFFD.
+func withWholeCharacters(document []byte) []byte {
+	// Few documents have a pair, and only those are worth decoding twice.
+	if len(joinPairs(document)) == len(document) {
+		return document
+	}
+
+	decoder := xml.NewDecoder(bytes.NewReader(document))
+	var joined []byte
+	for {
+		start := decoder.InputOffset()
+		if _, err := decoder.RawToken(); err != nil {
+			// If the rest is malformed, Parse will say why.
+			return append(joined, document[start:]...)
+		}
+
+		source := document[start:decoder.InputOffset()]
+		if !bytes.HasPrefix(source, []byte("<![CDATA[")) {
+			source = joinPairs(source)
+		}
+		joined = append(joined, source...)
+	}
+}
+
+// joinPairs writes each two references that make a surrogate pair as that one character.
+func joinPairs(source []byte) []byte {
+	var joined []byte
+	for {
+		at := bytes.Index(source, []byte("&#"))
+		if at < 0 {
+			return append(joined, source...)
+		}
+
+		high, rest := cutReference(source[at:])
+		low, rest := cutReference(rest)
+		if character := utf16.DecodeRune(high, low); character != unicode.ReplacementChar {
+			joined = utf8.AppendRune(append(joined, source[:at]...), character)
+			source = rest
+		} else {
+			joined = append(joined, source[:at+1]...)
+			source = source[at+1:]
+		}
+	}
+}
+
+// cutReference returns the number in a leading &#55357; or &#xD83D;, and what follows it. The
+// number is 0 if there's no such reference that fits in 16 bits.
+func cutReference(source []byte) (rune, []byte) {
+	digits, isReference := bytes.CutPrefix(source, []byte("&#"))
+	if !isReference {
+		return 0, source
+	}
+
+	base := 10
+	if hex, isHex := bytes.CutPrefix(digits, []byte("x")); isHex {
+		digits, base = hex, 16
+	}
+
+	rest := bytes.TrimLeft(digits, "0123456789abcdefABCDEF")
+	number, err := strconv.ParseUint(string(digits[:len(digits)-len(rest)]), base, 16)
+	if err != nil || !bytes.HasPrefix(rest, []byte(";")) {
+		return 0, source
+	}
+	return rune(number), rest[1:]
 }
