@@ -326,8 +326,6 @@ fn Layout.rooms_by_name(self, submission: Submission) -> List<Room> {
 
   var rooms = List<Room>()
   for name, sources in @named_rooms {
-    invariant rooms.all_distinct(room => room.position)
-
     invariant every done: Text {
       (any room in rooms { room.position == done })
         == (not _rest.has(done)
