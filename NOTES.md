@@ -8,6 +8,8 @@
 - **May a split keep a name that staff made up?** Taken as no, unless a different `becomes` has it too. If staff renamed stone to `rock`, and the next version only offers `stone_mud`, the draft's review of that row suggests `rock|stone_mud`. That can't be told from a slip, so it's refused, and the message says to write `stone|stone_mud`.
 - **What about a mapping that already names a shared code after one of its labels,** as in `1_barpak` for both Barpak and Jiri? It can't be told from what staff wrote, so it's kept and used, and the codebook shows all of the labels. Staff have to correct those rows, or delete them and draft again.
 - **Does "Other" offer the choices that it may cover?** Taken as no. If version 1 has `other|rubble|ashlar`, its masonry still has to list rubble and ashlar, or those houses would be left out of masonry's group.
+- **Should a tally's `low` and `high` allow for a split answer in a `--by` column?** Taken as no, since such an answer is a value of its own. So the rows for `stone_mud` leave out the older stone houses that really were stone with mud, and their bounds only speak for the houses that they count.
+- **May a tally be broken down by rooms_listed or room_position?** Taken as no. Only the columns that the codebook gives a verdict are known, and form_version.
 
 ## Rules that must always hold
 1. A question that a version of the form didn't have is marked unasked, and never as a skipped answer. A question that it did have is never marked unasked in its column.
@@ -20,6 +22,8 @@
 8. No house is counted twice when its files name the same root.
 9. A house whose rooms were all hidden by a condition, and left out, is never counted as having none.
 10. A room is never dropped if a surveyor answered one of its mapped questions.
+11. On every line of a tally, the eight counts add up to the number of houses or rooms that a merge writes for that combination.
+12. Whichever successors the split answers really were, the true share lies between a tally's low and high, before rounding.
 
 ## Other rules
 - Staff decide in the mapping that a choice was split, since a form can't say so. A merge refuses to run while any of the draft's guesses is unreviewed.
@@ -61,3 +65,8 @@
 - `--out` is replaced whole, and only if it has nothing but an earlier merge's files, which are known by their names and first headings. Its parent has to exist. A second merge that's saving to it at the same moment is refused.
 - CSV files have a byte-order mark and CR LF, for Excel. A cell that would run as a formula gets a `'` in front, and in the mapping so does a code such as `01`.
 - The mapping may use commas or semicolons, and staff may reorder its rows and columns, or add columns of their own.
+- A tally only has a line for a set if the codebook says to count it together, which it doesn't if every version has the same split choices.
+- In a tally, a room's own question is the one for that named room or that repeating group, so two rooms of one house may be offered different choices.
+- A tally orders a set or a split answer by its whole name, bars included. As with versions, a longer run of digits comes later, so 10 is before 007 and 9.5 before 9.25, and a value that starts with a digit comes after those that don't.
+- In a tally, an answer from outside the form is one name, even if it has a bar in it, or a space where the question takes one choice. The exception is one among several choices that's spelled just like a split choice's `becomes`, in an answer that has a split choice: the tables can't tell it from that choice, and nor can a tally.
+- A column is named twice if it's both tallied and given to `--by`. A tally checks its columns before it reads any submission, and gives its warnings before its first line.
