@@ -15,7 +15,7 @@ pub data House {
   source: ProofOnly<Submission>,  // what it was made from
 }
 
-pub data Room { position: Text, cells: List<Cell> }
+pub data Room { subject: Subject, position: Text, cells: List<Cell> }
 
 // Whether the house and its rooms are what the plan makes of their submission, for this version.
 pub spec fn House.follows(self, plan: Plan, version: Text) -> Bool {
@@ -70,7 +70,8 @@ spec fn has_subject(plan: Plan, version: Text, subject: Subject) -> Bool {
 spec fn are_named_rooms(rooms: [Room], plan: Plan, version: Text, answers: Answers) -> Bool {
   rooms.all_distinct(room => room.position)
     and (every room in rooms {
-      are_cells_of(room.cells, plan, version, :named_room(room.position), answers)
+      room.subject == :named_room(room.position)
+        and are_cells_of(room.cells, plan, version, :named_room(room.position), answers)
     })
     and every name: Text {
       (any room in rooms { room.position == name })
@@ -102,7 +103,8 @@ pub proof fn answered_room_is_kept(house: House, plan: Plan, at: Size, name: Tex
 
 spec fn are_repeated_rooms(rooms: [Room], plan: Plan, version: Text, rows: [RepeatRow]) -> Bool {
   rooms.size == rows.size and every at, row in rows {
-    rooms[at].position == row.position
+    rooms[at].subject == :each_row(row.repeat)
+      and rooms[at].position == row.position
       and are_cells_of(rooms[at].cells, plan, version, :each_row(row.repeat), row.answers)
   }
 }
@@ -333,7 +335,11 @@ fn Layout.rooms_by_name(self, submission: Submission) -> List<Room> {
     }
 
     if @is_touched(name, submission.answers) {
-      rooms.push(Room { position: name, cells: @cells_for(sources, submission.answers) })
+      rooms.push(Room {
+        subject: :named_room(name),
+        position: name,
+        cells: @cells_for(sources, submission.answers),
+      })
     }
   }
 
@@ -379,7 +385,11 @@ fn Layout.repeated_rooms(self, submission: Submission) -> List<Room> {
     )
 
     sources = @room_repeats.get(row.repeat) else continue
-    rooms.push(Room { position: row.position, cells: @cells_for(sources, row.answers) })
+    rooms.push(Room {
+      subject: :each_row(row.repeat),
+      position: row.position,
+      cells: @cells_for(sources, row.answers),
+    })
   }
 
   rooms

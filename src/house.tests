@@ -51,6 +51,11 @@ test "every row of the repeating group is a room, even a blank one" {
     == ["room[1] answered:9 answered:sleep", "room[2] unanswered: unanswered:"]
 }
 
+test "a room knows which of its version's questions were about it" {
+  expect house_in(2, "<area2>7</area2>").rooms[0].subject == :named_room("second")
+  expect house_in(3, "<room/>").rooms[0].subject == :each_row("room")
+}
+
 test "an answer to a question that the version lacks is reported, and the cell stays unasked" {
   house = house_in(3, "<wall>stone</wall><meta><audit>a.csv</audit></meta>")
   expect house.cells == [Cell { status: :unasked }]
