@@ -36,7 +36,7 @@ pub fn codebook(plan: Plan, survey: Survey) -> Text {
     + omitted(plan)
 }
 
-fn title(column: Column) -> Text { "{column.table.name}.{column.name}" }
+pub fn title(column: Column) -> Text { "{column.table.name}.{column.name}" }
 
 fn how_to_read() -> Text {
   statuses = Status.all.map(status => table_row([status.name, status.explanation])).join("")

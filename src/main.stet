@@ -1,5 +1,6 @@
 // consolidate draft --forms FOLDER --mapping FILE
 // consolidate merge --forms FOLDER --mapping FILE --submissions FOLDER --out FOLDER
+// consolidate tally --forms FOLDER --mapping FILE --submissions FOLDER --column COLUMN
 //
 // Only this module uses files. The others take what it has read, and return what it should write.
 import cli
@@ -11,8 +12,10 @@ import ./draft { draft }
 import ./form { Form, are_well_formed, version_order }
 import ./mapping { Row, empty_mapping, read_mapping, with_additions }
 import ./plan { Plan, make_plan }
+import ./request { make_request }
 import ./survey { Intake, Survey }
 import ./tables
+import ./tally { write_tally }
 import ./xforms { read_form }
 import ./xml { Element, Xml }
 
@@ -22,6 +25,7 @@ data Options { command: Command }
 type Command =
   | draft(Draft)  // start the mapping, or add what it lacks, for staff to review
   | merge(Merge)  // write the tables of houses and rooms, and their codebook
+  | tally(Tally)  // print how often each of a column's choices was picked, as CSV
 
 data Draft {
   forms: cli.File,    // a folder with the XML definition of every version
@@ -35,6 +39,13 @@ data Merge {
   out: cli.File,          // a new folder for the results, or that of an earlier merge
 }
 
+data Tally {
+  forms: cli.File,        // a folder with the XML definition of every version
+  mapping: cli.File,      // the CSV file that staff have reviewed
+  submissions: cli.File,  // a folder of XML submissions, at any depth
+  column: Text,           // the column to count, named as in the codebook, such as houses.wall
+}
+
 Options is cli.Cli { command as "COMMAND" }
 
 Draft is cli.Cli { forms as "--forms FOLDER", mapping as "--mapping FILE" }
@@ -44,6 +55,13 @@ Merge is cli.Cli {
   mapping as "--mapping FILE",
   submissions as "--submissions FOLDER",
   out as "--out FOLDER"
+}
+
+Tally is cli.Cli {
+  forms as "--forms FOLDER",
+  mapping as "--mapping FILE",
+  submissions as "--submissions FOLDER",
+  column as "--column COLUMN"
 }
 
 const exit_needs_attention: u8 = 1
@@ -135,6 +153,14 @@ fn run_draft(options: Draft) -> u8 {
   0
 }
 
+fn load_plan(folder: cli.File, mapping: cli.File) -> Plan {
+  forms = load_forms(folder)
+  (_, rows) = parse_mapping(mapping, io.read(mapping.path()))
+  make_plan(forms, rows) catch e {
+    fail Failure { messages: e.messages.map(message => "{mapping}: {message}") }
+  }
+}
+
 fn load_survey(folder: cli.File, plan: Plan) -> Survey {
   // Each file that was found is a house or is listed as left out, once, and no other file is.
   claim if succeeds {
@@ -222,12 +248,7 @@ fn run_merge(merge: Merge) -> u8 {
     last save_results(_, _, saved) returned _ and (result == 0) == not saved.needs_attention()
   }
 
-  forms = load_forms(merge.forms)
-  (_, rows) = parse_mapping(merge.mapping, io.read(merge.mapping.path()))
-  plan = make_plan(forms, rows) catch e {
-    fail Failure { messages: e.messages.map(message => "{merge.mapping}: {message}") }
-  }
-
+  plan = load_plan(merge.forms, merge.mapping)
   survey = load_survey(merge.submissions, plan)
   save_results(merge.out, plan, survey)
 
@@ -236,9 +257,25 @@ fn run_merge(merge: Merge) -> u8 {
   left_out = survey.left_out_count().with_noun("file", "files")
   Console.print("Wrote {houses} and {rooms} to {merge.out}, and left out {left_out}.")
 
+  report_problems(survey, "in problems.csv")
+}
+
+fn run_tally(tally: Tally) -> u8 {
+  plan = load_plan(tally.forms, tally.mapping)
+  request = make_request(plan, tally.column) catch e { fail failure(e.reason) }
+  survey = load_survey(tally.submissions, plan)
+
+  // This comes first, since a reader such as `head` may end the run partway through the lines.
+  exit_code = report_problems(survey, "which a merge lists in problems.csv")
+  io.with_stdout(add => write_tally(request, survey, add))
+  exit_code
+}
+
+// Returns the exit code.
+fn report_problems(survey: Survey, place: Str) -> u8 {
   urgent = survey.problems.count(problem => problem.kind.needs_attention)
   if urgent == 0 { return 0 }
-  report("{urgent.with_noun("problem needs", "problems need")} attention, in problems.csv")
+  report("{urgent.with_noun("problem needs", "problems need")} attention, {place}")
   exit_needs_attention
 }
 
@@ -250,6 +287,7 @@ fn main() -> u8 {
     match options.command {
       :draft(arguments) => run_draft(arguments)
       :merge(merge) => run_merge(merge)
+      :tally(tally) => run_tally(tally)
     }
   } catch e {
     match e {

@@ -50,6 +50,10 @@ pub fn run_merge() -> CommandResult {
   run_command("merge --forms forms --mapping mapping.csv --submissions sent --out out")
 }
 
+pub fn run_tally(options: Str) -> CommandResult {
+  run_command("tally --forms forms --mapping mapping.csv --submissions sent {options}")
+}
+
 pub fn text_of(path: Str) -> Text { read_file(path) else panic("{path} is missing") }
 
 pub fn mapping_rows() -> List<Row> { read_mapping(text_of("mapping.csv")) }

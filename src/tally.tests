@@ -1,0 +1,242 @@
+// Runs the real tally command on small surveys.
+import server/scenarios { CommandResult, remove_file, write_file }
+import ./fixtures { rows_of }
+import ./xlsform {
+  in_empty_folder, items, run_merge, run_tally, write_form, write_house, write_mapping,
+}
+
+const headings = "choice,yes,maybe,no,not_offered,unanswered,not_shown,unasked,invalid,low,high"
+
+fn select(control: Str, path: Str, choices: Str) -> Text {
+  "<{control} ref='/data/{path}'>{items(choices)}</{control}>"
+}
+
+// Returns the mapping's rows for a question. `place` is as in "rooms,damage,room1", and `choices`
+// as in "stone>mud|cement brick".
+fn mapped(version: Int, path: Str, place: Str, choices: Str = "") -> Text {
+  choice_rows = choices.words().map(word => {
+    (code, becomes) = word.cut('>')
+    "house:{version},{path},{code},,,,{becomes else code}\n"
+  })
+
+  "house:{version},{path},,{place}\n{choice_rows.join("")}"
+}
+
+fn write_houses(version: Int, path: Str, answers: [Str]) {
+  for at, answer in answers {
+    write_house("{version}-{at}", version, "<{path}>{answer}</{path}>")
+  }
+}
+
+fn rooms(answers: [Str]) -> Text {
+  answers.map(answer => "<room><damage>{answer}</damage></room>").join("")
+}
+
+fn repeated(control: Str) -> Text { "<repeat nodeset='/data/room'>{control}</repeat>" }
+
+fn refusal(message: Str) -> CommandResult {
+  CommandResult { exit_code: 2, stderr: "consolidate: {message}\n" }
+}
+
+fn write_walls() {
+  write_form(1, "<wall/>", select("select1", "wall", "stone brick"))
+  write_form(2, "<wall/>", select("select1", "wall", "stone_mud stone_cement brick concrete"))
+  write_mapping(
+    rows_of(
+      mapped(1, "wall", "houses,wall", "stone>stone_mud|stone_cement brick")
+        + mapped(2, "wall", "houses,wall", "stone_mud stone_cement brick concrete")
+    )
+  )
+  write_houses(1, "wall", ["stone", "stone", "brick", ""])
+  write_houses(2, "wall", ["stone_mud", "concrete", "brick"])
+}
+
+test "a split answer is a maybe, and a choice that wasn't offered isn't a no" with scenarios {
+  in_empty_folder(() => {
+    write_walls()
+    result = run_tally("--column houses.wall")
+    expect result.exit_code == 0
+    expect result.stdout == """
+      {headings}
+      brick,2,0,4,0,1,0,0,0,33.3,33.3
+      concrete,1,0,2,3,1,0,0,0,33.3,33.3
+      stone_cement,0,2,4,0,1,0,0,0,0.0,33.3
+      stone_mud,1,2,3,0,1,0,0,0,16.7,50.0
+      stone_cement|stone_mud,3,0,3,0,1,0,0,0,50.0,50.0
+
+      """
+  })
+}
+
+test "a house with several choices is counted once on each line" with scenarios {
+  in_empty_folder(() => {
+    condition = "<bind nodeset='/data/risks' relevant=\"/data/slope = 'yes'\"/>"
+    later = "slide_rock slide_mud flood fire"
+    write_form(1, "<risks/>", select("select", "risks", "slide flood"), condition)
+    write_form(2, "<risks/>", select("select", "risks", later), condition)
+    write_form(3, "", "")
+    write_mapping(
+      rows_of(
+        mapped(1, "risks", "houses,risks", "slide>slide_rock|slide_mud flood")
+          + mapped(2, "risks", "houses,risks", later)
+      )
+    )
+    write_houses(1, "risks", ["slide flood"])
+    write_houses(2, "risks", ["slide_rock slide_mud", "flood slide_rock", "flood"])
+    write_house("flat", 1, "")
+    write_house("late", 3, "")
+
+    result = run_tally("--column houses.risks")
+    expect result.exit_code == 0
+      and result.stdout.lines() == [
+        headings,
+        "fire,0,0,3,1,0,1,1,0,0.0,0.0",
+        "flood,3,0,1,0,0,1,1,0,75.0,75.0",
+        "slide_mud,1,1,2,0,0,1,1,0,25.0,50.0",
+        "slide_rock,2,1,1,0,0,1,1,0,50.0,75.0",
+        "slide_mud|slide_rock,3,0,1,0,0,1,1,0,75.0,75.0",
+      ]
+  })
+}
+
+test "a merge's problems are counted, and its left-out houses aren't" with scenarios {
+  in_empty_folder(() => {
+    write_form(1, rooms([""]), repeated(select("select1", "room/damage", "minor major")))
+    write_mapping(rows_of(mapped(1, "room/damage", "rooms,damage", "minor major")))
+    write_house("a", 1, rooms(["major", "severe"]) + rooms(["minor"]).repeat(15))
+    for damage in ["minor", "major"] {
+      meta = "<meta><instanceID>uuid:b</instanceID></meta>"
+      write_file("sent/{damage}.xml", "<data id='house' version='1'>{rooms([damage])}{meta}</data>")
+    }
+
+    expect run_tally("--column rooms.damage") == CommandResult {
+      exit_code: 1,
+      stdout: "{headings}\nmajor,1,0,15,0,0,0,0,1,6.3,6.3\nminor,15,0,1,0,0,0,0,1,93.8,93.8\n",
+      stderr: "consolidate: 3 problems need attention, which a merge lists in problems.csv\n",
+    }
+
+    write_house("a", 1, "")
+    expect run_tally("--column rooms.damage").stdout.lines()
+      == [headings, "major,0,0,0,0,0,0,0,0,,", "minor,0,0,0,0,0,0,0,0,,"]
+  })
+}
+
+test "a room is only offered the choices of its own question" with scenarios {
+  in_empty_folder(() => {
+    write_form(
+      1,
+      "<kitchen/><store/>{rooms([""])}",
+      select("select1", "kitchen", "minor burnt")
+        + select("select1", "store", "minor")
+        + repeated(select("select1", "room/damage", "minor major")),
+    )
+    write_mapping(
+      rows_of(
+        mapped(1, "kitchen", "rooms,damage,kitchen", "minor burnt")
+          + mapped(1, "store", "rooms,damage,store", "minor")
+          + mapped(1, "room/damage", "rooms,damage", "minor major")
+      )
+    )
+    write_house("a", 1, "<kitchen>minor</kitchen><store>minor</store>{rooms(["minor", "major"])}")
+    expect run_tally("--column rooms.damage").stdout.lines()[1..] == [
+      "burnt,0,0,1,3,0,0,0,0,0.0,0.0",
+      "major,1,0,1,2,0,0,0,0,50.0,50.0",
+      "minor,3,0,1,0,0,0,0,0,75.0,75.0",
+    ]
+  })
+}
+
+fn attached(control: Str) -> Text {
+  "<{control} ref='/data/vdc' appearance=\"search('villages')\">{items("99")}</{control}>"
+}
+
+test "an attached file offers every name, and its codes are taken whole" with scenarios {
+  in_empty_folder(() => {
+    write_form(1, "<vdc/>", attached("select1"))
+    write_form(2, "<vdc/>", select("select1", "vdc", "jiri"))
+    write_mapping(
+      rows_of(
+        mapped(1, "vdc", "houses,vdc", "99>unlisted") + mapped(2, "vdc", "houses,vdc", "jiri")
+      )
+    )
+    write_houses(1, "vdc", ["ward 10", "ward 2", "jiri|barpak", "=1+1"])
+    write_houses(2, "vdc", ["jiri"])
+    expect run_tally("--column houses.vdc").stdout.lines()[1..].map(line => line.replace(`"`, ""))
+      == [
+        "'=1+1,1,0,3,1,0,0,0,0,25.0,25.0",
+        "jiri,1,0,4,0,0,0,0,0,20.0,20.0",
+        "jiri|barpak,1,0,3,1,0,0,0,0,25.0,25.0",
+        "unlisted,0,0,4,1,0,0,0,0,0.0,0.0",
+        "ward 2,1,0,3,1,0,0,0,0,25.0,25.0",
+        "ward 10,1,0,3,1,0,0,0,0,25.0,25.0",
+      ]
+  })
+}
+
+test "a code with a bar isn't taken for a split, even beside one" with scenarios {
+  in_empty_folder(() => {
+    write_form(1, "<vdc/>", attached("select"))
+    write_mapping(rows_of(mapped(1, "vdc", "houses,vdc", "99>a|b")))
+    write_houses(1, "vdc", ["99 a|c"])
+    expect run_tally("--column houses.vdc").stdout.lines()[1..] == [
+      "a,0,1,0,0,0,0,0,0,0.0,100.0",
+      "a|c,1,0,0,0,0,0,0,0,100.0,100.0",
+      "b,0,1,0,0,0,0,0,0,0.0,100.0",
+    ]
+  })
+}
+
+test "names come before sets, and both have 2 before 10" with scenarios {
+  in_empty_folder(() => {
+    write_form(1, "<wall/>", select("select1", "wall", "x y"))
+    write_form(2, "<wall/>", select("select1", "wall", "w11 w10 w9 w20"))
+    write_mapping(
+      rows_of(
+        mapped(1, "wall", "houses,wall", "x>w11|w10 y>w20|w9")
+          + mapped(2, "wall", "houses,wall", "w11 w10 w9 w20")
+      )
+    )
+    write_houses(1, "wall", ["x"])
+    expect run_tally("--column houses.wall").stdout.lines()[1..].map(line => line.cut(',').0)
+      == ["w9", "w10", "w11", "w20", "w9|w20", "w10|w11"]
+  })
+}
+
+test "a tally refuses what a merge refuses, in the same words" with scenarios {
+  in_empty_folder(() => {
+    write_walls()
+    match each(0..3) {
+      0 => write_file("forms/3.xml", "<data/>")
+      1 => write_mapping(rows_of(mapped(1, "wall", "houses,wall")))
+      else => for at in 0..4 {
+        for version in 1..=2 { remove_file("sent/{version}-{at}.xml") }
+      }
+    }
+
+    refused = run_merge()
+    expect refused.exit_code == 2 and run_tally("--column houses.wall") == refused
+  })
+}
+
+test "an unknown column is refused" with scenarios {
+  name = each("wall", "rooms.wall", "houses.wall__status", "houses.rooms_listed", "form_version")
+  in_empty_folder(() => {
+    write_walls()
+    expect run_tally("--column {name}")
+      == refusal("there's no column {name}, so name one as the codebook does, as in houses.wall")
+  })
+}
+
+test "a column is only tallied if all of its questions take choices" with scenarios {
+  (control, choices, kind) = each(("input", "", "text"), ("rank", "cgi", "a ranking"))
+  in_empty_folder(() => {
+    write_form(1, "<roof/>", select("select1", "roof", "cgi"))
+    write_form(2, "<roof/>", select(control, "roof", choices))
+    write_mapping(
+      rows_of(mapped(1, "roof", "houses,roof", "cgi") + mapped(2, "roof", "houses,roof", choices))
+    )
+    write_houses(1, "roof", ["cgi"])
+    expect run_tally("--column houses.roof")
+      == refusal("houses.roof can't be tallied, since house:2 roof takes {kind}")
+  })
+}
