@@ -1,6 +1,7 @@
 // consolidate draft --forms FOLDER --mapping FILE
 // consolidate merge --forms FOLDER --mapping FILE --submissions FOLDER --out FOLDER
 // consolidate tally --forms FOLDER --mapping FILE --submissions FOLDER --column COLUMN
+//   [--by COLUMN]…
 //
 // Only this module uses files. The others take what it has read, and return what it should write.
 import cli
@@ -43,8 +44,12 @@ data Tally {
   forms: cli.File,        // a folder with the XML definition of every version
   mapping: cli.File,      // the CSV file that staff have reviewed
   submissions: cli.File,  // a folder of XML submissions, at any depth
-  column: Text,           // the column to count, named as in the codebook, such as houses.wall
+  columns: Columns,       // the column to count, such as houses.wall, and a second is refused
+  by: List<Text> = [],    // a column to break the counts down by, or form_version
 }
+
+// A list, since a second --column would otherwise replace the first unnoticed.
+type Columns = List<Text> where it.size > 0
 
 Options is cli.Cli { command as "COMMAND" }
 
@@ -61,7 +66,8 @@ Tally is cli.Cli {
   forms as "--forms FOLDER",
   mapping as "--mapping FILE",
   submissions as "--submissions FOLDER",
-  column as "--column COLUMN"
+  columns as "--column COLUMN",
+  by as "--by COLUMN"
 }
 
 const exit_needs_attention: u8 = 1
@@ -262,7 +268,7 @@ fn run_merge(merge: Merge) -> u8 {
 
 fn run_tally(tally: Tally) -> u8 {
   plan = load_plan(tally.forms, tally.mapping)
-  request = make_request(plan, tally.column) catch e { fail failure(e.reason) }
+  request = make_request(plan, tally.columns, tally.by) catch e { fail failure(e.reason) }
   survey = load_survey(tally.submissions, plan)
 
   // This comes first, since a reader such as `head` may end the run partway through the lines.

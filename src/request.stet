@@ -1,7 +1,7 @@
 // Checks the columns that a tally is asked for against the plan.
 import ./codebook { title }
 import ./comparison { Comparison, compare }
-import ./plan { Column, Placement, Plan }
+import ./plan { Column, Placement, Plan, Table }
 
 // A column, and what the plan and the codebook say of it.
 pub data Field {
@@ -11,12 +11,26 @@ pub data Field {
   comparison: Comparison,
 }
 
+pub type Breakdown = form_version | column(Field)
+
 // Only make_request creates one.
-pub type Request { pub readonly tallied: Field }
+pub type Request { pub readonly tallied: Field, pub readonly breakdowns: List<Breakdown> }
 
 pub data Refusal { reason: Text }
 
-pub fn make_request(plan: Plan, name: Str) -> Request {
+pub const version_heading = "form_version"
+
+// `columns` and `by` are the values of --column and --by.
+pub fn make_request(plan: Plan, columns: [Text], by: [Text]) -> Request {
+  var named = Set<Text>()
+  for name in columns + by {
+    if named.has(name) { fail Refusal { reason: "{name} is named twice" } }
+    named.add(name)
+  }
+
+  [name] = columns
+    else fail Refusal { reason: "a tally is of one column, and not of {columns.join(" and ")}" }
+
   tallied = field_named(plan, name)
   for placement in tallied.placements {
     if placement.question.kind is not :one_choice | :many_choices {
@@ -24,7 +38,24 @@ pub fn make_request(plan: Plan, name: Str) -> Request {
     }
   }
 
-  Request { tallied }
+  breakdowns = by.map(each => breakdown_named(plan, each, tallied.column.table))
+  Request { tallied, breakdowns }
+}
+
+fn breakdown_named(plan: Plan, name: Str, counted: Table) -> Breakdown {
+  if name == version_heading { return :form_version }
+  field = field_named(plan, name)
+  if counted == :houses and field.column.table == :rooms {
+    fail Refusal { reason: "{name} is about rooms, so it can't break down a tally of houses" }
+  }
+
+  for placement in field.placements {
+    if placement.question.kind is :many_choices | :ranking {
+      fail Refusal { reason: "{name} can't break down a tally, since {what_it_takes(placement)}" }
+    }
+  }
+
+  :column(field)
 }
 
 fn field_named(plan: Plan, name: Str) -> Field {

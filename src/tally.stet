@@ -1,23 +1,61 @@
 // Lays out a tally of one column's choices. counts.stet does the counting.
 import csv
 import ./cell { Cell }
+import ./codebook { title }
 import ./counts { Answer, Counts, Line, Outcome, Pick, bounds_of, count_lines, percentage }
 import ./form { version_order }
-import ./plan { Placement, Subject }
-import ./request { Field, Request }
-import ./survey { Survey }
+import ./plan { Placement, Subject, status_suffix }
+import ./request { Breakdown, Field, Request, version_heading }
+import ./survey { Survey, Visit }
+
+// What a house or a room has for each breakdown.
+type Combination = List<Cell>
+
+// The answers of each combination's houses or rooms.
+type Groups = Map<Combination, List<Answer>>
 
 pub fn write_tally<E>(request: Request, survey: Survey, add: fn([u8]) fails E) {
-  answers = gather(request, survey)
-  lines = lines_of(request.tallied, answers)
+  groups = gather(request, survey)
+  lines = lines_of(request.tallied, groups)
   var sheet = csv.Writer.for_people(',', line_ending: :lf)
-  sheet.write_row(header())
-  for at, counts in count_lines(answers, lines) { sheet.write_row(row_of(lines[at], counts)) }
+  sheet.write_row(header(request.breakdowns))
   add(sheet.take_text())
+  for combination in groups.keys().sorted_by(each => combination_order(each)) {
+    for at, counts in count_lines(groups[combination], lines) {
+      sheet.write_row(texts_of(combination, request.breakdowns) + row_of(lines[at], counts))
+    }
+
+    add(sheet.take_text())
+  }
 }
 
-fn header() -> List<Text> {
-  [Text("choice")] + Outcome.all.map(outcome => Text(outcome.name)) + ["low", "high"]
+// Values come first, and then blanks in the order of their statuses.
+fn combination_order(combination: [Cell]) -> List<(Bool, List<(Int, List<u8>)>, Int)> {
+  combination.map(cell => {
+    (cell.status is not :answered | :split, version_order(cell.value), Int(cell.status))
+  })
+}
+
+fn header(breakdowns: [Breakdown]) -> List<Text> {
+  var names = List<Text>()
+  for breakdown in breakdowns {
+    match breakdown {
+      :form_version => names.push(version_heading)
+      :column(field) => names.extend([title(field.column), title(field.column) + status_suffix])
+    }
+  }
+
+  names + ["choice"] + Outcome.all.map(outcome => Text(outcome.name)) + ["low", "high"]
+}
+
+fn texts_of(combination: [Cell], breakdowns: [Breakdown]) -> List<Text> {
+  var texts = List<Text>()
+  for at, cell in combination {
+    texts.push(cell.value)
+    if breakdowns[at] is :column(_) { texts.push(cell.status.name) }
+  }
+
+  texts
 }
 
 fn row_of(line: Line, counts: Counts) -> List<Text> {
@@ -27,21 +65,44 @@ fn row_of(line: Line, counts: Counts) -> List<Text> {
     + [percentage(bounds.low, bounds.total), percentage(bounds.high, bounds.total)]
 }
 
-// Returns an answer for each row of the tallied column's table.
-fn gather(request: Request, survey: Survey) -> List<Answer> {
+fn gather(request: Request, survey: Survey) -> Groups {
   reader = Reader(request.tallied.placements)
-  at = request.tallied.at
-  var answers = List<Answer>()
+  var groups = Groups()
+  if request.breakdowns.is_empty() { groups[[]] = [] }
   for visit in survey.visits {
     match request.tallied.column.table {
-      :houses => answers.push(reader.answer(visit.version, :house, visit.house.cells[at]))
+      :houses => add_row(edit groups, request, reader, visit, :house, visit.house.cells)
       :rooms => for room in visit.house.rooms {
-        answers.push(reader.answer(visit.version, room.subject, room.cells[at]))
+        add_row(edit groups, request, reader, visit, room.subject, room.cells)
       }
     }
   }
 
-  answers
+  groups
+}
+
+// `cells` are those of the house or the room that's counted.
+fn add_row(
+  edit groups: Groups,
+  request: Request,
+  reader: Reader,
+  visit: Visit,
+  subject: Subject,
+  cells: [Cell],
+) {
+  answer = reader.answer(visit.version, subject, cells[request.tallied.at])
+  groups.get_or_insert(combination_of(request.breakdowns, visit, cells), []).push(answer)
+}
+
+fn combination_of(breakdowns: [Breakdown], visit: Visit, cells: [Cell]) -> Combination {
+  breakdowns.map(breakdown => {
+    :column(field) = breakdown else return Cell { status: :answered, value: visit.version }
+    cell = if field.column.table == :houses { visit.house.cells[field.at] } else { cells[field.at] }
+    if cell.status != :split { return cell }
+
+    // Two versions' rows may list the same successors in different orders.
+    Cell { ..cell, value: in_order(cell.value.split('|').map(name => Text(name))).join("|") }
+  })
 }
 
 // Reads the choices back from one column's cells.
@@ -76,12 +137,14 @@ fn Reader.answer(self, version: Str, subject: Subject, cell: Cell) -> Answer {
   Answer { status: cell.status, question, picks }
 }
 
-fn lines_of(tallied: Field, answers: [Answer]) -> List<Line> {
+fn lines_of(tallied: Field, groups: Groups) -> List<Line> {
   offers = tallied.placements.map(placement => placement.names())
   var names = Set<Text>()
   for offered in offers { names.add_all(offered) }
-  for answer in answers {
-    for pick in answer.picks { names.extend(pick) }
+  for _, answers in groups {
+    for answer in answers {
+      for pick in answer.picks { names.extend(pick) }
+    }
   }
 
   sets = tallied.comparison.choice_groups

@@ -2,7 +2,7 @@
 import server/scenarios { CommandResult, remove_file, write_file }
 import ./fixtures { rows_of }
 import ./xlsform {
-  in_empty_folder, items, run_merge, run_tally, write_form, write_house, write_mapping,
+  in_empty_folder, items, run_merge, run_tally, text_of, write_form, write_house, write_mapping,
 }
 
 const headings = "choice,yes,maybe,no,not_offered,unanswered,not_shown,unasked,invalid,low,high"
@@ -238,5 +238,144 @@ test "a column is only tallied if all of its questions take choices" with scenar
     write_houses(1, "roof", ["cgi"])
     expect run_tally("--column houses.roof")
       == refusal("houses.roof can't be tallied, since house:2 roof takes {kind}")
+  })
+}
+
+fn write_damaged_rooms() {
+  later_walls = "stone_mud stone_cement brick"
+  damage = repeated(select("select1", "room/damage", "minor major"))
+  write_form(
+    1,
+    "<wall/><room1/><room2/>",
+    select("select1", "wall", "stone brick")
+      + select("select1", "room1", "minor major")
+      + select("select1", "room2", "minor major"),
+  )
+  write_form(2, "<wall/>{rooms([""])}", select("select1", "wall", later_walls) + damage)
+  write_form(3, rooms([""]), damage)
+  write_mapping(
+    rows_of(
+      mapped(1, "wall", "houses,wall", "stone>stone_mud|stone_cement brick")
+        + mapped(1, "room1", "rooms,damage,room1", "minor major")
+        + mapped(1, "room2", "rooms,damage,room2", "minor major")
+        + mapped(2, "wall", "houses,wall", later_walls)
+        + mapped(2, "room/damage", "rooms,damage", "minor major")
+        + mapped(3, "room/damage", "rooms,damage", "minor major")
+    )
+  )
+  write_house("a", 1, "<wall>stone</wall><room1>major</room1><room2>minor</room2>")
+  write_house("b", 1, "<wall/><room1>major</room1><room2/>")
+  write_house("c", 2, "<wall>stone_mud</wall>{rooms(["major", "major", "minor", ""])}")
+  write_house("d", 2, "<wall>brick</wall>")
+  write_house("e", 3, rooms([""]))
+}
+
+test "rooms are broken down by their house's column, where a split is its own value"
+    with scenarios {
+  in_empty_folder(() => {
+    write_damaged_rooms()
+    result = run_tally("--column rooms.damage --by houses.wall")
+    expect result.exit_code == 0
+      and result.stdout.lines() == [
+        "houses.wall,houses.wall__status,{headings}",
+        "stone_cement|stone_mud,split,major,1,0,1,0,0,0,0,0,50.0,50.0",
+        "stone_cement|stone_mud,split,minor,1,0,1,0,0,0,0,0,50.0,50.0",
+        "stone_mud,answered,major,2,0,1,0,1,0,0,0,66.7,66.7",
+        "stone_mud,answered,minor,1,0,2,0,1,0,0,0,33.3,33.3",
+        ",unanswered,major,1,0,0,0,0,0,0,0,100.0,100.0",
+        ",unanswered,minor,0,0,1,0,0,0,0,0,0.0,0.0",
+        ",unasked,major,0,0,0,0,1,0,0,0,,",
+        ",unasked,minor,0,0,0,0,1,0,0,0,,",
+      ]
+  })
+}
+
+test "breakdowns are ordered in turn, and a copy or an edit is counted once" with scenarios {
+  in_empty_folder(() => {
+    inputs = "<input ref='/data/district'/><input ref='/data/ward'/>"
+    write_form(1, "<district/><ward/><grant/>", inputs + select("select1", "grant", "yes no"))
+    write_mapping(
+      rows_of(
+        mapped(1, "district", "houses,district")
+          + mapped(1, "ward", "houses,ward")
+          + mapped(1, "grant", "houses,grant", "yes no")
+      )
+    )
+    for (name, district, ward, grant) in [
+      ("a", "Gorkha", 10, "yes"),
+      ("c", "Gorkha", 2, "no"),
+      ("d", "Gorkha", 2, "yes"),
+      ("e", "Gorkha", 2, "no"),
+      ("f", "Dolakha, north", 2, "no"),
+    ] {
+      write_house(
+        name,
+        1,
+        "<district>{district}</district><ward>{ward}</ward><grant>{grant}</grant>",
+      )
+    }
+
+    write_file("sent/b.xml", text_of("sent/a.xml"))
+    edited = text_of("sent/d.xml").replace("</meta>", "<deprecatedID>uuid:c</deprecatedID></meta>")
+    write_file("sent/d.xml", edited)
+    expect run_tally("--column houses.grant --by houses.district --by houses.ward")
+      == CommandResult {
+        stdout: """
+          houses.district,houses.district__status,houses.ward,houses.ward__status,{headings}
+          "Dolakha, north",answered,2,answered,no,1,0,0,0,0,0,0,0,100.0,100.0
+          "Dolakha, north",answered,2,answered,yes,0,0,1,0,0,0,0,0,0.0,0.0
+          Gorkha,answered,2,answered,no,1,0,1,0,0,0,0,0,50.0,50.0
+          Gorkha,answered,2,answered,yes,1,0,1,0,0,0,0,0,50.0,50.0
+          Gorkha,answered,10,answered,no,0,0,1,0,0,0,0,0,0.0,0.0
+          Gorkha,answered,10,answered,yes,1,0,0,0,0,0,0,0,100.0,100.0
+
+          """,
+      }
+  })
+}
+
+test "a breakdown with nothing to count only has its headings" with scenarios {
+  in_empty_folder(() => {
+    write_damaged_rooms()
+    for name in ["a", "b", "c", "e"] { remove_file("sent/{name}.xml") }
+    expect run_tally("--column rooms.damage --by form_version").stdout
+      == "form_version,{headings}\n"
+  })
+}
+
+test "a column that's named twice, or that can't break a tally down, is refused" with scenarios {
+  (options, message) = each(
+    ("--by houses.wall", "houses.wall is named twice"),
+    ("--column houses.wall", "houses.wall is named twice"),
+    ("--by form_version --by form_version", "form_version is named twice"),
+    ("--column rooms.damage", "a tally is of one column, and not of houses.wall and rooms.damage"),
+    ("--by rooms.damage", "rooms.damage is about rooms, so it can't break down a tally of houses"),
+    ("--by ward", "there's no column ward, so name one as the codebook does, as in houses.wall"),
+  )
+  in_empty_folder(() => {
+    write_damaged_rooms()
+    expect run_tally("--column houses.wall {options}") == refusal(message)
+  })
+}
+
+test "a breakdown is refused if any of its questions takes more than one choice" with scenarios {
+  (control, kind) = each(("select", "several choices"), ("rank", "a ranking"))
+  in_empty_folder(() => {
+    write_form(
+      1,
+      "<wall/><roof/>",
+      select("select1", "wall", "mud") + select("select1", "roof", "cgi"),
+    )
+    write_form(2, "<roof/>", select(control, "roof", "cgi"))
+    write_mapping(
+      rows_of(
+        mapped(1, "wall", "houses,wall", "mud")
+          + mapped(1, "roof", "houses,roof", "cgi")
+          + mapped(2, "roof", "houses,roof", "cgi")
+      )
+    )
+    write_houses(1, "wall", ["mud"])
+    expect run_tally("--column houses.wall --by form_version --by houses.roof")
+      == refusal("houses.roof can't break down a tally, since house:2 roof takes {kind}")
   })
 }
