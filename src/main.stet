@@ -271,7 +271,8 @@ fn run_tally(tally: Tally) -> u8 {
   request = make_request(plan, tally.columns, tally.by) catch e { fail failure(e.reason) }
   survey = load_survey(tally.submissions, plan)
 
-  // This comes first, since a reader such as `head` may end the run partway through the lines.
+  // These come first, since a reader such as `head` may end the run partway through the lines.
+  for warning in request.warnings() { report(warning) }
   exit_code = report_problems(survey, "which a merge lists in problems.csv")
   io.with_stdout(add => write_tally(request, survey, add))
   exit_code

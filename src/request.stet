@@ -39,7 +39,31 @@ pub fn make_request(plan: Plan, columns: [Text], by: [Text]) -> Request {
   }
 
   breakdowns = by.map(each => breakdown_named(plan, each, tallied.column.table))
-  Request { tallied, breakdowns }
+  request = Request { tallied, breakdowns }
+  if request.fields().first_where(field => field.comparison.verdict == :not_comparable)
+        is some(field)
+      and not by.has(version_heading) {
+    fail Refusal {
+      reason: "{verdict_on(field)} Add --by {version_heading} to count each version by itself.",
+    }
+  }
+
+  request
+}
+
+pub fn Request.warnings(self) -> List<Text> {
+  @fields()
+    .filter(field => field.comparison.verdict is not :comparable | :one_version)
+    .map(field => verdict_on(field))
+}
+
+fn Request.fields(self) -> List<Field> {
+  [@tallied] + @breakdowns.filter_map(each => if each is :column(field) { field } else { none })
+}
+
+fn verdict_on(field: Field) -> Text {
+  reasons = field.comparison.differences.map(difference => difference.explanation)
+  "{title(field.column)}: {field.comparison.verdict.text}. {reasons.join(" ")}"
 }
 
 fn breakdown_named(plan: Plan, name: Str, counted: Table) -> Breakdown {

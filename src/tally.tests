@@ -379,3 +379,91 @@ test "a breakdown is refused if any of its questions takes more than one choice"
       == refusal("houses.roof can't break down a tally, since house:2 roof takes {kind}")
   })
 }
+
+test "a column that can't be compared as it is gets the codebook's verdict and reasons"
+    with scenarios {
+  grouping = "consolidate: houses.wall: Compare only after grouping choices. "
+    + "A choice in one version is several in another."
+  in_empty_folder(() => {
+    write_walls()
+    expect run_tally("--column houses.wall").stderr
+      == "{grouping} Some choices weren't offered "
+        + "in every version, so not picking one says nothing there.\n"
+  })
+}
+
+test "a breakdown's verdict is given too, and leaves the exit code 0" with scenarios {
+  in_empty_folder(() => {
+    write_damaged_rooms()
+    result = run_tally("--column rooms.damage --by form_version --by houses.wall")
+    expect result.exit_code == 0
+      and result.stderr.lines() == [
+        "consolidate: rooms.damage: Compare with care. Some versions had space for only certain rooms, so they may have missed others.",
+        "consolidate: houses.wall: Compare only after grouping choices. A choice in one version is several in another.",
+      ]
+  })
+}
+
+const roof_verdict = "houses.roof: Not comparable. The kind of answer differs."
+const advice = "Add --by form_version to count each version by itself."
+
+test "a column that's not comparable is only tallied by version" with scenarios {
+  in_empty_folder(() => {
+    write_form(1, "<roof/>", select("select1", "roof", "cgi thatch"))
+    write_form(2, "<roof/>", select("select", "roof", "cgi thatch"))
+    write_mapping(
+      rows_of(
+        mapped(1, "roof", "houses,roof", "cgi thatch")
+          + mapped(2, "roof", "houses,roof", "cgi thatch")
+      )
+    )
+    write_houses(1, "roof", ["cgi", "thatch"])
+    write_houses(2, "roof", ["thatch cgi"])
+    expect run_tally("--column houses.roof") == refusal("{roof_verdict} {advice}")
+    expect run_tally("--column houses.roof --by form_version") == CommandResult {
+      stdout: """
+        form_version,{headings}
+        house:1,cgi,1,0,1,0,0,0,0,0,50.0,50.0
+        house:1,thatch,1,0,1,0,0,0,0,0,50.0,50.0
+        house:2,cgi,1,0,0,0,0,0,0,0,100.0,100.0
+        house:2,thatch,1,0,0,0,0,0,0,0,100.0,100.0
+
+        """,
+      stderr: "consolidate: {roof_verdict}\n",
+    }
+  })
+}
+
+test "a column that's not comparable only breaks a tally down beside the version" with scenarios {
+  in_empty_folder(() => {
+    wall = select("select1", "wall", "mud")
+    write_form(9, "<wall/><roof/>", wall + "<input ref='/data/roof'/>")
+    write_form(
+      10,
+      "<wall/><roof/>",
+      wall + "<range ref='/data/roof'/>",
+      "<bind nodeset='/data/roof' type='int'/>",
+    )
+    write_mapping(
+      rows_of(
+        [9, 10]
+          .map(version => {
+            mapped(version, "wall", "houses,wall", "mud") + mapped(version, "roof", "houses,roof")
+          })
+          .join("")
+      )
+    )
+    for version in [9, 10] {
+      write_house("{version}", version, "<wall>mud</wall><roof>2</roof>")
+    }
+
+    expect run_tally("--column houses.wall --by houses.roof") == refusal("{roof_verdict} {advice}")
+    result = run_tally("--column houses.wall --by houses.roof --by form_version")
+    expect result.exit_code == 0 and result.stderr == "consolidate: {roof_verdict}\n"
+    expect result.stdout.lines() == [
+      "houses.roof,houses.roof__status,form_version,{headings}",
+      "2,answered,house:9,mud,1,0,0,0,0,0,0,0,100.0,100.0",
+      "2,answered,house:10,mud,1,0,0,0,0,0,0,0,100.0,100.0",
+    ]
+  })
+}
