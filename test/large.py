@@ -1,10 +1,11 @@
 #!/usr/bin/env python3
-"""Drafts and merges a large survey with the built program, $PROGRAM, and checks the tables.
+"""Drafts, merges and tallies a large survey with the built program, $PROGRAM, and checks the results.
 
 There are eight versions with 120 questions each, and a list of 4,000 villages that changes in each.
-Every village numbers its own nine wards.
+Every village numbers its own nine wards, and every house has its own owner in an attached file.
 The optional argument is the number of houses.
 """
+import collections
 import csv
 import os
 import subprocess
@@ -38,9 +39,10 @@ def write_form(version):
     walls = ["stone"] if version < 4 else ["stone_mud", "stone_cement"]
     villages = [f"village_{v}" for v in range(version * 100, version * 100 + VILLAGES)]
     instance = "".join(f"<{name}/>" for name in names)
-    instance += "<wall/><village/><ward/><room><area/></room>"
+    instance += "<wall/><village/><ward/><owner/><room><area/></room>"
     body = "".join(select(name, f"Question {name}", ["yes", "no", "unsure"]) for name in names)
     body += select("wall", "Wall", walls) + select("village", "Village", villages) + ward_select(villages)
+    body += """<input ref="/d/owner" query="instance('owners')/root/item"/>"""
     body += '<repeat nodeset="/d/room"><input ref="area"/></repeat>'
     model = f'<model><instance><d id="h" version="{version}">{instance}</d></instance></model>'
     with open(f"forms/{version}.xml", "w") as file:
@@ -52,6 +54,7 @@ def write_submission(house):
     answers = "".join(f"<q{q}>yes</q{q}>" for q in questions_in(version))
     answers += f"<wall>{'stone' if version < 4 else 'stone_mud'}</wall>"
     answers += f"<village>village_{1000 + house % 3000}</village><ward>{house % 9 + 1}</ward>"
+    answers += f"<owner>owner_{house}</owner>"
     answers += f"<room><area>{house}</area></room>" * (house % 7)
     meta = f"<meta><instanceID>uuid:{house}</instanceID></meta>"
     os.makedirs(f"sent/{house // 1000}", exist_ok=True)
@@ -59,10 +62,10 @@ def write_submission(house):
         file.write(f'<d id="h" version="{version}">{answers}{meta}</d>')
 
 
-def run(command, *options):
+def run(command, *options, stdout=None):
     started = time.monotonic()
     shared = ["--forms", "forms", "--mapping", "mapping.csv"]
-    subprocess.run([os.environ["PROGRAM"], command, *shared, *options], check=True)
+    subprocess.run([os.environ["PROGRAM"], command, *shared, *options], check=True, stdout=stdout)
     print(f"{command} took {time.monotonic() - started:.1f} s")
 
 
@@ -97,6 +100,36 @@ def check_tables():
     assert rooms == sum(house % 7 for house in range(HOUSES))
 
 
+def tally(*options):
+    with open("tally.csv", "w") as file:
+        run("tally", "--submissions", "sent", *options, stdout=file)
+    return rows_of("tally.csv")
+
+
+def check_tallies():
+    # There are as many lines as houses.
+    owners = []
+    for row in tally("--column", "houses.owner"):
+        owners.append(row["choice"])
+        assert (row["yes"], row["no"]) == ("1", str(HOUSES - 1)), row
+    assert owners == [f"owner_{house}" for house in range(HOUSES)]
+
+    villages = collections.Counter()
+    for row in rows_of("out/houses.csv"):
+        villages[row["village"], row["wall__status"]] += 1
+    lines = 0
+    for row in tally("--column", "houses.wall", "--by", "houses.village"):
+        lines += 1
+        old, new = (villages[row["houses.village"], status] for status in ["split", "answered"])
+        expected = {
+            "stone_cement": [0, old, new],
+            "stone_mud": [new, old, 0],
+            "stone_cement|stone_mud": [old + new, 0, 0],
+        }
+        assert [int(row[name]) for name in ["yes", "maybe", "no"]] == expected[row["choice"]], row
+    assert lines == 3 * len({village for village, _ in villages})
+
+
 os.mkdir("forms")
 for version in range(VERSIONS):
     write_form(version)
@@ -106,3 +139,4 @@ run("draft")
 accept_draft()
 run("merge", "--submissions", "sent", "--out", "out")
 check_tables()
+check_tallies()

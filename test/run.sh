@@ -23,6 +23,10 @@ expect_merge 0
 expect_text out/houses.csv 'सीता तामाङ,answered,stone_mud|stone_cement,split'
 expect_text out/rooms.csv 'uuid:b1,house:2,phone-b/1.xml,room[2],,unanswered,,unasked'
 
+expect_exit 0 tally --forms forms --mapping mapping.csv --submissions submissions --column houses.wall
+expect_text stdout 'stone_mud,1,1,3,0,0,0,0,0,20.0,40.0'
+expect_text stderr 'houses.wall: Compare only after grouping choices.'
+
 # A link or a pipe is reported, and isn't followed or waited for.
 ln -s ../forms submissions/more
 mkfifo submissions/pipe.xml
