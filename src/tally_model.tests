@@ -7,7 +7,7 @@ import ./xlsform {
   write_mapping,
 }
 
-type Material = block | brick | cement | mud
+type Material = mud | cement | brick | block
 
 // How a version asks for a material. Each choice is its code, and then its names if they differ.
 table Style | choices: Str {
@@ -22,12 +22,18 @@ table Style | choices: Str {
 // A house's wall takes one choice, and a room's floor several.
 data Version { wall: Style, floor: Style }
 
-type Materials = List<Material> where it.size <= 3
-type Response = ticked(Materials) | hidden | mistyped
+// Most responses are usual, or few surveys would have a split answer.
+type Materials = List<Material> where 1 <= it.size <= 3
+type Luck = Int where 0 <= it < 10
+data Response { ticked: Materials, luck: Luck }
+const blank_luck = 3
+const hidden_luck = 5
+const mistyped_luck = 7
+
 type Floors = List<Response> where it.size <= 3
 type Number = Int where 0 <= it < 3
 data Facts { version: Number, wall: Response, floors: Floors, is_sent_twice: Bool }
-type Houses = List<Facts> where 1 <= it.size <= 6
+type Houses = List<Facts> where 1 <= it.size <= 8
 
 // A house or a room, as the ticket sees it. `really` is what its picks stand for.
 data Seen {
@@ -48,13 +54,14 @@ fn Style.offers(self) -> List<(Text, List<Text>)> {
 
 fn see(response: Response, style: Style, takes_one: Bool) -> Seen {
   if style == :absent { return Seen { style, status: "unasked" } }
-  materials: List<Text> = match response {
-    :hidden => return Seen { style, status: "not_shown" }
-    :mistyped if style != :attached => return Seen { style, status: "invalid", codes: ["tin"] }
-    :mistyped => ["tin"]
-    :ticked(all) => all.first_items(if takes_one { 1 } else { 3 }).map(each => Text(each.name))
+  if response.luck == blank_luck { return Seen { style, status: "unanswered" } }
+  if response.luck == hidden_luck { return Seen { style, status: "not_shown" } }
+  if response.luck == mistyped_luck and style != :attached {
+    return Seen { style, status: "invalid", codes: ["tin"] }
   }
 
+  ticked = response.ticked.first_items(if takes_one { 1 } else { 3 }).map(each => Text(each.name))
+  materials: List<Text> = if response.luck == mistyped_luck { ["tin"] } else { ticked }
   var seen = Seen { style, status: "unanswered" }
   for material in materials {
     offers: List<(Text, List<Text>)> = if style == :attached {
@@ -208,17 +215,11 @@ fn expected_share(part: Int, total: Int) -> Text {
   "{tenths / 10}.{tenths % 10}"
 }
 
-test "a tally is a plain count of the merge's rows, and its bounds have the true share" (
-  first: Version,
-  second: Version,
-  houses: Houses,
-  query: Query,
-) with scenarios {
-  versions = [Version { wall: :fine, floor: :fine }, first, second]
-  counted = query.counted(versions, houses)
-  styles = versions.map(version => if query.is_of_rooms { version.floor } else { version.wall })
-  var expected = List<Text>()
-  for start in query.combinations() {
+fn Query.expected_rows(self, versions: [Version], houses: [Facts]) -> List<Text> {
+  counted = @counted(versions, houses)
+  styles = versions.map(version => if @is_of_rooms { version.floor } else { version.wall })
+  var rows = List<Text>()
+  for start in @combinations() {
     group = counted.filter(each => each.0 == start).map(each => each.1)
     if group.is_empty() and start != "" { continue }
     for line in expected_lines(styles, counted) {
@@ -226,16 +227,29 @@ test "a tally is a plain count of the merge's rows, and its bounds have the true
       (low, high, total) = (counts[0], counts[..2].sum(), counts[..3].sum())
       expect low <= group.count(seen => seen.really.any(name => line.has(name))) <= high
       shares = "{expected_share(low, total)},{expected_share(high, total)}"
-      expected.push("{start}{line.join("|")},{counts.map(count => "{count}").join(",")},{shares}")
+      rows.push("{start}{line.join("|")},{counts.map(count => "{count}").join(",")},{shares}")
     }
   }
 
+  rows
+}
+
+test "a tally is a plain count of the merge's rows, and its bounds have the true share" (
+  first: Version,
+  second: Version,
+  houses: Houses,
+) with scenarios {
+  versions = [Version { wall: :fine, floor: :fine }, first, second]
   in_empty_folder(() => {
     write_survey(versions, houses)
-    column = if query.is_of_rooms { "rooms.floor" } else { "houses.wall" }
-    result = run_tally("--column {column}{query.by.words().map(by => " --by {by}").join("")}")
-    expect result.stdout.lines()[1..].map(line => Text(line)) == expected
-    expect result.exit_code == run_merge().exit_code
-    expect table_rows(column.cut('.').0).size == counted.size
+    merged = run_merge()
+    for query in Query.all {
+      column = if query.is_of_rooms { "rooms.floor" } else { "houses.wall" }
+      result = run_tally("--column {column}{query.by.words().map(by => " --by {by}").join("")}")
+      expect result.stdout.lines()[1..].map(line => Text(line))
+        == query.expected_rows(versions, houses)
+      expect result.exit_code == merged.exit_code
+      expect table_rows(column.cut('.').0).size == query.counted(versions, houses).size
+    }
   })
 }
