@@ -267,6 +267,19 @@ fn run_merge(merge: Merge) -> u8 {
 }
 
 fn run_tally(tally: Tally) -> u8 {
+  // It counts the survey that a merge would save, by a mapping that passed its checks.
+  claim before load_survey(_, plan) { last make_plan returned checked and identical(checked, plan) }
+  claim before write_tally(_, survey, _) {
+    last load_survey returned loaded and identical(loaded, survey)
+  }
+
+  claim never uses files except [files.read]
+
+  // The exit code is 0 only if nothing in that survey needs attention.
+  claim if succeeds {
+    last load_survey returned loaded and (result == 0) == not loaded.needs_attention()
+  }
+
   plan = load_plan(tally.forms, tally.mapping)
   request = make_request(plan, tally.columns, tally.by) catch e { fail failure(e.reason) }
   survey = load_survey(tally.submissions, plan)

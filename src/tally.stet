@@ -2,8 +2,12 @@
 import csv
 import ./cell { Cell }
 import ./codebook { title }
-import ./counts { Answer, Counts, Line, Outcome, Pick, bounds_of, count_lines, percentage }
+import ./counts {
+  Answer, Counts, Line, Outcome, Pick, are_counts_of, bounds_of, count_lines, counts_add_up,
+  percentage,
+}
 import ./form { version_order }
+import ./house { Room }
 import ./plan { Placement, Subject, status_suffix }
 import ./request { Breakdown, Field, Request, version_heading }
 import ./survey { Survey, Visit }
@@ -14,7 +18,43 @@ type Combination = List<Cell>
 // The answers of each combination's houses or rooms.
 type Groups = Map<Combination, List<Answer>>
 
+// How many of the rows that a merge writes to the tallied column's table have this combination.
+spec fn rows_with(combination: Combination, request: Request, visits: [Visit]) -> Int {
+  if request.tallied.column.table == :houses {
+    visits.count(
+      visit => combination_of(request.breakdowns, visit, visit.house.cells) == combination
+    )
+  } else {
+    visits.sum(visit => rooms_with(combination, request, visit, visit.house.rooms))
+  }
+}
+
+spec fn rooms_with(combination: Combination, request: Request, visit: Visit, rooms: [Room]) -> Int {
+  rooms.count(room => combination_of(request.breakdowns, visit, room.cells) == combination)
+}
+
+spec fn size_of(groups: Groups, combination: Combination) -> Int {
+  if groups.get(combination) is some(answers) { answers.size } else { 0 }
+}
+
 pub fn write_tally<E>(request: Request, survey: Survey, add: fn([u8]) fails E) {
+  // After the header, the writer is only given what row_of made.
+  claim before csv.Writer.write_row(_, row) {
+    csv.Writer.write_row.calls.size == 0 or (last row_of returned made and row == made)
+  } except [add]
+
+  // Rule 11 of NOTES.md.
+  claim before row_of(_, combination, _, counts) {
+    counts.sum() == rows_with(combination, request, survey.visits)
+  } except [add]
+
+  // A row has the counts of its own line and combination, as rule 12 needs.
+  claim before row_of(_, combination, line, counts) {
+    last gather returned gathered
+      and gathered.get(combination) is some(answers)
+      and are_counts_of(counts, answers, line)
+  } except [add]
+
   groups = gather(request, survey)
   lines = lines_of(request.tallied, groups)
   var sheet = csv.Writer.for_people(',', line_ending: :lf)
@@ -22,7 +62,8 @@ pub fn write_tally<E>(request: Request, survey: Survey, add: fn([u8]) fails E) {
   add(sheet.take_text())
   for combination in groups.keys().sorted_by(each => combination_order(each)) {
     for at, counts in count_lines(groups[combination], lines) {
-      sheet.write_row(texts_of(combination, request.breakdowns) + row_of(lines[at], counts))
+      proof counts_add_up(counts, groups[combination], lines[at])
+      sheet.write_row(row_of(request.breakdowns, combination, lines[at], counts))
     }
 
     add(sheet.take_text())
@@ -58,21 +99,42 @@ fn texts_of(combination: [Cell], breakdowns: [Breakdown]) -> List<Text> {
   texts
 }
 
-fn row_of(line: Line, counts: Counts) -> List<Text> {
+fn row_of(breakdowns: [Breakdown], combination: [Cell], line: Line, counts: Counts) -> List<Text> {
+  // It ends with the eight counts, and then the lower and the upper bound.
+  claim result.size >= 10
+    and every at in 0..8 { result[result.size - 10 + at] == signed_decimal(counts[at]) }
+  claim result[result.size - 2] == percentage(bounds_of(counts).low, bounds_of(counts).total)
+  claim result[result.size - 1] == percentage(bounds_of(counts).high, bounds_of(counts).total)
+
   bounds = bounds_of(counts)
-  [line.names.keys().join("|")]
+  texts_of(combination, breakdowns)
+    + [line.names.keys().join("|")]
     + counts.map(count => "{count}")
     + [percentage(bounds.low, bounds.total), percentage(bounds.high, bounds.total)]
 }
 
 fn gather(request: Request, survey: Survey) -> Groups {
+  claim every combination: Combination {
+    size_of(result, combination) == rows_with(combination, request, survey.visits)
+  }
+
   reader = Reader(request.tallied.placements)
   var groups = Groups()
   if request.breakdowns.is_empty() { groups[[]] = [] }
-  for visit in survey.visits {
+  for at, visit in survey.visits {
+    invariant every combination: Combination {
+      size_of(groups, combination) == rows_with(combination, request, survey.visits[..at])
+    }
+
     match request.tallied.column.table {
       :houses => add_row(edit groups, request, reader, visit, :house, visit.house.cells)
-      :rooms => for room in visit.house.rooms {
+      :rooms => for number, room in visit.house.rooms {
+        invariant every combination: Combination {
+          size_of(groups, combination)
+            == rows_with(combination, request, survey.visits[..at])
+              + rooms_with(combination, request, visit, visit.house.rooms[..number])
+        }
+
         add_row(edit groups, request, reader, visit, room.subject, room.cells)
       }
     }
