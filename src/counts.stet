@@ -183,9 +183,6 @@ pub proof fn true_share_is_within_bounds(
     <= bounds_of(counts).total
 
   truths_are_yes_or_maybe(answers, line, truths)
-  prove counts[Int(Outcome.yes)] == answers.count(answer => outcome_of(answer, line) == :yes)
-  prove counts[Int(Outcome.maybe)] == answers.count(answer => outcome_of(answer, line) == :maybe)
-  prove counts[Int(Outcome.no)] == answers.count(answer => outcome_of(answer, line) == :no)
 }
 
 // Rule 11 of NOTES.md, for one combination's answers.
