@@ -147,6 +147,9 @@ fn pickers_in(line: Line, pickers: Pickers) -> Set<Size> {
 pub data Bounds { low: Int, high: Int, total: Int }
 
 pub fn bounds_of(counts: Counts) -> Bounds {
+  claim result.low == counts[0] and result.high == counts[..2].sum()
+  claim result.total == counts[..3].sum()
+
   yes = counts[Int(Outcome.yes)]
   maybe = counts[Int(Outcome.maybe)]
   Bounds { low: yes, high: yes + maybe, total: yes + maybe + counts[Int(Outcome.no)] }
