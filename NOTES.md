@@ -8,8 +8,7 @@
 - **May a split keep a name that staff made up?** Taken as no, unless a different `becomes` has it too. If staff renamed stone to `rock`, and the next version only offers `stone_mud`, the draft's review of that row suggests `rock|stone_mud`. That can't be told from a slip, so it's refused, and the message says to write `stone|stone_mud`.
 - **What about a mapping that already names a shared code after one of its labels,** as in `1_barpak` for both Barpak and Jiri? It can't be told from what staff wrote, so it's kept and used, and the codebook shows all of the labels. Staff have to correct those rows, or delete them and draft again.
 - **Does "Other" offer the choices that it may cover?** Taken as no. If version 1 has `other|rubble|ashlar`, its masonry still has to list rubble and ashlar, or those houses would be left out of masonry's group.
-- **Should a tally's `low` and `high` allow for a split answer in a `--by` column?** Taken as no, since such an answer is a value of its own. So the rows for `stone_mud` leave out the older stone houses that really were stone with mud, and their bounds only speak for the houses that they count.
-- **May a tally be broken down by rooms_listed or room_position?** Taken as no. Only the columns that the codebook gives a verdict are known, and form_version.
+- **Should `--blank-is-none` count a house or room that was never asked the question?** Taken as no. It has no answer either, but rule 1 says that it's never a skipped one, so it stays unasked. It has no question to offer it a choice, so it would otherwise be not_offered, and the shares would be the same.
 
 ## Rules that must always hold
 1. A question that a version of the form didn't have is marked unasked, and never as a skipped answer. A question that it did have is never marked unasked in its column.
@@ -24,6 +23,8 @@
 10. A room is never dropped if a surveyor answered one of its mapped questions.
 11. On every line of a tally, the eight counts add up to the number of houses or rooms that a merge writes for that combination.
 12. Whichever successors the split answers really were, the true share lies between a tally's low and high, before rounding.
+13. With `--blank-is-none`, a house or room where nothing was ticked is in the share's total for every choice that its question offers.
+14. `--blank-is-none` never changes a line's yes or maybe, or what its eight counts add up to.
 
 ## Other rules
 - Staff decide in the mapping that a choice was split, since a form can't say so. A merge refuses to run while any of the draft's guesses is unreviewed.
@@ -70,3 +71,6 @@
 - A tally orders a set or a split answer by its whole name, bars included. As with versions, a longer run of digits comes later, so 10 is before 007 and 9.5 before 9.25, and a value that starts with a digit comes after those that don't.
 - In a tally, an answer from outside the form is one name, even if it has a bar in it, or a space where the question takes one choice. The exception is one among several choices that's spelled just like a split choice's `becomes`, in an answer that has a split choice: the tables can't tell it from that choice, and nor can a tally.
 - A column is named twice if it's both tallied and given to `--by`. A tally checks its columns before it reads any submission, and gives its warnings before its first line.
+- A tally's `low` and `high` don't allow for a split answer in a `--by` column. So the rows for `stone_mud` leave out the older stone houses that really were stone with mud, and their bounds only speak for the houses that they count.
+- A tally can't be broken down by rooms_listed or room_position. Only the columns that the codebook gives a verdict are known, and form_version.
+- `--blank-is-none` is refused if any of the tallied column's questions takes one choice, even in a version that has no submissions. That refusal comes before the one for a column that's not comparable, whose advice wouldn't help.
