@@ -13,7 +13,11 @@ pub type Pick = List<Text> where it.size > 0
 pub data Answer { status: Status, question: Size?, picks: List<Pick> = [] }
 
 // One name or a set of them, and the questions that offer any of those.
-pub data Line { names: Set<Text>, offered_by: Set<Size> }
+pub data Line {
+  names: Set<Text>,
+  offered_by: Set<Size>,
+  blank_is_none: Bool = false,  // whether nothing ticked counts as picking none of them
+}
 
 // How many houses or rooms have each outcome, in the order of Outcome.all.
 pub type Counts = [Int; 8]
@@ -34,6 +38,7 @@ pub fn outcome_of(answer: Answer, line: Line) -> Outcome {
   }
 
   match answer.status {
+    :unanswered | :not_shown if line.blank_is_none => no_or_not_offered(answer, line)
     :unanswered => :unanswered
     :not_shown => :not_shown
     :unasked => :unasked
@@ -41,9 +46,13 @@ pub fn outcome_of(answer: Answer, line: Line) -> Outcome {
     :answered | :split => {
       if answer.picks.any(pick => pick.all(name => line.names.has(name))) { return :yes }
       if answer.picks.any(pick => pick.any(name => line.names.has(name))) { return :maybe }
-      if answer.question is some(own) and line.offered_by.has(own) { :no } else { :not_offered }
+      no_or_not_offered(answer, line)
     }
   }
+}
+
+fn no_or_not_offered(answer: Answer, line: Line) -> Outcome {
+  if answer.question is some(own) and line.offered_by.has(own) { :no } else { :not_offered }
 }
 
 // An attached file may have a name for every house, so holding each answer against each line would

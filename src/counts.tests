@@ -25,6 +25,19 @@ test "a blank is counted under its status, even if the choice wasn't offered" {
   expect outcome_of(Answer { status, question: 1 }, line_of("brick")).name == status.name
 }
 
+test "a line that takes a blank for none counts it as if it had picked something else" {
+  status = each(Status.unanswered, Status.not_shown)
+  line = Line { ..line_of("brick"), blank_is_none: true }
+  expect outcome_of(Answer { status, question: 0 }, line) == :no
+  expect outcome_of(Answer { status, question: 1 }, line) == :not_offered
+}
+
+test "an invalid answer or an unasked question is never taken for none" {
+  line = Line { ..line_of("brick"), blank_is_none: true }
+  expect outcome_of(Answer { status: :invalid, question: 0 }, line) == :invalid
+  expect outcome_of(Answer { status: :unasked, question: none }, line) == :unasked
+}
+
 test "an answer with several of a line's names is counted once" {
   expect count_lines([picking("mud cement mud|cement"), picking("brick")], [line_of("cement|mud")])
     == [[1, 0, 1, 0, 0, 0, 0, 0]]
@@ -41,12 +54,13 @@ table Drawn | names: Str {
 
 test "the counts are those of holding each answer against each line" (
   drawn: List<(Status, Bool, List<Drawn>)>,
+  blank_is_none: Bool,
 ) {
   answers = drawn.map(((status, is_offered, choices)) => {
     Answer { ..picking(choices.map(choice => choice.names).join(" "), Int(not is_offered)), status }
   })
 
-  lines = Drawn.all.map(choice => line_of(choice.names))
+  lines = Drawn.all.map(choice => Line { ..line_of(choice.names), blank_is_none })
   for at, counts in count_lines(answers, lines) {
     for outcome in Outcome.all {
       expect counts[Int(outcome)] == answers.count(each => outcome_of(each, lines[at]) == outcome)
