@@ -1,7 +1,7 @@
 // consolidate draft --forms FOLDER --mapping FILE
 // consolidate merge --forms FOLDER --mapping FILE --submissions FOLDER --out FOLDER
 // consolidate tally --forms FOLDER --mapping FILE --submissions FOLDER --column COLUMN
-//   [--by COLUMN]…
+//   [--by COLUMN]… [--blank-is-none]
 //
 // Only this module uses files. The others take what it has read, and return what it should write.
 import cli
@@ -46,6 +46,7 @@ data Tally {
   submissions: cli.File,  // a folder of XML submissions, at any depth
   columns: Columns,       // the column to count, such as houses.wall, and a second is refused
   by: List<Text> = [],    // a column to break the counts down by, or form_version
+  blank_is_none: Bool,    // count nothing ticked as none, if the question takes several choices
 }
 
 // A list, since a second --column would otherwise replace the first unnoticed.
@@ -281,7 +282,10 @@ fn run_tally(tally: Tally) -> u8 {
   }
 
   plan = load_plan(tally.forms, tally.mapping)
-  request = make_request(plan, tally.columns, tally.by) catch e { fail failure(e.reason) }
+  request = make_request(plan, tally.columns, tally.by, tally.blank_is_none) catch e {
+    fail failure(e.reason)
+  }
+
   survey = load_survey(tally.submissions, plan)
 
   // These come first, since a reader such as `head` may end the run partway through the lines.

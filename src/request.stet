@@ -14,14 +14,18 @@ pub data Field {
 pub type Breakdown = form_version | column(Field)
 
 // Only make_request creates one.
-pub type Request { pub readonly tallied: Field, pub readonly breakdowns: List<Breakdown> }
+pub type Request {
+  pub readonly tallied: Field,
+  pub readonly breakdowns: List<Breakdown>,
+  pub readonly blank_is_none: Bool,
+}
 
 pub data Refusal { reason: Text }
 
 pub const version_heading = "form_version"
 
 // `columns` and `by` are the values of --column and --by.
-pub fn make_request(plan: Plan, columns: [Text], by: [Text]) -> Request {
+pub fn make_request(plan: Plan, columns: [Text], by: [Text], blank_is_none: Bool) -> Request {
   var named = Set<Text>()
   for name in columns + by {
     if named.has(name) { fail Refusal { reason: "{name} is named twice" } }
@@ -38,8 +42,17 @@ pub fn make_request(plan: Plan, columns: [Text], by: [Text]) -> Request {
     }
   }
 
+  // A blank wall is still made of something.
+  if blank_is_none
+      and tallied.placements.first_where(each => each.question.kind == :one_choice)
+        is some(single) {
+    fail Refusal {
+      reason: "{name} can't be tallied with --blank-is-none, since {what_it_takes(single)}",
+    }
+  }
+
   breakdowns = by.map(each => breakdown_named(plan, each, tallied.column.table))
-  request = Request { tallied, breakdowns }
+  request = Request { tallied, breakdowns, blank_is_none }
   if request.fields().first_where(field => field.comparison.verdict == :not_comparable)
         is some(field)
       and not by.has(version_heading) {

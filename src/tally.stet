@@ -9,7 +9,7 @@ import ./counts {
 import ./form { version_order }
 import ./house { Room }
 import ./plan { Placement, Subject, status_suffix }
-import ./request { Breakdown, Field, Request, version_heading }
+import ./request { Breakdown, Request, version_heading }
 import ./survey { Survey, Visit }
 
 // What a house or a room has for each breakdown.
@@ -56,7 +56,7 @@ pub fn write_tally<E>(request: Request, survey: Survey, add: fn([u8]) fails E) {
   } except [add]
 
   groups = gather(request, survey)
-  lines = lines_of(request.tallied, groups)
+  lines = lines_of(request, groups)
   var sheet = csv.Writer.for_people(',', line_ending: :lf)
   sheet.write_row(header(request.breakdowns))
   add(sheet.take_text())
@@ -199,8 +199,8 @@ fn Reader.answer(self, version: Str, subject: Subject, cell: Cell) -> Answer {
   Answer { status: cell.status, question, picks }
 }
 
-fn lines_of(tallied: Field, groups: Groups) -> List<Line> {
-  offers = tallied.placements.map(placement => placement.names())
+fn lines_of(request: Request, groups: Groups) -> List<Line> {
+  offers = request.tallied.placements.map(placement => placement.names())
   var names = Set<Text>()
   for offered in offers { names.add_all(offered) }
   for _, answers in groups {
@@ -209,23 +209,23 @@ fn lines_of(tallied: Field, groups: Groups) -> List<Line> {
     }
   }
 
-  sets = tallied.comparison.choice_groups
+  sets = request.tallied.comparison.choice_groups
     .map(group => in_order(group))
     .sorted_by(set => version_order(set.join("|")))
   singles: List<List<Text>> = in_order(names.keys()).map(name => [name])
-  (singles + sets).map(set => line_for(set, tallied.placements, offers))
+  (singles + sets).map(set => line_for(set, request, offers))
 }
 
 // `offers` has the names of each question's choices.
-fn line_for(names: [Text], placements: [Placement], offers: [Set<Text>]) -> Line {
+fn line_for(names: [Text], request: Request, offers: [Set<Text>]) -> Line {
   var offered_by = Set<Size>()
-  for at, placement in placements {
+  for at, placement in request.tallied.placements {
     if placement.question.has_outside_choices or names.any(name => offers[at].has(name)) {
       offered_by.add(at)
     }
   }
 
-  Line { names: Set.of(names), offered_by }
+  Line { names: Set.of(names), offered_by, blank_is_none: request.blank_is_none }
 }
 
 fn in_order(names: [Text]) -> List<Text> { names.sorted_by(name => version_order(name)) }

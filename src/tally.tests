@@ -467,3 +467,194 @@ test "a column that's not comparable only breaks a tally down beside the version
     ]
   })
 }
+
+const hazards = "landslide flood"
+
+// Returns the mapping's rows. `choices` is as for `mapped`.
+fn write_hazards_form(version: Int, control: Str, choices: Str) -> Text {
+  codes = choices.words().map(choice => Text(choice.cut('>').0))
+  write_form(version, "<hazards/>", select(control, "hazards", codes.join(" ")))
+  mapped(version, "hazards", "houses,hazards", choices)
+}
+
+test "nothing ticked is only in a share's total with --blank-is-none" with scenarios {
+  in_empty_folder(() => {
+    write_mapping(rows_of(write_hazards_form(1, "select", hazards)))
+    write_houses(1, "hazards", ["landslide", "landslide flood", "", "", " "])
+    expect run_tally("--column houses.hazards --blank-is-none") == CommandResult {
+      stdout: "{headings}\nflood,1,0,4,0,0,0,0,0,20.0,20.0\nlandslide,2,0,3,0,0,0,0,0,40.0,40.0\n",
+    }
+
+    expect run_tally("--column houses.hazards") == CommandResult {
+      stdout: "{headings}\nflood,1,0,1,0,3,0,0,0,50.0,50.0\nlandslide,2,0,0,0,3,0,0,0,100.0,100.0\n",
+    }
+  })
+}
+
+test "a blank is only a no for what it was offered, and an invalid answer isn't blank"
+    with scenarios {
+  in_empty_folder(() => {
+    first = write_hazards_form(1, "select", "landslide flood>flash_flood|river_flood")
+    second = write_hazards_form(2, "select", "landslide flash_flood river_flood rockfall")
+    write_mapping(rows_of(first + second))
+    write_houses(1, "hazards", ["flood", "", "fire", "landslide"])
+    write_houses(2, "hazards", ["river_flood rockfall", "", ""])
+
+    usual = run_tally("--column houses.hazards")
+    expect usual.exit_code == 1 and usual.stderr.contains("houses.hazards")
+    expect run_tally("--column houses.hazards --blank-is-none") == CommandResult {
+      ..usual,
+      stdout: """
+        {headings}
+        flash_flood,0,1,5,0,0,0,0,1,0.0,16.7
+        landslide,1,0,5,0,0,0,0,1,16.7,16.7
+        river_flood,1,1,4,0,0,0,0,1,16.7,33.3
+        rockfall,1,0,2,3,0,0,0,1,33.3,33.3
+        flash_flood|river_flood,2,0,4,0,0,0,0,1,33.3,33.3
+
+        """,
+    }
+  })
+}
+
+test "a house whose version didn't ask stays unasked with --blank-is-none" with scenarios {
+  in_empty_folder(() => {
+    write_form(1, "", "")
+    write_mapping(rows_of(write_hazards_form(2, "select", hazards)))
+    write_house("early", 1, "")
+    write_houses(2, "hazards", ["flood", ""])
+    expect run_tally("--column houses.hazards --blank-is-none") == CommandResult {
+      stdout: "{headings}\nflood,1,0,1,0,0,0,1,0,50.0,50.0\nlandslide,0,0,2,0,0,0,1,0,0.0,0.0\n",
+    }
+  })
+}
+
+test "a list that wasn't shown is none, but a blank in a breakdown stays blank" with scenarios {
+  in_empty_folder(() => {
+    write_form(
+      1,
+      "<district/><any_hazard/><hazards/>",
+      select("select1", "district", "gorkha dolakha")
+        + select("select1", "any_hazard", "yes no")
+        + select("select", "hazards", hazards),
+      "<bind nodeset='/data/hazards' relevant=\"/data/any_hazard = 'yes'\"/>",
+    )
+    write_mapping(
+      rows_of(
+        mapped(1, "district", "houses,district", "gorkha dolakha")
+          + mapped(1, "any_hazard", "houses,any_hazard", "yes no")
+          + mapped(1, "hazards", "houses,hazards", hazards)
+      )
+    )
+    for (name, district, any_hazard, list) in [
+      ("a", "gorkha", "yes", "<hazards>landslide</hazards>"),
+      ("b", "gorkha", "no", ""),
+      ("c", "gorkha", "no", "<hazards/>"),
+      ("d", "dolakha", "no", ""),
+      ("e", "", "yes", "<hazards>flood</hazards>"),
+      ("f", "", "no", ""),
+    ] {
+      write_house(
+        name,
+        1,
+        "<district>{district}</district><any_hazard>{any_hazard}</any_hazard>{list}",
+      )
+    }
+
+    expect run_tally("--column houses.hazards --by houses.district --blank-is-none")
+      == CommandResult {
+        stdout: """
+          houses.district,houses.district__status,{headings}
+          dolakha,answered,flood,0,0,1,0,0,0,0,0,0.0,0.0
+          dolakha,answered,landslide,0,0,1,0,0,0,0,0,0.0,0.0
+          gorkha,answered,flood,0,0,3,0,0,0,0,0,0.0,0.0
+          gorkha,answered,landslide,1,0,2,0,0,0,0,0,33.3,33.3
+          ,unanswered,flood,1,0,1,0,0,0,0,0,50.0,50.0
+          ,unanswered,landslide,0,0,2,0,0,0,0,0,0.0,0.0
+
+          """,
+      }
+
+    expect run_tally("--column houses.any_hazard --blank-is-none")
+      == one_choice_refusal(1, "any_hazard")
+  })
+}
+
+test "--blank-is-none counts a blank row of rooms, but makes no room of an unused name"
+    with scenarios {
+  in_empty_folder(() => {
+    cracks = "corner diagonal"
+    var nodes = "", body = "", mapping = ""
+    for room in ["room1", "room2"] {
+      nodes.add("<{room}_area/><{room}/>")
+      body.add("<input ref='/data/{room}_area'/>{select("select", room, cracks)}")
+      mapping.add(mapped(1, "{room}_area", "rooms,area,{room}"))
+      mapping.add(mapped(1, room, "rooms,damage,{room}", cracks))
+    }
+
+    write_form(1, nodes, body)
+    write_form(2, rooms([""]), repeated(select("select", "room/damage", cracks)))
+    write_mapping(rows_of(mapping + mapped(2, "room/damage", "rooms,damage", cracks)))
+    write_house("a", 1, "<room1_area>12</room1_area><room1/><room2_area/><room2/>")
+    write_house(
+      "b",
+      1,
+      "<room1_area>9</room1_area><room1>corner</room1><room2_area>8</room2_area><room2/>",
+    )
+    write_house("c", 2, rooms(["corner diagonal", ""]))
+
+    result = run_tally("--column rooms.damage --by form_version --blank-is-none")
+    expect result.exit_code == 0
+      and result.stdout.lines() == [
+        "form_version,{headings}",
+        "house:1,corner,1,0,2,0,0,0,0,0,33.3,33.3",
+        "house:1,diagonal,0,0,3,0,0,0,0,0,0.0,0.0",
+        "house:2,corner,1,0,1,0,0,0,0,0,50.0,50.0",
+        "house:2,diagonal,1,0,1,0,0,0,0,0,50.0,50.0",
+      ]
+  })
+}
+
+test "a list that the phone didn't send is none, but a left-out file isn't counted" with scenarios {
+  in_empty_folder(() => {
+    write_mapping(rows_of(write_hazards_form(1, "select", hazards)))
+    write_houses(1, "hazards", ["flood"])
+    for name in ["a", "b"] { write_house(name, 1, "") }
+    write_house("unknown", 9, "")
+    expect run_tally("--column houses.hazards --blank-is-none") == CommandResult {
+      exit_code: 1,
+      stdout: "{headings}\nflood,1,0,2,0,0,0,0,0,33.3,33.3\nlandslide,0,0,3,0,0,0,0,0,0.0,0.0\n",
+      stderr: "consolidate: 1 problem needs attention, which a merge lists in problems.csv\n",
+    }
+  })
+}
+
+fn one_choice_refusal(version: Int, path: Str) -> CommandResult {
+  refusal(
+    "houses.{path} can't be tallied with --blank-is-none, "
+      + "since house:{version} {path} takes one choice"
+  )
+}
+
+test "--blank-is-none is refused if any of the column's questions takes one choice" with scenarios {
+  by = each("", " --by form_version")
+  in_empty_folder(() => {
+    first = write_hazards_form(1, "select", hazards)
+    second = write_hazards_form(2, "select1", hazards)
+    write_mapping(rows_of(first + second))
+    write_houses(1, "hazards", [""])
+    if each(true, false) { write_houses(2, "hazards", ["flood"]) }
+    expect run_tally("--column houses.hazards{by} --blank-is-none")
+      == one_choice_refusal(2, "hazards")
+  })
+}
+
+test "--blank-is-none takes no value" with scenarios {
+  value = each("=false", " false")
+  in_empty_folder(() => {
+    write_mapping(rows_of(write_hazards_form(1, "select", hazards)))
+    write_houses(1, "hazards", [""])
+    result = run_tally("--column houses.hazards --blank-is-none{value}")
+    expect result.exit_code == 2 and result.stdout == ""
+  })
+}
