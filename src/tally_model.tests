@@ -84,8 +84,9 @@ fn Seen.element(self, name: Str) -> Text {
   if @status is "unasked" | "not_shown" { "" } else { "<{name}>{@codes.join(" ")}</{name}>" }
 }
 
-fn Seen.outcome(self, line: [Text]) -> Text {
-  if @status is not "answered" | "split" { return @status }
+fn Seen.outcome(self, line: [Text], blank_is_none: Bool) -> Text {
+  if @status is "unasked" | "invalid" { return @status }
+  if @codes.is_empty() and not blank_is_none { return @status }
   if @picks.any(names => names.all(name => line.has(name))) { return "yes" }
   if @picks.any(names => names.any(name => line.has(name))) { return "maybe" }
   is_offered =
@@ -215,7 +216,12 @@ fn expected_share(part: Int, total: Int) -> Text {
   "{tenths / 10}.{tenths % 10}"
 }
 
-fn Query.expected_rows(self, versions: [Version], houses: [Facts]) -> List<Text> {
+fn Query.expected_rows(
+  self,
+  versions: [Version],
+  houses: [Facts],
+  blank_is_none: Bool,
+) -> List<Text> {
   counted = @counted(versions, houses)
   styles = versions.map(version => if @is_of_rooms { version.floor } else { version.wall })
   var rows = List<Text>()
@@ -223,7 +229,8 @@ fn Query.expected_rows(self, versions: [Version], houses: [Facts]) -> List<Text>
     group = counted.filter(each => each.0 == start).map(each => each.1)
     if group.is_empty() and start != "" { continue }
     for line in expected_lines(styles, counted) {
-      counts = outcomes.map(outcome => group.count(seen => seen.outcome(line) == outcome))
+      counts =
+        outcomes.map(outcome => group.count(seen => seen.outcome(line, blank_is_none) == outcome))
       (low, high, total) = (counts[0], counts[..2].sum(), counts[..3].sum())
       expect low <= group.count(seen => seen.really.any(name => line.has(name))) <= high
       shares = "{expected_share(low, total)},{expected_share(high, total)}"
@@ -245,11 +252,24 @@ test "a tally is a plain count of the merge's rows, and its bounds have the true
     merged = run_merge()
     for query in Query.all {
       column = if query.is_of_rooms { "rooms.floor" } else { "houses.wall" }
-      result = run_tally("--column {column}{query.by.words().map(by => " --by {by}").join("")}")
+      options = "--column {column}{query.by.words().map(by => " --by {by}").join("")}"
+      result = run_tally(options)
       expect result.stdout.lines()[1..].map(line => Text(line))
-        == query.expected_rows(versions, houses)
+        == query.expected_rows(versions, houses, blank_is_none: false)
       expect result.exit_code == merged.exit_code
       expect table_rows(column.cut('.').0).size == query.counted(versions, houses).size
+
+      with_nones = run_tally("{options} --blank-is-none")
+      if not query.is_of_rooms {
+        expect with_nones.exit_code == 2 and with_nones.stdout == ""
+        expect with_nones.stderr.contains(column)
+        continue
+      }
+
+      expect with_nones.stdout.lines().map(line => Text(line))
+        == [Text(result.stdout.lines()[0])]
+          + query.expected_rows(versions, houses, blank_is_none: true)
+      expect with_nones.exit_code == result.exit_code and with_nones.stderr == result.stderr
     }
   })
 }
