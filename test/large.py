@@ -3,6 +3,7 @@
 
 There are eight versions with 120 questions each, and a list of 4,000 villages that changes in each.
 Every village numbers its own nine wards, and every house has its own owner in an attached file.
+Most houses tick no hazard.
 The optional argument is the number of houses.
 """
 import collections
@@ -20,9 +21,9 @@ def questions_in(version):
     return range(version, version + QUESTIONS)
 
 
-def select(path, label, choices):
+def select(path, label, choices, control="select1"):
     items = "".join(f"<item><label>{c}</label><value>{c}</value></item>" for c in choices)
-    return f'<select1 ref="/d/{path}"><label>{label}</label>{items}</select1>'
+    return f'<{control} ref="/d/{path}"><label>{label}</label>{items}</{control}>'
 
 
 def ward_select(villages):
@@ -39,10 +40,11 @@ def write_form(version):
     walls = ["stone"] if version < 4 else ["stone_mud", "stone_cement"]
     villages = [f"village_{v}" for v in range(version * 100, version * 100 + VILLAGES)]
     instance = "".join(f"<{name}/>" for name in names)
-    instance += "<wall/><village/><ward/><owner/><room><area/></room>"
+    instance += "<wall/><village/><ward/><owner/><hazards/><room><area/></room>"
     body = "".join(select(name, f"Question {name}", ["yes", "no", "unsure"]) for name in names)
     body += select("wall", "Wall", walls) + select("village", "Village", villages) + ward_select(villages)
     body += """<input ref="/d/owner" query="instance('owners')/root/item"/>"""
+    body += select("hazards", "Hazards", ["landslide", "flood"], control="select")
     body += '<repeat nodeset="/d/room"><input ref="area"/></repeat>'
     model = f'<model><instance><d id="h" version="{version}">{instance}</d></instance></model>'
     with open(f"forms/{version}.xml", "w") as file:
@@ -55,6 +57,7 @@ def write_submission(house):
     answers += f"<wall>{'stone' if version < 4 else 'stone_mud'}</wall>"
     answers += f"<village>village_{1000 + house % 3000}</village><ward>{house % 9 + 1}</ward>"
     answers += f"<owner>owner_{house}</owner>"
+    answers += f"<hazards>{'landslide' if house % 5 == 0 else ''}</hazards>"
     answers += f"<room><area>{house}</area></room>" * (house % 7)
     meta = f"<meta><instanceID>uuid:{house}</instanceID></meta>"
     os.makedirs(f"sent/{house // 1000}", exist_ok=True)
@@ -130,6 +133,17 @@ def check_tallies():
     assert lines == 3 * len({village for village, _ in villages})
 
 
+def check_blanks_as_none():
+    lines = 0
+    for row in tally("--column", "houses.hazards", "--by", "houses.owner", "--blank-is-none"):
+        lines += 1
+        house = int(row["houses.owner"].removeprefix("owner_"))
+        is_ticked = row["choice"] == "landslide" and house % 5 == 0
+        expected = ["1", "0", "0", "100.0"] if is_ticked else ["0", "1", "0", "0.0"]
+        assert [row[name] for name in ["yes", "no", "unanswered", "low"]] == expected, row
+    assert lines == 2 * HOUSES
+
+
 os.mkdir("forms")
 for version in range(VERSIONS):
     write_form(version)
@@ -140,3 +154,4 @@ accept_draft()
 run("merge", "--submissions", "sent", "--out", "out")
 check_tables()
 check_tallies()
+check_blanks_as_none()
