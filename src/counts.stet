@@ -37,6 +37,10 @@ pub fn outcome_of(answer: Answer, line: Line) -> Outcome {
     }
   }
 
+  // Rule 1: a question that wasn't asked is never taken for a blank, and nor is an invalid answer.
+  claim (result == :unasked) == (answer.status == :unasked)
+  claim (result == :invalid) == (answer.status == :invalid)
+
   match answer.status {
     :unanswered | :not_shown if line.blank_is_none => no_or_not_offered(answer, line)
     :unanswered => :unanswered
@@ -201,6 +205,35 @@ pub proof fn true_share_is_within_bounds(
 pub proof fn counts_add_up(counts: Counts, answers: [Answer], line: Line) {
   require are_counts_of(counts, answers, line)
   claim counts.sum() == answers.size
+}
+
+spec fn Answer.is_blank(self) -> Bool { @status is :unanswered | :not_shown }
+
+spec fn Answer.was_offered(self, line: Line) -> Bool {
+  @question is some(own) and line.offered_by.has(own)
+}
+
+// `usual` and `counts` are one line's, without --blank-is-none and with it.
+pub proof fn blank_is_none_only_moves_blanks(
+  usual: Counts,
+  counts: Counts,
+  answers: [Answer],
+  line: Line,
+) {
+  require are_counts_of(usual, answers, Line { ..line, blank_is_none: false })
+  require are_counts_of(counts, answers, Line { ..line, blank_is_none: true })
+
+  // Rule 13 of NOTES.md: the total gains each blank that was offered the line, and nothing else.
+  claim bounds_of(counts).total
+    == bounds_of(usual).total + answers.count(each => each.is_blank() and each.was_offered(line))
+
+  // Rule 14.
+  claim counts[Int(Outcome.yes)] == usual[Int(Outcome.yes)]
+  claim counts[Int(Outcome.maybe)] == usual[Int(Outcome.maybe)]
+  claim counts.sum() == usual.sum()
+
+  counts_add_up(usual, answers, Line { ..line, blank_is_none: false })
+  counts_add_up(counts, answers, Line { ..line, blank_is_none: true })
 }
 
 pub fn percentage(part: Int, total: Int) -> Text {

@@ -274,6 +274,7 @@ fn run_tally(tally: Tally) -> u8 {
     last load_survey returned loaded and identical(loaded, survey)
   }
 
+  claim before write_tally(request, _, _) { request.blank_is_none == tally.blank_is_none }
   claim never uses files except [files.read]
 
   // The exit code is 0 only if nothing in that survey needs attention.

@@ -19,6 +19,9 @@ pub type Request {
   pub readonly breakdowns: List<Breakdown>,
   pub readonly blank_is_none: Bool,
 }
+  claim if @blank_is_none {
+    every each in @tallied.placements { each.question.kind == :many_choices }
+  }
 
 pub data Refusal { reason: Text }
 

@@ -55,6 +55,9 @@ pub fn write_tally<E>(request: Request, survey: Survey, add: fn([u8]) fails E) {
       and are_counts_of(counts, answers, line)
   } except [add]
 
+  // Every line treats blanks as it was asked to, as rule 13 needs.
+  claim before row_of(_, _, line, _) { line.blank_is_none == request.blank_is_none } except [add]
+
   groups = gather(request, survey)
   lines = lines_of(request, groups)
   var sheet = csv.Writer.for_people(',', line_ending: :lf)
@@ -200,6 +203,8 @@ fn Reader.answer(self, version: Str, subject: Subject, cell: Cell) -> Answer {
 }
 
 fn lines_of(request: Request, groups: Groups) -> List<Line> {
+  claim every line in result { line.blank_is_none == request.blank_is_none }
+
   offers = request.tallied.placements.map(placement => placement.names())
   var names = Set<Text>()
   for offered in offers { names.add_all(offered) }
