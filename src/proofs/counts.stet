@@ -49,7 +49,11 @@ proof fn truths_are_yes_or_maybe(answers: [Answer], line: Line, truths: [List<Te
   if answers.size > 0 {
     last = answers.size - 1
     truths_are_yes_or_maybe(answers[..last], line, truths[..last])
+
+    // A yes really has one of the line's names.
     prove if outcome_of(answers[last], line) == :yes { line.has_any(truths[last]) }
+
+    // Whoever really has one is a yes or a maybe.
     prove if line.has_any(truths[last]) { outcome_of(answers[last], line) is :yes | :maybe }
   }
 }
