@@ -48,3 +48,61 @@ Gaps that README.md or NOTES.md names:
 - **A house that was edited twice is two houses** if the middle file is missing and there's no `rootUuid`.
 - **A default makes a named room exist,** and a house whose surveyor could add rooms and added none is not_shown.
 - **Masonry mapped to `stone` alone is accepted,** though the next version has Stone and Brick.
+
+## 2027-01-07, of 9b3138a
+
+A second review of the same code, so the bugs above are still open and aren't repeated here. I read the code, and ran the built program on about 25 surveys, looking mostly at what a draft leaves unflagged once staff have corrected the mapping, or when versions arrive late. I also tried long lists that differ between versions, "Other" in a long list, and 10 versions of 600 renamed questions.
+
+I found nothing wrong with codes that have apostrophes, tabs or Unicode spaces, notes of several lines in the mapping, an `--out` that's a file, a link or `.`, hidden folders, or a 150 MB answer. If the Go process is killed during a merge, the earlier results stay, though the exit code is 101 and not 2.
+
+### Bugs, worst first
+
+**1. People are counted as rooms after staff have corrected every flagged row.**
+- Input: a form with the repeating groups `room` (`area`) and `room_users` (`name` and `age`), and a house with one room and three people. Draft. `room_users/name` is flagged "each row of room_users is taken to be a room", so set it to `omit`. Clear the reviews, and merge.
+- Right: `room_users/age` rests on the same guess, so it's flagged too, or the merge refuses (rule 5). The house has one room.
+- Seen: `room_users/age` is drafted into rooms with no review. rooms.csv has four rooms, `rooms_listed` is 4, and the exit code is 0.
+- Also seen: staff map version 1's group `details` to rooms. Version 2 renames it `rooms`, and uses `details` for household members. `details/name` is drafted into rooms with no review, and each member is a room.
+
+**2. Where staff mapped two versions differently, a third gets the last one's mapping, unflagged.**
+- Input: versions 2 and 3 ask "Length of the house", under the notes "Measure in feet" and "Measure in metres". Staff give them the columns `length_ft` and `length_m`, as README.md says to. Then version 1 turns up, which is just the same as version 2. Draft and merge.
+- Right: version 1's row gets `length_ft`, or is flagged, since picking one of two corrections is a guess (rule 5).
+- Seen: it gets `length_m`, with 0 rows to review. 30 feet is written beside 9 metres, the column is "Comparable", and the exit code is 0.
+- Also seen: staff omit `cost` in version 2 alone, whose constraint was broken. Version 3 is just the same as version 1, and is drafted as `omit` with no review, so its answers are unasked. And if "Grade 3" becomes `collapsed` in version 2 and `moderate` in version 3, a late version 1 gets `moderate` with no review.
+
+**3. A draft from a folder that lacks the older forms puts new questions in their columns, unflagged.**
+- Input: the mapping has version 1, whose `q1` is "Wall material", with `a` Mud. Version 2's `q1` is "Roof material", with `a` Thatch. Draft with `--forms` naming a folder that has only version 2. Then put both forms in one folder, draft again, and merge.
+- Right: README.md asks for every version, so the draft refuses, as a merge does when the mapping has a version with no form. Or it flags the rows, as it does when it has both forms. README.md says that it flags each new question "unless that gets a column of its own".
+- Seen: both drafts say 0 to review, and the merge exits with 0. Walls and roofs share `q1`, and a tally gives `a` 100% for a mud wall and a thatched roof. The only sign is "Compare with care".
+
+**4. A tally takes minutes if "Other" covers a long list.**
+- Input: version 1 has 600 villages and Other. Version 2 has those, 3,400 more and Other. Accept the draft, in which the older Other may be any of the new villages. There are 20,000 houses, half in each version, and 2,000 of the older ones answered Other. Run `tally --column houses.v`.
+- Right: seconds, since README.md says that a tally takes about as long as the merge. That takes 2.6 s.
+- Seen: 130 s. It takes 1.4 s if Other is mapped to `other` alone.
+
+**5. A question that was locked at its default is answered, and Comparable.**
+- Input: both versions have "Has a grant been paid?", with the default `no`. Version 2 adds `readonly="true()"`, so nobody can answer it. Version 1's house says yes, and version 2's has the default.
+- Right: the draft flags it or the verdict calls for care, since only one version asked it (rule 6). Being read-only isn't among the things that README.md says a verdict doesn't look at.
+- Seen: 0 rows to review, "Comparable", and a tally that gives yes 50% with no warning.
+
+**6. A house is counted twice, unreported, if an export dropped a blank from one of its two copies.**
+- Input: a form with `owner` and a note `n`, and two submissions with no instanceID. One has `<owner>Ram</owner><n/>`, and the other has `<owner>Ram</owner>`. README.md says that some exports drop blanks.
+- Right: the pair is reported and the exit code is 1, since they have the same answers (rule 4).
+- Seen: two houses with the same cells, an empty problems.csv and exit code 0. A blank question with a condition does this too. If the copies share an instanceID, they're a conflict, and both are left out with exit code 1.
+
+### For the owner to decide
+
+I saw each of these. Unless it says otherwise, there's no warning and the exit code is 0.
+
+Not in README.md or NOTES.md:
+- **An omitted question comes back under a new name.** Staff omit `phone`, and the next version calls it `mobile`, "Mobile number". The numbers go into houses.csv with nothing to review.
+- **The mapping may have cells too long for Excel,** whose limit is 32,767 characters. With wards 1 to 9 in each of 4,000 villages, labelled by village, a label and a review each had about 68,000. I had no spreadsheet to open it in.
+- **A merge resets its files' permissions.** A houses.csv that only its owner could read is readable by all after the next merge. The folder's own permissions are kept.
+- **A tick to acknowledge and a box for free text are Comparable,** if they have the same label.
+- **A label's `form="long"` text is passed over** if a plain one comes before it. "Length in feet" and "Length in metres" are then Comparable. This needs a form written by hand.
+
+Gaps that README.md or NOTES.md names:
+- **A house has 0 rooms if the question that counts them was hidden.** "How many rooms?" is only shown for a standing house, and is the repeating group's `jr:count`. The group has no condition of its own, so a collapsed house's `rooms_listed` is 0 and answered. Rule 9 reads as if it would be not_shown.
+- **A mapping saved as plain CSV loses its Nepali, and is accepted.** I turned its Nepali into question marks, as saving in a Western code page does. `1_माटो` (mud) and `1_बाँस` (bamboo) both became `1_????`, and were tallied as one choice. The only sign is "Compare with care".
+- **A unit that's inserted in a label isn't compared.** "Length in ${unit}" is Comparable when `unit` is calculated as feet in one version and metres in the next. Only `unit` itself calls for care.
+- **Questions that were swapped without a new version aren't noticed,** though choices are. The mapping's label for `q1` says Length and the form's says Cost, and neither a draft nor a merge objects.
+- **A `.zip`, or a submission named `c.xml.1`, is passed over** and isn't listed as left out.
