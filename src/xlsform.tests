@@ -43,7 +43,8 @@ pub fn write_house(name: Str, version: Int, answers: Str) {
 pub fn run_draft() -> CommandResult { run_command("draft --forms forms --mapping mapping.csv") }
 
 pub fn added(rows: Int, to_review: Int) -> CommandResult {
-  CommandResult { stdout: "Added {rows} rows to mapping.csv, which has {to_review} to review.\n" }
+  count = rows.with_noun("row", "rows")
+  CommandResult { stdout: "Added {count} to mapping.csv, which has {to_review} to review.\n" }
 }
 
 pub fn run_merge() -> CommandResult {
