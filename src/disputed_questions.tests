@@ -1,6 +1,9 @@
 // A new version of a question that staff have mapped in more than one way.
 import server/scenarios
-import ./fixtures { rows_of }
+import ./draft { draft }
+import ./fixtures { asks, form_with, rows_of, worded }
+import ./form { Form, Question }
+import ./mapping { Row }
 import ./xlsform { added, in_empty_folder, mapping_rows, run_draft, write_form, write_mapping }
 
 fn write_length(version: Int, unit: Str) {
@@ -46,4 +49,73 @@ test "staff are asked which of their mappings a late version takes" with scenari
     expect "{row.table_name},{row.column},{row.room}" == proposed
     expect row.review == "mapped to {alternatives}, so check what fits this version"
   })
+}
+
+type Asking = plainly | reworded | with_hint | as_number
+
+fn length(asking: Asking) -> Question {
+  match asking {
+    :plainly => asks("length")
+    :reworded => Question { ..asks("length"), wording: worded("Outer length") }
+    :with_hint => Question { ..asks("length"), hint: worded("In feet") }
+    :as_number => Question { ..asks("length"), kind: :number }
+  }
+}
+
+table Decision     | cells: Str        | outcome: Str {
+  feet             | "houses,feet,"    | "houses.feet"
+  metres           | "houses,metres,"  | "houses.metres"
+  shed             | "rooms,feet,shed" | "rooms.feet for shed"
+  hall             | "rooms,feet,hall" | "rooms.feet for hall"
+  omitted          | "omit,,"          | "omit"
+  omitted_in_haste | "omit,feet,shed"  | "omit"
+}
+
+data Saved { asking: Asking, decision: Decision, is_pending: Bool }
+type History = List<Saved> where 1 <= it.size <= 6
+
+test "a review lists the alternatives exactly when the rows that a question repeats disagree" (
+  history: History,
+  asking: Asking,
+  is_late: Bool,
+) {
+  var forms = List<Form>(), rows = List<Row>(), versions = Map<Text, List<Text>>()
+  for at, saved in history {
+    forms.push(form_with("v{at}", [length(saved.asking)]))
+    review = if saved.is_pending { "check" } else { "" }
+    rows.append(rows_of("v{at},length,,{saved.decision.cells},,{review}"))
+    if saved.asking == asking and not saved.is_pending {
+      versions.get_or_insert(saved.decision.outcome, []).push("v{at}")
+    }
+  }
+
+  forms.insert(if is_late { 0 } else { forms.size }, form_with("new", [length(asking)]))
+  review = draft(forms, rows).rows[0].review
+  for decision in Decision.all {
+    if versions.size > 1 and versions.get(decision.outcome) is some(found) {
+      expect found.any(version => review.contains("to {decision.outcome} in {version}"))
+    } else {
+      expect not review.contains("to {decision.outcome} in")
+    }
+  }
+
+  latest = history[history.size - 1]
+  if versions.size == 1 and latest.asking == asking and not latest.is_pending {
+    expect review == ""
+  }
+}
+
+test "and it does so even if other questions have taken both columns" {
+  forms = [
+    form_with("v1", [asks("width"), asks("length")]),
+    form_with("v2", [asks("depth"), asks("length")]),
+    form_with("v3", [asks("width"), asks("depth"), asks("length")]),
+  ]
+
+  saved =
+    rows_of("v1,width,,houses,a\nv1,length,,houses,b\nv2,depth,,houses,b\nv2,length,,houses,a")
+  row = draft(forms, saved).rows[2]
+  expect row.column == "length"
+  expect row.review
+    == "mapped to houses.b in v1 and to houses.a in v2, so check what fits this version"
 }

@@ -68,12 +68,36 @@ spec fn is_plainly_new(row: Row, mapped: [Mapped]) -> Bool {
   }
 }
 
-// Any other row is a guess, and has to have a review.
+// Whether it's a decision for the same question, wherever that sent the answers.
+spec fn is_precedent(earlier: Mapped, question: Question) -> Bool {
+  opaque
+  before = earlier.question
+  earlier.row.is_reviewed()
+    and (question.path, question.repeat, question.kind) == (before.path, before.repeat, before.kind)
+    and before.has_captions_of(question)
+}
+
+spec fn agree(a: Row, b: Row) -> Bool {
+  a.table_name == b.table_name
+    and (a.table_name == "omit" or (a.column == b.column and a.room == b.room))
+}
+
+spec fn is_undisputed(question: Question, mapped: [Mapped]) -> Bool {
+  opaque
+  every a in mapped {
+    every b in mapped {
+      if is_precedent(a, question) and is_precedent(b, question) { agree(a.row, b.row) }
+    }
+  }
+}
+
+// Any other row is a guess, and has to have a review. So is any row at all for a question that
+// staff have mapped in several ways.
 spec fn flags_any_guess(row: Row, question: Question, mapped: [Mapped]) -> Bool {
   opaque
   row.review != ""
-    or is_plainly_new(row, mapped)
-    or any earlier in mapped { repeats(row, question, earlier) }
+    or (is_undisputed(question, mapped)
+      and (is_plainly_new(row, mapped) or any earlier in mapped { repeats(row, question, earlier) }))
 }
 
 // The first `known` of `mapped` were there before this form was drafted.
