@@ -25,6 +25,7 @@
 12. Whichever successors the split answers really were, the true share lies between a tally's low and high, before rounding.
 13. With `--blank-is-none`, a house or room where nothing was ticked is in the share's total for every choice that its question offers.
 14. `--blank-is-none` never changes a line's yes or maybe, or what its eight counts add up to.
+15. A draft never picks between staff's corrections without their review.
 
 ## Other rules
 - Staff decide in the mapping that a choice was split, since a form can't say so. A merge refuses to run while any of the draft's guesses is unreviewed.
@@ -35,6 +36,7 @@
 - If a choice shares a name with another version, it also has to list that version's narrower choices, such as "Stone with mud" for "Stone", and whatever that version's row for the same choice adds to its names, unless its own version offers them. `not split` overrides this too.
 - A merge refuses a split's successor that's nowhere else in its column, and `not split` doesn't override that. A choice's drafted name includes a numbered one, such as `stone_2`, if the draft could have given it that.
 - A merge refuses a choice's row if the form gives its label only to another code of that question. Each of a shared code's labels counts by itself, and so does each translation while the list has translations. The choices of an omitted question aren't checked.
+- The draft flags a new question if the reviewed rows that it repeats disagree on table, column or room, and names each alternative and a version that has it. Omitted rows agree with each other. A question repeats a row if it has the same path, repeating group, kind, label, hint, titles and inserted answers.
 - The draft flags a new version that lacks a choice of the versions drafted before it, or that offers a successor by itself as well as in a split. It doesn't if a settled version has just the same choices.
 - While all of a column's questions need review, the draft flags its choices if a column that their version leaves unfilled has one of their names, but not just the same choices.
 - A version is named by its form's id and version, as in `house:2`. Two different forms with one name are refused. Versions are ordered by name, with numbers by value, which only affects the order of rows and columns and the draft's proposals.

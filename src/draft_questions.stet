@@ -97,7 +97,8 @@ spec fn flags_any_guess(row: Row, question: Question, mapped: [Mapped]) -> Bool 
   opaque
   row.review != ""
     or (is_undisputed(question, mapped)
-      and (is_plainly_new(row, mapped) or any earlier in mapped { repeats(row, question, earlier) }))
+      and (is_plainly_new(row, mapped)
+        or any earlier in mapped { repeats(row, question, earlier) }))
 }
 
 // The first `known` of `mapped` were there before this form was drafted.
@@ -166,7 +167,7 @@ fn follow(clue: Clue, form: Form, question: Question, mapped: [Mapped]) -> Row? 
 
     source = "{clue.reason} {earlier.row.version} {earlier.question.path}"
     changes = changes_from(earlier, form.version, question)
-    review = if not changes.is_empty() {
+    doubt = if not changes.is_empty() {
       "{source}, but {changes.join(" and ")}"
     } else if clue != :path_and_wording {
       source
@@ -176,7 +177,7 @@ fn follow(clue: Clue, form: Form, question: Question, mapped: [Mapped]) -> Row? 
       ""
     }
 
-    return row_for(form, question, target, review)
+    return row_for(form, question, target, doubt, mapped)
   }
 
   none
@@ -258,7 +259,8 @@ fn new_column(form: Form, question: Question, mapped: [Mapped], unfilled: [Targe
 
   own = own_target(form, question, mapped)
   if own.table_name == omit {
-    return row_for(form, question, own, "if its repeating group is rooms, set table and column")
+    advice = "if its repeating group is rooms, set table and column"
+    return row_for(form, question, own, advice, mapped)
   }
 
   var doubts = List<Text>()
@@ -274,7 +276,7 @@ fn new_column(form: Form, question: Question, mapped: [Mapped], unfilled: [Targe
 
   name = if own.room == "" { leaf_of(question.path) } else { key_of(question) }
   column = free_column(own.table_name, name, question.path, mapped)
-  row_for(form, question, Target { ..own, column }, doubts.join("; "))
+  row_for(form, question, Target { ..own, column }, doubts.join("; "), mapped)
 }
 
 // The columns that other versions fill and this one doesn't, which a new question may replace.
@@ -347,7 +349,52 @@ fn target_of(row: Row) -> Target {
   Target { table_name: row.table_name, column: row.column, room: row.room }
 }
 
-fn row_for(form: Form, question: Question, target: Target, review: Str) -> Row {
+fn Target.title(self) -> Text {
+  if @table_name == omit { return omit }
+  if @room == "" { "{@table_name}.{@column}" } else { "{@table_name}.{@column} for {@room}" }
+}
+
+// Where the reviewed rows for this very question send it, each with the first version that does.
+fn decisions_on(question: Question, mapped: [Mapped]) -> Map<Target, Text> {
+  claim if result.size <= 1 { is_undisputed(question, mapped) }
+
+  var decisions = Map<Target, Text>()
+  for at, earlier in mapped {
+    invariant every done in mapped[..at] {
+      if is_precedent(done, question) { decisions.has(decision_in(done.row)) }
+    }
+
+    if not is_same_question(earlier.question, question) or earlier.row.needs_review() { continue }
+    _ = decisions.get_or_insert(decision_in(earlier.row), earlier.row.version)
+  }
+
+  decisions
+}
+
+fn is_same_question(a: Question, b: Question) -> Bool {
+  a.path == b.path
+    and a.repeat == b.repeat
+    and a.kind == b.kind
+    and a.wording.matches(b.wording)
+    and a.has_same_hint(b)
+    and a.has_same_titles(b)
+}
+
+// Staff may leave an omitted question's column as it was drafted.
+fn decision_in(row: Row) -> Target {
+  if row.table_name == omit { Target { table_name: omit } } else { target_of(row) }
+}
+
+// Every row is made here, so however it got its target, it's flagged if staff chose several.
+fn row_for(form: Form, question: Question, target: Target, doubt: Str, mapped: [Mapped]) -> Row {
+  var review = Text(doubt)
+  decisions = decisions_on(question, mapped)
+  if decisions.size > 1 {
+    alternatives = decisions.map((decision, version) => "to {decision.title()} in {version}")
+    if review != "" { review.add("; ") }
+    review.add("mapped {alternatives.join(" and ")}, so check what fits this version")
+  }
+
   Row {
     version: form.version,
     question: question.path,
