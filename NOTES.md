@@ -37,6 +37,7 @@
 - A merge refuses a split's successor that's nowhere else in its column, and `not split` doesn't override that. A choice's drafted name includes a numbered one, such as `stone_2`, if the draft could have given it that.
 - A merge refuses a choice's row if the form gives its label only to another code of that question. Each of a shared code's labels counts by itself, and so does each translation while the list has translations. The choices of an omitted question aren't checked.
 - The draft flags a new question if the reviewed rows that it repeats disagree on table, column or room, and names each alternative and a version that has it. Omitted rows agree with each other. A question repeats a row if it has the same path, repeating group, kind, label, hint, titles and inserted answers.
+- The draft flags a new choice if a reviewed row in its column has its code and labels, but not the set of names proposed. If some of the reviewed rows for that choice are from questions with just the new one's codes and labels, only those count. A choice with no reviewed row is flagged if it repeats one that was flagged in this way.
 - The draft flags a new version that lacks a choice of the versions drafted before it, or that offers a successor by itself as well as in a split. It doesn't if a settled version has just the same choices.
 - While all of a column's questions need review, the draft flags its choices if a column that their version leaves unfilled has one of their names, but not just the same choices.
 - A version is named by its form's id and version, as in `house:2`. Two different forms with one name are refused. Versions are ordered by name, with numbers by value, which only affects the order of rows and columns and the draft's proposals.

@@ -1,5 +1,6 @@
 // Proposes what the choices of one column become. Where a choice may have been split, it proposes
 // all of the successors, so that even a guess that's accepted unread doesn't pick one.
+import ./draft_disputes { with_disputes }
 import ./form { Choice, Question, Wording }
 import ./mapping { Row }
 import ./plan { not_in_names }
@@ -11,8 +12,9 @@ pub data Offer { version: Text, question: Text, items: List<Item> }
 pub data Item {
   choice: Choice,
   saved: Row?,
-  names: List<Text>,        // empty until the choice has been named
-  review: List<Text> = [],  // only what this draft has to add
+  names: List<Text>,          // empty until the choice has been named
+  review: List<Text> = [],    // only what this draft has to add
+  is_disputed: Bool = false,  // whether it was flagged because staff gave it other names
 }
 
 // Whether each of its items has its row of the mapping, if there is one.
@@ -103,6 +105,8 @@ pub fn draft_choices(edit offers: List<Offer>) {
     known = offers[..at] + offers[at + 1..].filter(offer => offer.has_saved_rows())
     offers[at].items = with_mismatches(offers[at], known)
   }
+
+  for at in 0..offers.size { offers[at].items = with_disputes(offers[at], offers) }
 }
 
 fn Offer.has_saved_rows(self) -> Bool { @items.any(item => item.saved is not none) }
@@ -378,9 +382,9 @@ fn with_mismatches(offer: Offer, known: [Offer]) -> List<Item> {
 // A list of villages may differ by thousands, and a spreadsheet's cell can't hold them all.
 const max_listed = 20
 
-pub fn listed(names: [Text]) -> Text {
+pub fn listed(names: [Text], separator: Str = ", ") -> Text {
   more = if names.size > max_listed { " and {names.size - max_listed} more" } else { "" }
-  names.first_items(max_listed).join(", ") + more
+  names.first_items(max_listed).join(separator) + more
 }
 
 const catch_all_words: List<Text> = ["other", "others", "अन्य"]

@@ -42,7 +42,8 @@ test "and about a split that's copied to a version which offers the successor" w
     write_walls(3, "stone rubble")
     expect run_draft() == added(3, to_review: 1)
     expect reviews() == [
-      "house:3 stone: this version offers rubble by itself, so take that out of becomes unless this includes it too",
+      "house:3 stone: this version offers rubble by itself, so take that out of becomes unless this includes it too"
+        + "; mapped to stone in house:1, so check what fits this version",
     ]
   })
 }

@@ -1,0 +1,77 @@
+// Flags a new choice that staff have given other names in another version.
+import ./draft_choices { Item, Offer, flags_changes, listed }
+
+// What a reviewed row says of the same choice, by its code and labels.
+data Decision {
+  version: Text,
+  names: List<Text>,    // sorted
+  has_same_list: Bool,  // whether its question has just the new one's codes and labels
+}
+
+// `offers` are all those of its column, and have their final names.
+pub fn with_disputes(offer: Offer, offers: [Offer]) -> List<Item> {
+  claim flags_changes(result, offer.items)
+
+  var items = copy offer.items
+  if items.all(item => item.saved is not none) { return items }
+
+  (decisions, disputed_in) = precedents(offer, offers)
+  for edit item in items {
+    if item.saved is not none { continue }
+    reason = if decisions.get(item.choice.code) is some(found) {
+      dispute(item.names, found) else continue
+    } else if item.review.is_empty() and disputed_in.get(item.choice.code) is some(version) {
+      // It shares no language with staff's rows, but got its names by way of a version that does.
+      "same as in {version}, so make any correction here too"
+    } else {
+      continue
+    }
+
+    item.review.push(reason)
+    item.is_disputed = true
+  }
+
+  items
+}
+
+// Returns, by code, staff's decisions on each choice, and a version where it's already disputed.
+fn precedents(offer: Offer, offers: [Offer]) -> (Map<Text, List<Decision>>, Map<Text, Text>) {
+  choices = Map.of(offer.items, item => (item.choice.code, item.choice))
+  var decisions = Map<Text, List<Decision>>(), disputed_in = Map<Text, Text>()
+  for other in offers {
+    if not other.items.any(item => item.saved is not none or item.is_disputed) { continue }
+    twins = other.items.filter(item => {
+      choices.get(item.choice.code) is some(own) and own.is_worded_like(item.choice)
+    })
+
+    has_same_list = twins.size == other.items.size and twins.size == offer.items.size
+    for twin in twins {
+      if twin.is_disputed { disputed_in[twin.choice.code] = other.version }
+      if twin.saved is some(row) and not row.needs_review() {
+        decision = Decision {
+          version: other.version,
+          names: row.successors().sorted(),
+          has_same_list,
+        }
+
+        decisions.get_or_insert(twin.choice.code, []).push(decision)
+      }
+    }
+  }
+
+  (decisions, disputed_in)
+}
+
+// What a choice such as "Other" covers depends on the rest of its list, so the same list decides.
+fn dispute(proposed: [Text], decisions: [Decision]) -> Text? {
+  is_list_known = decisions.any(decision => decision.has_same_list)
+  var versions = Map<List<Text>, Text>()
+  for decision in decisions {
+    if is_list_known and not decision.has_same_list { continue }
+    _ = versions.get_or_insert(decision.names, decision.version)
+  }
+
+  if versions.keys() == [proposed.sorted()] { return none }
+  alternatives = versions.map((names, version) => "to {listed(names, "|")} in {version}")
+  "mapped {alternatives.join(" and ")}, so check what fits this version"
+}
