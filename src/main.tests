@@ -9,6 +9,9 @@ const example = embed "../example/"
 const draft_command = "draft --forms forms --mapping mapping.csv"
 const merge = "merge --forms forms --mapping mapping.csv --submissions submissions --out out"
 
+const tally_command =
+  "tally --forms forms --mapping mapping.csv --submissions submissions --column houses.wall"
+
 fn with_example(scene: fn()) { scenarios.run(main, autostart: false, files: example, scene) }
 
 fn text_of(path: Str) -> Text { read_file(path) else panic("{path} is missing") }
@@ -95,6 +98,42 @@ test "the wrong folder doesn't give empty tables" with scenarios {
     write_file("photos/1.jpg", [0xff, 0xd8])
     expect run_command(merge.replace(" submissions", " photos"))
       == refusal("photos has no .xml files")
+  })
+}
+
+test "a second folder of submissions doesn't replace the first" with scenarios {
+  with_example(() => {
+    folders = "--submissions submissions/phone-a --submissions submissions/phone-b"
+    expect run_command(merge.replace("--submissions submissions", folders))
+      == refusal("--submissions was given twice (see --help)")
+    expect read_file("out/houses.csv") is none
+  })
+}
+
+// The options come from the help, so that one that's added later is tried too.
+test "of the options that take a value, only --by can be repeated" with scenarios {
+  command = each(draft_command, merge, tally_command)
+  with_example(() => {
+    if command == draft_command { remove_file("mapping.csv") }
+    mapping = read_file("mapping.csv")
+    words = command.words().list()
+    var refused = 0
+    for line in run_command("{words[0]} --help").stdout.lines() {
+      expect line.contains("repeated") == line.starts_with("  --by ")
+      (option, some(_)) = line.trim().cut_text("  ").0.cut(' ') else continue
+      if not option.starts_with("--") or option == "--by" { continue }
+
+      at = words.find(option) else panic("{command} lacks {option}")
+      for again in ["{option} {words[at + 1]}", "{option}=other"] {
+        expect run_command("{command} {again}") == refusal("{option} was given twice (see --help)")
+      }
+
+      refused += 1
+    }
+
+    expect refused == command.count("--")
+    expect read_file("mapping.csv") == mapping
+    for path in ["out/houses.csv", "other/houses.csv", "other"] { expect read_file(path) is none }
   })
 }
 
