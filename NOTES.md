@@ -26,6 +26,7 @@
 13. With `--blank-is-none`, a house or room where nothing was ticked is in the share's total for every choice that its question offers.
 14. `--blank-is-none` never changes a line's yes or maybe, or what its eight counts add up to.
 15. A draft never picks between staff's corrections without their review.
+16. No folder or file that's named in a command is silently passed over.
 
 ## Other rules
 - Staff decide in the mapping that a choice was split, since a form can't say so. A merge refuses to run while any of the draft's guesses is unreviewed.
@@ -65,6 +66,7 @@
 - A submission with no instanceID gets the id `file:` and its path. Two of those with the same answers are both kept, and reported.
 - A submission is left out and reported if it's malformed, not UTF-8, nested more than 100 deep, encrypted, of an unknown version, or has an element twice that its form doesn't repeat. A disk error stops the whole merge.
 - An answer to something that isn't a question of its version is reported, and stays out of the tables.
+- Every command refuses a repeated option that takes a value, other than `--by`, even if the values are equal.
 - Folders are searched at any depth for `.xml` files, and one with none is refused. Links aren't followed: one among the submissions is reported, and one among the forms is refused.
 - `--out` is replaced whole, and only if it has nothing but an earlier merge's files, which are known by their names and first headings. Its parent has to exist. A second merge that's saving to it at the same moment is refused.
 - CSV files have a byte-order mark and CR LF, for Excel. A cell that would run as a formula gets a `'` in front, and in the mapping so does a code such as `01`.

@@ -44,13 +44,10 @@ data Tally {
   forms: cli.File,        // a folder with the XML definition of every version
   mapping: cli.File,      // the CSV file that staff have reviewed
   submissions: cli.File,  // a folder of XML submissions, at any depth
-  columns: Columns,       // the column to count, such as houses.wall, and a second is refused
+  column: Text,           // the column to count, such as houses.wall
   by: List<Text> = [],    // a column to break the counts down by, or form_version
   blank_is_none: Bool,    // count nothing ticked as none, if the question takes several choices
 }
-
-// A list, since a second --column would otherwise replace the first unnoticed.
-type Columns = List<Text> where it.size > 0
 
 Options is cli.Cli { command as "COMMAND" }
 
@@ -67,7 +64,7 @@ Tally is cli.Cli {
   forms as "--forms FOLDER",
   mapping as "--mapping FILE",
   submissions as "--submissions FOLDER",
-  columns as "--column COLUMN",
+  column as "--column COLUMN",
   by as "--by COLUMN"
 }
 
@@ -283,7 +280,7 @@ fn run_tally(tally: Tally) -> u8 {
   }
 
   plan = load_plan(tally.forms, tally.mapping)
-  request = make_request(plan, tally.columns, tally.by, tally.blank_is_none) catch e {
+  request = make_request(plan, tally.column, tally.by, tally.blank_is_none) catch e {
     fail failure(e.reason)
   }
 
@@ -307,7 +304,7 @@ fn report_problems(survey: Survey, place: Str) -> u8 {
 fn report(message: Str) { Log.line("consolidate: {system.unquoted_line(message)}") }
 
 fn main() -> u8 {
-  options = cli.read<Options>("consolidate") catch e { return cli.report(e) }
+  options = cli.read<Options>("consolidate", reject_repeats: true) catch e { return cli.report(e) }
   {
     match options.command {
       :draft(arguments) => run_draft(arguments)

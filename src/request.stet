@@ -27,16 +27,13 @@ pub data Refusal { reason: Text }
 
 pub const version_heading = "form_version"
 
-// `columns` and `by` are the values of --column and --by.
-pub fn make_request(plan: Plan, columns: [Text], by: [Text], blank_is_none: Bool) -> Request {
-  var named = Set<Text>()
-  for name in columns + by {
-    if named.has(name) { fail Refusal { reason: "{name} is named twice" } }
-    named.add(name)
+// `name` and `by` are the values of --column and --by.
+pub fn make_request(plan: Plan, name: Str, by: [Text], blank_is_none: Bool) -> Request {
+  var named = Set.of([Text(name)])
+  for each in by {
+    if named.has(each) { fail Refusal { reason: "{each} is named twice" } }
+    named.add(each)
   }
-
-  [name] = columns
-    else fail Refusal { reason: "a tally is of one column, and not of {columns.join(" and ")}" }
 
   tallied = field_named(plan, name)
   for placement in tallied.placements {

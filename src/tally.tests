@@ -346,9 +346,9 @@ test "a breakdown with nothing to count only has its headings" with scenarios {
 test "a column that's named twice, or that can't break a tally down, is refused" with scenarios {
   (options, message) = each(
     ("--by houses.wall", "houses.wall is named twice"),
-    ("--column houses.wall", "houses.wall is named twice"),
+    ("--column houses.wall", "--column was given twice (see --help)"),
     ("--by form_version --by form_version", "form_version is named twice"),
-    ("--column rooms.damage", "a tally is of one column, and not of houses.wall and rooms.damage"),
+    ("--column rooms.damage", "--column was given twice (see --help)"),
     ("--by rooms.damage", "rooms.damage is about rooms, so it can't break down a tally of houses"),
     ("--by ward", "there's no column ward, so name one as the codebook does, as in houses.wall"),
   )
@@ -656,5 +656,15 @@ test "--blank-is-none takes no value" with scenarios {
     write_houses(1, "hazards", [""])
     result = run_tally("--column houses.hazards --blank-is-none{value}")
     expect result.exit_code == 2 and result.stdout == ""
+  })
+}
+
+test "--blank-is-none may be given twice" with scenarios {
+  in_empty_folder(() => {
+    write_mapping(rows_of(write_hazards_form(1, "select", hazards)))
+    write_houses(1, "hazards", [""])
+    once = run_tally("--column houses.hazards --blank-is-none")
+    expect once.exit_code == 0
+    expect run_tally("--column houses.hazards --blank-is-none --blank-is-none") == once
   })
 }
