@@ -1,0 +1,47 @@
+// Repeating groups that a draft takes for rooms, though they may list people.
+import server/scenarios
+import ./fixtures { rows_of }
+import ./xlsform { added, in_empty_folder, mapping_rows, run_draft, write_form, write_mapping }
+
+// Each group has its name, and the names of its questions with spaces between them.
+fn write_groups(version: Int, groups: [(Str, Str)]) {
+  var nodes = "", body = ""
+  for (group, names) in groups {
+    nodes.add("<{group}>{names.words().map(name => "<{name}/>").join("")}</{group}>")
+    inputs = names.words().map(name => "<input ref='{name}'><label>{name}</label></input>")
+    body.add("<repeat nodeset='/data/{group}'>{inputs.join("")}</repeat>")
+  }
+
+  write_form(version, nodes, body)
+}
+
+fn reviews() -> List<Text> {
+  mapping_rows()
+    .filter(row => row.needs_review())
+    .map(row => "{row.version} {row.question}: {row.review}")
+}
+
+test "each question of a group that's taken for rooms is flagged" with scenarios {
+  in_empty_folder(() => {
+    write_groups(1, [("room", "area"), ("room_users", "name age")])
+    expect run_draft() == added(3, to_review: 3)
+    expect reviews() == [
+      "house:1 room/area: each row of room is taken to be a room",
+      "house:1 room_users/name: each row of room_users is taken to be a room",
+      "house:1 room_users/age: each row of room_users is taken to be a room",
+    ]
+  })
+}
+
+test "so is a new question in a group whose name once stood for rooms" with scenarios {
+  in_empty_folder(() => {
+    for version in [1, 2] { write_groups(version, [("details", "area")]) }
+    write_groups(3, [("rooms", "area"), ("details", "name")])
+    write_mapping(rows_of("house:1,details/area,,rooms,area"))
+    expect run_draft() == added(3, to_review: 2)
+    expect reviews() == [
+      "house:3 rooms/area: moved from house:2 details/area",
+      "house:3 details/name: each row of details is taken to be a room",
+    ]
+  })
+}
