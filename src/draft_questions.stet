@@ -61,9 +61,9 @@ spec fn repeats(row: Row, question: Question, earlier: Mapped) -> Bool {
     and (earlier.row.version == row.version or before.has_captions_of(question))
 }
 
-// Whether the row has a column of its own, and doesn't name a room.
+// Whether the row has a column of its own, and is about the whole house.
 spec fn is_plainly_new(row: Row, mapped: [Mapped]) -> Bool {
-  row.table_name != "omit" and row.room == "" and every each in mapped {
+  row.table_name == "houses" and row.room == "" and every each in mapped {
     each.row.table_name != row.table_name or each.row.column != row.column
   }
 }
