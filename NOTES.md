@@ -25,7 +25,7 @@
 12. Whichever successors the split answers really were, the true share lies between a tally's low and high, before rounding.
 13. With `--blank-is-none`, a house or room where nothing was ticked is in the share's total for every choice that its question offers.
 14. `--blank-is-none` never changes a line's yes or maybe, or what its eight counts add up to.
-15. A draft never picks between staff's corrections without their review.
+15. A draft never picks between staff's corrections, or takes a repeating group's question to be about rooms, without their review.
 16. No folder or file that's named in a command is silently passed over.
 
 ## Other rules
@@ -38,6 +38,7 @@
 - A merge refuses a split's successor that's nowhere else in its column, and `not split` doesn't override that. A choice's drafted name includes a numbered one, such as `stone_2`, if the draft could have given it that.
 - A merge refuses a choice's row if the form gives its label only to another code of that question. Each of a shared code's labels counts by itself, and so does each translation while the list has translations. The choices of an omitted question aren't checked.
 - The draft flags a new question if the reviewed rows that it repeats disagree on table, column or room, and names each alternative and a version that has it. Omitted rows agree with each other. A question repeats a row if it has the same path, repeating group, kind, label, hint, titles and inserted answers.
+- The draft flags every question that it puts in rooms from a repeating group, unless it repeats a reviewed row and gets that row's column.
 - The draft flags a new choice if a reviewed row in its column has its code and labels, but not the set of names proposed. If some of the reviewed rows for that choice are from questions with just the new one's codes and labels, only those count. A choice with no reviewed row is flagged if it repeats one that was flagged in this way.
 - The draft flags a new version that lacks a choice of the versions drafted before it, or that offers a successor by itself as well as in a split. It doesn't if a settled version has just the same choices.
 - While all of a column's questions need review, the draft flags its choices if a column that their version leaves unfilled has one of their names, but not just the same choices.

@@ -265,9 +265,7 @@ fn new_column(form: Form, question: Question, mapped: [Mapped], unfilled: [Targe
 
   var doubts = List<Text>()
   if own.room != "" { doubts.push("taken to be about {own.room}") }
-  if question.repeat is some(repeat) and not is_mapped_as_rooms(repeat, mapped) {
-    doubts.push("each row of {repeat} is taken to be a room")
-  }
+  if question.repeat is some(repeat) { doubts.push("each row of {repeat} is taken to be a room") }
 
   if not unfilled.is_empty() {
     names = unfilled.map(target => "{target.table_name}.{target.column}").join(", ")
@@ -322,6 +320,9 @@ fn is_named_for_rooms(repeat: Str) -> Bool {
 
 // Returns the words other than room, room2 or room 2, and the room if it has a number.
 fn split_off_room(words: [Text]) -> (List<Text>, Text?) {
+  // A blank room would go unflagged.
+  claim result.1 != ""
+
   var rest = List<Text>(), room: Text? = none
   for at, word in words {
     stem = word.trim_chars(digits)
