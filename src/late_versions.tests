@@ -1,8 +1,10 @@
 // Versions that aren't drafted from the oldest to the newest, as when an old phone turns up.
-import server/scenarios
+import server/scenarios { CommandResult }
+import ./fixtures { rows_of }
 import ./mapping { Row }
 import ./xlsform {
-  accept_draft, added, in_empty_folder, items, mapping_rows, run_draft, write_form, write_mapping,
+  accept_draft, added, in_empty_folder, items, mapping_rows, run_draft, text_of, write_form,
+  write_mapping,
 }
 
 fn write_walls(version: Int, choices: Str) {
@@ -45,6 +47,21 @@ test "and about a split that's copied to a version which offers the successor" w
       "house:3 stone: this version offers rubble by itself, so take that out of becomes unless this includes it too"
         + "; mapped to stone in house:1, so check what fits this version",
     ]
+  })
+}
+
+test "a draft is refused if the folder lacks one of the mapping's versions" with scenarios {
+  in_empty_folder(() => {
+    write_mapping(rows_of("house:1,q1,,houses,q1\nhouse:1,q1,a,,,,a"))
+    saved = text_of("mapping.csv")
+    roof = "<select1 ref='/data/q1'><label>Roof material</label>{items("a=Thatch")}</select1>"
+    write_form(2, "<q1/>", roof)
+    expect run_draft() == CommandResult {
+      exit_code: 2,
+      stderr: "consolidate: mapping.csv: row 2: there's no form for version house:1\n",
+    }
+
+    expect text_of("mapping.csv") == saved
   })
 }
 
