@@ -7,7 +7,12 @@ import ./mapping { Additions, Row }
 import ./plan { omit }
 
 pub fn draft(forms: [Form], saved: [Row]) -> Additions {
-  claim result.respects(saved)
+  claim if succeeds { result.respects(saved) }
+
+  // Without its form, a version's columns and names would look free.
+  claim succeeds == every row in saved {
+    any form in forms { form.version == row.version }
+  }
 
   new_rows = by_question(draft_questions(forms, saved))
   offers = drafted_offers(forms, by_question(saved + new_rows.values()), saved)
