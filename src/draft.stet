@@ -4,7 +4,7 @@ import ./draft_joins { Columns, with_join_warnings }
 import ./draft_questions { draft_questions }
 import ./form { Form }
 import ./mapping { Additions, Row }
-import ./plan { omit }
+import ./plan { Mistakes, at_row, omit }
 
 pub fn draft(forms: [Form], saved: [Row]) -> Additions {
   claim if succeeds { result.respects(saved) }
@@ -14,6 +14,7 @@ pub fn draft(forms: [Form], saved: [Row]) -> Additions {
     any form in forms { form.version == row.version }
   }
 
+  check_versions(forms, saved)
   new_rows = by_question(draft_questions(forms, saved))
   offers = drafted_offers(forms, by_question(saved + new_rows.values()), saved)
 
@@ -30,6 +31,20 @@ pub fn draft(forms: [Form], saved: [Row]) -> Additions {
   }
 
   additions
+}
+
+// Each missing version is named once, with its first row.
+fn check_versions(forms: [Form], saved: [Row]) {
+  var missing = Map<Text, Row>()
+  for row in saved {
+    if forms.any(form => form.version == row.version) { continue }
+    _ = missing.get_or_insert(row.version, row)
+  }
+
+  if missing.is_empty() { return }
+  fail Mistakes {
+    messages: missing.map((version, row) => at_row(row, "there's no form for version {version}")),
+  }
 }
 
 // Leaves out the rows of choices.

@@ -12,7 +12,7 @@ import ./codebook { codebook }
 import ./draft { draft }
 import ./form { Form, are_well_formed, version_order }
 import ./mapping { Row, empty_mapping, read_mapping, with_additions }
-import ./plan { Plan, make_plan }
+import ./plan { Mistakes, Plan, make_plan }
 import ./request { make_request }
 import ./survey { Intake, Survey }
 import ./tables
@@ -85,6 +85,10 @@ type Unreadable { reason: Text }
 
 fn failure(message: Str) -> Failure { Failure { messages: [message] } }
 
+fn mapping_failure(file: cli.File, mistakes: Mistakes) -> Failure {
+  Failure { messages: mistakes.messages.map(message => "{file}: {message}") }
+}
+
 // Photos and other attachments are passed over. A link is listed whatever its name, since it could
 // hide a whole folder of submissions.
 fn xml_files(folder: cli.File) -> List<io.WalkEntry> {
@@ -145,7 +149,7 @@ fn run_draft(options: Draft) -> u8 {
   var added = 0, to_review = 0
   io.update(options.mapping.path(), contents => {
     (text, rows) = parse_mapping(options.mapping, contents else empty_mapping().bytes)
-    additions = draft(forms, rows)
+    additions = draft(forms, rows) catch e { fail mapping_failure(options.mapping, e) }
     updated = with_additions(text, additions)
     added = additions.rows.size
     to_review = parse_mapping(options.mapping, updated).1.count(row => row.needs_review())
@@ -160,9 +164,7 @@ fn run_draft(options: Draft) -> u8 {
 fn load_plan(folder: cli.File, mapping: cli.File) -> Plan {
   forms = load_forms(folder)
   (_, rows) = parse_mapping(mapping, io.read(mapping.path()))
-  make_plan(forms, rows) catch e {
-    fail Failure { messages: e.messages.map(message => "{mapping}: {message}") }
-  }
+  make_plan(forms, rows) catch e { fail mapping_failure(mapping, e) }
 }
 
 fn load_survey(folder: cli.File, plan: Plan) -> Survey {

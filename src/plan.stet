@@ -612,4 +612,4 @@ fn meaning_of(row: Row) -> Meaning {
   names
 }
 
-fn at_row(row: Row, reason: Str) -> Text { "row {row.number}: {reason}" }
+pub fn at_row(row: Row, reason: Str) -> Text { "row {row.number}: {reason}" }
