@@ -2,20 +2,41 @@
 import server/scenarios
 import ./fixtures { rows_of }
 import ./xlsform {
-  added, in_empty_folder, mapping_rows, run_draft, run_tally, write_form, write_house,
-  write_mapping,
+  accept_draft, added, in_empty_folder, last_answers, mapping_rows, run_draft, run_merge, run_tally,
+  write_form, write_house, write_mapping,
+}
+
+// How a form leads from a choice to its label.
+type Layout = xlsform | code_as_id | double_quoted | itemset
+
+fn escaped(text: Str) -> Text {
+  text.replace("&", "&amp;").replace("<", "&lt;").replace(`"`, "&quot;")
 }
 
 // Each choice has its code and its label.
-fn write_translated(version: Int, name: Str, choices: [(Str, Str)]) {
+fn write_translated(version: Int, name: Str, choices: [(Str, Str)], layout: Layout = :xlsform) {
   var texts = "", items = ""
   for (code, label) in choices {
-    id = "/data/{name}/{code}:label"
+    id = escaped(if layout == :code_as_id { code } else { "/data/{name}/{code}:label" })
     texts.add("<text id=\"{id}\"><value>{label}</value></text>")
-    items.add("<item><label ref=\"jr:itext('{id}')\"/><value>{code}</value></item>")
+    link = match layout {
+      :xlsform | :code_as_id => "<label ref=\"jr:itext('{id}')\"/>"
+      :double_quoted => "<label ref=\"jr:itext( &quot;{id}&quot; )\"/>"
+      :itemset => "<itextId>{id}</itextId>"
+    }
+
+    items.add("<item>{link}<value>{escaped(code)}</value></item>")
   }
 
-  model = "<itext><translation lang='English'>{texts}</translation></itext>"
+  var model = "<itext><translation lang='English'>{texts}</translation></itext>"
+  if layout == :itemset {
+    // The list's name is as odd as a code, but XPath has no way to put a ' between two others.
+    list = escaped("list" + choices[0].0.replace("'", ""))
+    model.add("<instance id=\"{list}\"><root>{items}</root></instance>")
+    items = "<itemset nodeset=\"randomize(instance('{list}')/root/item[not(selected(x, 'y'))])\">"
+      + "<value ref='value'/><label ref='jr:itext(itextId)'/></itemset>"
+  }
+
   write_form(version, "<{name}/>", "<select1 ref='/data/{name}'>{items}</select1>", model)
 }
 
@@ -43,5 +64,41 @@ test "their rewording calls for care, even if their rows have no labels" with sc
     expect result.exit_code == 0 and result.stderr.contains("houses.age: Compare with care.")
     expect result.stdout.lines()[1..]
       == ["new,1,0,1,0,0,0,0,0,50.0,50.0", "old,1,0,1,0,0,0,0,0,50.0,50.0"]
+  })
+}
+
+const characters = `()'" /[]|:;,=-&<a1`
+
+type Position = Int where 0 <= it < characters.size
+type Spelling = List<Position> where 1 <= it.size <= 5
+
+fn code_of(spelling: Spelling) -> Text {
+  spelling.map(at => characters[at..at + 1]).join("").trim()
+}
+
+test "whatever is in their codes, swapped choices are flagged and their answers kept apart" (
+  first: Spelling,
+  second: Spelling,
+  layout: Layout,
+) with scenarios {
+  // They share no word, since a-1 would rightly be taken for a successor of a.
+  (a, b) = (code_of(first), code_of(second).replace("a", "b").replace("1", "2"))
+  if a == "" or b == "" or a == b { return }
+
+  in_empty_folder(() => {
+    write_translated(1, "wall", [(a, "Mud"), (b, "Brick")], layout)
+    write_translated(2, "wall", [(a, "Brick"), (b, "Mud")], layout)
+    expect run_draft() == added(6, to_review: 2)
+    expect mapping_rows().filter(row => row.is_choice()).map(row => "{row.choice} {row.label}")
+      == ["{a} Mud", "{b} Brick", "{a} Brick", "{b} Mud"]
+
+    accept_draft()
+    for at, (version, code) in [(1, a), (1, b), (2, b), (2, a)] {
+      write_house("{at}", version, "<wall>{escaped(code)}</wall>")
+    }
+
+    expect run_merge().exit_code == 0
+    [mud, brick, later_mud, later_brick] = last_answers() else panic("there are four houses")
+    expect mud == later_mud and brick == later_brick and mud != brick
   })
 }
