@@ -351,7 +351,7 @@ fn Definition.inline_items(self, control: Element) -> List<Item> {
 // Returns none if the items are in an attached file, or are built from other answers.
 fn Definition.itemset_items(self, itemset: Element) -> List<Item>? {
   nodeset = try itemset.attribute("nodeset")
-  id = try argument_of(nodeset.trim().trim_prefix("randomize("), "instance")
+  id = try instance_id(nodeset.trim().trim_prefix("randomize("))
   instance = try @model.children.first_where(child => {
     child.name == "instance" and child.attribute("id") == id and child.attribute("src") is none
   })
@@ -362,7 +362,7 @@ fn Definition.itemset_items(self, itemset: Element) -> List<Item>? {
   var items = List<Item>()
   for item in list.children {
     code = try item.child(code_field)
-    wording = match argument_of(label_field, "jr:itext") {
+    wording = match itext_argument(label_field) {
       some(id_field) => @translated(item.child(id_field)?.text else "")
       none => if item.child(label_field) is some(label) { untranslated(label) } else { Wording {} }
     }
@@ -385,7 +385,7 @@ fn Definition.guidance_of(self, control: Element) -> Wording? {
   @guidance.get(try itext_id(hint))
 }
 
-fn itext_id(caption: Element) -> Str? { argument_of(try caption.attribute("ref"), "jr:itext") }
+fn itext_id(caption: Element) -> Str? { itext_argument(try caption.attribute("ref")) }
 
 fn Definition.translated(self, id: Str) -> Wording { @translations.get(id) else Wording {} }
 
@@ -415,9 +415,26 @@ fn inserts_in(element: Element) -> List<Text> {
 
 fn single_spaced(text: Str) -> Text { text.words().list().join(" ") }
 
-// Returns x for an expression that begins with function('x') or function(x).
-fn argument_of(expression: Str, function: Str) -> Str? {
-  rest = try expression.trim().strip_prefix("{function}(")
-  quotes = ascii_set(`'" `)
-  rest.cut(')').0.trim_chars(quotes)
+// Returns x for jr:itext('x') or jr:itext(x). XLSForm copies a choice's code into x as it is, even
+// its brackets and quotes, so only the last bracket ends the call.
+fn itext_argument(expression: Str) -> Str? {
+  rest = try expression.trim().strip_prefix("jr:itext(")
+  argument = rest.cut_last(')').0.trim()
+  for quote in quotes {
+    if argument.strip_prefix(quote) is some(quoted) { return quoted.trim_suffix(quote) }
+  }
+
+  argument
 }
+
+// Returns x for an expression that begins with instance('x') or instance(x).
+fn instance_id(expression: Str) -> Str? {
+  rest = try expression.trim().strip_prefix("instance(")
+  for quote in quotes {
+    if rest.trim().strip_prefix(quote) is some(quoted) { return quoted.cut_text(quote).0 }
+  }
+
+  rest.cut(')').0.trim()
+}
+
+const quotes: List<Text> = ["'", `"`]
