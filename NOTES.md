@@ -8,6 +8,9 @@
 - **May a split keep a name that staff made up?** Taken as no, unless a different `becomes` has it too. If staff renamed stone to `rock`, and the next version only offers `stone_mud`, the draft's review of that row suggests `rock|stone_mud`. That can't be told from a slip, so it's refused, and the message says to write `stone|stone_mud`.
 - **What about a mapping that already names a shared code after one of its labels,** as in `1_barpak` for both Barpak and Jiri? It can't be told from what staff wrote, so it's kept and used, and the codebook shows all of the labels. Staff have to correct those rows, or delete them and draft again.
 - **Does "Other" offer the choices that it may cover?** Taken as no. If version 1 has `other|rubble|ashlar`, its masonry still has to list rubble and ashlar, or those houses would be left out of masonry's group.
+- **What if a version with just a new choice's list is still awaiting review?** Its unreviewed row decides nothing, so the other versions' reviewed rows count, and may get the new choice flagged. Otherwise a draft could pick between staff's corrections unseen (rule 15).
+- **Should a draft flag two questions that staff gave one column, once a version asks both?** Taken as no, since the rows that each one repeats agree. The first in the form keeps the column, and the second gets one of its own, which needs no review in houses.
+- **Should a draft also refuse a row whose question its form no longer has?** Taken as no, though a merge does. The draft passes over that row, so a new question may get its column unflagged, and they'd share it if the old form were put back.
 - **Should `--blank-is-none` count a house or room that was never asked the question?** Taken as no. It has no answer either, but rule 1 says that it's never a skipped one, so it stays unasked. It has no question to offer it a choice, so it would otherwise be not_offered, and the shares would be the same.
 
 ## Rules that must always hold
