@@ -1,9 +1,9 @@
 // The words that are shown with a question: its label, its hint and the titles of its groups.
 import server/scenarios
-import ./xlsform {
-  accept_draft, added, codebook_on, in_empty_folder, mapping_rows, run_draft, run_merge, write_form,
-  write_house,
+import ./helpers/commands {
+  accept_draft, added, codebook_on, in_empty_folder, mapping_rows, run_draft, run_merge,
 }
+import ./helpers/xml_files { write_form, write_house }
 
 fn write_area(version: Int, hint: Str) {
   write_form(

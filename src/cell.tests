@@ -1,5 +1,5 @@
-import ./fixtures { asks, offers }
 import ./form { Kind, Question }
+import ./helpers/fixtures { asks, offers }
 
 fn placed(question: Question) -> Placement {
   var meanings = Map<Text, Meaning>()

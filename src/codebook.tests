@@ -1,5 +1,5 @@
-import ./fixtures { asks, form_with, offers, rows_of, worded }
 import ./form { Question }
+import ./helpers/fixtures { asks, form_with, offers, rows_of, worded }
 import ./plan { make_plan }
 
 test "formulas, notes and omitted questions are listed, and can't change the layout" {

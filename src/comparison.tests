@@ -1,5 +1,5 @@
-import ./fixtures { asks, one_question, worded }
 import ./form { Question }
+import ./helpers/fixtures { asks, one_question, worded }
 import ./plan { Subject, make_plan }
 
 // A later version, which isn't compared, offers any `successors` that these don't.

@@ -1,11 +1,10 @@
 // A new version of a choice that staff have named in more than one way.
 import server/scenarios
 import ./draft { draft }
-import ./fixtures { form_with, offers, one_question, rows_of }
 import ./form { Translation }
-import ./xlsform {
-  added, in_empty_folder, items, mapping_rows, run_draft, write_form, write_mapping,
-}
+import ./helpers/commands { added, in_empty_folder, mapping_rows, run_draft, write_mapping }
+import ./helpers/fixtures { form_with, offers, one_question, rows_of }
+import ./helpers/xml_files { items, write_form }
 
 fn write_survey(version: Int, roofs: Str) {
   write_form(

@@ -1,7 +1,7 @@
 import csv
 import ./cell { cell_for }
-import ./fixtures { asks, form_with, offers }
 import ./form { Question }
+import ./helpers/fixtures { asks, form_with, offers }
 import ./mapping { empty_mapping, read_mapping, with_additions }
 import ./plan { make_plan }
 

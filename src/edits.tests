@@ -1,7 +1,8 @@
 // Houses that were edited several times, when some of the files are missing.
 import server/scenarios { CommandResult, write_file }
-import ./fixtures { rows_of }
-import ./xlsform { in_empty_folder, run_merge, table_rows, write_form, write_mapping }
+import ./helpers/commands { in_empty_folder, run_merge, table_rows, write_mapping }
+import ./helpers/fixtures { rows_of }
+import ./helpers/xml_files { write_form }
 
 fn with_form(scene: fn()) {
   in_empty_folder(() => {

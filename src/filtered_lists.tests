@@ -1,9 +1,10 @@
 // A list of villages that's filtered by district, where each district numbers its own.
 import server/scenarios
-import ./xlsform {
-  accept_draft, added, codebook_on, in_empty_folder, items, last_answers, mapping_rows, run_draft,
-  run_merge, write_form, write_house,
+import ./helpers/commands {
+  accept_draft, added, codebook_on, in_empty_folder, last_answers, mapping_rows, run_draft,
+  run_merge,
 }
+import ./helpers/xml_files { items, write_form, write_house }
 
 // `districts` has each one's villages, which are numbered from 1.
 fn write_villages(version: Int, districts: [List<Text>]) {

@@ -1,7 +1,8 @@
 // Repeating groups that a draft takes for rooms, though they may list people.
 import server/scenarios
-import ./fixtures { rows_of }
-import ./xlsform { added, in_empty_folder, mapping_rows, run_draft, write_form, write_mapping }
+import ./helpers/commands { added, in_empty_folder, mapping_rows, run_draft, write_mapping }
+import ./helpers/fixtures { rows_of }
+import ./helpers/xml_files { write_form }
 
 // Each group has its name, and the names of its questions with spaces between them.
 fn write_groups(version: Int, groups: [(Str, Str)]) {

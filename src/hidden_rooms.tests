@@ -1,9 +1,8 @@
 // A house whose rooms were hidden by a condition isn't a house without rooms.
 import server/scenarios { CommandResult }
-import ./fixtures { rows_of }
-import ./xlsform {
-  in_empty_folder, items, run_merge, table_rows, write_form, write_house, write_mapping,
-}
+import ./helpers/commands { in_empty_folder, run_merge, table_rows, write_mapping }
+import ./helpers/fixtures { rows_of }
+import ./helpers/xml_files { items, write_form, write_house }
 
 // Returns each house's rooms_listed and its status.
 fn room_counts() -> List<Text> {

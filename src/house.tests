@@ -1,4 +1,4 @@
-import ./fixtures { asks, form_with, offers, rows_of }
+import ./helpers/fixtures { asks, form_with, offers, rows_of }
 import ./plan { make_plan }
 import ./submission { read_submission }
 import ./xml { Xml }

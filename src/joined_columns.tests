@@ -1,11 +1,11 @@
 // A question that was renamed and reworded, which the draft gives a column of its own, and which
 // staff then move to the old one.
 import server/scenarios
-import ./mapping { Row }
-import ./xlsform {
-  added, in_empty_folder, items, last_answers, mapping_rows, run_draft, run_merge, write_form,
-  write_house, write_mapping,
+import ./helpers/commands {
+  added, in_empty_folder, last_answers, mapping_rows, run_draft, run_merge, write_mapping,
 }
+import ./helpers/xml_files { items, write_form, write_house }
+import ./mapping { Row }
 
 fn write_question(version: Int, name: Str, choices: Str) {
   select = "<select1 ref='/data/{name}'><label>{name}</label>{items(choices)}</select1>"

@@ -1,11 +1,11 @@
 // Versions that aren't drafted from the oldest to the newest, as when an old phone turns up.
 import server/scenarios { CommandResult }
-import ./fixtures { rows_of }
-import ./mapping { Row }
-import ./xlsform {
-  accept_draft, added, in_empty_folder, items, mapping_rows, run_draft, text_of, write_form,
-  write_mapping,
+import ./helpers/commands {
+  accept_draft, added, in_empty_folder, mapping_rows, run_draft, text_of, write_mapping,
 }
+import ./helpers/fixtures { rows_of }
+import ./helpers/xml_files { items, write_form }
+import ./mapping { Row }
 
 fn write_walls(version: Int, choices: Str) {
   select = "<select1 ref='/data/wall'><label>Wall</label>{items(choices)}</select1>"

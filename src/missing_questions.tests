@@ -1,10 +1,8 @@
 // A question that was added to a form without a new version isn't in the earlier submissions.
 import server/scenarios { CommandResult, write_file }
-import ./fixtures { rows_of }
-import ./xlsform {
-  in_empty_folder, items, last_answers, run_merge, table_rows, write_form, write_house,
-  write_mapping,
-}
+import ./helpers/commands { in_empty_folder, last_answers, run_merge, table_rows, write_mapping }
+import ./helpers/fixtures { rows_of }
+import ./helpers/xml_files { items, write_form, write_house }
 
 test "a house that lacks a question is listed, and one that left it blank isn't" with scenarios {
   in_empty_folder(() => {

@@ -2,8 +2,8 @@
 // says of them. What's expected comes from the made-up facts, and uses none of the
 // program's code.
 import server/scenarios { run_command, write_file }
+import ./helpers/commands { codebook_on, text_of }
 import ./main
-import ./xlsform { codebook_on, text_of }
 
 type OwnerQuestion = absent | original | renamed
 type WallQuestion = absent | coarse | fine

@@ -1,11 +1,12 @@
 // Choices that were renumbered in a form's file after the mapping was drafted.
 import server/scenarios { CommandResult }
 import ./draft { draft }
-import ./fixtures { asks, form_with, one_question }
 import ./form { Choice, Form, Question, Translation, Wording }
+import ./helpers/commands { in_empty_folder, run_draft, run_merge }
+import ./helpers/fixtures { asks, form_with, one_question }
+import ./helpers/xml_files { items, write_form, write_house }
 import ./mapping { Row }
 import ./plan { Mistakes, make_plan }
-import ./xlsform { in_empty_folder, items, run_draft, run_merge, write_form, write_house }
 
 fn write_walls(choices: Str) {
   write_form(1, "<wall/>", "<select1 ref='/data/wall'>{items(choices)}</select1>")

@@ -1,10 +1,11 @@
 // Translated choices whose codes have punctuation, which XLSForm copies into their labels' ids.
 import server/scenarios
-import ./fixtures { rows_of }
-import ./xlsform {
+import ./helpers/commands {
   accept_draft, added, in_empty_folder, last_answers, mapping_rows, run_draft, run_merge, run_tally,
-  write_form, write_house, write_mapping,
+  write_mapping,
 }
+import ./helpers/fixtures { rows_of }
+import ./helpers/xml_files { write_form, write_house }
 
 // How a form leads from a choice to its label.
 type Layout = xlsform | code_as_id | double_quoted | itemset

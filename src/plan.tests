@@ -1,4 +1,4 @@
-import ./fixtures { asks, form_with, offers, rows_of }
+import ./helpers/fixtures { asks, form_with, offers, rows_of }
 
 fn mistakes_in(questions: [Question], lines: Str) -> List<Text> {
   _ = make_plan([form_with("v1", questions)], rows_of(lines)) catch Mistakes(found) {

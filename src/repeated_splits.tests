@@ -1,12 +1,10 @@
 // A choice that was split, and one of whose successors was split again.
 import server/scenarios { CommandResult }
 import ./comparison { compare }
-import ./fixtures { one_question, rows_of }
+import ./helpers/commands { codebook_on, in_empty_folder, last_answers, run_merge, write_mapping }
+import ./helpers/fixtures { one_question, rows_of }
+import ./helpers/xml_files { items, write_form, write_house }
 import ./plan { Mistakes, make_plan }
-import ./xlsform {
-  codebook_on, in_empty_folder, items, last_answers, run_merge, write_form, write_house,
-  write_mapping,
-}
 
 fn merge_with_masonry_as(becomes: Str) -> CommandResult {
   versions = [

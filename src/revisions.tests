@@ -1,9 +1,8 @@
 // Revises one question's kind, limits, conditions and formula in any combination, over several
 // versions, and compares the codebook with what changed. captions.tests does that for its words.
 import server/scenarios
-import ./xlsform {
-  accept_draft, codebook_on, in_empty_folder, run_draft, run_merge, write_form, write_house,
-}
+import ./helpers/commands { accept_draft, codebook_on, in_empty_folder, run_draft, run_merge }
+import ./helpers/xml_files { write_form, write_house }
 
 // Those with the same `kind` ask for the same thing.
 table Control | tag: Str  | bind_type: Str | kind: Str {

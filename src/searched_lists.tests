@@ -1,10 +1,11 @@
 // Questions that take their choices from an attached file, as one whose appearance is search(…)
 // does.
 import server/scenarios { CommandResult }
-import ./xlsform {
-  added, codebook_on, in_empty_folder, last_answers, mapping_rows, run_draft, run_merge, write_form,
-  write_house, write_mapping,
+import ./helpers/commands {
+  added, codebook_on, in_empty_folder, last_answers, mapping_rows, run_draft, run_merge,
+  write_mapping,
 }
+import ./helpers/xml_files { write_form, write_house }
 import ./mapping { Row }
 
 fn write_search() {

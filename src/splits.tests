@@ -1,4 +1,4 @@
-import ./fixtures { one_question }
+import ./helpers/fixtures { one_question }
 import ./plan { Mistakes, make_plan }
 
 fn mistakes_in(versions: [Str]) -> List<Text> {

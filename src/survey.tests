@@ -1,4 +1,4 @@
-import ./fixtures { asks, form_with, rows_of }
+import ./helpers/fixtures { asks, form_with, rows_of }
 import ./plan { make_plan }
 import ./xml { Xml }
 

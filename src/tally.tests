@@ -1,9 +1,8 @@
 // Runs the real tally command on small surveys.
 import server/scenarios { CommandResult, remove_file, write_file }
-import ./fixtures { rows_of }
-import ./xlsform {
-  in_empty_folder, items, run_merge, run_tally, text_of, write_form, write_house, write_mapping,
-}
+import ./helpers/commands { in_empty_folder, run_merge, run_tally, text_of, write_mapping }
+import ./helpers/fixtures { rows_of }
+import ./helpers/xml_files { items, write_form, write_house }
 
 const headings = "choice,yes,maybe,no,not_offered,unanswered,not_shown,unasked,invalid,low,high"
 

@@ -1,11 +1,11 @@
 // Makes up surveys, and compares their tallies with a plain count of the made-up facts, which uses
 // none of the program's code. The facts say what each split answer really was.
 import server/scenarios { write_file }
-import ./fixtures { rows_of }
-import ./xlsform {
-  in_empty_folder, items, run_merge, run_tally, table_rows, text_of, write_form, write_house,
-  write_mapping,
+import ./helpers/commands {
+  in_empty_folder, run_merge, run_tally, table_rows, text_of, write_mapping,
 }
+import ./helpers/fixtures { rows_of }
+import ./helpers/xml_files { items, write_form, write_house }
 
 type Material = mud | cement | brick | block
 

@@ -1,11 +1,12 @@
 // Slips in the names of a split choice's successors.
 import server/scenarios { CommandResult }
 import ./draft { draft }
-import ./fixtures { form_with, offers, one_question, rows_of }
 import ./form { Form }
+import ./helpers/commands { in_empty_folder, run_merge, write_mapping }
+import ./helpers/fixtures { form_with, offers, one_question, rows_of }
+import ./helpers/xml_files { items, write_form, write_house }
 import ./mapping { Row }
 import ./plan { Mistakes, make_plan }
-import ./xlsform { in_empty_folder, items, run_merge, write_form, write_house, write_mapping }
 
 test "a mistyped successor is refused, even if it was copied to another version" with scenarios {
   in_empty_folder(() => {

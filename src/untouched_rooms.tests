@@ -1,7 +1,8 @@
 // The phone calculates a named room's values even if the surveyor never came to that room.
 import server/scenarios { CommandResult }
-import ./fixtures { rows_of }
-import ./xlsform { in_empty_folder, run_merge, table_rows, write_form, write_house, write_mapping }
+import ./helpers/commands { in_empty_folder, run_merge, table_rows, write_mapping }
+import ./helpers/fixtures { rows_of }
+import ./helpers/xml_files { write_form, write_house }
 
 fn rooms_written() -> List<Text> {
   table_rows("rooms").map(row => Text(row.trim_prefix("uuid:a,house:1,a.xml,")))

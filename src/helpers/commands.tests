@@ -1,44 +1,10 @@
-// Writes forms as XLSForm does, and runs the real commands on them, on a simulated machine.
+// Runs the real commands on a simulated machine, and reads back what they wrote.
 import csv
 import server/scenarios { CommandResult, read_file, run_command, write_file }
-import ./main
-import ./mapping { Additions, Row, empty_mapping, read_mapping, with_additions }
+import ../main
+import ../mapping { Additions, Row, empty_mapping, read_mapping, with_additions }
 
 pub fn in_empty_folder(scene: fn()) { scenarios.run(main.main, autostart: false, scene) }
-
-pub fn write_form(version: Int, nodes: Str, body: Str, model: Str = "") {
-  write_file(
-    "forms/{version}.xml",
-    """
-      <?xml version="1.0"?>
-      <h:html xmlns="http://www.w3.org/2002/xforms" xmlns:h="http://www.w3.org/1999/xhtml">
-        <h:head><model>
-          <instance>
-            <data id="house" version="{version}">{nodes}<meta><instanceID/></meta></data>
-          </instance>
-          {model}
-        </model></h:head>
-        <h:body>{body}</h:body>
-      </h:html>
-      """,
-  )
-}
-
-// `choices` is as in "stone brick" or "1=Stone 2=Brick".
-pub fn items(choices: Str) -> Text {
-  choices.words()
-    .map(word => {
-      (code, label) = word.cut('=')
-      "<item><label>{label else code}</label><value>{code}</value></item>"
-    })
-    .join("")
-}
-
-// The houses are in the order of their names.
-pub fn write_house(name: Str, version: Int, answers: Str) {
-  meta = "<meta><instanceID>uuid:{name}</instanceID></meta>"
-  write_file("sent/{name}.xml", "<data id='house' version='{version}'>{answers}{meta}</data>")
-}
 
 pub fn run_draft() -> CommandResult { run_command("draft --forms forms --mapping mapping.csv") }
 

@@ -1,6 +1,6 @@
 // Short ways to write forms and mappings in tests.
-import ./form { Choice, Form, Question, Translation, Wording }
-import ./mapping { Row, read_mapping }
+import ../form { Choice, Form, Question, Translation, Wording }
+import ../mapping { Row, read_mapping }
 
 pub fn worded(text: Str) -> Wording { Wording { translations: [Translation { text }] } }
 
