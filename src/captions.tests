@@ -1,7 +1,7 @@
 // The words that are shown with a question: its label, its hint and the titles of its groups.
 import server/scenarios
 import ./helpers/commands {
-  accept_draft, added, codebook_on, in_empty_folder, mapping_rows, run_draft, run_merge,
+  accept_draft, added, codebook_on, in_empty_folder, reviews, run_draft, run_merge,
 }
 import ./helpers/xml_files { write_form, write_house }
 
@@ -12,10 +12,6 @@ fn write_area(version: Int, hint: Str) {
     "<input ref='/data/area'><label>Plinth area</label><hint>{hint}</hint></input>",
     "<bind nodeset='/data/area' type='decimal'/>",
   )
-}
-
-fn reviews() -> List<Text> {
-  mapping_rows().filter(row => row.needs_review()).map(row => "{row.column}: {row.review}")
 }
 
 fn merge_as_drafted() {
@@ -29,7 +25,7 @@ test "square feet and square metres aren't called comparable" with scenarios {
     write_area(1, "In square feet")
     write_area(2, "In square metres")
     expect run_draft() == added(2, to_review: 1)
-    expect reviews() == ["area: same as house:1 area, but its hint differs"]
+    expect reviews() == ["house:2 area > area: same as house:1 area, but its hint differs"]
 
     merge_as_drafted()
     area = codebook_on("houses.area")
@@ -58,8 +54,8 @@ test "nor are questions in a retitled group, or about another person" with scena
 
     expect run_draft() == added(8, to_review: 2)
     expect reviews() == [
-      "age: same as house:1 age, but it inserts other answers",
-      "storeys: same as house:1 g/storeys, but its groups' titles differ",
+      "house:2 age > age: same as house:1 age, but it inserts other answers",
+      "house:2 g/storeys > storeys: same as house:1 g/storeys, but its groups' titles differ",
     ]
 
     merge_as_drafted()

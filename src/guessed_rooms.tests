@@ -1,6 +1,6 @@
 // Repeating groups that a draft takes for rooms, though they may list people.
 import server/scenarios
-import ./helpers/commands { added, in_empty_folder, mapping_rows, run_draft, write_mapping }
+import ./helpers/commands { added, in_empty_folder, reviews, run_draft, write_mapping }
 import ./helpers/fixtures { rows_of }
 import ./helpers/xml_files { write_form }
 
@@ -16,20 +16,14 @@ fn write_groups(version: Int, groups: [(Str, Str)]) {
   write_form(version, nodes, body)
 }
 
-fn reviews() -> List<Text> {
-  mapping_rows()
-    .filter(row => row.needs_review())
-    .map(row => "{row.version} {row.question}: {row.review}")
-}
-
 test "each question of a group that's taken for rooms is flagged" with scenarios {
   in_empty_folder(() => {
     write_groups(1, [("room", "area"), ("room_users", "name age")])
     expect run_draft() == added(3, to_review: 3)
     expect reviews() == [
-      "house:1 room/area: each row of room is taken to be a room",
-      "house:1 room_users/name: each row of room_users is taken to be a room",
-      "house:1 room_users/age: each row of room_users is taken to be a room",
+      "house:1 room/area > area: each row of room is taken to be a room",
+      "house:1 room_users/name > name: each row of room_users is taken to be a room",
+      "house:1 room_users/age > age: each row of room_users is taken to be a room",
     ]
   })
 }
@@ -41,8 +35,8 @@ test "so is a new question in a group whose name once stood for rooms" with scen
     write_mapping(rows_of("house:1,details/area,,rooms,area"))
     expect run_draft() == added(3, to_review: 2)
     expect reviews() == [
-      "house:3 rooms/area: moved from house:2 details/area",
-      "house:3 details/name: each row of details is taken to be a room",
+      "house:3 rooms/area > area: moved from house:2 details/area",
+      "house:3 details/name > name: each row of details is taken to be a room",
     ]
   })
 }

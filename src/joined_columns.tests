@@ -2,7 +2,7 @@
 // staff then move to the old one.
 import server/scenarios
 import ./helpers/commands {
-  added, in_empty_folder, last_answers, mapping_rows, run_draft, run_merge, write_mapping,
+  added, in_empty_folder, last_answers, mapping_rows, reviews, run_draft, run_merge, write_mapping,
 }
 import ./helpers/xml_files { items, write_form, write_house }
 import ./mapping { Row }
@@ -12,15 +12,11 @@ fn write_question(version: Int, name: Str, choices: Str) {
   write_form(version, "<{name}/>", select)
 }
 
-fn flagged_choices() -> List<Text> {
-  mapping_rows()
-    .filter(row => row.is_choice() and row.needs_review())
-    .map(row => "{row.version} {row.choice}: {row.review}")
-}
+const renamed = "house:2 material > material: new, unless it replaces one of houses.wall"
 
 fn warning(code: Str) -> Text {
   advice = "so if you move this question there, delete its choices' rows and draft again"
-  "house:2 {code}: houses.wall also has {code}, but its choices differ, {advice}"
+  "house:2 material {code}: houses.wall also has {code}, but its choices differ, {advice}"
 }
 
 test "a name that means something else in the column that it may join is flagged" with scenarios {
@@ -28,7 +24,7 @@ test "a name that means something else in the column that it may join is flagged
     write_question(1, "wall", "a=Mud b=Brick c=Timber")
     write_question(2, "material", "a=Brick b=Mud c=Timber")
     expect run_draft() == added(8, to_review: 3)
-    expect flagged_choices() == [warning("a"), warning("b")]
+    expect reviews() == [Text(renamed), warning("a"), warning("b")]
   })
 }
 
@@ -37,7 +33,7 @@ test "so is one that may have been split there" with scenarios {
     write_question(1, "wall", "stone brick")
     write_question(2, "material", "stone rubble brick")
     expect run_draft() == added(7, to_review: 2)
-    expect flagged_choices() == [warning("stone")]
+    expect reviews() == [Text(renamed), warning("stone")]
   })
 }
 

@@ -1,7 +1,8 @@
 // Versions that aren't drafted from the oldest to the newest, as when an old phone turns up.
-import server/scenarios { CommandResult }
+import server/scenarios
 import ./helpers/commands {
-  accept_draft, added, in_empty_folder, mapping_rows, run_draft, text_of, write_mapping,
+  accept_draft, added, in_empty_folder, mapping_rows, refusal, reviews, run_draft, text_of,
+  write_mapping,
 }
 import ./helpers/fixtures { rows_of }
 import ./helpers/xml_files { items, write_form }
@@ -12,12 +13,6 @@ fn write_walls(version: Int, choices: Str) {
   write_form(version, "<wall/>", select)
 }
 
-fn reviews() -> List<Text> {
-  mapping_rows()
-    .filter(row => row.needs_review())
-    .map(row => "{row.version} {row.choice}: {row.review}")
-}
-
 test "staff are asked about a choice that an older form lacks" with scenarios {
   in_empty_folder(() => {
     write_walls(2, "stone rubble brick")
@@ -25,7 +20,7 @@ test "staff are asked about a choice that an older form lacks" with scenarios {
     write_walls(1, "stone brick")
     expect run_draft() == added(3, to_review: 1)
     expect reviews() == [
-      "house:1 stone: this version lacks rubble, so add that to becomes for any of its choices that includes it",
+      "house:1 wall stone: this version lacks rubble, so add that to becomes for any of its choices that includes it",
     ]
   })
 }
@@ -44,7 +39,7 @@ test "and about a split that's copied to a version which offers the successor" w
     write_walls(3, "stone rubble")
     expect run_draft() == added(3, to_review: 1)
     expect reviews() == [
-      "house:3 stone: this version offers rubble by itself, so take that out of becomes unless this includes it too"
+      "house:3 wall stone: this version offers rubble by itself, so take that out of becomes unless this includes it too"
         + "; mapped to stone in house:1, so check what fits this version",
     ]
   })
@@ -56,11 +51,7 @@ test "a draft is refused if the folder lacks one of the mapping's versions" with
     saved = text_of("mapping.csv")
     roof = "<select1 ref='/data/q1'><label>Roof material</label>{items("a=Thatch")}</select1>"
     write_form(2, "<q1/>", roof)
-    expect run_draft() == CommandResult {
-      exit_code: 2,
-      stderr: "consolidate: mapping.csv: row 2: there's no form for version house:1\n",
-    }
-
+    expect run_draft() == refusal("mapping.csv: row 2: there's no form for version house:1")
     expect text_of("mapping.csv") == saved
   })
 }

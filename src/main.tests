@@ -3,7 +3,7 @@ import server/scenarios {
   CommandResult, check_all_or_nothing, check_concurrent, read_file, remove_file, run_command,
   write_file,
 }
-import ./mapping { Additions }
+import ./helpers/commands { accept_draft, refusal, text_of }
 
 const example = embed "../example/"
 const draft_command = "draft --forms forms --mapping mapping.csv"
@@ -13,12 +13,6 @@ const tally_command =
   "tally --forms forms --mapping mapping.csv --submissions submissions --column houses.wall"
 
 fn with_example(scene: fn()) { scenarios.run(main, autostart: false, files: example, scene) }
-
-fn text_of(path: Str) -> Text { read_file(path) else panic("{path} is missing") }
-
-fn refusal(message: Str) -> CommandResult {
-  CommandResult { exit_code: 2, stderr: "consolidate: {message}\n" }
-}
 
 test "three versions are merged into linked tables" with scenarios {
   with_example(() => {
@@ -193,9 +187,7 @@ test "a draft has to be reviewed, and then gives the example's tables" with scen
     refused = run_command(merge)
     expect refused.exit_code == 2 and refused.stderr.lines().size == 17
 
-    drafted = text_of("mapping.csv")
-    cleared = read_mapping(drafted).map(row => Row { ..row, review: "" })
-    write_file("mapping.csv", with_additions(empty_mapping(), Additions { rows: cleared }))
+    accept_draft()
     expect run_command(merge).exit_code == 0
     expect text_of("out/houses.csv") == houses and text_of("out/rooms.csv") == rooms
   })

@@ -3,10 +3,9 @@ import server/scenarios { CommandResult }
 import ./draft { draft }
 import ./form { Choice, Form, Question, Translation, Wording }
 import ./helpers/commands { in_empty_folder, run_draft, run_merge }
-import ./helpers/fixtures { asks, form_with, one_question }
+import ./helpers/fixtures { asks, form_with, mistakes_in, one_question }
 import ./helpers/xml_files { items, write_form, write_house }
 import ./mapping { Row }
-import ./plan { Mistakes, make_plan }
 
 fn write_walls(choices: Str) {
   write_form(1, "<wall/>", "<select1 ref='/data/wall'>{items(choices)}</select1>")
@@ -32,11 +31,7 @@ test "a merge is refused once two choices have swapped their labels" with scenar
 }
 
 fn refused_rows(forms: [Form], rows: [Row]) -> List<Text> {
-  _ = make_plan(forms, rows) catch Mistakes(found) {
-    return found.messages.map(message => Text(message.cut(':').0))
-  }
-
-  []
+  mistakes_in(forms, rows).map(message => Text(message.cut(':').0))
 }
 
 test "a label that staff edited or cleared passes, and so does that of an omitted question" {

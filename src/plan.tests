@@ -1,11 +1,7 @@
-import ./helpers/fixtures { asks, form_with, offers, rows_of }
+import ./helpers/fixtures { asks, form_with, mistakes_in, offers, rows_of }
 
-fn mistakes_in(questions: [Question], lines: Str) -> List<Text> {
-  _ = make_plan([form_with("v1", questions)], rows_of(lines)) catch Mistakes(found) {
-    return found.messages
-  }
-
-  []
+fn mistakes_with(questions: [Question], lines: Str) -> List<Text> {
+  mistakes_in([form_with("v1", questions)], rows_of(lines))
 }
 
 test "renamed and moved questions share a column" {
@@ -34,7 +30,7 @@ test "renamed and moved questions share a column" {
 }
 
 test "every question and choice has exactly one row" {
-  expect mistakes_in([offers("wall", "stone brick"), asks("roof")], """
+  expect mistakes_with([offers("wall", "stone brick"), asks("roof")], """
     v1,wall,,houses,wall
     v1,wall,stone,,,,stone
     v1,wall,stone,,,,stone
@@ -54,11 +50,11 @@ test "every question and choice has exactly one row" {
 
 test "a guess isn't used until someone has reviewed it" {
   wall = offers("wall", "stone")
-  expect mistakes_in([wall], "v1,wall,,houses,wall\nv1,wall,stone,,,,a|b,split?")
+  expect mistakes_with([wall], "v1,wall,,houses,wall\nv1,wall,stone,,,,a|b,split?")
     == ["row 3: check it, and then clear its review cell: split?"]
-  expect mistakes_in([wall], "v1,wall,,omit,,,,rooms?")
+  expect mistakes_with([wall], "v1,wall,,omit,,,,rooms?")
     == ["row 2: check it, and then clear its review cell: rooms?"]
-  expect mistakes_in([wall], "v1,wall,,omit\nv1,wall,stone,,,,a|b,split?").is_empty()
+  expect mistakes_with([wall], "v1,wall,,omit\nv1,wall,stone,,,,a|b,split?").is_empty()
 }
 
 test "a question can only go where its answers belong" {
@@ -75,25 +71,25 @@ test "a question can only go where its answers belong" {
     ("a", "houses,b__status", `"b__status" can't be a column's name`),
   )
 
-  expect mistakes_in([asks(path)], "v1,{path},,{cells}") == ["row 2: {reason}"]
+  expect mistakes_with([asks(path)], "v1,{path},,{cells}") == ["row 2: {reason}"]
 }
 
 test "two questions can't fill one cell, and rooms can't be inside rooms" {
-  expect mistakes_in([asks("a"), asks("b")], "v1,a,,houses,x\nv1,b,,houses,x")
+  expect mistakes_with([asks("a"), asks("b")], "v1,a,,houses,x\nv1,b,,houses,x")
     == ["row 3: a already fills the column x"]
-  expect mistakes_in([asks("a"), asks("b")], "v1,a,,rooms,x,1\nv1,b,,rooms,x,2").is_empty()
+  expect mistakes_with([asks("a"), asks("b")], "v1,a,,rooms,x,1\nv1,b,,rooms,x,2").is_empty()
 
   width = Question { path: "room/crack/width", repeat: "room/crack" }
-  expect mistakes_in([asks("room/a"), width], "v1,room/a,,rooms,a\nv1,room/crack/width,,rooms,w")
+  expect mistakes_with([asks("room/a"), width], "v1,room/a,,rooms,a\nv1,room/crack/width,,rooms,w")
     == ["row 3: room/crack and room can't both be rooms, as one is inside the other"]
 }
 
 test "a choice becomes one or more different names" {
   wall = offers("wall", "stone")
-  expect mistakes_in(
+  expect mistakes_with(
     [wall],
     "v1,wall,,houses,wall\nv1,wall,stone,,,,{each("", "a b", "a|", "a|a")}",
   ) == ["row 3: becomes needs a name, or different names with | between them"]
-  expect mistakes_in([wall], "v1,wall,,houses,wall\nv1,wall,stone,,roof,,a")
+  expect mistakes_with([wall], "v1,wall,,houses,wall\nv1,wall,stone,,roof,,a")
     == ["row 3: a choice goes where its question does, so clear table, column and room"]
 }

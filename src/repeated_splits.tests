@@ -1,10 +1,12 @@
 // A choice that was split, and one of whose successors was split again.
 import server/scenarios { CommandResult }
 import ./comparison { compare }
-import ./helpers/commands { codebook_on, in_empty_folder, last_answers, run_merge, write_mapping }
-import ./helpers/fixtures { one_question, rows_of }
+import ./helpers/commands {
+  codebook_on, in_empty_folder, last_answers, refusal, run_merge, write_mapping,
+}
+import ./helpers/fixtures { mistakes_in, one_question, rows_of }
 import ./helpers/xml_files { items, write_form, write_house }
-import ./plan { Mistakes, make_plan }
+import ./plan { make_plan }
 
 fn merge_with_masonry_as(becomes: Str) -> CommandResult {
   versions = [
@@ -39,10 +41,9 @@ fn merge_with_masonry_as(becomes: Str) -> CommandResult {
 
 test "a choice can't stop at a successor that was split again" with scenarios {
   in_empty_folder(() => {
-    expect merge_with_masonry_as("stone|brick") == CommandResult {
-      exit_code: 2,
-      stderr: "consolidate: mapping.csv: row 3: masonry becomes stone, which another version splits, so add rubble|ashlar to becomes, or write \"not split\" under review\n",
-    }
+    expect merge_with_masonry_as("stone|brick") == refusal(
+      "mapping.csv: row 3: masonry becomes stone, which another version splits, so add rubble|ashlar to becomes, or write \"not split\" under review"
+    )
   })
 }
 
@@ -60,11 +61,7 @@ test "with its last successors, it's grouped with them all" with scenarios {
 fn refusals(versions: [Str], first_review: Str = "") -> List<Text> {
   var (forms, rows) = one_question(versions)
   rows[1].review = first_review
-  _ = make_plan(forms, rows) catch Mistakes(found) {
-    return found.messages.map(message => Text(message.cut_text(" to becomes").0))
-  }
-
-  []
+  mistakes_in(forms, rows).map(message => Text(message.cut_text(" to becomes").0))
 }
 
 fn stops_at(name: Str, missing: Str) -> Text {

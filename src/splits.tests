@@ -1,10 +1,9 @@
-import ./helpers/fixtures { one_question }
-import ./plan { Mistakes, make_plan }
+import ./helpers/fixtures { mistakes_in, one_question }
+import ./plan { make_plan }
 
-fn mistakes_in(versions: [Str]) -> List<Text> {
+fn refusals_of(versions: [Str]) -> List<Text> {
   (forms, rows) = one_question(versions)
-  _ = make_plan(forms, rows) catch Mistakes(found) { return found.messages }
-  []
+  mistakes_in(forms, rows)
 }
 
 fn warning(row: Int, code: Str, name: Str, version: Str) -> Text {
@@ -13,27 +12,27 @@ fn warning(row: Int, code: Str, name: Str, version: Str) -> Text {
 }
 
 test "an old choice can't be given to one of its successors" {
-  expect mistakes_in(["stone>stone_mud", "stone_mud stone_cement"])
+  expect refusals_of(["stone>stone_mud", "stone_mud stone_cement"])
     == [warning(3, "stone", "stone_cement", "v2")]
-  expect mistakes_in(["1=ढुंगा>a", "1=ढुंगा-माटो>a 2=ढुंगा-सिमेन्ट>b"]) == [warning(3, "1", "b", "v2")]
+  expect refusals_of(["1=ढुंगा>a", "1=ढुंगा-माटो>a 2=ढुंगा-सिमेन्ट>b"]) == [warning(3, "1", "b", "v2")]
 }
 
 test "nor can it be when one successor kept its code" {
-  expect mistakes_in(["stone", "stone stone_cement"]) == [warning(3, "stone", "stone_cement", "v2")]
+  expect refusals_of(["stone", "stone stone_cement"]) == [warning(3, "stone", "stone_cement", "v2")]
 }
 
 test "a split that's mapped for one version has to be mapped for the others" {
-  expect mistakes_in(["wall>a", "wall>a|b", "a b"]) == [warning(3, "wall", "b", "v2")]
+  expect refusals_of(["wall>a", "wall>a|b", "a b"]) == [warning(3, "wall", "b", "v2")]
 }
 
 test "a choice may become all of its successors, or keep a name of its own" {
   old_choice = each("stone>stone_mud|stone_cement", "stone")
-  expect mistakes_in([old_choice, "stone_mud stone_cement"]).is_empty()
+  expect refusals_of([old_choice, "stone_mud stone_cement"]).is_empty()
 }
 
 test "a narrower choice that was always there, or a code that was reused, isn't a split" {
-  expect mistakes_in(["brick mud_brick", "brick mud_brick"]).is_empty()
-  expect mistakes_in(["1=Brick>brick", "1=Stone>stone 2=Brick>brick"]).is_empty()
+  expect refusals_of(["brick mud_brick", "brick mud_brick"]).is_empty()
+  expect refusals_of(["1=Brick>brick", "1=Stone>stone 2=Brick>brick"]).is_empty()
 }
 
 test "staff can confirm that a choice wasn't split" {
@@ -43,23 +42,23 @@ test "staff can confirm that a choice wasn't split" {
 }
 
 test "nor can a choice be given to only some of its successors" {
-  expect mistakes_in(["stone>stone_mud|stone_cement", "stone_mud stone_cement stone_dry"])
+  expect refusals_of(["stone>stone_mud|stone_cement", "stone_mud stone_cement stone_dry"])
     == [warning(3, "stone", "stone_dry", "v2")]
-  expect mistakes_in(["wall>a|b", "wall>a|b|c", "a b c"]) == [warning(3, "wall", "c", "v2")]
+  expect refusals_of(["wall>a|b", "wall>a|b|c", "a b c"]) == [warning(3, "wall", "c", "v2")]
 }
 
 test "two choices with one label aren't the same just because they share a successor" {
-  expect mistakes_in([
+  expect refusals_of([
     "stone_mud",
     "1=stone>a|stone_mud",
     "stone>b|stone_mud 1=stone>a|stone_mud",
     "a b",
   ]).is_empty()
-  expect mistakes_in(["stone>a|b 1=stone>a|b|c", "stone>a|b", "a b c"]).is_empty()
+  expect refusals_of(["stone>a|b 1=stone>a|b|c", "stone>a|b", "a b c"]).is_empty()
 }
 
 test "a successor isn't accounted for just because other may cover it" {
-  expect mistakes_in(["stone>stone_mud other>other|stone_cement", "stone_mud stone_cement other"])
+  expect refusals_of(["stone>stone_mud other>other|stone_cement", "stone_mud stone_cement other"])
     == [warning(3, "stone", "stone_cement", "v2")]
 }
 
@@ -82,13 +81,7 @@ test "a merge refuses stone exactly if it leaves out a stone that its version di
   })
 
   (forms, rows) = one_question(versions.map(each => each[..]) + [names_of(Stone.all).join(" ")[..]])
-  mistakes = {
-    _ = make_plan(forms, rows)
-    List<Text>()
-  } catch Mistakes(found) {
-    found.messages
-  }
-
+  mistakes = mistakes_in(forms, rows)
   for at, version in coarse {
     row = rows.first_where(each => each.version == "v{at + 1}" and each.choice == "stone")
       else panic("each has stone")

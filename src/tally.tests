@@ -1,6 +1,6 @@
 // Runs the real tally command on small surveys.
 import server/scenarios { CommandResult, remove_file, write_file }
-import ./helpers/commands { in_empty_folder, run_merge, run_tally, text_of, write_mapping }
+import ./helpers/commands { in_empty_folder, refusal, run_merge, run_tally, text_of, write_mapping }
 import ./helpers/fixtures { rows_of }
 import ./helpers/xml_files { items, write_form, write_house }
 
@@ -32,10 +32,6 @@ fn rooms(answers: [Str]) -> Text {
 }
 
 fn repeated(control: Str) -> Text { "<repeat nodeset='/data/room'>{control}</repeat>" }
-
-fn refusal(message: Str) -> CommandResult {
-  CommandResult { exit_code: 2, stderr: "consolidate: {message}\n" }
-}
 
 fn write_walls() {
   write_form(1, "<wall/>", select("select1", "wall", "stone brick"))

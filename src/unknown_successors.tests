@@ -3,10 +3,9 @@ import server/scenarios { CommandResult }
 import ./draft { draft }
 import ./form { Form }
 import ./helpers/commands { in_empty_folder, run_merge, write_mapping }
-import ./helpers/fixtures { form_with, offers, one_question, rows_of }
+import ./helpers/fixtures { form_with, mistakes_in, offers, one_question, rows_of }
 import ./helpers/xml_files { items, write_form, write_house }
 import ./mapping { Row }
-import ./plan { Mistakes, make_plan }
 
 test "a mistyped successor is refused, even if it was copied to another version" with scenarios {
   in_empty_folder(() => {
@@ -39,14 +38,10 @@ test "a mistyped successor is refused, even if it was copied to another version"
 
 // Returns the row and the name of each successor that's refused.
 fn unknown_in(forms: [Form], rows: [Row]) -> List<Text> {
-  _ = make_plan(forms, rows) catch Mistakes(found) {
-    return found.messages.filter_map(message => {
-      (start, rest) = message.cut_text(" is nowhere else")
-      if rest is none { none } else { Text(start) }
-    })
-  }
-
-  []
+  mistakes_in(forms, rows).filter_map(message => {
+    (start, rest) = message.cut_text(" is nowhere else")
+    if rest is none { none } else { Text(start) }
+  })
 }
 
 // What staff may write, in a column whose last version has 1 Stone and brick.

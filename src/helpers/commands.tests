@@ -21,9 +21,22 @@ pub fn run_tally(options: Str) -> CommandResult {
   run_command("tally --forms forms --mapping mapping.csv --submissions sent {options}")
 }
 
+pub fn refusal(message: Str) -> CommandResult {
+  CommandResult { exit_code: 2, stderr: "consolidate: {message}\n" }
+}
+
 pub fn text_of(path: Str) -> Text { read_file(path) else panic("{path} is missing") }
 
 pub fn mapping_rows() -> List<Row> { read_mapping(text_of("mapping.csv")) }
+
+// Returns the rows that await review, as in "house:1 wall > walls: why" for a question that fills
+// the column walls, or "house:1 wall stone: why" for a choice.
+pub fn reviews() -> List<Text> {
+  mapping_rows().filter(row => row.needs_review()).map(row => {
+    what = if row.is_choice() { row.choice } else { "> {row.column}" }
+    "{row.version} {row.question} {what}: {row.review}"
+  })
+}
 
 pub fn write_mapping(rows: [Row]) {
   write_file("mapping.csv", with_additions(empty_mapping(), Additions { rows: copy rows }))

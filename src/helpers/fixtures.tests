@@ -1,6 +1,7 @@
 // Short ways to write forms and mappings in tests.
 import ../form { Choice, Form, Question, Translation, Wording }
 import ../mapping { Row, read_mapping }
+import ../plan { Mistakes, make_plan }
 
 pub fn worded(text: Str) -> Wording { Wording { translations: [Translation { text }] } }
 
@@ -51,4 +52,10 @@ pub fn one_question(versions: [Str]) -> (List<Form>, List<Row>) {
   }
 
   (forms, rows_of(lines))
+}
+
+// Returns why a merge would refuse the mapping, which is nothing if it passes.
+pub fn mistakes_in(forms: [Form], rows: [Row]) -> List<Text> {
+  _ = make_plan(forms, rows) catch Mistakes(found) { return found.messages }
+  []
 }
