@@ -2,7 +2,7 @@
 import server/scenarios { CommandResult }
 import ./helpers/commands { in_empty_folder, run_merge, table_rows, write_mapping }
 import ./helpers/fixtures { rows_of }
-import ./helpers/xml_files { items, write_form, write_house }
+import ./helpers/xml_files { select, write_form, write_house }
 
 // Returns each house's rooms_listed and its status.
 fn room_counts() -> List<Text> {
@@ -14,7 +14,7 @@ test "a house that was unsafe to enter has no count of rooms" with scenarios {
     write_form(
       1,
       "<safe/><room jr:template=''><area/></room><room><area/></room>",
-      "<select1 ref='/data/safe'>{items("yes no")}</select1>"
+      select("select1", "safe", "yes no")
         + "<repeat nodeset='/data/room'><input ref='area'/></repeat>",
       `<bind nodeset="/data/room" relevant="/data/safe = 'yes'"/>`,
     )

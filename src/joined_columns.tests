@@ -4,13 +4,8 @@ import server/scenarios
 import ./helpers/commands {
   added, in_empty_folder, last_answers, mapping_rows, reviews, run_draft, run_merge, write_mapping,
 }
-import ./helpers/xml_files { items, write_form, write_house }
+import ./helpers/xml_files { write_house, write_one_question }
 import ./mapping { Row }
-
-fn write_question(version: Int, name: Str, choices: Str) {
-  select = "<select1 ref='/data/{name}'><label>{name}</label>{items(choices)}</select1>"
-  write_form(version, "<{name}/>", select)
-}
 
 const renamed = "house:2 material > material: new, unless it replaces one of houses.wall"
 
@@ -21,8 +16,8 @@ fn warning(code: Str) -> Text {
 
 test "a name that means something else in the column that it may join is flagged" with scenarios {
   in_empty_folder(() => {
-    write_question(1, "wall", "a=Mud b=Brick c=Timber")
-    write_question(2, "material", "a=Brick b=Mud c=Timber")
+    write_one_question(1, "wall", "a=Mud b=Brick c=Timber")
+    write_one_question(2, "material", "a=Brick b=Mud c=Timber")
     expect run_draft() == added(8, to_review: 3)
     expect reviews() == [Text(renamed), warning("a"), warning("b")]
   })
@@ -30,8 +25,8 @@ test "a name that means something else in the column that it may join is flagged
 
 test "so is one that may have been split there" with scenarios {
   in_empty_folder(() => {
-    write_question(1, "wall", "stone brick")
-    write_question(2, "material", "stone rubble brick")
+    write_one_question(1, "wall", "stone brick")
+    write_one_question(2, "material", "stone rubble brick")
     expect run_draft() == added(7, to_review: 2)
     expect reviews() == [Text(renamed), warning("stone")]
   })
@@ -74,7 +69,7 @@ test "if staff join columns and heed the reviews, no name stands for two roofs" 
     for number, version in versions {
       if version.is_renamed { name = "q{number}" }
       choices = Map.of_pairs(version.choices)
-      write_question(
+      write_one_question(
         number,
         name,
         choices.map((code, roof) => "{code.text()}={roof.name}").join(" "),

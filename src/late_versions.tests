@@ -5,19 +5,14 @@ import ./helpers/commands {
   write_mapping,
 }
 import ./helpers/fixtures { rows_of }
-import ./helpers/xml_files { items, write_form }
+import ./helpers/xml_files { write_one_question }
 import ./mapping { Row }
-
-fn write_walls(version: Int, choices: Str) {
-  select = "<select1 ref='/data/wall'><label>Wall</label>{items(choices)}</select1>"
-  write_form(version, "<wall/>", select)
-}
 
 test "staff are asked about a choice that an older form lacks" with scenarios {
   in_empty_folder(() => {
-    write_walls(2, "stone rubble brick")
+    write_one_question(2, "wall", "stone rubble brick")
     expect run_draft() == added(4, to_review: 0)
-    write_walls(1, "stone brick")
+    write_one_question(1, "wall", "stone brick")
     expect run_draft() == added(3, to_review: 1)
     expect reviews() == [
       "house:1 wall stone: this version lacks rubble, so add that to becomes for any of its choices that includes it",
@@ -27,8 +22,8 @@ test "staff are asked about a choice that an older form lacks" with scenarios {
 
 test "and about a split that's copied to a version which offers the successor" with scenarios {
   in_empty_folder(() => {
-    write_walls(1, "stone rubble")
-    write_walls(2, "stone")
+    write_one_question(1, "wall", "stone rubble")
+    write_one_question(2, "wall", "stone")
     expect run_draft().exit_code == 0
     accept_draft()
     write_mapping(mapping_rows().map(row => {
@@ -36,7 +31,7 @@ test "and about a split that's copied to a version which offers the successor" w
       if is_coarse { Row { ..row, becomes: "stone|rubble" } } else { row }
     }))
 
-    write_walls(3, "stone rubble")
+    write_one_question(3, "wall", "stone rubble")
     expect run_draft() == added(3, to_review: 1)
     expect reviews() == [
       "house:3 wall stone: this version offers rubble by itself, so take that out of becomes unless this includes it too"
@@ -49,8 +44,7 @@ test "a draft is refused if the folder lacks one of the mapping's versions" with
   in_empty_folder(() => {
     write_mapping(rows_of("house:1,q1,,houses,q1\nhouse:1,q1,a,,,,a"))
     saved = text_of("mapping.csv")
-    roof = "<select1 ref='/data/q1'><label>Roof material</label>{items("a=Thatch")}</select1>"
-    write_form(2, "<q1/>", roof)
+    write_one_question(2, "q1", "a=Thatch")
     expect run_draft() == refusal("mapping.csv: row 2: there's no form for version house:1")
     expect text_of("mapping.csv") == saved
   })
@@ -97,7 +91,7 @@ test "in whatever order versions come, the reviews lead staff to each one's true
   versions = Map.of(arrivals, version => (version.number, version)).values()
   in_empty_folder(() => {
     for at, version in versions {
-      write_walls(version.number, version.choices())
+      write_one_question(version.number, "wall", version.choices())
       if not version.is_drafted_at_once and at < versions.size - 1 { continue }
       expect run_draft().exit_code == 0
       review_draft(versions[..at + 1])

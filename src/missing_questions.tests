@@ -2,7 +2,7 @@
 import server/scenarios { CommandResult, write_file }
 import ./helpers/commands { in_empty_folder, last_answers, run_merge, table_rows, write_mapping }
 import ./helpers/fixtures { rows_of }
-import ./helpers/xml_files { items, write_form, write_house }
+import ./helpers/xml_files { select, write_form, write_house }
 
 test "a house that lacks a question is listed, and one that left it blank isn't" with scenarios {
   in_empty_folder(() => {
@@ -10,7 +10,7 @@ test "a house that lacks a question is listed, and one that left it blank isn't"
       1,
       "<owner/><phone/><toilet/>",
       "<input ref='/data/owner'/><input ref='/data/phone'/>"
-        + "<select1 ref='/data/toilet'>{items("yes no")}</select1>",
+        + select("select1", "toilet", "yes no"),
     )
 
     write_mapping(rows_of("""

@@ -4,18 +4,14 @@ import ./draft { draft }
 import ./form { Choice, Form, Question, Translation, Wording }
 import ./helpers/commands { in_empty_folder, run_draft, run_merge }
 import ./helpers/fixtures { asks, form_with, mistakes_in, one_question }
-import ./helpers/xml_files { items, write_form, write_house }
+import ./helpers/xml_files { write_house, write_one_question }
 import ./mapping { Row }
-
-fn write_walls(choices: Str) {
-  write_form(1, "<wall/>", "<select1 ref='/data/wall'>{items(choices)}</select1>")
-}
 
 test "a merge is refused once two choices have swapped their labels" with scenarios {
   in_empty_folder(() => {
-    write_walls("1=Mud 2=Brick")
+    write_one_question(1, "wall", "1=Mud 2=Brick")
     expect run_draft().exit_code == 0
-    write_walls("1=Brick 2=Mud")
+    write_one_question(1, "wall", "1=Brick 2=Mud")
     write_house("a", 1, "<wall>1</wall>")
 
     advice = "so put the old form back and give the changed one a new version, or if no phone used the old one, delete this row and draft again"

@@ -5,7 +5,7 @@ import ./helpers/commands {
   codebook_on, in_empty_folder, last_answers, refusal, run_merge, write_mapping,
 }
 import ./helpers/fixtures { mistakes_in, one_question, rows_of }
-import ./helpers/xml_files { items, write_form, write_house }
+import ./helpers/xml_files { write_house, write_one_question }
 import ./plan { make_plan }
 
 fn merge_with_masonry_as(becomes: Str) -> CommandResult {
@@ -16,8 +16,7 @@ fn merge_with_masonry_as(becomes: Str) -> CommandResult {
   ]
 
   for (version, answer, choices) in versions {
-    select = "<select1 ref='/data/wall'><label>Wall</label>{items(choices)}</select1>"
-    write_form(version, "<wall/>", select)
+    write_one_question(version, "wall", choices)
     write_house("{version}", version, "<wall>{answer}</wall>")
   }
 

@@ -1,25 +1,10 @@
 // Runs the real tally command on small surveys.
 import server/scenarios { CommandResult, remove_file, write_file }
 import ./helpers/commands { in_empty_folder, refusal, run_merge, run_tally, text_of, write_mapping }
-import ./helpers/fixtures { rows_of }
-import ./helpers/xml_files { items, write_form, write_house }
+import ./helpers/fixtures { as_offered, mapped, rows_of }
+import ./helpers/xml_files { items, select, write_form, write_house, write_one_question }
 
 const headings = "choice,yes,maybe,no,not_offered,unanswered,not_shown,unasked,invalid,low,high"
-
-fn select(control: Str, path: Str, choices: Str) -> Text {
-  "<{control} ref='/data/{path}'>{items(choices)}</{control}>"
-}
-
-// Returns the mapping's rows for a question. `place` is as in "rooms,damage,room1", and `choices`
-// as in "stone>mud|cement brick".
-fn mapped(version: Int, path: Str, place: Str, choices: Str = "") -> Text {
-  choice_rows = choices.words().map(word => {
-    (code, becomes) = word.cut('>')
-    "house:{version},{path},{code},,,,{becomes else code}\n"
-  })
-
-  "house:{version},{path},,{place}\n{choice_rows.join("")}"
-}
 
 fn write_houses(version: Int, path: Str, answers: [Str]) {
   for at, answer in answers {
@@ -34,12 +19,12 @@ fn rooms(answers: [Str]) -> Text {
 fn repeated(control: Str) -> Text { "<repeat nodeset='/data/room'>{control}</repeat>" }
 
 fn write_walls() {
-  write_form(1, "<wall/>", select("select1", "wall", "stone brick"))
-  write_form(2, "<wall/>", select("select1", "wall", "stone_mud stone_cement brick concrete"))
+  write_one_question(1, "wall", "stone brick")
+  write_one_question(2, "wall", "stone_mud stone_cement brick concrete")
   write_mapping(
     rows_of(
-      mapped(1, "wall", "houses,wall", "stone>stone_mud|stone_cement brick")
-        + mapped(2, "wall", "houses,wall", "stone_mud stone_cement brick concrete")
+      mapped("house:1", "wall", "houses,wall", "stone>stone_mud|stone_cement brick")
+        + mapped("house:2", "wall", "houses,wall", "stone_mud stone_cement brick concrete")
     )
   )
   write_houses(1, "wall", ["stone", "stone", "brick", ""])
@@ -72,8 +57,8 @@ test "a house with several choices is counted once on each line" with scenarios 
     write_form(3, "", "")
     write_mapping(
       rows_of(
-        mapped(1, "risks", "houses,risks", "slide>slide_rock|slide_mud flood")
-          + mapped(2, "risks", "houses,risks", later)
+        mapped("house:1", "risks", "houses,risks", "slide>slide_rock|slide_mud flood")
+          + mapped("house:2", "risks", "houses,risks", later)
       )
     )
     write_houses(1, "risks", ["slide flood"])
@@ -97,7 +82,7 @@ test "a house with several choices is counted once on each line" with scenarios 
 test "a merge's problems are counted, and its left-out houses aren't" with scenarios {
   in_empty_folder(() => {
     write_form(1, rooms([""]), repeated(select("select1", "room/damage", "minor major")))
-    write_mapping(rows_of(mapped(1, "room/damage", "rooms,damage", "minor major")))
+    write_mapping(rows_of(mapped("house:1", "room/damage", "rooms,damage", "minor major")))
     write_house("a", 1, rooms(["major", "severe"]) + rooms(["minor"]).repeat(15))
     for damage in ["minor", "major"] {
       meta = "<meta><instanceID>uuid:b</instanceID></meta>"
@@ -127,9 +112,9 @@ test "a room is only offered the choices of its own question" with scenarios {
     )
     write_mapping(
       rows_of(
-        mapped(1, "kitchen", "rooms,damage,kitchen", "minor burnt")
-          + mapped(1, "store", "rooms,damage,store", "minor")
-          + mapped(1, "room/damage", "rooms,damage", "minor major")
+        mapped("house:1", "kitchen", "rooms,damage,kitchen", "minor burnt")
+          + mapped("house:1", "store", "rooms,damage,store", "minor")
+          + mapped("house:1", "room/damage", "rooms,damage", "minor major")
       )
     )
     write_house("a", 1, "<kitchen>minor</kitchen><store>minor</store>{rooms(["minor", "major"])}")
@@ -151,7 +136,8 @@ test "an attached file offers every name, and its codes are taken whole" with sc
     write_form(2, "<vdc/>", select("select1", "vdc", "jiri"))
     write_mapping(
       rows_of(
-        mapped(1, "vdc", "houses,vdc", "99>unlisted") + mapped(2, "vdc", "houses,vdc", "jiri")
+        mapped("house:1", "vdc", "houses,vdc", "99>unlisted")
+          + mapped("house:2", "vdc", "houses,vdc", "jiri")
       )
     )
     write_houses(1, "vdc", ["ward 10", "ward 2", "jiri|barpak", "=1+1"])
@@ -171,7 +157,7 @@ test "an attached file offers every name, and its codes are taken whole" with sc
 test "a code with a bar isn't taken for a split, even beside one" with scenarios {
   in_empty_folder(() => {
     write_form(1, "<vdc/>", attached("select"))
-    write_mapping(rows_of(mapped(1, "vdc", "houses,vdc", "99>a|b")))
+    write_mapping(rows_of(mapped("house:1", "vdc", "houses,vdc", "99>a|b")))
     write_houses(1, "vdc", ["99 a|c"])
     expect run_tally("--column houses.vdc").stdout.lines()[1..] == [
       "a,0,1,0,0,0,0,0,0,0.0,100.0",
@@ -183,12 +169,12 @@ test "a code with a bar isn't taken for a split, even beside one" with scenarios
 
 test "names come before sets, and both have 2 before 10" with scenarios {
   in_empty_folder(() => {
-    write_form(1, "<wall/>", select("select1", "wall", "x y"))
-    write_form(2, "<wall/>", select("select1", "wall", "w11 w10 w9 w20"))
+    write_one_question(1, "wall", "x y")
+    write_one_question(2, "wall", "w11 w10 w9 w20")
     write_mapping(
       rows_of(
-        mapped(1, "wall", "houses,wall", "x>w11|w10 y>w20|w9")
-          + mapped(2, "wall", "houses,wall", "w11 w10 w9 w20")
+        mapped("house:1", "wall", "houses,wall", "x>w11|w10 y>w20|w9")
+          + mapped("house:2", "wall", "houses,wall", "w11 w10 w9 w20")
       )
     )
     write_houses(1, "wall", ["x"])
@@ -202,7 +188,7 @@ test "a tally refuses what a merge refuses, in the same words" with scenarios {
     write_walls()
     match each(0..3) {
       0 => write_file("forms/3.xml", "<data/>")
-      1 => write_mapping(rows_of(mapped(1, "wall", "houses,wall")))
+      1 => write_mapping(rows_of(mapped("house:1", "wall", "houses,wall")))
       else => for at in 0..4 {
         for version in 1..=2 { remove_file("sent/{version}-{at}.xml") }
       }
@@ -228,7 +214,10 @@ test "a column is only tallied if all of its questions take choices" with scenar
     write_form(1, "<roof/>", select("select1", "roof", "cgi"))
     write_form(2, "<roof/>", select(control, "roof", choices))
     write_mapping(
-      rows_of(mapped(1, "roof", "houses,roof", "cgi") + mapped(2, "roof", "houses,roof", choices))
+      rows_of(
+        mapped("house:1", "roof", "houses,roof", "cgi")
+          + mapped("house:2", "roof", "houses,roof", choices)
+      )
     )
     write_houses(1, "roof", ["cgi"])
     expect run_tally("--column houses.roof")
@@ -250,12 +239,12 @@ fn write_damaged_rooms() {
   write_form(3, rooms([""]), damage)
   write_mapping(
     rows_of(
-      mapped(1, "wall", "houses,wall", "stone>stone_mud|stone_cement brick")
-        + mapped(1, "room1", "rooms,damage,room1", "minor major")
-        + mapped(1, "room2", "rooms,damage,room2", "minor major")
-        + mapped(2, "wall", "houses,wall", later_walls)
-        + mapped(2, "room/damage", "rooms,damage", "minor major")
-        + mapped(3, "room/damage", "rooms,damage", "minor major")
+      mapped("house:1", "wall", "houses,wall", "stone>stone_mud|stone_cement brick")
+        + mapped("house:1", "room1", "rooms,damage,room1", "minor major")
+        + mapped("house:1", "room2", "rooms,damage,room2", "minor major")
+        + mapped("house:2", "wall", "houses,wall", later_walls)
+        + mapped("house:2", "room/damage", "rooms,damage", "minor major")
+        + mapped("house:3", "room/damage", "rooms,damage", "minor major")
     )
   )
   write_house("a", 1, "<wall>stone</wall><room1>major</room1><room2>minor</room2>")
@@ -291,9 +280,9 @@ test "breakdowns are ordered in turn, and a copy or an edit is counted once" wit
     write_form(1, "<district/><ward/><grant/>", inputs + select("select1", "grant", "yes no"))
     write_mapping(
       rows_of(
-        mapped(1, "district", "houses,district")
-          + mapped(1, "ward", "houses,ward")
-          + mapped(1, "grant", "houses,grant", "yes no")
+        mapped("house:1", "district", "houses,district")
+          + mapped("house:1", "ward", "houses,ward")
+          + mapped("house:1", "grant", "houses,grant", "yes no")
       )
     )
     for (name, district, ward, grant) in [
@@ -364,9 +353,9 @@ test "a breakdown is refused if any of its questions takes more than one choice"
     write_form(2, "<roof/>", select(control, "roof", "cgi"))
     write_mapping(
       rows_of(
-        mapped(1, "wall", "houses,wall", "mud")
-          + mapped(1, "roof", "houses,roof", "cgi")
-          + mapped(2, "roof", "houses,roof", "cgi")
+        mapped("house:1", "wall", "houses,wall", "mud")
+          + mapped("house:1", "roof", "houses,roof", "cgi")
+          + mapped("house:2", "roof", "houses,roof", "cgi")
       )
     )
     write_houses(1, "wall", ["mud"])
@@ -408,8 +397,8 @@ test "a column that's not comparable is only tallied by version" with scenarios 
     write_form(2, "<roof/>", select("select", "roof", "cgi thatch"))
     write_mapping(
       rows_of(
-        mapped(1, "roof", "houses,roof", "cgi thatch")
-          + mapped(2, "roof", "houses,roof", "cgi thatch")
+        mapped("house:1", "roof", "houses,roof", "cgi thatch")
+          + mapped("house:2", "roof", "houses,roof", "cgi thatch")
       )
     )
     write_houses(1, "roof", ["cgi", "thatch"])
@@ -443,7 +432,8 @@ test "a column that's not comparable only breaks a tally down beside the version
       rows_of(
         [9, 10]
           .map(version => {
-            mapped(version, "wall", "houses,wall", "mud") + mapped(version, "roof", "houses,roof")
+            mapped("house:{version}", "wall", "houses,wall", "mud")
+              + mapped("house:{version}", "roof", "houses,roof")
           })
           .join("")
       )
@@ -467,9 +457,8 @@ const hazards = "landslide flood"
 
 // Returns the mapping's rows. `choices` is as for `mapped`.
 fn write_hazards_form(version: Int, control: Str, choices: Str) -> Text {
-  codes = choices.words().map(choice => Text(choice.cut('>').0))
-  write_form(version, "<hazards/>", select(control, "hazards", codes.join(" ")))
-  mapped(version, "hazards", "houses,hazards", choices)
+  write_form(version, "<hazards/>", select(control, "hazards", as_offered(choices)))
+  mapped("house:{version}", "hazards", "houses,hazards", choices)
 }
 
 test "nothing ticked is only in a share's total with --blank-is-none" with scenarios {
@@ -536,9 +525,9 @@ test "a list that wasn't shown is none, but a blank in a breakdown stays blank" 
     )
     write_mapping(
       rows_of(
-        mapped(1, "district", "houses,district", "gorkha dolakha")
-          + mapped(1, "any_hazard", "houses,any_hazard", "yes no")
-          + mapped(1, "hazards", "houses,hazards", hazards)
+        mapped("house:1", "district", "houses,district", "gorkha dolakha")
+          + mapped("house:1", "any_hazard", "houses,any_hazard", "yes no")
+          + mapped("house:1", "hazards", "houses,hazards", hazards)
       )
     )
     for (name, district, any_hazard, list) in [
@@ -583,13 +572,13 @@ test "--blank-is-none counts a blank row of rooms, but makes no room of an unuse
     for room in ["room1", "room2"] {
       nodes.add("<{room}_area/><{room}/>")
       body.add("<input ref='/data/{room}_area'/>{select("select", room, cracks)}")
-      mapping.add(mapped(1, "{room}_area", "rooms,area,{room}"))
-      mapping.add(mapped(1, room, "rooms,damage,{room}", cracks))
+      mapping.add(mapped("house:1", "{room}_area", "rooms,area,{room}"))
+      mapping.add(mapped("house:1", room, "rooms,damage,{room}", cracks))
     }
 
     write_form(1, nodes, body)
     write_form(2, rooms([""]), repeated(select("select", "room/damage", cracks)))
-    write_mapping(rows_of(mapping + mapped(2, "room/damage", "rooms,damage", cracks)))
+    write_mapping(rows_of(mapping + mapped("house:2", "room/damage", "rooms,damage", cracks)))
     write_house("a", 1, "<room1_area>12</room1_area><room1/><room2_area/><room2/>")
     write_house(
       "b",

@@ -4,13 +4,13 @@ import ./draft { draft }
 import ./form { Form }
 import ./helpers/commands { in_empty_folder, run_merge, write_mapping }
 import ./helpers/fixtures { form_with, mistakes_in, offers, one_question, rows_of }
-import ./helpers/xml_files { items, write_form, write_house }
+import ./helpers/xml_files { write_house, write_one_question }
 import ./mapping { Row }
 
 test "a mistyped successor is refused, even if it was copied to another version" with scenarios {
   in_empty_folder(() => {
     for at, choices in ["masonry timber", "masonry timber", "stone brick timber"] {
-      write_form(at + 1, "<wall/>", "<select1 ref='/data/wall'>{items(choices)}</select1>")
+      write_one_question(at + 1, "wall", choices)
     }
 
     write_mapping(rows_of("""

@@ -35,20 +35,29 @@ pub fn rows_of(lines: Str) -> List<Row> {
   read_mapping("version,question,choice,table,column,room,becomes,review,note,label\n{padded}")
 }
 
+// Returns a question's lines for rows_of. `place` is as in "rooms,damage,room1", and `choices` as
+// in "1=Stone>mud|cement brick", where a choice with no > becomes its own code.
+pub fn mapped(version: Str, path: Str, place: Str, choices: Str = "") -> Text {
+  choice_lines = choices.words().map(word => {
+    (choice, becomes) = word.cut('>')
+    code = choice.cut('=').0
+    "{version},{path},{code},,,,{becomes else code}\n"
+  })
+
+  "{version},{path},,{place}\n{choice_lines.join("")}"
+}
+
+// Leaves out what each of `mapped`'s choices becomes, which gives them as a form has them.
+pub fn as_offered(choices: Str) -> Text { choices.words().map(word => word.cut('>').0).join(" ") }
+
 // Returns the forms v1, v2 and so on, which each ask about the wall, and their mapping. A version
-// is written as in "1=Stone>mud|cement brick", where a choice with no > becomes its own code.
+// is its choices, as for `mapped`.
 pub fn one_question(versions: [Str]) -> (List<Form>, List<Row>) {
   var forms = List<Form>(), lines = ""
   for at, choices in versions {
     version = "v{at + 1}"
-    offered = choices.words().map(word => word.cut('>').0).join(" ")
-    forms.push(form_with(version, [offers("wall", offered)]))
-    lines.add("{version},wall,,houses,wall\n")
-    for word in choices.words() {
-      (choice, becomes) = word.cut('>')
-      code = choice.cut('=').0
-      lines.add("{version},wall,{code},,,,{becomes else code}\n")
-    }
+    forms.push(form_with(version, [offers("wall", as_offered(choices))]))
+    lines.add(mapped(version, "wall", "houses,wall", choices))
   }
 
   (forms, rows_of(lines))

@@ -29,6 +29,17 @@ pub fn items(choices: Str) -> Text {
     .join("")
 }
 
+// `control` is as in select1, select or rank.
+pub fn select(control: Str, path: Str, choices: Str) -> Text {
+  "<{control} ref='/data/{path}'>{items(choices)}</{control}>"
+}
+
+// A form whose only question takes one choice. Its label is its name.
+pub fn write_one_question(version: Int, name: Str, choices: Str) {
+  body = "<select1 ref='/data/{name}'><label>{name}</label>{items(choices)}</select1>"
+  write_form(version, "<{name}/>", body)
+}
+
 // The houses are in the order of their names.
 pub fn write_house(name: Str, version: Int, answers: Str) {
   meta = "<meta><instanceID>uuid:{name}</instanceID></meta>"
