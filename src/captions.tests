@@ -34,7 +34,8 @@ test "square feet and square metres aren't called comparable" with scenarios {
   })
 }
 
-test "nor are questions in a retitled group, or about another person" with scenarios {
+test "questions in a retitled group, or about another person, aren't called comparable"
+    with scenarios {
   in_empty_folder(() => {
     for (version, person, title) in [(1, "owner", "Before"), (2, "tenant", "After")] {
       write_form(

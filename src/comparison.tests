@@ -12,7 +12,7 @@ fn placed(version: Str, question: Question = asks("a"), subject: Subject = :hous
   Placement { version, question, subject, column: "a" }
 }
 
-test "new names and codes don't get in the way" {
+test "choices that only have new codes are comparable" {
   expect compare_choices(["mud=Mud brick=Brick", "1=Brick>brick 2=Mud>mud"]) == Comparison {
     verdict: :comparable,
     differences: [],
@@ -55,7 +55,7 @@ test "a shared code is reworded if any of its labels is" {
     == [:choices, :choice_wording]
 }
 
-test "any other change to a question is named, whichever version came first" {
+test "a change of kind, words, condition, formula or list is named, in either order" {
   original = asks("a")
   (changed, difference, verdict) = each(
     (Question { ..original, kind: :number }, Difference.kind, Verdict.not_comparable),

@@ -52,7 +52,7 @@ table Drawn | names: Str {
   masonry   | "mud|cement|brick"
 }
 
-test "the counts are those of holding each answer against each line" (
+test "counting in batches is the same as holding each answer against each line" (
   drawn: List<(Status, Bool, List<Drawn>)>,
   blank_is_none: Bool,
 ) {

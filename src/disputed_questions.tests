@@ -106,7 +106,7 @@ test "a review lists the alternatives exactly when the rows that a question repe
   }
 }
 
-test "and it does so even if other questions have taken both columns" {
+test "a review lists the alternatives even if other questions have taken both columns" {
   forms = [
     form_with("v1", [asks("width"), asks("length")]),
     form_with("v2", [asks("depth"), asks("length")]),

@@ -24,7 +24,7 @@ test "a question that didn't change, or is plainly new, needs no review" {
     == ["v1 wall > houses.wall", "v2 wall > houses.wall", "v2 roof > houses.roof"]
 }
 
-test "any other match is a guess" {
+test "a question that was moved, renamed or changed needs review" {
   (changed, line) = each(
     (asks("g/wall"), "v2 g/wall > houses.wall (moved from v1 wall)"),
     (labeled("walls", "wall"), "v2 walls > houses.wall (worded like v1 wall)"),
@@ -44,7 +44,7 @@ test "any other match is a guess" {
   expect drafted([[asks("wall")], [changed]])[1] == line
 }
 
-test "a row that rests on a guess needs review too" {
+test "a row that rests on a guess needs review" {
   expect drafted([[asks("wall")], [asks("g/wall")], [asks("g/wall")]])[2]
     == "v3 g/wall > houses.wall (same as v2 g/wall, so make any correction here too)"
 }
@@ -78,7 +78,7 @@ test "an answer about the whole house isn't taken for a room's" {
   ]
 }
 
-test "other repeating groups are omitted" {
+test "repeating groups that aren't rooms are omitted" {
   age = Question { path: "member/age", repeat: "member" }
   photo = Question { path: "room/room_photo/file", repeat: "room/room_photo" }
   review = "(if its repeating group is rooms, set table and column)"

@@ -28,7 +28,7 @@ test "each question of a group that's taken for rooms is flagged" with scenarios
   })
 }
 
-test "so is a new question in a group whose name once stood for rooms" with scenarios {
+test "a new question is flagged in a group whose name once stood for rooms" with scenarios {
   in_empty_folder(() => {
     for version in [1, 2] { write_groups(version, [("details", "area")]) }
     write_groups(3, [("rooms", "area"), ("details", "name")])

@@ -23,7 +23,7 @@ test "a name that means something else in the column that it may join is flagged
   })
 }
 
-test "so is one that may have been split there" with scenarios {
+test "a name that may have been split in the column that it may join is flagged" with scenarios {
   in_empty_folder(() => {
     write_one_question(1, "wall", "stone brick")
     write_one_question(2, "material", "stone rubble brick")

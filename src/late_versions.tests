@@ -20,7 +20,8 @@ test "staff are asked about a choice that an older form lacks" with scenarios {
   })
 }
 
-test "and about a split that's copied to a version which offers the successor" with scenarios {
+test "staff are asked about a split that's copied to a version which offers the successor"
+    with scenarios {
   in_empty_folder(() => {
     write_one_question(1, "wall", "stone rubble")
     write_one_question(2, "wall", "stone")

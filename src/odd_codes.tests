@@ -52,7 +52,8 @@ test "choices with brackets in their codes are followed when they're swapped" wi
   })
 }
 
-test "their rewording calls for care, even if their rows have no labels" with scenarios {
+test "reworded choices with brackets in their codes call for care, even with no row labels"
+    with scenarios {
   in_empty_folder(() => {
     write_translated(1, "age", [("new_(a)", "Under 5 years"), ("old_(b)", "5 years or more")])
     write_translated(2, "age", [("new_(a)", "Under 20 years"), ("old_(b)", "20 years or more")])

@@ -46,7 +46,7 @@ test "a choice can't stop at a successor that was split again" with scenarios {
   })
 }
 
-test "with its last successors, it's grouped with them all" with scenarios {
+test "a choice that lists its last successors is grouped with them all" with scenarios {
   in_empty_folder(() => {
     expect merge_with_masonry_as("rubble|ashlar|brick")
       == CommandResult { stdout: "Wrote 3 houses and 0 rooms to out, and left out 0 files.\n" }
@@ -77,7 +77,7 @@ test "a number that was reused for a split choice doesn't name it" {
   expect refusals(["1=Mud>1_mud", "1=Stone>rubble|ashlar", "rubble ashlar"]).is_empty()
 }
 
-test "only the successors that its version doesn't offer are missing, and other offers none" {
+test "a choice only has to list the successors that its version lacks, and other offers none" {
   (first, missing) = each(
     ("masonry>stone|brick rubble", "ashlar"),
     ("masonry>stone|brick|ashlar", "rubble"),
@@ -89,7 +89,7 @@ test "only the successors that its version doesn't offer are missing, and other 
   expect refusals(["masonry>stone|brick rubble ashlar", later]).is_empty()
 }
 
-test "staff can confirm that a choice doesn't include those successors" {
+test "staff can confirm that a choice doesn't include its successor's successors" {
   versions = ["masonry>stone|brick", "stone>rubble|ashlar brick", "rubble ashlar brick"]
   expect refusals(versions, "not split").is_empty()
 }

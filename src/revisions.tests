@@ -304,7 +304,8 @@ test "storeys that were capped at 3 and then at 9 aren't comparable" with scenar
   })
 }
 
-test "a calculated value's constraint counts too, even if only one version has it" with scenarios {
+test "a calculated value's constraint calls for care, even if only one version has it"
+    with scenarios {
   in_empty_folder(() => {
     for version, constraint in ["", "constraint='. > 0'"] {
       write_form(version, "<q/>", "", "<bind nodeset='/data/q' calculate='1' {constraint}/>")

@@ -34,7 +34,7 @@ test "a village from a searched list is answered" with scenarios {
   })
 }
 
-test "its mapping may have a row for a village, or one for the file's columns" with scenarios {
+test "a searched list may have a row for a village, or one for the file's columns" with scenarios {
   in_empty_folder(() => {
     write_search()
     expect run_draft().exit_code == 0
@@ -99,7 +99,7 @@ test "whatever the phone offered is answered, and only its own choices get rows"
 // XLSForm writes select_one_external like this.
 const queried = `<input ref="/data/vdc" query="instance('villages')/root/item[d= /data/d ]"/>`
 
-test "a queried list is from an attached file too" with scenarios {
+test "a queried list is from an attached file" with scenarios {
   in_empty_folder(() => {
     for version in 1..=2 { write_form(version, "<vdc/>", queried) }
     write_house("1", 1, "<vdc>3</vdc>")

@@ -17,7 +17,7 @@ test "an old choice can't be given to one of its successors" {
   expect refusals_of(["1=ढुंगा>a", "1=ढुंगा-माटो>a 2=ढुंगा-सिमेन्ट>b"]) == [warning(3, "1", "b", "v2")]
 }
 
-test "nor can it be when one successor kept its code" {
+test "an old choice can't be given to the successor that kept its code" {
   expect refusals_of(["stone", "stone stone_cement"]) == [warning(3, "stone", "stone_cement", "v2")]
 }
 
@@ -41,7 +41,7 @@ test "staff can confirm that a choice wasn't split" {
   expect make_plan(forms, rows).placements[0].meanings["brick"] == ["brick"]
 }
 
-test "nor can a choice be given to only some of its successors" {
+test "an old choice can't be given to only some of its successors" {
   expect refusals_of(["stone>stone_mud|stone_cement", "stone_mud stone_cement stone_dry"])
     == [warning(3, "stone", "stone_dry", "v2")]
   expect refusals_of(["wall>a|b", "wall>a|b|c", "a b c"]) == [warning(3, "wall", "c", "v2")]

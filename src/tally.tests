@@ -376,7 +376,7 @@ test "a column that can't be compared as it is gets the codebook's verdict and r
   })
 }
 
-test "a breakdown's verdict is given too, and leaves the exit code 0" with scenarios {
+test "a breakdown's verdict is given, and leaves the exit code 0" with scenarios {
   in_empty_folder(() => {
     write_damaged_rooms()
     result = run_tally("--column rooms.damage --by form_version --by houses.wall")

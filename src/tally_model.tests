@@ -35,7 +35,7 @@ type Number = Int where 0 <= it < 3
 data Facts { version: Number, wall: Response, floors: Floors, is_sent_twice: Bool }
 type Houses = List<Facts> where 1 <= it.size <= 8
 
-// A house or a room, as the ticket sees it. `really` is what its picks stand for.
+// A house or a room, as a tally should see it. `really` is what its picks stand for.
 data Seen {
   style: Style,
   status: Text,

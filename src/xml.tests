@@ -106,7 +106,7 @@ test "text and attributes say the same however their characters are written" (pi
   expect root.attribute("b") == in_attribute.map(each => each.1).join("")
 }
 
-test "a pair doesn't mend a malformed document" {
+test "a surrogate pair doesn't mend a malformed document" {
   document = each("<a&#55357;&#56832;/>", "<a>&#55357&#56832;</a>", "<a>&#55357;&#56832;")
   expect Xml.parse(document) fails glue.LibraryError { .. }
 }
