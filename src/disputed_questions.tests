@@ -1,7 +1,7 @@
 // A new version of a question that staff have mapped in more than one way.
 import server/scenarios
 import ./draft { draft }
-import ./form { Form, Question }
+import ./form { Form, Question, Translation, Wording }
 import ./helpers/commands { added, in_empty_folder, mapping_rows, run_draft, write_mapping }
 import ./helpers/fixtures { asks, form_with, rows_of, worded }
 import ./helpers/xml_files { write_form }
@@ -119,4 +119,19 @@ test "a review lists the alternatives even if other questions have taken both co
   expect row.column == "length"
   expect row.review
     == "mapped to houses.b in v1 and to houses.a in v2, so check what fits this version"
+}
+
+test "a label that only inserts an answer is the same question's once it gains words" {
+  bare = Translation { text: "", inserts: ["/data/prompt"] }
+  before = Question { path: "q", wording: Wording { translations: [bare] } }
+  translated = Wording { translations: [bare, Translation { text: "of", inserts: ["/data/x"] }] }
+  forms = [
+    form_with("v1", [before]),
+    form_with("v2", [before]),
+    form_with("v3", [Question { ..before, wording: translated }]),
+  ]
+
+  expect draft(forms, rows_of("v1,q,,houses,a\nv2,q,,houses,b")).rows[0].review
+    == "reworded from v2 q, but it inserts other answers; "
+      + "mapped to houses.a in v1 and to houses.b in v2, so check what fits this version"
 }

@@ -92,6 +92,11 @@ test "what staff decided is carried into a new version" {
     == ["v2 phone > omit.", "v2 kitchen > rooms.area in kitchen"]
 }
 
+test "a table that staff misspelled is carried along, and left for a merge to refuse" {
+  expect drafted([[asks("wall")], [asks("wall")], [asks("roof")]], "v1,wall,,house,wall")
+    == ["v2 wall > house.wall", "v3 roof > houses.roof (new, unless it replaces one of house.wall)"]
+}
+
 test "a column's name is free and valid" {
   expect drafted([[asks("a/other"), asks("b/other"), asks("form_version"), asks("a__status")]]) == [
     "v1 a/other > houses.other",
