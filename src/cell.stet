@@ -1,5 +1,5 @@
 // Decides what one question of one submission is in the tables. Rules 1 and 2 of NOTES.md are here.
-import ./plan { Meaning, Placement }
+import ./placement { Meaning, Placement }
 
 pub table Status | explanation: Str {
   answered       | "It was answered, and the value is the answer."

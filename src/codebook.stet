@@ -1,11 +1,12 @@
 // Writes codebook.md, which explains the tables and says which answers can be compared.
 import ./cell { Cell, Status }
+import ./column {
+  Column, Table, link_columns, room_count_column, room_position_column, status_suffix,
+}
 import ./comparison { Comparison, compare }
 import ./form { Wording }
-import ./plan {
-  Column, Placement, Plan, Table, link_columns, room_count_column, room_position_column,
-  status_suffix,
-}
+import ./placement { Placement }
+import ./plan { Plan }
 import ./survey { Survey }
 
 pub fn codebook(plan: Plan, survey: Survey) -> Text {

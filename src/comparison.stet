@@ -1,6 +1,6 @@
 // Decides how far the answers in one column can be compared between versions.
 import ./form { Choice }
-import ./plan { Placement, Subject }
+import ./placement { Placement, Subject }
 
 part proofs/comparison
 

@@ -1,6 +1,7 @@
 import ./form { Question }
 import ./helpers/fixtures { asks, one_question, worded }
-import ./plan { Subject, make_plan }
+import ./placement { Subject }
+import ./plan { make_plan }
 
 // A later version, which isn't compared, offers any `successors` that these don't.
 fn compare_choices(versions: [Str], successors: Str = "") -> Comparison {

@@ -3,8 +3,8 @@
 import ./draft_disputes { with_disputes }
 import ./form { Choice, Question, Wording }
 import ./mapping { Row }
-import ./plan { not_in_names }
-import ./splits { Terms, words_of }
+import ./names { not_in_names, words_of }
+import ./splits { Terms }
 
 // The choices of one question of one version.
 pub data Offer { version: Text, question: Text, items: List<Item> }

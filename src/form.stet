@@ -74,13 +74,6 @@ pub fn version_name(id: Str, version: Str?) -> Text {
   if name == "" { id.trim() } else { "{id.trim()}:{name}" }
 }
 
-// A key that sorts version 9 before version 10.
-pub fn version_order(version: Str) -> List<(Int, List<u8>)> {
-  version.bytes
-    .chunks_by(byte => byte.is_digit())
-    .map(run => (if run[0].is_digit() { Int(run.size) } else { 0 }, copy run))
-}
-
 pub fn Form.question(self, path: Str) -> read Question? {
   @questions.first_where(question => question.path == path)
 }

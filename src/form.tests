@@ -1,8 +1,3 @@
-test "versions are ordered by their numbers" {
-  versions: List<Text> = ["house", "house:1.9", "house:1.10", "house:9", "house:10", "house_b:1"]
-  expect versions.reversed().sorted_by(version => version_order(version)) == versions
-}
-
 test "any wording matches itself" (wording: Wording) {
   expect wording.matches(wording) and wording.has_same_words(wording)
 }

@@ -1,7 +1,8 @@
 // Turns one submission into a house and its rooms.
 import ./cell { Cell, Status, cell_for }
 import ./form { Form, is_below }
-import ./plan { Placement, Plan, Subject }
+import ./placement { Placement, Subject }
+import ./plan { Plan }
 import ./submission { Answers, RepeatRow, Submission }
 
 // A house owns its rooms, so a room has no link of its own that could go wrong.

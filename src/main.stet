@@ -10,8 +10,9 @@ import io
 import system
 import ./codebook { codebook }
 import ./draft { draft }
-import ./form { Form, are_well_formed, version_order }
+import ./form { Form, are_well_formed }
 import ./mapping { Row, empty_mapping, read_mapping, with_additions }
+import ./names { natural_order }
 import ./plan { Mistakes, Plan, make_plan }
 import ./request { make_request }
 import ./survey { Intake, Survey }
@@ -128,7 +129,7 @@ fn load_forms(folder: cli.File) -> List<Form> {
     forms.push(form)
   }
 
-  forms.sorted_by(form => version_order(form.version))
+  forms.sorted_by(form => natural_order(form.version))
 }
 
 // Returns the file's text and its rows.

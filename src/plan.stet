@@ -1,31 +1,13 @@
 // Checks the mapping against the forms, and works out where each question's answers go.
-import ./form { Choice, Form, Question, are_well_formed, is_below }
+import ./column { Column, Table, is_column_name, is_free_heading }
+import ./form { Form, Question, are_well_formed, is_below }
 import ./mapping { Row, not_split }
 import ./moved_labels { moved_labels }
+import ./names { is_name }
+import ./placement { Meaning, Placement, Subject, is_offered }
 import ./repeated_splits { stops_short, unlisted_successors }
 import ./splits { overlooked_splits }
 import ./unknown_successors { unknown_successors }
-
-pub type Table = houses | rooms
-
-// What a question is about: the house, each row of a repeating group, or one room that an older
-// form asked about by name.
-pub type Subject = house | each_row(repeat: Text) | named_room(Text)
-
-pub data Column { table: Table, name: Text }
-
-// The names that a choice has in the tables. With more than one, the choice was split, and an
-// answer could be any of them.
-pub type Meaning = List<Text> where it.size > 0 and it.all(name => is_name(name))
-
-// A question of one version, and the column that it fills.
-pub data Placement {
-  version: Text,
-  question: Question,
-  subject: Subject,
-  column: Text,
-  meanings: Map<Text, Meaning> = Map(),  // by the choice's code
-}
 
 // Only make_plan creates one, from a mapping that passed its checks.
 pub type Plan {
@@ -58,55 +40,6 @@ pub data Mistakes { messages: List<Text> }
 type Mistake { reason: Text }
 
 pub const omit = "omit"
-pub const status_suffix = "__status"
-
-// The columns that the program fills in itself.
-pub const link_columns: List<Text> = ["submission_id", "form_version", "source_file"]
-pub const room_position_column = "room_position"
-pub const room_count_column = "rooms_listed"
-
-// In the tables, spaces and bars separate choices. Slashes and brackets are in rooms' positions.
-pub const not_in_names = ascii_set(" \t\r\n|/[]")
-
-pub fn is_name(text: Str) -> Bool {
-  claim if result { not text.bytes.has(' ') and not text.bytes.has('|') }
-
-  text != "" and text.find_in(not_in_names) is none
-}
-
-spec fn is_own_heading(name: [u8]) -> Bool {
-  name == "submission_id"
-    or name == "form_version"
-    or name == "source_file"
-    or name == "room_position"
-    or name == "rooms_listed"
-    or name == "rooms_listed__status"
-}
-
-spec fn is_free_heading(name: Text) -> Bool {
-  not is_own_heading(name) and not name.ends_with("__status")
-}
-
-pub fn is_column_name(name: Str) -> Bool {
-  claim if result { is_free_heading(name) }
-
-  is_name(name)
-    and not name.ends_with(status_suffix)
-    and not link_columns.has(name)
-    and name != room_position_column
-    and name != room_count_column
-}
-
-// Each of its choices has names, and nothing else has unless its choices come from outside.
-pub spec fn Placement.names_its_choices(self) -> Bool {
-  opaque
-  (every choice in @question.choices { @meanings.has(choice.code) })
-    and every code, _ in @meanings { is_offered(@question, code) }
-}
-
-spec fn is_offered(question: Question, code: Text) -> Bool {
-  question.has_outside_choices or any choice in question.choices { choice.code == code }
-}
 
 // Whether a choice's row is for a choice that its question has.
 spec fn is_in_forms(row: Row, forms: [Form]) -> Bool {
@@ -122,36 +55,9 @@ spec fn is_in_forms(row: Row, forms: [Form]) -> Bool {
 
 proof fn mapped_names_its_choices(placement: Placement, forms: [Form], rows: [Row]) {
   require are_well_formed(forms),
-    placement.is_mapped_by(forms, rows),
+    is_mapped_by(placement, forms, rows),
     every row in rows { is_in_forms(row, forms) }
   claim placement.names_its_choices()
-}
-
-pub spec fn Placement.table(self) -> Table {
-  if @subject is :house { :houses } else { :rooms }
-}
-
-pub spec fn Placement.is_in(self, table: Table, column: Text) -> Bool {
-  @table() == table and @column == column
-}
-
-pub spec fn Placement.fills(self, version: Text, subject: Subject, column: Text) -> Bool {
-  @version == version and @subject == subject and @column == column
-}
-
-pub fn Placement.target(self) -> Column {
-  Column { table: if @subject is :house { :houses } else { :rooms }, name: @column }
-}
-
-pub fn Placement.names_of(self, choice: Choice) -> [Text] { @meanings.get(choice.code) else [] }
-
-// Every name that an answer to this question could have.
-pub fn Placement.names(self) -> Set<Text> {
-  claim every name: Text {
-    result.has(name) == any _, names in @meanings { names.has(name) }
-  }
-
-  Set.of(@meanings.values().flat_map(names => names))
 }
 
 pub fn Plan.placements_in(self, column: Column) -> List<Placement> {
@@ -176,14 +82,19 @@ fn columns_of(table: Table, placements: [Placement]) -> List<Text> {
 
 // Whether it's one of these forms' questions, goes where its row says, and has the names that its
 // choices' rows give.
-spec fn Placement.is_mapped_by(self, forms: [Form], rows: [Row]) -> Bool {
+spec fn is_mapped_by(placement: Placement, forms: [Form], rows: [Row]) -> Bool {
   opaque
-  (any form in forms { form.version == @version and form.questions.has(@question) })
+  (any form in forms {
+    form.version == placement.version and form.questions.has(placement.question)
+  })
     and (any row in rows {
-      row.is_for(@version, @question.path, "") and goes_to(row, @question, @subject, @column)
+      row.is_for(placement.version, placement.question.path, "")
+        and goes_to(row, placement.question, placement.subject, placement.column)
     })
-    and @is_named_by(rows)
-    and every choice in @question.choices { choice.code == "" or @meanings.has(choice.code) }
+    and is_named_by(placement, rows)
+    and every choice in placement.question.choices {
+      choice.code == "" or placement.meanings.has(choice.code)
+    }
 }
 
 spec fn goes_to(row: Row, question: Question, subject: Subject, column: Text) -> Bool {
@@ -194,15 +105,15 @@ spec fn goes_to(row: Row, question: Question, subject: Subject, column: Text) ->
   }
 }
 
-spec fn Placement.is_named_by(self, rows: [Row]) -> Bool {
-  (every code, names in @meanings {
+spec fn is_named_by(placement: Placement, rows: [Row]) -> Bool {
+  (every code, names in placement.meanings {
     code != "" and any row in rows {
-      row.is_for(@version, @question.path, code) and row.lists(names)
+      row.is_for(placement.version, placement.question.path, code) and row.lists(names)
     }
   })
     and every row in rows {
-      if row.choice != "" and row.is_for(@version, @question.path, row.choice) {
-        @meanings.has(row.choice)
+      if row.choice != "" and row.is_for(placement.version, placement.question.path, row.choice) {
+        placement.meanings.has(row.choice)
       }
     }
 }
@@ -246,7 +157,7 @@ pub fn make_plan(forms: [Form], rows: [Row]) -> Plan {
 
   // The plan says what the rows say, and they can't contradict each other.
   claim if succeeds {
-    every placement in result.placements { placement.is_mapped_by(forms, rows) }
+    every placement in result.placements { is_mapped_by(placement, forms, rows) }
   }
 
   claim if succeeds {
@@ -291,7 +202,7 @@ pub fn make_plan(forms: [Form], rows: [Row]) -> Plan {
 
     for at, question in form.questions {
       invariant mistakes.size > 0
-        or every placement in placements { placement.is_mapped_by(forms, rows) }
+        or every placement in placements { is_mapped_by(placement, forms, rows) }
       invariant mistakes.size > 0 or every done in forms[..form_at] {
         every each in done.questions {
           is_placed(done.version, each, placements) or is_omitted(done.version, each.path, rows)
@@ -551,7 +462,7 @@ fn add_meanings(
   claim identical(placement, Placement { ..old placement, meanings: placement.meanings })
 
   claim mistakes.size >= old mistakes.size
-  claim mistakes.size > 0 or placement.is_named_by(rows)
+  claim mistakes.size > 0 or is_named_by(placement, rows)
   claim mistakes.size > 0 or every choice in placement.question.choices {
     choice.code == "" or placement.meanings.has(choice.code)
   }
@@ -571,7 +482,7 @@ fn add_meanings(
   }
 
   for at, row in rows {
-    invariant mistakes.size > 0 or placement.is_named_by(rows[..at])
+    invariant mistakes.size > 0 or is_named_by(placement, rows[..at])
 
     if row.question != placement.question.path or row.version != placement.version { continue }
     if not row.is_choice() { continue }

@@ -1,6 +1,6 @@
 // Notices a choice that the mapping gives to a successor which was itself split, and stops there.
 import ./draft_choices { Offer, base_name, is_catch_all, name_by_wording }
-import ./plan { Placement }
+import ./placement { Placement }
 
 // The choice `code` becomes `name`, but not these successors of it.
 pub data Unlisted { version: Text, question: Text, code: Text, name: Text, successors: List<Text> }

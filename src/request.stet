@@ -1,7 +1,9 @@
 // Checks the columns that a tally is asked for against the plan.
 import ./codebook { title }
+import ./column { Column, Table }
 import ./comparison { Comparison, compare }
-import ./plan { Column, Placement, Plan, Table }
+import ./placement { Placement }
+import ./plan { Plan }
 
 // A column, and what the plan and the codebook say of it.
 pub data Field {

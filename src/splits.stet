@@ -2,14 +2,9 @@
 //
 // Only staff can know what a choice meant, so this is a second line of defense behind their review.
 import ./form { Choice }
-import ./plan { Placement }
+import ./names { words_of }
+import ./placement { Placement }
 import ./repeated_splits { offered_names }
-
-const word_breaks = ascii_set_where(c => not c.is_letter() and not c.is_digit())
-
-pub fn words_of(text: Str) -> List<Text> {
-  text.split_in(word_breaks).filter(word => word != "").map(word => word.lower_ascii())
-}
 
 // The words of a choice's code and of its labels, worked out once since a list of villages is long.
 pub type Terms { phrases: List<List<Text>> }

@@ -1,10 +1,10 @@
 // Lays out houses.csv, rooms.csv and problems.csv.
 import csv
 import ./cell { Cell }
+import ./column { link_columns, room_count_column, room_position_column, status_suffix }
 import ./house { Room, are_cells_of, columns_for, is_cell_of }
-import ./plan {
-  Plan, Subject, link_columns, room_count_column, room_position_column, status_suffix,
-}
+import ./placement { Subject }
+import ./plan { Plan }
 import ./submission { Answers }
 import ./survey { Survey, Visit }
 

@@ -2,13 +2,14 @@
 import csv
 import ./cell { Cell }
 import ./codebook { title }
+import ./column { status_suffix }
 import ./counts {
   Answer, Counts, Line, Outcome, Pick, are_counts_of, bounds_of, count_lines, counts_add_up,
   percentage,
 }
-import ./form { version_order }
 import ./house { Room }
-import ./plan { Placement, Subject, status_suffix }
+import ./names { natural_order }
+import ./placement { Placement, Subject }
 import ./request { Breakdown, Request, version_heading }
 import ./survey { Survey, Visit }
 
@@ -76,7 +77,7 @@ pub fn write_tally<E>(request: Request, survey: Survey, add: fn([u8]) fails E) {
 // Values come first, and then blanks in the order of their statuses.
 fn combination_order(combination: [Cell]) -> List<(Bool, List<(Int, List<u8>)>, Int)> {
   combination.map(cell => {
-    (cell.status is not :answered | :split, version_order(cell.value), Int(cell.status))
+    (cell.status is not :answered | :split, natural_order(cell.value), Int(cell.status))
   })
 }
 
@@ -216,7 +217,7 @@ fn lines_of(request: Request, groups: Groups) -> List<Line> {
 
   sets = request.tallied.comparison.choice_groups
     .map(group => in_order(group))
-    .sorted_by(set => version_order(set.join("|")))
+    .sorted_by(set => natural_order(set.join("|")))
   singles: List<List<Text>> = in_order(names.keys()).map(name => [name])
   (singles + sets).map(set => line_for(set, request, offers))
 }
@@ -233,4 +234,4 @@ fn line_for(names: [Text], request: Request, offers: [Set<Text>]) -> Line {
   Line { names: Set.of(names), offered_by, blank_is_none: request.blank_is_none }
 }
 
-fn in_order(names: [Text]) -> List<Text> { names.sorted_by(name => version_order(name)) }
+fn in_order(names: [Text]) -> List<Text> { names.sorted_by(name => natural_order(name)) }

@@ -1,7 +1,7 @@
 // Notices a successor whose name is nowhere else in its column, and so is likely to be a slip.
 import ./draft_choices { base_name, free_name }
 import ./form { Choice }
-import ./plan { Placement }
+import ./placement { Placement }
 
 // The choice `code` is split, and `name` is one of its successors.
 pub data Unknown { version: Text, question: Text, code: Text, name: Text }
