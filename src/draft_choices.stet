@@ -1,10 +1,10 @@
 // Proposes what the choices of one column become. Where a choice may have been split, it proposes
 // all of the successors, so that even a guess that's accepted unread doesn't pick one.
+import ./choice_names { Clue, Named, name_choices }
+import ./choice_words { Terms, is_catch_all }
 import ./draft_disputes { with_disputes }
-import ./form { Choice, Question, Wording }
+import ./form { Choice, Question }
 import ./mapping { Row }
-import ./names { not_in_names, words_of }
-import ./splits { Terms }
 
 // The choices of one question of one version.
 pub data Offer { version: Text, question: Text, items: List<Item> }
@@ -90,7 +90,7 @@ pub fn draft_choices(edit offers: List<Offer>) {
   claim are_same_offers(offers, old offers)
 
   saved_names = names_in(offers)
-  for at in 0..offers.size { offers[at].items = named_items(offers[at], offers, Clue.all) }
+  for at in 0..offers.size { offers[at].items = named_items(at, offers) }
 
   // The latest goes first, so that a choice that was split twice gets the finest successors.
   for at in reverse 0..offers.size {
@@ -109,6 +109,8 @@ pub fn draft_choices(edit offers: List<Offer>) {
   for at in 0..offers.size { offers[at].items = with_disputes(offers[at], offers) }
 }
 
+fn Offer.has_names(self) -> Bool { @items.any(item => not item.names.is_empty()) }
+
 fn Offer.has_saved_rows(self) -> Bool { @items.any(item => item.saved is not none) }
 
 fn Offer.is_settled(self) -> Bool {
@@ -125,14 +127,6 @@ pub fn Offer.has_choices_of(self, other: Offer) -> Bool {
   })
 }
 
-// Names each choice as a draft would before it looks for splits. A code alone isn't followed, since
-// it may have been reused for something else.
-pub fn name_by_wording(edit offers: List<Offer>) {
-  for at in 0..offers.size {
-    offers[at].items = named_items(offers[at], offers, [:code_and_wording, :wording])
-  }
-}
-
 pub fn names_in(offers: [Offer]) -> Set<Text> {
   claim every offer in offers {
     every item in offer.items {
@@ -143,80 +137,39 @@ pub fn names_in(offers: [Offer]) -> Set<Text> {
   Set.of(offers.flat_map(offer => offer.items.flat_map(item => item.names)))
 }
 
-// Signs that two choices are the same, from the strongest.
-type Clue = code_and_wording | wording | code
-
-fn named_items(offer: Offer, offers: [Offer], clues: [Clue]) -> List<Item> {
-  proved require any each in offers { identical(each, offer) }
-  claim are_same_choices(result, offer.items)
+fn named_items(own: Size, offers: [Offer]) -> List<Item> {
+  require own < offers.size
+  claim are_same_choices(result, offers[own].items)
 
   // Unless it's flagged, a new choice never takes the name of a different one.
   claim every at, item in result {
-    identical(item, offer.items[at])
+    identical(item, offers[own].items[at])
       or item.review.size > 0
       or repeats_a_sure_choice(item, offers)
       or has_own_name(at, result, offers)
   }
 
-  named = offers.filter(other => {
-    (other.version, other.question) != (offer.version, offer.question)
-      and other.items.any(item => not item.names.is_empty())
-  })
-
-  var items = followed_items(offer, named, clues), used = names_in(offers)
-  for edit item in items {
-    invariant every each in offers {
-      every other in each.items {
-        every name in other.names { used.has(name) }
-      }
-    }
-
-    invariant every other in items {
-      every name in other.names { used.has(name) }
-    }
-
+  offer = offers[own]
+  named = offers[..own].filter(other => other.has_names())
+    + offers[own + 1..].filter(other => other.has_names())
+  namings = name_choices(offer.named_choices(), named.map(other => other.named_choices()), Clue.all)
+  var items = copy offer.items
+  for at, edit item in items {
     if not item.names.is_empty() { continue }
-    name = free_name(item.choice, used)
-    used.add(name)
-    item.names = [name]
-    if not named.is_empty() { item.review = new_name_review(item.choice, name, named) }
-  }
-
-  items
-}
-
-spec fn are_followed(items: [Item], before: [Item], named: [Offer]) -> Bool {
-  are_same_choices(items, before) and every at, item in items {
-    identical(item, before[at])
-      or ((item.review.size > 0 or repeats_a_sure_choice(item, named)) and any other in named {
-        any twin in other.items { twin.names == item.names }
-      })
-  }
-}
-
-// Gives each choice the names of its twin in another version, if it has one.
-fn followed_items(offer: Offer, named: [Offer], clues: [Clue]) -> List<Item> {
-  claim are_followed(result, offer.items, named)
-
-  var items = copy offer.items, claimed = names_in([offer])
-  for clue in clues {
-    invariant are_followed(items, offer.items, named)
-
-    for other in reverse named {
-      // Beside new choices, a reworded one is likely to have been narrowed.
-      codes = Set.of(other.items.map(item => item.choice.code))
-      is_doubtful = clue == :code and not items.all(item => codes.has(item.choice.code))
-      for edit item in items {
-        if not item.names.is_empty() or (is_doubtful and not item.choice.is_shared()) { continue }
-        twin = other.items.first_where(each => is_twin(clue, item, each, claimed)) else continue
-        item.names = twin.names
-        item.review = twin_review(clue, twin, other.version)
-        claimed.extend(twin.names)
-      }
+    item.names = namings[at].names
+    if namings[at].twin is some(twin) {
+      other = named[twin.list]
+      item.review = twin_review(twin.clue, other.items[twin.at], other.version)
+    } else if not named.is_empty() {
+      item.review = new_name_review(item.choice, item.names[0], named)
     }
   }
 
   items
+}
+
+fn Offer.named_choices(self) -> List<Named> {
+  @items.map(item => Named { choice: item.choice, names: item.names })
 }
 
 fn new_name_review(choice: Choice, name: Str, named: [Offer]) -> List<Text> {
@@ -233,30 +186,6 @@ fn new_name_review(choice: Choice, name: Str, named: [Offer]) -> List<Text> {
   ["new, {advice}"]
 }
 
-// Only staff merge two choices of one version, so a guess never takes a name that's claimed.
-fn is_twin(clue: Clue, item: Item, other: Item, claimed: Set<Text>) -> Bool {
-  is_same_code = item.choice.code == other.choice.code
-  is_alike = match clue {
-    :code_and_wording => is_same_code and item.choice.is_worded_like(other.choice)
-    :wording => item.choice.is_worded_like(other.choice) and not item.choice.labels().is_empty()
-    :code => is_same_code
-  }
-
-  is_alike
-    and not other.names.is_empty()
-    and (clue == :code_and_wording or not other.names.any(name => claimed.has(name)))
-    and (not item.choice.is_shared() or names_fit_shared(clue, other))
-}
-
-// A shared code doesn't take a name that stands for other labels, or for just one of its own.
-fn names_fit_shared(clue: Clue, twin: Item) -> Bool {
-  plain = code_name(twin.choice)
-  if clue == :code { return twin.names.has(plain) }
-  twin.choice.wordings
-    .map(wording => labeled_name(twin.choice, wording))
-    .all(name => { name == plain or not twin.names.has(name) })
-}
-
 fn twin_review(clue: Clue, twin: Item, version: Str) -> List<Text> {
   match clue {
     :code_and_wording if twin.review.is_empty() and twin.saved?.needs_review() != true => []
@@ -264,37 +193,6 @@ fn twin_review(clue: Clue, twin: Item, version: Str) -> List<Text> {
     :wording => ["worded like {twin.choice.code} in {version}"]
     :code => ["reworded from \"{twin.choice.display()}\" in {version}"]
   }
-}
-
-fn code_name(choice: Choice) -> Text { choice.code.split_in(not_in_names).join("_") }
-
-// A bare number gets its label too. Otherwise, staff who join two columns by hand would also join
-// every 1 to the other's 1, whatever each meant.
-fn labeled_name(choice: Choice, wording: Wording) -> Text {
-  code = code_name(choice)
-  label = words_of(wording.texts().first() else "").join("_")
-  if code.to_int() is not none and label != "" and label != code { "{code}_{label}" } else { code }
-}
-
-pub fn base_name(choice: Choice) -> Text {
-  // The claims of repeated_splits.stet call this and is_catch_all, so they have to return.
-  claim never panics
-  claim terminates
-
-  if choice.wordings is [wording] { labeled_name(choice, wording) } else { code_name(choice) }
-}
-
-pub fn free_name(choice: Choice, used: Set<Text>) -> Text {
-  claim not used.has(result)
-
-  base = base_name(choice)
-  var name = base, number = 1
-  while used.has(name) {
-    number += 1
-    name = "{base}_{number}"
-  }
-
-  name
 }
 
 fn with_splits(offer: Offer, offers: [Offer], saved_names: Set<Text>) -> List<Item> {
@@ -385,17 +283,6 @@ const max_listed = 20
 pub fn listed(names: [Text], separator: Str = ", ") -> Text {
   more = if names.size > max_listed { " and {names.size - max_listed} more" } else { "" }
   names.first_items(max_listed).join(separator) + more
-}
-
-const catch_all_words: List<Text> = ["other", "others", "अन्य"]
-
-pub fn is_catch_all(choice: Choice) -> Bool {
-  claim never panics
-  claim terminates
-
-  (choice.labels() + [choice.code]).any(text => {
-    words_of(text).first() is some(word) and catch_all_words.has(word)
-  })
 }
 
 // Staff have already judged their rows against the names that were in the mapping.

@@ -1,5 +1,6 @@
 // Notices a choice that the mapping gives to a successor which was itself split, and stops there.
-import ./draft_choices { Offer, base_name, is_catch_all, name_by_wording }
+import ./choice_names { base_name, names_by_wording }
+import ./choice_words { is_catch_all }
 import ./placement { Placement }
 
 // The choice `code` becomes `name`, but not these successors of it.
@@ -193,12 +194,9 @@ fn splits_by_name(placements: [Placement]) -> Splits {
     every code, _ in placement.meanings { is_listed(placement, code, result) }
   }
 
-  var offers = placements.map(placement => Offer(placement.version, placement.question, []))
-  name_by_wording(edit offers)
-
+  drafted = names_by_wording(placements.map(placement => placement.question))
   var splits = Splits()
   for at, placement in placements {
-    items = Map.of(offers[at].items, item => (item.choice.code, item))
     for code, successors in placement.meanings {
       invariant every done in placements[..at] {
         every each, _ in done.meanings { is_listed(done, each, splits) }
@@ -209,16 +207,17 @@ fn splits_by_name(placements: [Placement]) -> Splits {
       }
 
       if successors.size == 1 { continue }
-      var names = Set.of([code])
 
       // A choice from an attached file has only its code.
-      if items.get(code) is some(item) { names.extend(item.names) }
+      var names = Set.of([code])
       for choice_at, choice in placement.question.choices {
         invariant names.has(code) and every done in placement.question.choices[..choice_at] {
           done.code != code or names.has(base_name(done))
         }
 
-        if choice.code == code { names.add(base_name(choice)) }
+        if choice.code != code { continue }
+        names.extend(drafted[at][choice_at].names)
+        names.add(base_name(choice))
       }
 
       add_split(edit splits, names, Split { version: placement.version, successors })

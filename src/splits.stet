@@ -1,26 +1,10 @@
 // Notices a choice that looks as if it was split, but that the mapping leaves a successor out of.
 //
 // Only staff can know what a choice meant, so this is a second line of defense behind their review.
+import ./choice_words { Terms }
 import ./form { Choice }
-import ./names { words_of }
 import ./placement { Placement }
 import ./repeated_splits { offered_names }
-
-// The words of a choice's code and of its labels, worked out once since a list of villages is long.
-pub type Terms { phrases: List<List<Text>> }
-
-pub fn Terms.new(choice: Choice) -> Terms {
-  var phrases = choice.labels().map(label => words_of(label))
-  if choice.code.to_int() is none { phrases.push(words_of(choice.code)) }
-  Terms { phrases: phrases.filter(words => not words.is_empty()) }
-}
-
-// "Stone with mud" is narrower than "Stone", and so is stone_mud than stone.
-pub fn Terms.is_narrower_than(self, general: Terms) -> Bool {
-  @phrases.any(long => {
-    general.phrases.any(short => short.size < long.size and short.all(word => long.has(word)))
-  })
-}
 
 // The choice `code` isn't mapped to `name`, though `version` suggests that it covers that too.
 pub data Overlooked { code: Text, name: Text, version: Text }

@@ -1,5 +1,5 @@
 // Notices a successor whose name is nowhere else in its column, and so is likely to be a slip.
-import ./draft_choices { base_name, free_name }
+import ./choice_names { base_name, free_name }
 import ./form { Choice }
 import ./placement { Placement }
 
