@@ -3,8 +3,7 @@ import ./draft_choices { Item, Offer, draft_choices }
 import ./draft_joins { Columns, with_join_warnings }
 import ./draft_questions { draft_questions }
 import ./form { Form }
-import ./mapping { Additions, Row }
-import ./plan { Mistakes, at_row, omit }
+import ./mapping { Additions, Mistakes, Row, at_row, omit }
 
 pub fn draft(forms: [Form], saved: [Row]) -> Additions {
   claim if succeeds { result.respects(saved) }

@@ -2,9 +2,8 @@
 // reason under review, which stops a merge until staff clear it.
 import ./column { is_column_name }
 import ./form { Form, Question, is_below }
-import ./mapping { Row }
+import ./mapping { Row, omit }
 import ./names { words_of }
-import ./plan { omit }
 
 // Where a question's answers go, in the mapping's words.
 data Target { table_name: Text, column: Text = "", room: Text = "" }

@@ -11,9 +11,9 @@ import system
 import ./codebook { codebook }
 import ./draft { draft }
 import ./form { Form, are_well_formed }
-import ./mapping { Row, empty_mapping, read_mapping, with_additions }
+import ./mapping { Mistakes, Row, empty_mapping, read_mapping, with_additions }
 import ./names { natural_order }
-import ./plan { Mistakes, Plan, make_plan }
+import ./plan { Plan, make_plan }
 import ./request { make_request }
 import ./survey { Intake, Survey }
 import ./tables

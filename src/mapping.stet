@@ -23,6 +23,14 @@ Row is csv.Csv {
 
 pub data InvalidMapping { reason: Text }
 
+// What's wrong with the rows of a mapping that could be read.
+pub data Mistakes { messages: List<Text> }
+
+pub fn at_row(row: Row, reason: Str) -> Text { "row {row.number}: {reason}" }
+
+// What staff write under table to leave a question out.
+pub const omit = "omit"
+
 // What staff write under review to confirm a choice that only looks as if it was split.
 pub const not_split = "not split"
 
@@ -56,6 +64,13 @@ pub spec fn Row.lists(self, names: [Text]) -> Bool {
 // The choice is blank for the question's own row.
 pub spec fn Row.is_for(self, version: Text, question: Text, choice: Text) -> Bool {
   @version == version and @question == question and @choice == choice
+}
+
+// Rows by their version, question and choice.
+pub type RowIndex = Map<(Text, Text, Text), Row>
+
+pub spec fn has_only(index: RowIndex, rows: [Row]) -> Bool {
+  every key, row in index { rows.has(row) and row.is_for(key.0, key.1, key.2) }
 }
 
 // Spreadsheets save with commas or semicolons, and staff may add columns or move them.

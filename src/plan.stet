@@ -1,13 +1,13 @@
 // Checks the mapping against the forms, and works out where each question's answers go.
 import ./column { Column, Table, is_column_name, is_free_heading }
 import ./form { Form, Question, are_well_formed, is_below }
-import ./mapping { Row, not_split }
+import ./mapping { Mistakes, Row, RowIndex, at_row, has_only, omit }
 import ./moved_labels { moved_labels }
 import ./names { is_name }
 import ./placement { Meaning, Placement, Subject, is_offered }
-import ./repeated_splits { stops_short, unlisted_successors }
-import ./splits { overlooked_splits }
-import ./unknown_successors { unknown_successors }
+import ./splits { is_split_fully, split_mistakes }
+import ./splits/unlisted as repeated_splits { stops_short, unlisted_successors }
+import ./splits/unknown as unknown_successors { unknown_successors }
 
 // Only make_plan creates one, from a mapping that passed its checks.
 pub type Plan {
@@ -35,11 +35,7 @@ spec fn are_columns_of(names: [Text], table: Table, placements: [Placement]) -> 
     and every each in placements { each.table() != table or names.has(each.column) }
 }
 
-pub data Mistakes { messages: List<Text> }
-
 type Mistake { reason: Text }
-
-pub const omit = "omit"
 
 // Whether a choice's row is for a choice that its question has.
 spec fn is_in_forms(row: Row, forms: [Form]) -> Bool {
@@ -133,21 +129,6 @@ spec fn is_placed(version: Text, question: Question, placements: [Placement]) ->
 // Nobody has to review the choices of a question that is omitted.
 spec fn is_cleared(row: Row, rows: [Row]) -> Bool {
   row.is_reviewed() or (row.choice != "" and is_omitted(row.version, row.question, rows))
-}
-
-spec fn is_split_fully(own: Placement, placements: [Placement], rows: [Row]) -> Bool {
-  every code, names in own.meanings {
-    is_confirmed_whole(own.version, own.question.path, code, rows) or every other in placements {
-      not other.is_in(own.table(), own.column) or not stops_short(own, names, other)
-    }
-  }
-}
-
-spec fn is_confirmed_whole(version: Text, question: Text, code: Text, rows: [Row]) -> Bool {
-  opaque
-  any row in rows {
-    row.is_for(version, question, code) and row.review.bytes.lower_ascii() == "not split"
-  }
 }
 
 // Every question and choice has to have a row. One that was left out by accident would look as if
@@ -274,70 +255,10 @@ fn check_splits(plan: Plan, index: RowIndex, rows: ProofOnly<List<Row>>) {
       }
     }
 
-    placements = plan.placements_in(column)
-    mistakes.append(unknown_mistakes(placements, index))
-    mistakes.append(overlooked_mistakes(placements, index))
-    mistakes.append(unlisted_mistakes(placements, index, rows))
+    mistakes.append(split_mistakes(plan.placements_in(column), index, rows))
   }
 
   if not mistakes.is_empty() { fail Mistakes { messages: mistakes } }
-}
-
-fn unknown_mistakes(placements: [Placement], index: RowIndex) -> List<Text> {
-  unknown_successors(placements).map(unknown => {
-    row = index[(unknown.version, unknown.question, unknown.code)]
-    advice = "correct it, add the form that offers it, "
-      + "or write {row.choice} in its place if it means the rest of this choice"
-    at_row(row, "{unknown.name} is nowhere else in its column, so {advice}")
-  })
-}
-
-fn overlooked_mistakes(placements: [Placement], index: RowIndex) -> List<Text> {
-  var mistakes = List<Text>()
-  for placement in placements {
-    for split in overlooked_splits(placement, placements) {
-      row = index[(placement.version, placement.question.path, split.code)]
-      if row.is_confirmed_whole() { continue }
-      advice = "add that to becomes, or write \"{not_split}\" under review"
-      mistakes.push(
-        at_row(row, "{row.choice} may include {split.name} of {split.version}, so {advice}")
-      )
-    }
-  }
-
-  mistakes
-}
-
-fn unlisted_mistakes(
-  placements: [Placement],
-  index: RowIndex,
-  rows: ProofOnly<List<Row>>,
-) -> List<Text> {
-  proved require has_only(index, rows)
-  claim result.size > 0 or every own in placements { is_split_fully(own, placements, rows) }
-
-  var mistakes = List<Text>()
-  found = unlisted_successors(placements)
-  for at, unlisted in found {
-    invariant mistakes.size > 0 or every done in found[..at] {
-      is_confirmed_whole(done.version, done.question, done.code, rows)
-    }
-
-    row = index[(unlisted.version, unlisted.question, unlisted.code)]
-    if row.is_confirmed_whole() { continue }
-    reason = "{row.choice} becomes {unlisted.name}, which another version splits"
-    advice = "add {unlisted.successors.join("|")} to becomes, or write \"{not_split}\" under review"
-    mistakes.push(at_row(row, "{reason}, so {advice}"))
-  }
-
-  mistakes
-}
-
-// Rows by their version, question and choice.
-type RowIndex = Map<(Text, Text, Text), Row>
-
-spec fn has_only(index: RowIndex, rows: [Row]) -> Bool {
-  every key, row in index { rows.has(row) and row.is_for(key.0, key.1, key.2) }
 }
 
 fn index_rows(forms: [Form], rows: [Row], edit mistakes: List<Text>) -> RowIndex {
@@ -522,5 +443,3 @@ fn meaning_of(row: Row) -> Meaning {
 
   names
 }
-
-pub fn at_row(row: Row, reason: Str) -> Text { "row {row.number}: {reason}" }

@@ -1,51 +1,54 @@
-// Notices a choice that looks as if it was split, but that the mapping leaves a successor out of.
-//
-// Only staff can know what a choice meant, so this is a second line of defense behind their review.
-import ./choice_words { Terms }
-import ./form { Choice }
+// Refuses a mapping that seems to get a split choice wrong. Only staff can know what a choice
+// meant, so this is a second line of defense behind their review. Each of its three checks is in
+// splits/.
+import ./mapping { Row, RowIndex, at_row, has_only, not_split }
 import ./placement { Placement }
-import ./repeated_splits { offered_names }
+import ./splits/objection { Objection }
+import ./splits/overlooked { overlooked_splits }
+import ./splits/unknown { unknown_successors }
+import ./splits/unlisted { stops_short, unlisted_successors }
 
-// The choice `code` isn't mapped to `name`, though `version` suggests that it covers that too.
-pub data Overlooked { code: Text, name: Text, version: Text }
-
-// `others` are the placements of the same column.
-pub fn overlooked_splits(placement: Placement, others: [Placement]) -> List<Overlooked> {
-  offered = offered_names(placement)
-  var found = Map<Text, Overlooked>()
-  for other in others {
-    // A successor that this version offers as a choice of its own can't be hiding in another.
-    candidates = other.question.choices.filter_map(choice => {
-      unoffered = other.names_of(choice).filter(name => not offered.has(name))
-      if unoffered.is_empty() { none } else { (choice, Terms(choice), unoffered) }
-    })
-
-    if candidates.is_empty() { continue }
-    their_names = other.names()
-    for choice in placement.question.choices {
-      own_names = Set.of(placement.names_of(choice))
-      if not own_names.has_any(their_names) { continue }
-      terms = Terms(choice)
-      for (candidate, candidate_terms, unoffered) in candidates {
-        is_split_there = stands_for(candidate, choice, is_split: own_names.size > 1)
-          and own_names.all(name => other.names_of(candidate).has(name))
-        if not is_split_there and not candidate_terms.is_narrower_than(terms) { continue }
-        name = unoffered.first_where(each => not own_names.has(each)) else continue
-        found[choice.code] = Overlooked { code: choice.code, name, version: other.version }
-        break
-      }
+pub spec fn is_split_fully(own: Placement, placements: [Placement], rows: [Row]) -> Bool {
+  every code, names in own.meanings {
+    is_confirmed_whole(own.version, own.question.path, code, rows) or every other in placements {
+      not other.is_in(own.table(), own.column) or not stops_short(own, names, other)
     }
   }
-
-  found.values()
 }
 
-// A list may have two choices with one label. They then share their successors, so the row of a
-// split choice is only held against that of the very same choice.
-fn stands_for(theirs: Choice, own: Choice, is_split: Bool) -> Bool {
-  if is_split {
-    return theirs.code == own.code and theirs.is_worded_like(own)
+spec fn is_confirmed_whole(version: Text, question: Text, code: Text, rows: [Row]) -> Bool {
+  opaque
+  any row in rows {
+    row.is_for(version, question, code) and row.review.bytes.lower_ascii() == "not split"
+  }
+}
+
+// `column` has all the placements of one column.
+pub fn split_mistakes(
+  column: [Placement],
+  index: RowIndex,
+  rows: ProofOnly<List<Row>>,
+) -> List<Text> {
+  proved require has_only(index, rows)
+  claim result.size > 0 or every own in column { is_split_fully(own, column, rows) }
+
+  var mistakes = unknown_successors(column).map(slip => at_row(row_of(slip, index), slip.reason))
+
+  // Staff can overrule these two.
+  doubts = overlooked_splits(column) + unlisted_successors(column)
+  for at, doubt in doubts {
+    invariant mistakes.size > 0 or every done in doubts[..at] {
+      is_confirmed_whole(done.version, done.question, done.code, rows)
+    }
+
+    row = row_of(doubt, index)
+    if row.is_confirmed_whole() { continue }
+    mistakes.push(at_row(row, "{doubt.reason}, or write \"{not_split}\" under review"))
   }
 
-  theirs.code == own.code or theirs.is_worded_like(own)
+  mistakes
+}
+
+fn row_of(objection: Objection, index: RowIndex) -> read Row {
+  index[(objection.version, objection.question, objection.code)]
 }

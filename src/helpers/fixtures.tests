@@ -1,7 +1,7 @@
 // Short ways to write forms and mappings in tests.
 import ../form { Choice, Form, Question, Translation, Wording }
-import ../mapping { Row, read_mapping }
-import ../plan { Mistakes, make_plan }
+import ../mapping { Mistakes, Row, read_mapping }
+import ../plan { make_plan }
 
 pub fn worded(text: Str) -> Wording { Wording { translations: [Translation { text }] } }
 

@@ -1,11 +1,11 @@
 // Slips in the names of a split choice's successors.
 import server/scenarios { CommandResult }
-import ./draft { draft }
-import ./form { Form }
-import ./helpers/commands { in_empty_folder, run_merge, write_mapping }
-import ./helpers/fixtures { form_with, mistakes_in, offers, one_question, rows_of }
-import ./helpers/xml_files { write_house, write_one_question }
-import ./mapping { Row }
+import ../draft { draft }
+import ../form { Form }
+import ../helpers/commands { in_empty_folder, run_merge, write_mapping }
+import ../helpers/fixtures { form_with, mistakes_in, offers, one_question, rows_of }
+import ../helpers/xml_files { write_house, write_one_question }
+import ../mapping { Row }
 
 test "a mistyped successor is refused, even if it was copied to another version" with scenarios {
   in_empty_folder(() => {

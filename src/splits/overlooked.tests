@@ -1,5 +1,5 @@
-import ./helpers/fixtures { mistakes_in, one_question }
-import ./plan { make_plan }
+import ../helpers/fixtures { mistakes_in, one_question }
+import ../plan { make_plan }
 
 fn refusals_of(versions: [Str]) -> List<Text> {
   (forms, rows) = one_question(versions)

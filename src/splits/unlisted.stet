@@ -1,10 +1,8 @@
 // Notices a choice that the mapping gives to a successor which was itself split, and stops there.
-import ./choice_names { base_name, names_by_wording }
-import ./choice_words { is_catch_all }
-import ./placement { Placement }
-
-// The choice `code` becomes `name`, but not these successors of it.
-pub data Unlisted { version: Text, question: Text, code: Text, name: Text, successors: List<Text> }
+import ../choice_names { base_name, names_by_wording }
+import ../placement { Placement }
+import ./objection { Objection }
+import ./offered { is_called, offered_names, offers }
 
 // Whether `names` has a choice that another version splits, but lacks one of its successors, which
 // `own` doesn't offer in another way.
@@ -17,25 +15,7 @@ pub spec fn stops_short(own: Placement, names: [Text], other: Placement) -> Bool
   }
 }
 
-// Staff know a choice by its code, or by a name such as 1_stone.
-spec fn is_called(placement: Placement, code: Text, name: Text) -> Bool {
-  name == code or any choice in placement.question.choices {
-    choice.code == code and base_name(choice) == name
-  }
-}
-
-pub spec fn offers(placement: Placement, name: Text) -> Bool {
-  any code, names in placement.meanings {
-    names.has(name)
-      and (names.size == 1 or is_called(placement, code, name) or not is_other(placement, code))
-  }
-}
-
-spec fn is_other(placement: Placement, code: Text) -> Bool {
-  any choice in placement.question.choices { choice.code == code and is_catch_all(choice) }
-}
-
-pub spec fn is_found(placement: Placement, code: Text, found: [Unlisted]) -> Bool {
+spec fn is_found(placement: Placement, code: Text, found: [Objection]) -> Bool {
   any each in found {
     each.version == placement.version
       and each.question == placement.question.path
@@ -43,14 +23,14 @@ pub spec fn is_found(placement: Placement, code: Text, found: [Unlisted]) -> Boo
   }
 }
 
-spec fn are_all_found(own: Placement, placements: [Placement], found: [Unlisted]) -> Bool {
+spec fn are_all_found(own: Placement, placements: [Placement], found: [Objection]) -> Bool {
   every code, names in own.meanings {
     is_found(own, code, found) or every other in placements { not stops_short(own, names, other) }
   }
 }
 
 // `placements` are all those of one column.
-pub fn unlisted_successors(placements: [Placement]) -> List<Unlisted> {
+pub fn unlisted_successors(placements: [Placement]) -> List<Objection> {
   claim every own in placements { are_all_found(own, placements, result) }
 
   if not placements.any(placement => placement.meanings.any((_, names) => names.size > 1)) {
@@ -58,7 +38,7 @@ pub fn unlisted_successors(placements: [Placement]) -> List<Unlisted> {
   }
 
   splits = splits_by_name(placements)
-  var found = List<Unlisted>()
+  var found = List<Objection>()
   for placement in placements {
     found.append(unlisted_in(placement, splits, proof_only(placements)))
   }
@@ -70,7 +50,7 @@ fn unlisted_in(
   placement: Placement,
   splits: Splits,
   column: ProofOnly<List<Placement>>,
-) -> List<Unlisted> {
+) -> List<Objection> {
   proved require every other in column {
     every code, _ in other.meanings { is_listed(other, code, splits) }
   }
@@ -78,9 +58,8 @@ fn unlisted_in(
   claim are_all_found(placement, column, result)
 
   version = placement.version
-  question = placement.question.path
   offered = offered_names(placement)
-  var found = List<Unlisted>()
+  var found = List<Objection>()
   for code, names in placement.meanings {
     invariant every done, listed in placement.meanings {
       _rest.has(done)
@@ -96,7 +75,8 @@ fn unlisted_in(
 
       successors = missing_successors(name, names, version, offered, splits)
       if successors.is_empty() { continue }
-      found.push(Unlisted { version, question, code, name, successors })
+      reason = "{code} becomes {name}, which another version splits"
+      found.push(Objection(placement, code, "{reason}, so add {successors.join("|")} to becomes"))
     }
 
     prove if not is_found(placement, code, found) {
@@ -234,21 +214,4 @@ fn add_split(edit splits: Splits, names: Set<Text>, split: Split) {
   }
 
   for name in names { splits.get_or_insert(name, []).push(split) }
-}
-
-// "Other" may cover what its version didn't list, but that isn't the same as offering it.
-pub fn offered_names(placement: Placement) -> Set<Text> {
-  claim every name in result { offers(placement, name) }
-
-  catch_alls = placement.question.choices.filter(choice => is_catch_all(choice))
-  var offered = Set<Text>()
-  for code, names in placement.meanings {
-    if names.size > 1 and catch_alls.first_where(choice => choice.code == code) is some(choice) {
-      offered.extend(names.filter(name => name == code or name == base_name(choice)))
-    } else {
-      offered.extend(names)
-    }
-  }
-
-  offered
 }

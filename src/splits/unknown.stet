@@ -1,29 +1,24 @@
 // Notices a successor whose name is nowhere else in its column, and so is likely to be a slip.
-import ./choice_names { base_name, free_name }
-import ./form { Choice }
-import ./placement { Placement }
-
-// The choice `code` is split, and `name` is one of its successors.
-pub data Unknown { version: Text, question: Text, code: Text, name: Text }
+import ../choice_names { base_name, free_name }
+import ../form { Choice }
+import ../placement { Placement }
+import ./objection { Objection }
 
 // `placements` are all those of one column.
-pub fn unknown_successors(placements: [Placement]) -> List<Unknown> {
+pub fn unknown_successors(placements: [Placement]) -> List<Objection> {
   if placements.any(placement => placement.question.has_outside_choices) { return [] }
   lone = lone_successors(placements)
   if lone.is_empty() { return [] }
   unknown = lone.difference(codes_and_drafted_names(placements))
 
-  var found = List<Unknown>()
+  var found = List<Objection>()
   for placement in placements {
     for code, names in placement.meanings {
       for name in names {
         if not unknown.has(name) { continue }
-        found.push(Unknown {
-          version: placement.version,
-          question: placement.question.path,
-          code,
-          name,
-        })
+        advice = "correct it, add the form that offers it, "
+          + "or write {code} in its place if it means the rest of this choice"
+        found.push(Objection(placement, code, "{name} is nowhere else in its column, so {advice}"))
       }
     }
   }

@@ -1,12 +1,12 @@
 // A choice that was split, and one of whose successors was split again.
 import server/scenarios { CommandResult }
-import ./comparison { compare }
-import ./helpers/commands {
+import ../comparison { compare }
+import ../helpers/commands {
   codebook_on, in_empty_folder, last_answers, refusal, run_merge, write_mapping,
 }
-import ./helpers/fixtures { mistakes_in, one_question, rows_of }
-import ./helpers/xml_files { write_house, write_one_question }
-import ./plan { make_plan }
+import ../helpers/fixtures { mistakes_in, one_question, rows_of }
+import ../helpers/xml_files { write_house, write_one_question }
+import ../plan { make_plan }
 
 fn merge_with_masonry_as(becomes: Str) -> CommandResult {
   versions = [
