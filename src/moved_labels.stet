@@ -1,12 +1,14 @@
 // Notices a choice's row that was drafted before its form's choices were renumbered.
-import ./form { Question }
-import ./mapping { Row }
+import ./mapping { RowIndex, at_row }
+import ./placement { Placement }
 
-// The row has this label, which the form gives to `code` and not to the row's own.
-pub data Moved { row: Row, label: Text, code: Text }
+const advice = "put the old form back and give the changed one a new version, "
+  + "or if no phone used the old one, delete this row and draft again"
 
-// `rows` are those of the question's choices.
-pub fn moved_labels(question: Question, rows: [Row]) -> List<Moved> {
+// Refuses each row with a label that the form gives to another code, and not to the row's own.
+pub fn label_mistakes(placement: Placement, index: RowIndex) -> List<Text> {
+  question = placement.question
+  rows = placement.meanings.map((code, _) => index[(placement.version, question.path, code)])
   displays = Map.of(question.choices, choice => (choice.code, choice.display()))
   changed = rows.filter(row => row.label != (displays.get(row.choice) else ""))
   if changed.is_empty() { return [] }
@@ -18,7 +20,7 @@ pub fn moved_labels(question: Question, rows: [Row]) -> List<Moved> {
 
   is_translated =
     question.choices.any(choice => choice.wordings.any(wording => wording.texts().size > 1))
-  var found = List<Moved>()
+  var mistakes = List<Text>()
   for row in changed {
     kept = Set.of(labels_in(displays.get(row.choice) else "", is_translated))
     lost = labels_in(row.label, is_translated).filter(label => not kept.has(label))
@@ -27,12 +29,13 @@ pub fn moved_labels(question: Question, rows: [Row]) -> List<Moved> {
     for label in [row.label] + lost {
       given_to = codes.get(label) else continue
       if given_to.has(row.choice) { continue }
-      found.push(Moved { row, label, code: given_to.keys()[0] })
+      reason = "the form now gives \"{label}\" to {given_to.keys()[0]} and not to {row.choice}"
+      mistakes.push(at_row(row, "{reason}, so {advice}"))
       break
     }
   }
 
-  found
+  mistakes
 }
 
 // Takes apart what Choice.display joined. With one language, a slash is just part of a label.
