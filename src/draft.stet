@@ -1,7 +1,8 @@
 // Works out what to add to the mapping for the forms, questions and choices that it lacks.
-import ./draft_choices { Item, Offer, draft_choices }
-import ./draft_joins { Columns, with_join_warnings }
-import ./draft_questions { draft_questions }
+import ./draft/choices { draft_choices }
+import ./draft/joins { Columns, with_join_warnings }
+import ./draft/offer { Item, Offer }
+import ./draft/questions { draft_questions }
 import ./form { Form }
 import ./mapping { Additions, Mistakes, Row, at_row, omit }
 

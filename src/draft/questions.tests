@@ -1,5 +1,5 @@
-import ./form { Translation, Wording }
-import ./helpers/fixtures { asks, form_with, rows_of, worded }
+import ../form { Translation, Wording }
+import ../helpers/fixtures { asks, form_with, rows_of, worded }
 
 fn labeled(path: Str, label: Str) -> Question { Question { ..asks(path), wording: worded(label) } }
 

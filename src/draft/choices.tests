@@ -1,4 +1,4 @@
-import ./helpers/fixtures { offers, one_question }
+import ../helpers/fixtures { offers, one_question }
 
 // The versions are v1, v2 and so on. Those in `saved` come first, and are already in the mapping.
 fn drafted(versions: [Str], saved: [Str] = []) -> List<Offer> {

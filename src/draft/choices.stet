@@ -1,43 +1,11 @@
 // Proposes what the choices of one column become. Where a choice may have been split, it proposes
 // all of the successors, so that even a guess that's accepted unread doesn't pick one.
-import ./choice_names { Clue, Named, name_choices }
-import ./choice_words { Terms, is_catch_all }
-import ./draft_disputes { with_disputes }
-import ./form { Choice, Question }
-import ./mapping { Row }
-
-// The choices of one question of one version.
-pub data Offer { version: Text, question: Text, items: List<Item> }
-
-pub data Item {
-  choice: Choice,
-  saved: Row?,
-  names: List<Text>,          // empty until the choice has been named
-  review: List<Text> = [],    // only what this draft has to add
-  is_disputed: Bool = false,  // whether it was flagged because staff gave it other names
-}
-
-// Whether each of its items has its row of the mapping, if there is one.
-pub spec fn Offer.knows(self, saved: [Row]) -> Bool {
-  every item in @items {
-    match item.saved {
-      some(row) => saved.has(row)
-      none => every row in saved { not row.is_for(@version, @question, item.choice.code) }
-    }
-  }
-}
-
-spec fn are_same_choices(items: [Item], before: [Item]) -> Bool {
-  items.size == before.size and every at, item in items {
-    identical(item.choice, before[at].choice) and item.saved == before[at].saved
-  }
-}
-
-// An item that needs no review is as it was before.
-pub spec fn flags_changes(items: [Item], before: [Item]) -> Bool {
-  are_same_choices(items, before)
-    and every at, item in items { item.review.size > 0 or identical(item, before[at]) }
-}
+import ../choice_names { Clue, name_choices }
+import ../choice_words { Terms, is_catch_all }
+import ../form { Choice }
+import ./disputed_choices { with_disputes }
+import ./offer { Item, Offer, are_same_choices, flags_changes, names_in }
+import ./reviews { listed }
 
 // Whether the item has the names of a choice with the same code and labels, which isn't in doubt.
 spec fn repeats_a_sure_choice(item: Item, offers: [Offer]) -> Bool {
@@ -62,19 +30,6 @@ spec fn has_own_name(at: Int, items: [Item], offers: [Offer]) -> Bool {
     and every offer in offers {
       every other in offer.items { not other.names.has(name) }
     }
-}
-
-pub fn Offer.new(version: Str, question: Question, saved: [Row]) -> Offer {
-  claim result.knows(saved)
-
-  own_rows = saved.filter(row => row.question == question.path and row.version == version)
-  rows = Map.of(own_rows, row => (row.choice, row))
-  items = question.choices.map(choice => {
-    row = rows.get(choice.code)
-    Item { choice, saved: row, names: row?.successors() else [] }
-  })
-
-  Offer { version, question: question.path, items }
 }
 
 pub spec fn are_same_offers(offers: [Offer], before: [Offer]) -> Bool {
@@ -109,34 +64,6 @@ pub fn draft_choices(edit offers: List<Offer>) {
   for at in 0..offers.size { offers[at].items = with_disputes(offers[at], offers) }
 }
 
-fn Offer.has_names(self) -> Bool { @items.any(item => not item.names.is_empty()) }
-
-fn Offer.has_saved_rows(self) -> Bool { @items.any(item => item.saved is not none) }
-
-fn Offer.is_settled(self) -> Bool {
-  @items.all(item => item.review.is_empty() and item.saved?.needs_review() != true)
-}
-
-// Whether the two have the same choices, by their names and their words.
-pub fn Offer.has_choices_of(self, other: Offer) -> Bool {
-  if @items.size != other.items.size { return false }
-  theirs = other.items.group_by(item => item.names)
-  @items.all(item => {
-    theirs.get(item.names) is some(twins)
-      and twins.any(twin => twin.choice.is_worded_like(item.choice))
-  })
-}
-
-pub fn names_in(offers: [Offer]) -> Set<Text> {
-  claim every offer in offers {
-    every item in offer.items {
-      every name in item.names { result.has(name) }
-    }
-  }
-
-  Set.of(offers.flat_map(offer => offer.items.flat_map(item => item.names)))
-}
-
 fn named_items(own: Size, offers: [Offer]) -> List<Item> {
   require own < offers.size
   claim are_same_choices(result, offers[own].items)
@@ -166,10 +93,6 @@ fn named_items(own: Size, offers: [Offer]) -> List<Item> {
   }
 
   items
-}
-
-fn Offer.named_choices(self) -> List<Named> {
-  @items.map(item => Named { choice: item.choice, names: item.names })
 }
 
 fn new_name_review(choice: Choice, name: Str, named: [Offer]) -> List<Text> {
@@ -275,14 +198,6 @@ fn with_mismatches(offer: Offer, known: [Offer]) -> List<Item> {
   }
 
   items
-}
-
-// A list of villages may differ by thousands, and a spreadsheet's cell can't hold them all.
-const max_listed = 20
-
-pub fn listed(names: [Text], separator: Str = ", ") -> Text {
-  more = if names.size > max_listed { " and {names.size - max_listed} more" } else { "" }
-  names.first_items(max_listed).join(separator) + more
 }
 
 // Staff have already judged their rows against the names that were in the mapping.

@@ -1,5 +1,6 @@
 // Flags a new choice that staff have given other names in another version.
-import ./draft_choices { Item, Offer, flags_changes, listed }
+import ./offer { Item, Offer, flags_changes }
+import ./reviews { listed }
 
 // What a reviewed row says of the same choice, by its code and labels.
 data Decision {

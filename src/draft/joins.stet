@@ -1,6 +1,7 @@
 // Warns of the choices that would be mixed up if staff moved a question to another column. Each
 // column names its choices by itself, so two may give one name to different things.
-import ./draft_choices { Item, Offer, flags_changes, listed, names_in }
+import ./offer { Item, Offer, flags_changes, names_in }
+import ./reviews { listed }
 
 // The choices of each column, by its table and its name.
 pub type Columns = Map<(Text, Text), List<Offer>>

@@ -1,11 +1,11 @@
 // A new version of a question that staff have mapped in more than one way.
 import server/scenarios
-import ./draft { draft }
-import ./form { Form, Question, Translation, Wording }
-import ./helpers/commands { added, in_empty_folder, mapping_rows, run_draft, write_mapping }
-import ./helpers/fixtures { asks, form_with, rows_of, worded }
-import ./helpers/xml_files { write_form }
-import ./mapping { Row }
+import ../draft { draft }
+import ../form { Form, Question, Translation, Wording }
+import ../helpers/commands { added, in_empty_folder, mapping_rows, run_draft, write_mapping }
+import ../helpers/fixtures { asks, form_with, rows_of, worded }
+import ../helpers/xml_files { write_form }
+import ../mapping { Row }
 
 fn write_length(version: Int, unit: Str) {
   write_form(

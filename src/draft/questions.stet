@@ -1,9 +1,9 @@
 // Proposes a column for each question that the mapping doesn't have yet. Whatever is a guess gets a
 // reason under review, which stops a merge until staff clear it.
-import ./column { is_column_name }
-import ./form { Form, Question, is_below }
-import ./mapping { Row, omit }
-import ./names { words_of }
+import ../column { is_column_name }
+import ../form { Form, Question, is_below }
+import ../mapping { Row, omit }
+import ../names { words_of }
 
 // Where a question's answers go, in the mapping's words.
 data Target { table_name: Text, column: Text = "", room: Text = "" }

@@ -1,10 +1,10 @@
 // A new version of a choice that staff have named in more than one way.
 import server/scenarios
-import ./draft { draft }
-import ./form { Translation }
-import ./helpers/commands { added, in_empty_folder, mapping_rows, run_draft, write_mapping }
-import ./helpers/fixtures { form_with, offers, one_question, rows_of }
-import ./helpers/xml_files { items, write_form }
+import ../draft { draft }
+import ../form { Translation }
+import ../helpers/commands { added, in_empty_folder, mapping_rows, run_draft, write_mapping }
+import ../helpers/fixtures { form_with, offers, one_question, rows_of }
+import ../helpers/xml_files { items, write_form }
 
 fn write_survey(version: Int, roofs: Str) {
   write_form(
