@@ -18,8 +18,8 @@ pub fn codebook(plan: Plan, survey: Survey) -> Text {
       placements = plan.placements_in(column)
       comparison = compare(placements)
       asked_in = Set.of(placements.map(placement => placement.version)).keys()
-      summary.add(table_row([title(column), asked_in.join(", "), comparison.verdict.text]))
-      sections.add("\n## {escaped(title(column))}\n\n")
+      summary.add(table_row([column.full_name(), asked_in.join(", "), comparison.verdict.text]))
+      sections.add("\n## {escaped(column.full_name())}\n\n")
       sections.add(findings(plan, column, asked_in, comparison))
       sections.add(status_table(counts.map((version, columns) => (version, columns[at]))))
       for placement in placements {
@@ -36,8 +36,6 @@ pub fn codebook(plan: Plan, survey: Survey) -> Text {
     + sections
     + omitted(plan)
 }
-
-pub fn title(column: Column) -> Text { "{column.table.name}.{column.name}" }
 
 fn how_to_read() -> Text {
   statuses = Status.all.map(status => table_row([status.name, status.explanation])).join("")
@@ -73,7 +71,7 @@ fn findings(plan: Plan, column: Column, asked_in: [Text], comparison: Comparison
   twin = Column { ..column, table: if column.table == :houses { :rooms } else { :houses } }
   if plan.columns().has(twin) {
     points.push(
-      "See also {title(twin)}, but an answer about a house and one about a room can't be compared."
+      "See also {twin.full_name()}, but an answer about a house and one about a room can't be compared."
     )
   }
 

@@ -5,6 +5,17 @@ pub type Table = houses | rooms
 
 pub data Column { table: Table, name: Text }
 
+// A column as a row of the mapping gives it. A draft has to carry along whatever staff wrote under
+// table, even a slip, which only a merge or a tally refuses.
+pub data UncheckedColumn { table_name: Text, name: Text }
+
+// As in houses.wall, which is how the codebook, a tally and a review name a column.
+fn dotted(table_name: Str, name: Str) -> Text { "{table_name}.{name}" }
+
+pub fn Column.full_name(self) -> Text { dotted(@table.name, @name) }
+
+pub fn UncheckedColumn.full_name(self) -> Text { dotted(@table_name, @name) }
+
 pub const status_suffix = "__status"
 
 // The columns that the program fills in itself.

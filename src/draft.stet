@@ -1,6 +1,6 @@
 // Works out what to add to the mapping for the forms, questions and choices that it lacks.
 import ./draft/choices { draft_choices }
-import ./draft/joins { Columns, with_join_warnings }
+import ./draft/joins { OffersByColumn, with_join_warnings }
 import ./draft/offer { Item, Offer }
 import ./draft/questions { draft_questions }
 import ./form { Form }
@@ -60,7 +60,7 @@ fn drafted_offers(
 ) -> Map<(Text, Text), Offer> {
   claim every _, offer in result { offer.knows(saved) }
 
-  var columns = Columns()
+  var columns = OffersByColumn()
   for form in forms {
     invariant every _, offers in columns {
       every offer in offers { offer.knows(saved) }
@@ -70,7 +70,7 @@ fn drafted_offers(
       row = question_rows[(form.version, question.path)]
       if row.table_name == omit or question.choices.is_empty() { continue }
       offer = Offer(form.version, question, saved)
-      columns.get_or_insert((row.table_name, row.column), []).push(offer)
+      columns.get_or_insert(row.table_column(), []).push(offer)
     }
   }
 

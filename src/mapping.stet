@@ -1,6 +1,7 @@
 // The mapping file, which staff edit in a spreadsheet. It has a row for each question of each
 // version, and one for each of its choices. plan.stet checks what the rows say.
 import csv
+import ./column { UncheckedColumn }
 
 pub data Row {
   version: Text,
@@ -35,6 +36,10 @@ pub const omit = "omit"
 pub const not_split = "not split"
 
 pub fn Row.is_choice(self) -> Bool { @choice != "" }
+
+pub fn Row.table_column(self) -> UncheckedColumn {
+  UncheckedColumn { table_name: @table_name, name: @column }
+}
 
 pub fn Row.is_confirmed_whole(self) -> Bool { @review.lower_ascii() == not_split }
 

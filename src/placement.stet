@@ -43,7 +43,7 @@ pub spec fn Placement.fills(self, version: Text, subject: Subject, column: Text)
   @version == version and @subject == subject and @column == column
 }
 
-pub fn Placement.target(self) -> Column {
+pub fn Placement.table_column(self) -> Column {
   Column { table: if @subject is :house { :houses } else { :rooms }, name: @column }
 }
 

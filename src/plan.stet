@@ -41,11 +41,11 @@ spec fn are_columns_of(names: [Text], table: Table, placements: [Placement]) -> 
 pub fn Plan.placements_in(self, column: Column) -> List<Placement> {
   claim identical(result, @placements.filter(each => each.is_in(column.table, column.name)))
 
-  @placements.filter(placement => placement.target() == column)
+  @placements.filter(placement => placement.table_column() == column)
 }
 
 pub fn Plan.columns(self) -> List<Column> {
-  Set.of(@placements.map(placement => placement.target())).keys()
+  Set.of(@placements.map(placement => placement.table_column())).keys()
 }
 
 pub fn Plan.column_names(self, table: Table) -> [Text] {
@@ -55,7 +55,8 @@ pub fn Plan.column_names(self, table: Table) -> [Text] {
 fn columns_of(table: Table, placements: [Placement]) -> List<Text> {
   claim are_columns_of(result, table, placements)
 
-  Set.of(placements.filter(each => each.target().table == table).map(each => each.column)).keys()
+  Set.of(placements.filter(each => each.table_column().table == table).map(each => each.column))
+    .keys()
 }
 
 // Whether it's one of these forms' questions, goes where its row says, and has the names that its

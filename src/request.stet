@@ -1,5 +1,4 @@
 // Checks the columns that a tally is asked for against the plan.
-import ./codebook { title }
 import ./column { Column, Table }
 import ./comparison { Comparison, compare }
 import ./placement { Placement }
@@ -78,7 +77,7 @@ fn Request.fields(self) -> List<Field> {
 
 fn verdict_on(field: Field) -> Text {
   reasons = field.comparison.differences.map(difference => difference.explanation)
-  "{title(field.column)}: {field.comparison.verdict.text}. {reasons.join(" ")}"
+  "{field.column.full_name()}: {field.comparison.verdict.text}. {reasons.join(" ")}"
 }
 
 fn breakdown_named(plan: Plan, name: Str, counted: Table) -> Breakdown {
@@ -98,7 +97,7 @@ fn breakdown_named(plan: Plan, name: Str, counted: Table) -> Breakdown {
 }
 
 fn field_named(plan: Plan, name: Str) -> Field {
-  column = plan.columns().first_where(each => title(each) == name) else fail Refusal {
+  column = plan.columns().first_where(each => each.full_name() == name) else fail Refusal {
     reason: "there's no column {name}, so name one as the codebook does, as in houses.wall",
   }
 

@@ -1,7 +1,6 @@
 // Lays out a tally of one column's choices. counts.stet does the counting.
 import csv
 import ./cell { Cell }
-import ./codebook { title }
 import ./column { status_suffix }
 import ./counts {
   Answer, Counts, Line, Outcome, Pick, are_counts_of, bounds_of, count_lines, counts_add_up,
@@ -86,7 +85,10 @@ fn header(breakdowns: [Breakdown]) -> List<Text> {
   for breakdown in breakdowns {
     match breakdown {
       :form_version => names.push(version_heading)
-      :column(field) => names.extend([title(field.column), title(field.column) + status_suffix])
+      :column(field) => {
+        name = field.column.full_name()
+        names.extend([name, name + status_suffix])
+      }
     }
   }
 

@@ -1,22 +1,22 @@
 // Warns of the choices that would be mixed up if staff moved a question to another column. Each
 // column names its choices by itself, so two may give one name to different things.
+import ../column { UncheckedColumn }
 import ./offer { Item, Offer, flags_changes, names_in }
 import ./reviews { listed }
 
-// The choices of each column, by its table and its name.
-pub type Columns = Map<(Text, Text), List<Offer>>
+pub type OffersByColumn = Map<UncheckedColumn, List<Offer>>
 
-pub fn with_join_warnings(offer: Offer, columns: Columns) -> List<Item> {
+pub fn with_join_warnings(offer: Offer, columns: OffersByColumn) -> List<Item> {
   claim flags_changes(result, offer.items)
 
   var rivals = Map<Size, List<Text>>()
-  for (table_name, column), others in columns {
+  for column, others in columns {
     // A version can't fill a column twice, and the same choices can be joined as they are.
     if others.any(other => other.version == offer.version or offer.has_choices_of(other)) {
       continue
     }
 
-    for at in suspects(offer, others) { rivals.get_or_insert(at, []).push("{table_name}.{column}") }
+    for at in suspects(offer, others) { rivals.get_or_insert(at, []).push(column.full_name()) }
   }
 
   advice = "so if you move this question there, delete its choices' rows and draft again"

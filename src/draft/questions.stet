@@ -1,12 +1,17 @@
 // Proposes a column for each question that the mapping doesn't have yet. Whatever is a guess gets a
 // reason under review, which stops a merge until staff clear it.
-import ../column { is_column_name }
+import ../column { UncheckedColumn, is_column_name }
 import ../form { Form, Question, is_below }
 import ../mapping { Row, omit }
 import ../names { words_of }
 
 // Where a question's answers go, in the mapping's words.
-data Target { table_name: Text, column: Text = "", room: Text = "" }
+data Target { column: UncheckedColumn, room: Text }
+
+// Its column has no name yet.
+fn Target.in_table(table_name: Str, room: Str = "") -> Target {
+  Target { column: UncheckedColumn { table_name, name: "" }, room }
+}
 
 // A question that has a row. Its key is its name without the room, so room2_area has area.
 type Mapped { row: Row, question: Question, key: Text }
@@ -223,16 +228,16 @@ fn shared_target(form: Form, question: Question, earlier: Mapped, mapped: [Mappe
   }
 
   own = own_target(form, question, mapped)
-  match own.table_name {
-    "rooms" if theirs.table_name == "rooms" => Target { ..own, column: theirs.column }
+  match own.column.table_name {
+    "rooms" if theirs.column.table_name == "rooms" => Target { ..own, column: theirs.column }
     "houses" if own_target(form, earlier.question, mapped) == own => theirs
     else => none
   }
 }
 
 fn is_taken(target: Target, version: Str, question: Question, mapped: [Mapped]) -> Bool {
-  target.table_name != omit and mapped.any(other => {
-    other.row.column == target.column
+  not target.is_omitted() and mapped.any(other => {
+    other.row.column == target.column.name
       and other.row.version == version
       and other.question.repeat == question.repeat
       and target_of(other.row) == target
@@ -245,20 +250,25 @@ fn own_target(form: Form, question: Question, mapped: [Mapped]) -> Target {
     is_rooms = is_mapped_as_rooms(repeat, mapped)
       or (is_named_for_rooms(repeat)
         and not form.repeats.any(outer => is_below(repeat, outer) and is_named_for_rooms(outer)))
-    return Target { table_name: if is_rooms { "rooms" } else { omit } }
+    return Target.in_table(if is_rooms { "rooms" } else { omit })
   }
 
   match split_off_room(words_of(question.path)).1 {
-    some(room) => Target { table_name: "rooms", room }
-    none => Target { table_name: "houses" }
+    some(room) => Target.in_table("rooms", room)
+    none => Target.in_table("houses")
   }
 }
 
-fn new_column(form: Form, question: Question, mapped: [Mapped], unfilled: [Target]) -> Row {
+fn new_column(
+  form: Form,
+  question: Question,
+  mapped: [Mapped],
+  unfilled: [UncheckedColumn],
+) -> Row {
   claim result.is_for(form.version, question.path, "") and flags_any_guess(result, question, mapped)
 
   own = own_target(form, question, mapped)
-  if own.table_name == omit {
+  if own.is_omitted() {
     advice = "if its repeating group is rooms, set table and column"
     return row_for(form, question, own, advice, mapped)
   }
@@ -268,21 +278,25 @@ fn new_column(form: Form, question: Question, mapped: [Mapped], unfilled: [Targe
   if question.repeat is some(repeat) { doubts.push("each row of {repeat} is taken to be a room") }
 
   if not unfilled.is_empty() {
-    names = unfilled.map(target => "{target.table_name}.{target.column}").join(", ")
+    names = unfilled.map(column => column.full_name()).join(", ")
     doubts.push("new, unless it replaces one of {names}")
   }
 
   name = if own.room == "" { leaf_of(question.path) } else { key_of(question) }
-  column = free_column(own.table_name, name, question.path, mapped)
+  column = UncheckedColumn {
+    ..own.column,
+    name: free_column(own.column.table_name, name, question.path, mapped),
+  }
+
   row_for(form, question, Target { ..own, column }, doubts.join("; "), mapped)
 }
 
 // The columns that other versions fill and this one doesn't, which a new question may replace.
-fn unfilled_columns(version: Str, mapped: [Mapped]) -> List<Target> {
-  var all = Set<Target>(), filled = Set<Target>()
+fn unfilled_columns(version: Str, mapped: [Mapped]) -> List<UncheckedColumn> {
+  var all = Set<UncheckedColumn>(), filled = Set<UncheckedColumn>()
   for each in mapped {
     if each.row.table_name == omit { continue }
-    column = Target { table_name: each.row.table_name, column: each.row.column }
+    column = each.row.table_column()
     all.add(column)
     if each.row.version == version { filled.add(column) }
   }
@@ -346,13 +360,13 @@ fn key_of(question: Question) -> Text {
 
 fn leaf_of(path: Str) -> Text { path.cut_last('/').1 else path }
 
-fn target_of(row: Row) -> Target {
-  Target { table_name: row.table_name, column: row.column, room: row.room }
-}
+fn target_of(row: Row) -> Target { Target { column: row.table_column(), room: row.room } }
 
-fn Target.title(self) -> Text {
-  if @table_name == omit { return omit }
-  if @room == "" { "{@table_name}.{@column}" } else { "{@table_name}.{@column} for {@room}" }
+fn Target.is_omitted(self) -> Bool { @column.table_name == omit }
+
+fn Target.display(self) -> Text {
+  if @is_omitted() { return omit }
+  if @room == "" { @column.full_name() } else { "{@column.full_name()} for {@room}" }
 }
 
 // Where the reviewed rows for this very question send it, each with the first version that does.
@@ -383,7 +397,7 @@ fn is_same_question(a: Question, b: Question) -> Bool {
 
 // Staff may leave an omitted question's column as it was drafted.
 fn decision_in(row: Row) -> Target {
-  if row.table_name == omit { Target { table_name: omit } } else { target_of(row) }
+  if row.table_name == omit { Target.in_table(omit) } else { target_of(row) }
 }
 
 // Every row is made here, so however it got its target, it's flagged if staff chose several.
@@ -391,7 +405,7 @@ fn row_for(form: Form, question: Question, target: Target, doubt: Str, mapped: [
   var review = Text(doubt)
   decisions = decisions_on(question, mapped)
   if decisions.size > 1 {
-    alternatives = decisions.map((decision, version) => "to {decision.title()} in {version}")
+    alternatives = decisions.map((decision, version) => "to {decision.display()} in {version}")
     if review != "" { review.add("; ") }
     review.add("mapped {alternatives.join(" and ")}, so check what fits this version")
   }
@@ -400,8 +414,8 @@ fn row_for(form: Form, question: Question, target: Target, doubt: Str, mapped: [
     version: form.version,
     question: question.path,
     label: question.wording.display(),
-    table_name: target.table_name,
-    column: target.column,
+    table_name: target.column.table_name,
+    column: target.column.name,
     room: target.room,
     review,
   }
