@@ -5,7 +5,7 @@ import ../choice_words { Terms, is_catch_all }
 import ../form { Choice }
 import ./disputed_choices { with_disputes }
 import ./offer { Item, Offer, are_same_choices, flags_changes, names_in }
-import ./reviews { listed }
+import ./reviews { copied_guess_review, listed }
 
 // Whether the item has the names of a choice with the same code and labels, which isn't in doubt.
 spec fn repeats_a_sure_choice(item: Item, offers: [Offer]) -> Bool {
@@ -111,8 +111,8 @@ fn new_name_review(choice: Choice, name: Str, named: [Offer]) -> List<Text> {
 
 fn twin_review(clue: Clue, twin: Item, version: Str) -> List<Text> {
   match clue {
-    :code_and_wording if twin.review.is_empty() and twin.saved?.needs_review() != true => []
-    :code_and_wording => ["same as in {version}, so make any correction here too"]
+    :code_and_wording if not twin.is_in_doubt() => []
+    :code_and_wording => [copied_guess_review("same as in {version}")]
     :wording => ["worded like {twin.choice.code} in {version}"]
     :code => ["reworded from \"{twin.choice.display()}\" in {version}"]
   }

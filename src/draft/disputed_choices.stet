@@ -1,6 +1,6 @@
 // Flags a new choice that staff have given other names in another version.
 import ./offer { Item, Offer, flags_changes }
-import ./reviews { listed }
+import ./reviews { copied_guess_review, dispute_review, listed }
 
 // What a reviewed row says of the same choice, by its code and labels.
 data Decision {
@@ -23,7 +23,7 @@ pub fn with_disputes(offer: Offer, offers: [Offer]) -> List<Item> {
       dispute(item.names, found) else continue
     } else if item.review.is_empty() and disputed_in.get(item.choice.code) is some(version) {
       // It shares no language with staff's rows, but got its names by way of a version that does.
-      "same as in {version}, so make any correction here too"
+      copied_guess_review("same as in {version}")
     } else {
       continue
     }
@@ -73,6 +73,5 @@ fn dispute(proposed: [Text], decisions: [Decision]) -> Text? {
   }
 
   if versions.keys() == [proposed.sorted()] { return none }
-  alternatives = versions.map((names, version) => "to {listed(names, "|")} in {version}")
-  "mapped {alternatives.join(" and ")}, so check what fits this version"
+  dispute_review(versions.map((names, version) => (listed(names, "|"), version)))
 }

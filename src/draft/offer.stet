@@ -57,9 +57,10 @@ pub fn Offer.has_names(self) -> Bool { @items.any(item => not item.names.is_empt
 
 pub fn Offer.has_saved_rows(self) -> Bool { @items.any(item => item.saved is not none) }
 
-pub fn Offer.is_settled(self) -> Bool {
-  @items.all(item => item.review.is_empty() and item.saved?.needs_review() != true)
-}
+// Whether this draft has flagged it, or its row still awaits review.
+pub fn Item.is_in_doubt(self) -> Bool { not @review.is_empty() or @saved?.needs_review() == true }
+
+pub fn Offer.is_settled(self) -> Bool { not @items.any(item => item.is_in_doubt()) }
 
 // Whether the two have the same choices, by their names and their words.
 pub fn Offer.has_choices_of(self, other: Offer) -> Bool {

@@ -4,17 +4,9 @@ import ../column { UncheckedColumn, is_column_name }
 import ../form { Form, Question, is_below }
 import ../mapping { Row, omit }
 import ../names { words_of }
-
-// Where a question's answers go, in the mapping's words.
-data Target { column: UncheckedColumn, room: Text }
-
-// Its column has no name yet.
-fn Target.in_table(table_name: Str, room: Str = "") -> Target {
-  Target { column: UncheckedColumn { table_name, name: "" }, room }
-}
-
-// A question that has a row. Its key is its name without the room, so room2_area has area.
-type Mapped { row: Row, question: Question, key: Text }
+import ./disputed_questions { is_undisputed, with_dispute }
+import ./mapped { Mapped, Target, changes_between, target_of }
+import ./reviews { copied_guess_review }
 
 // Signs that two questions are the same, from the strongest. Wording outranks the path, since a
 // form that names its questions q1, q2 and so on renumbers them.
@@ -70,29 +62,6 @@ spec fn repeats(row: Row, question: Question, earlier: Mapped) -> Bool {
 spec fn is_plainly_new(row: Row, mapped: [Mapped]) -> Bool {
   row.table_name == "houses" and row.room == "" and every each in mapped {
     each.row.table_name != row.table_name or each.row.column != row.column
-  }
-}
-
-// Whether it's a decision for the same question, wherever that sent the answers.
-spec fn is_precedent(earlier: Mapped, question: Question) -> Bool {
-  opaque
-  before = earlier.question
-  earlier.row.is_reviewed()
-    and (question.path, question.repeat, question.kind) == (before.path, before.repeat, before.kind)
-    and before.has_captions_of(question)
-}
-
-spec fn agree(a: Row, b: Row) -> Bool {
-  a.table_name == b.table_name
-    and (a.table_name == "omit" or (a.column == b.column and a.room == b.room))
-}
-
-spec fn is_undisputed(question: Question, mapped: [Mapped]) -> Bool {
-  opaque
-  every a in mapped {
-    every b in mapped {
-      if is_precedent(a, question) and is_precedent(b, question) { agree(a.row, b.row) }
-    }
   }
 }
 
@@ -177,18 +146,18 @@ fn follow(clue: Clue, form: Form, question: Question, mapped: [Mapped]) -> Row? 
     } else if clue != :path_and_wording {
       source
     } else if earlier.row.needs_review() {
-      "{source}, so make any correction here too"
+      copied_guess_review(source)
     } else {
       ""
     }
 
-    return row_for(form, question, target, doubt, mapped)
+    return with_dispute(row_for(form, question, target, doubt), question, mapped)
   }
 
   none
 }
 
-// What no clue looks at, though it may change what the answers mean.
+// Two rooms of one version have their own titles and hints, so there only the kind counts.
 fn changes_from(earlier: Mapped, version: Str, question: Question) -> List<Text> {
   claim if result.is_empty() {
     earlier.question.kind == question.kind
@@ -198,13 +167,14 @@ fn changes_from(earlier: Mapped, version: Str, question: Question) -> List<Text>
   }
 
   before = earlier.question
-  var changes = List<Text>()
-  if before.kind != question.kind { changes.push("that was {before.kind.description}") }
-  if earlier.row.version == version { return changes }
-  if not before.has_same_hint(question) { changes.push("its hint differs") }
-  if not before.has_same_titles(question) { changes.push("its groups' titles differ") }
-  if not before.has_same_inserts(question) { changes.push("it inserts other answers") }
-  changes
+  changes_between(before, question)
+    .filter(change => change == :kind or earlier.row.version != version)
+    .map(change => match change {
+      :kind => "that was {before.kind.description}"
+      :hint => "its hint differs"
+      :titles => "its groups' titles differ"
+      :inserts => "it inserts other answers"
+    })
 }
 
 fn points_to(clue: Clue, question: Question, key: Str, earlier: Mapped) -> Bool {
@@ -270,7 +240,7 @@ fn new_column(
   own = own_target(form, question, mapped)
   if own.is_omitted() {
     advice = "if its repeating group is rooms, set table and column"
-    return row_for(form, question, own, advice, mapped)
+    return with_dispute(row_for(form, question, own, advice), question, mapped)
   }
 
   var doubts = List<Text>()
@@ -288,7 +258,8 @@ fn new_column(
     name: free_column(own.column.table_name, name, question.path, mapped),
   }
 
-  row_for(form, question, Target { ..own, column }, doubts.join("; "), mapped)
+  row = row_for(form, question, Target { ..own, column }, doubts.join("; "))
+  with_dispute(row, question, mapped)
 }
 
 // The columns that other versions fill and this one doesn't, which a new question may replace.
@@ -360,56 +331,7 @@ fn key_of(question: Question) -> Text {
 
 fn leaf_of(path: Str) -> Text { path.cut_last('/').1 else path }
 
-fn target_of(row: Row) -> Target { Target { column: row.table_column(), room: row.room } }
-
-fn Target.is_omitted(self) -> Bool { @column.table_name == omit }
-
-fn Target.display(self) -> Text {
-  if @is_omitted() { return omit }
-  if @room == "" { @column.full_name() } else { "{@column.full_name()} for {@room}" }
-}
-
-// Where the reviewed rows for this very question send it, each with the first version that does.
-fn decisions_on(question: Question, mapped: [Mapped]) -> Map<Target, Text> {
-  claim if result.size <= 1 { is_undisputed(question, mapped) }
-
-  var decisions = Map<Target, Text>()
-  for at, earlier in mapped {
-    invariant every done in mapped[..at] {
-      if is_precedent(done, question) { decisions.has(decision_in(done.row)) }
-    }
-
-    if not is_same_question(earlier.question, question) or earlier.row.needs_review() { continue }
-    _ = decisions.get_or_insert(decision_in(earlier.row), earlier.row.version)
-  }
-
-  decisions
-}
-
-fn is_same_question(a: Question, b: Question) -> Bool {
-  a.path == b.path
-    and a.repeat == b.repeat
-    and a.kind == b.kind
-    and a.wording.matches(b.wording)
-    and a.has_same_hint(b)
-    and a.has_same_titles(b)
-}
-
-// Staff may leave an omitted question's column as it was drafted.
-fn decision_in(row: Row) -> Target {
-  if row.table_name == omit { Target.in_table(omit) } else { target_of(row) }
-}
-
-// Every row is made here, so however it got its target, it's flagged if staff chose several.
-fn row_for(form: Form, question: Question, target: Target, doubt: Str, mapped: [Mapped]) -> Row {
-  var review = Text(doubt)
-  decisions = decisions_on(question, mapped)
-  if decisions.size > 1 {
-    alternatives = decisions.map((decision, version) => "to {decision.display()} in {version}")
-    if review != "" { review.add("; ") }
-    review.add("mapped {alternatives.join(" and ")}, so check what fits this version")
-  }
-
+fn row_for(form: Form, question: Question, target: Target, review: Str) -> Row {
   Row {
     version: form.version,
     question: question.path,
