@@ -5,6 +5,7 @@ import ./draft/offer { Item, Offer }
 import ./draft/questions { draft_questions }
 import ./form { Form }
 import ./mapping { Additions, Mistakes, Row, at_row, omit }
+import ./row_checks { form_of }
 
 pub fn draft(forms: [Form], saved: [Row]) -> Additions {
   claim if succeeds { result.respects(saved) }
@@ -35,16 +36,16 @@ pub fn draft(forms: [Form], saved: [Row]) -> Additions {
 
 // Each missing version is named once, with its first row.
 fn check_versions(forms: [Form], saved: [Row]) {
-  var missing = Map<Text, Row>()
+  var mistakes = Map<Text, Text>()
   for row in saved {
-    if forms.any(form => form.version == row.version) { continue }
-    _ = missing.get_or_insert(row.version, row)
+    if mistakes.has(row.version) { continue }
+    _ = form_of(row, forms) catch e {
+      mistakes[row.version] = at_row(row, e.reason)
+      continue
+    }
   }
 
-  if missing.is_empty() { return }
-  fail Mistakes {
-    messages: missing.map((version, row) => at_row(row, "there's no form for version {version}")),
-  }
+  if not mistakes.is_empty() { fail Mistakes { messages: mistakes.values() } }
 }
 
 // Leaves out the rows of choices.

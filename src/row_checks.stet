@@ -96,12 +96,16 @@ pub fn index_rows(forms: [Form], rows: [Row], edit mistakes: List<Text>) -> RowI
   index
 }
 
+pub fn form_of(row: Row, forms: [Form]) -> read Form {
+  forms.first_where(form => form.version == row.version)
+    else fail Mistake { reason: "there's no form for version {row.version}" }
+}
+
 fn check_exists(row: Row, forms: [Form]) {
   proved require are_well_formed(forms)
   claim if succeeds { is_in_forms(row, forms) }
 
-  form = forms.first_where(each => each.version == row.version)
-    else fail Mistake { reason: "there's no form for version {row.version}" }
+  form = form_of(row, forms)
   question = form.question(row.question)
     else fail Mistake { reason: "{row.version} has no question {row.question}" }
   if row.is_choice()
