@@ -80,10 +80,10 @@ fn findings(plan: Plan, column: Column, asked_in: [Text], comparison: Comparison
 }
 
 // How many cells have each status, in the order of Status.all.
-type Counts = List<Int>
+type StatusCounts = List<Int>
 
 // Returns each version's counts for each of the table's columns.
-fn count_statuses(plan: Plan, survey: Survey, table: Table) -> Map<Text, List<Counts>> {
+fn count_statuses(plan: Plan, survey: Survey, table: Table) -> Map<Text, List<StatusCounts>> {
   zeros = List.filled(plan.column_names(table).size, List.filled(Status.all.size, 0))
   var counts = Map.of(plan.forms, form => (form.version, zeros))
   for visit in survey.visits {
@@ -97,11 +97,11 @@ fn count_statuses(plan: Plan, survey: Survey, table: Table) -> Map<Text, List<Co
   counts
 }
 
-fn count_row(edit columns: List<Counts>, cells: [Cell]) {
+fn count_row(edit columns: List<StatusCounts>, cells: [Cell]) {
   for at, cell in cells { columns[at][Int(cell.status)] += 1 }
 }
 
-fn status_table(versions: [(Text, Counts)]) -> Text {
+fn status_table(versions: [(Text, StatusCounts)]) -> Text {
   var text = table_head([Text("Version")] + Status.all.map(status => Text(status.name)))
   for (version, counts) in versions {
     text.add(table_row([version] + counts.map(count => "{count}")))

@@ -1,7 +1,7 @@
 // Works out what to add to the mapping for the forms, questions and choices that it lacks.
 import ./draft/choices { draft_choices }
 import ./draft/joins { OffersByColumn, with_join_warnings }
-import ./draft/offer { Item, Offer }
+import ./draft/offer { Offer, Proposal }
 import ./draft/questions { draft_questions }
 import ./form { Form }
 import ./mapping { Additions, Mistakes, Row, at_row, omit }
@@ -27,7 +27,7 @@ pub fn draft(forms: [Form], saved: [Row]) -> Additions {
       key = (form.version, question.path)
       if new_rows.get(key) is some(row) { additions.rows.push(row) }
       offer = offers.get(key) else continue
-      for item in offer.items { add_item(edit additions, offer, item) }
+      for proposal in offer.proposals { add_proposal(edit additions, offer, proposal) }
     }
   }
 
@@ -88,29 +88,29 @@ fn drafted_offers(
     // If none of its questions is sure of the column, staff may well move them to another.
     is_in_doubt = offers.all(offer => question_rows[(offer.version, offer.question)].needs_review())
     for offer in offers {
-      items = if is_in_doubt { with_join_warnings(offer, columns) } else { offer.items }
-      drafted[(offer.version, offer.question)] = Offer { ..offer, items }
+      proposals = if is_in_doubt { with_join_warnings(offer, columns) } else { offer.proposals }
+      drafted[(offer.version, offer.question)] = Offer { ..offer, proposals }
     }
   }
 
   drafted
 }
 
-fn add_item(edit additions: Additions, offer: Offer, item: Item) {
+fn add_proposal(edit additions: Additions, offer: Offer, proposal: Proposal) {
   // A choice that was flagged has a review in the mapping.
-  claim if item.saved is none and item.review.size > 0 and item.review[0] != "" {
+  claim if proposal.saved is none and proposal.review.size > 0 and proposal.review[0] != "" {
     additions.rows.last() is some(row) and row.review != ""
   }
 
-  review = item.review.join("; ")
-  match item.saved {
+  review = proposal.review.join("; ")
+  match proposal.saved {
     some(row) => if review != "" { additions.reviews.push((row, review)) }
     none => additions.rows.push(Row {
       version: offer.version,
       question: offer.question,
-      choice: item.choice.code,
-      label: item.choice.display(),
-      becomes: item.names.join("|"),
+      choice: proposal.choice.code,
+      label: proposal.choice.display(),
+      becomes: proposal.names.join("|"),
       review,
     })
   }

@@ -9,16 +9,16 @@ pub type Fate = kept | copy_of(Size) | replaced_by(Size) | conflicts_with(Size)
 pub spec fn are_one_visit(a: Identity, b: Identity) -> Bool {
   mentions(b, a.id)
     or (a.replaces is some(id) and mentions(b, id))
-    or (a.root is some(root) and mentions(b, root))
+    or (a.root_id is some(id) and mentions(b, id))
 }
 
 spec fn mentions(identity: Identity, id: Text) -> Bool {
-  identity.id == id or identity.replaces == id or identity.root == id
+  identity.id == id or identity.replaces == id or identity.root_id == id
 }
 
 pub spec fn is_edited(id: Text, identities: [Identity]) -> Bool {
   any other in identities {
-    (other.replaces == id or other.root == id) and other.id != id
+    (other.replaces == id or other.root_id == id) and other.id != id
   }
 }
 
@@ -118,7 +118,7 @@ fn replaced_ids(identities: [Identity]) -> Set<Text> {
   var ids = Set<Text>()
   for identity in identities {
     if identity.replaces is some(id) and id != identity.id { ids.add(id) }
-    if identity.root is some(id) and id != identity.id { ids.add(id) }
+    if identity.root_id is some(id) and id != identity.id { ids.add(id) }
   }
 
   ids
@@ -158,7 +158,7 @@ fn family_labels(identities: [Identity]) -> List<Size> {
     }
 
     invariant every done in 0..at {
-      if identities[done].root is some(id) {
+      if identities[done].root_id is some(id) {
         first_mention.get(id) is some(first)
           and sets.smallest_in_set(first) == sets.smallest_in_set(done)
       }
@@ -174,7 +174,7 @@ fn family_labels(identities: [Identity]) -> List<Size> {
 
     _ = sets.union(at, first_mention.get_or_insert(identity.id, at))
     if identity.replaces is some(id) { _ = sets.union(at, first_mention.get_or_insert(id, at)) }
-    if identity.root is some(id) { _ = sets.union(at, first_mention.get_or_insert(id, at)) }
+    if identity.root_id is some(id) { _ = sets.union(at, first_mention.get_or_insert(id, at)) }
   }
 
   sets.labels(identities.size)

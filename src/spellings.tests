@@ -75,5 +75,5 @@ test "a submission has the same id, original and version however it's spelled" (
   spelling: Spelling,
 ) {
   sent = identify(Xml.parse(spelling.submission()), "1.xml")
-  expect sent.id == "b" and sent.replaces == "a" and sent.root == "r" and sent.version == "h:2"
+  expect sent.id == "b" and sent.replaces == "a" and sent.root_id == "r" and sent.version == "h:2"
 }

@@ -7,8 +7,8 @@ pub data InvalidSubmission { reason: Text }
 
 pub data Identity {
   id: Text,
-  replaces: Text?,     // the id of the submission that this one is an edit of
-  root: Text? = none,  // the id of the first submission of its visit, which may be its own
+  replaces: Text?,        // the id of the submission that this one is an edit of
+  root_id: Text? = none,  // the id of the first submission of its visit, which may be its own
   version: Text,
   fingerprint: [u8; 32],  // the same for two files that have the same answers
 }
@@ -35,7 +35,7 @@ pub fn identify(root: Element, file: Str) -> Identity {
   Identity {
     id: meta_field(root, "instanceID") else "{file_id_prefix}{file}",
     replaces: meta_field(root, "deprecatedID"),
-    root: meta_field(root, "rootUuid"),
+    root_id: meta_field(root, "rootUuid"),
     version,
     fingerprint: sha256.sha256(outline),
   }

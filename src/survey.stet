@@ -53,26 +53,26 @@ pub type Intake {
       and any form in @plan.forms { form.version == version and form.repeats == layout.repeats }
   }
   claim every arrival in @arrivals {
-    if arrival.outcome is :usable(house) { house.follows(@plan, arrival.identity.version) }
+    if arrival.reading is :usable(house) { house.follows(@plan, arrival.identity.version) }
   }
 
   // Whatever couldn't be used needs attention.
   claim every problem in @problems { problem.kind == :unreadable }
   claim every arrival in @arrivals {
-    if arrival.outcome is :unusable(kind, _) { kind.needs_attention }
+    if arrival.reading is :unusable(kind, _) { kind.needs_attention }
   }
 
 // One that can't be used is still weighed against the others, so that an edit that can't be read
 // doesn't bring back the submission that it replaced.
-type Arrival { file: Text, identity: Identity, outcome: Outcome }
-type Outcome = usable(House) | unusable(Reason, Text)
+type Arrival { file: Text, identity: Identity, reading: Reading }
+type Reading = usable(House) | unusable(Reason, Text)
 type Reason = ProblemKind where it.is_left_out
 
 spec fn Visit.is_from(self, arrival: Arrival) -> Bool {
   @id == arrival.identity.id
     and @version == arrival.identity.version
     and @file == arrival.file
-    and arrival.outcome is :usable(house)
+    and arrival.reading is :usable(house)
     and identical(@house, house)
 }
 
@@ -112,7 +112,7 @@ pub fn Intake.add(edit self, file: Str, root: Element) {
       and identical(@arrivals, old @arrivals + [added])
       and added.file == file
       and added.identity == named
-      and if added.outcome is :usable(house) {
+      and if added.reading is :usable(house) {
         any form in @plan.forms {
           form.version == named.version
             and read_submission(root, form.repeats) returns read
@@ -127,15 +127,15 @@ pub fn Intake.add(edit self, file: Str, root: Element) {
       and every form in @plan.forms {
         form.version != named.version or read_submission(root, form.repeats) returns _
       } {
-    @arrivals.last() is some(added) and added.outcome is :usable(_)
+    @arrivals.last() is some(added) and added.reading is :usable(_)
   }
 
   identity = identify(root, file) catch e { return @add_unreadable(file, e.reason) }
-  outcome = @outcome_of(root, identity.version)
-  @arrivals.push(Arrival { file, identity, outcome })
+  reading = @reading_of(root, identity.version)
+  @arrivals.push(Arrival { file, identity, reading })
 }
 
-fn Intake.outcome_of(self, root: Element, version: Str) -> Outcome {
+fn Intake.reading_of(self, root: Element, version: Str) -> Reading {
   layout = @layouts.get(version)
     else return :unusable(:unknown_version, "there's no form for version {version}")
   submission = read_submission(root, layout.repeats) catch e {
@@ -168,7 +168,7 @@ pub fn Intake.finish(take self) -> Survey {
 
   // A usable submission is a house, unless another is about the same visit.
   claim every at, arrival in old @arrivals {
-    if arrival.outcome is :usable(_) and is_alone(at, (old self).identities()) {
+    if arrival.reading is :usable(_) and is_alone(at, (old self).identities()) {
       any visit in result.visits { visit.file == arrival.file }
     }
   }
@@ -213,14 +213,14 @@ pub fn Intake.finish(take self) -> Survey {
       })
 
     invariant every done in 0..at {
-      if fates[done] == :kept and all[done].outcome is :usable(_) {
+      if fates[done] == :kept and all[done].reading is :usable(_) {
         any visit in survey.visits { visit.file == all[done].file }
       }
     }
 
-    Arrival { file, identity, outcome } = take arrival
-    final: Outcome = match fates[at] {
-      :kept => outcome
+    Arrival { file, identity, reading } = take arrival
+    final: Reading = match fates[at] {
+      :kept => reading
       :copy_of(other) => :unusable(:duplicate, "it's a copy of {files[other]}")
       :replaced_by(other) => :unusable(:replaced, "its latest edit is {files[other]}")
       :conflicts_with(other) => :unusable(
@@ -243,7 +243,7 @@ fn possible_duplicates(arrivals: [Arrival]) -> List<Problem> {
 
   var first_files = Map<[u8; 32], Text>(), problems = List<Problem>()
   for arrival in arrivals {
-    if not arrival.identity.is_known_by_file() or arrival.outcome is not :usable(_) { continue }
+    if not arrival.identity.is_known_by_file() or arrival.reading is not :usable(_) { continue }
     first = first_files.get_or_insert(arrival.identity.fingerprint, arrival.file)
     if first == arrival.file { continue }
     problems.push(Problem {
@@ -281,17 +281,17 @@ fn missing_questions(visits: [Visit]) -> List<Problem> {
   problems
 }
 
-fn Survey.record(edit self, file: Str, identity: Identity, take outcome: Outcome) {
+fn Survey.record(edit self, file: Str, identity: Identity, take reading: Reading) {
   claim every name: Text {
     @times_listed(name) == (old self).times_listed(name) + Int(name == file)
   }
 
   claim if (old self).needs_attention()
-      or (old outcome is :unusable(kind, _) and kind.needs_attention) {
+      or (old reading is :unusable(kind, _) and kind.needs_attention) {
     @needs_attention()
   }
 
-  claim match old outcome {
+  claim match old reading {
     :usable(house) => identical(
       @visits,
       old @visits + [Visit { id: identity.id, version: identity.version, file, house }],
@@ -299,7 +299,7 @@ fn Survey.record(edit self, file: Str, identity: Identity, take outcome: Outcome
     :unusable(_, _) => identical(@visits, old @visits)
   }
 
-  match take outcome {
+  match take reading {
     :unusable(kind, detail) => @problems.push(Problem { file, id: identity.id, kind, detail })
     :usable(house) => {
       for detail in house.warnings {

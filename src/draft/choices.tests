@@ -15,8 +15,8 @@ fn drafted(versions: [Str], saved: [Str] = []) -> List<Offer> {
 // A choice that needs review ends with a question mark.
 fn outline(versions: [Str], saved: [Str] = []) -> List<Text> {
   drafted(versions, saved).map(offer => {
-    offer.items
-      .map(item => item.names.join("|") + if item.review.is_empty() { "" } else { "?" })
+    offer.proposals
+      .map(proposal => proposal.names.join("|") + if proposal.review.is_empty() { "" } else { "?" })
       .join(" ")
   })
 }
@@ -28,7 +28,7 @@ test "choices that didn't change need no review" {
 test "a choice is followed by its wording, and then by its code" {
   expect outline(["1=Mud 2=Brick", "1=Brick 2=Mud"]) == ["1_mud 2_brick", "2_brick? 1_mud?"]
   expect outline(["mud=Mud", "mud=Earth", "mud=Earth"]) == ["mud", "mud?", "mud?"]
-  expect drafted(["mud=Mud", "mud=Earth"])[1].items[0].review == [`reworded from "Mud" in v1`]
+  expect drafted(["mud=Mud", "mud=Earth"])[1].proposals[0].review == [`reworded from "Mud" in v1`]
 }
 
 test "a choice that was split gets all of its successors" {
@@ -58,7 +58,7 @@ test "a version that lacks a choice is asked about once, and a long list is cut 
   expect outline(["mud"], saved: ["mud straw", "mud"]) == ["mud straw", "mud", "mud"]
 
   villages = List.filled_by(23, at => "v{at}").join(" ")
-  expect drafted([villages, "v0"])[1].items[0].review[0].contains("v19, v20 and 2 more, so")
+  expect drafted([villages, "v0"])[1].proposals[0].review[0].contains("v19, v20 and 2 more, so")
 }
 
 test "a new version takes the names that staff chose" {
@@ -80,7 +80,7 @@ test "a shared code is named by its code, whatever else changed" {
   expect outline(["1=Barpak;Jiri", "1=Barpak;Jiri;Gati 2=Laprak"]) == ["1", "1? 2_laprak?"]
   expect outline(["1=Barpak", "1=Barpak;Jiri", "1=Barpak", "1=Barpak;Gati"])
     == ["1_barpak", "1?", "1_barpak", "1?"]
-  expect drafted(["1=Barpak", "1=Barpak;Jiri"])[1].items[0].review == [
+  expect drafted(["1=Barpak", "1=Barpak;Jiri"])[1].proposals[0].review == [
     `reworded from "Barpak" in v1`,
     "this version lacks 1_barpak, so add that to becomes for any of its choices that includes it",
   ]

@@ -1,5 +1,5 @@
 // Flags a new choice that staff have given other names in another version.
-import ./offer { Item, Offer, flags_changes }
+import ./offer { Offer, Proposal, flags_changes }
 import ./reviews { copied_guess_review, dispute_review, listed }
 
 // What a reviewed row says of the same choice, by its code and labels.
@@ -10,42 +10,46 @@ data Decision {
 }
 
 // `offers` are all those of its column, and have their final names.
-pub fn with_disputes(offer: Offer, offers: [Offer]) -> List<Item> {
-  claim flags_changes(result, offer.items)
+pub fn with_disputes(offer: Offer, offers: [Offer]) -> List<Proposal> {
+  claim flags_changes(result, offer.proposals)
 
-  var items = copy offer.items
-  if items.all(item => item.saved is not none) { return items }
+  var proposals = copy offer.proposals
+  if proposals.all(proposal => proposal.saved is not none) { return proposals }
 
   (decisions, disputed_in) = precedents(offer, offers)
-  for edit item in items {
-    if item.saved is not none { continue }
-    reason = if decisions.get(item.choice.code) is some(found) {
-      dispute(item.names, found) else continue
-    } else if item.review.is_empty() and disputed_in.get(item.choice.code) is some(version) {
+  for edit proposal in proposals {
+    if proposal.saved is not none { continue }
+    reason = if decisions.get(proposal.choice.code) is some(found) {
+      dispute(proposal.names, found) else continue
+    } else if proposal.review.is_empty()
+        and disputed_in.get(proposal.choice.code) is some(version) {
       // It shares no language with staff's rows, but got its names by way of a version that does.
       copied_guess_review("same as in {version}")
     } else {
       continue
     }
 
-    item.review.push(reason)
-    item.is_disputed = true
+    proposal.review.push(reason)
+    proposal.is_disputed = true
   }
 
-  items
+  proposals
 }
 
 // Returns, by code, staff's decisions on each choice, and a version where it's already disputed.
 fn precedents(offer: Offer, offers: [Offer]) -> (Map<Text, List<Decision>>, Map<Text, Text>) {
-  choices = Map.of(offer.items, item => (item.choice.code, item.choice))
+  choices = Map.of(offer.proposals, proposal => (proposal.choice.code, proposal.choice))
   var decisions = Map<Text, List<Decision>>(), disputed_in = Map<Text, Text>()
   for other in offers {
-    if not other.items.any(item => item.saved is not none or item.is_disputed) { continue }
-    twins = other.items.filter(item => {
-      choices.get(item.choice.code) is some(own) and own.is_worded_like(item.choice)
+    if not other.proposals.any(proposal => proposal.saved is not none or proposal.is_disputed) {
+      continue
+    }
+
+    twins = other.proposals.filter(proposal => {
+      choices.get(proposal.choice.code) is some(own) and own.is_worded_like(proposal.choice)
     })
 
-    has_same_list = twins.size == other.items.size and twins.size == offer.items.size
+    has_same_list = twins.size == other.proposals.size and twins.size == offer.proposals.size
     for twin in twins {
       if twin.is_disputed { disputed_in[twin.choice.code] = other.version }
       if twin.saved is some(row) and not row.needs_review() {
