@@ -37,7 +37,11 @@ pub fn draft(forms: [Form], saved: [Row]) -> Additions {
 // Each missing version is named once, with its first row.
 fn check_versions(forms: [Form], saved: [Row]) {
   var mistakes = Map<Text, Text>()
-  for row in saved {
+  for at, row in saved {
+    invariant mistakes.is_empty() == every done in saved[..at] {
+      any form in forms { form.version == done.version }
+    }
+
     if mistakes.has(row.version) { continue }
     _ = form_of(row, forms) catch e {
       mistakes[row.version] = at_row(row, e.reason)
