@@ -61,14 +61,15 @@ fn collect_nodes(parent: Element, parent_path: Str, edit nodes: Map<Text, Elemen
   }
 }
 
-// `form` says which of an entry's values to read, since it may also have pictures and sounds.
-fn read_translations(model: Element, form: Str) -> Map<Text, Wording> {
+// An entry has a value for each purpose, such as its guidance, a picture or a sound. XForms calls
+// that the value's form, and the usual text is the long one.
+fn read_translations(model: Element, purpose: Str) -> Map<Text, Wording> {
   var wordings = Map<Text, Wording>()
   itext = model.child("itext") else return wordings
   for language in itext.children {
     for entry in language.children {
       id = entry.attribute("id") else continue
-      value = entry.children.first_where(each => (each.attribute("form") else "long") == form)
+      value = entry.children.first_where(each => (each.attribute("form") else "long") == purpose)
         else continue
 
       // XLSForm writes a dash for a missing translation.
@@ -170,81 +171,83 @@ fn Definition.questions(self, nodes: Map<Text, Element>) -> List<Question> {
   for path, node in nodes {
     invariant every question in questions { not _rest.has(question.path) }
 
-    if @question(path, node) is some(question) { questions.push(question) }
+    if @is_question(path, node) { questions.push(@question(path)) }
   }
 
   questions
 }
 
-// Returns none for a node that nobody could have answered, such as a note, or a question that was
+// A node that nobody could have answered isn't a question, such as a note, or a question that was
 // retired but left in the instance. Its blank would otherwise look like a skipped answer.
-fn Definition.question(self, path: Str, node: Element) -> Question? {
-  claim if result is some(found) {
-    found.path == path and every choice in found.choices { choice.code != "" }
-  }
+fn Definition.is_question(self, path: Str, node: Element) -> Bool {
+  if not node.children.is_empty() or @repeats.has(path) or is_below(path, "meta") { return false }
+  if @conditions(path).has("false()") { return false }
+  @is_asked(path) or @formula(path) is not none or node.text != ""
+}
 
-  if not node.children.is_empty() or @repeats.has(path) or is_below(path, "meta") { return none }
-  conditions = @conditions(path)
-  if conditions.has("false()") { return none }
-
-  control = @controls.get(path)
-  is_asked = control is some(shown)
-    and not (shown.attribute("appearance") else "").words().has("label")
+// Whether the surveyor can enter an answer.
+fn Definition.is_asked(self, path: Str) -> Bool {
+  @controls.get(path) is some(control)
+    and not appearance_of(control).words().has("label")
     and @bind_attribute(path, "readonly") != "true()"
-  formula = @formula(path, is_asked)
-  is_filled_in = formula is not none or node.text != ""
-  if not is_asked and not is_filled_in { return none }
+}
 
+fn appearance_of(control: Element) -> Str { control.attribute("appearance") else "" }
+
+// A value that the phone fills in needn't have a control, and then has no words and no choices.
+const no_control = Element { name: "", attributes: [], text: "", children: [] }
+
+fn Definition.question(self, path: Str) -> Question {
+  claim result.path == path and every choice in result.choices { choice.code != "" }
+
+  control = @controls.get(path) else no_control
   repeat: Text? = @repeats.filter(each => is_below(path, each)).max_by(each => each.size)
-  var question = Question {
+  kind = kind_of(control, @bind_attribute(path, "type") else "")
+  (items, has_outside_choices) = @list_of(control, kind)
+  formula = @formula(path)
+  Question {
     path,
     repeat,
     is_repeat_conditional: repeat is some(group) and not @conditions(group).is_empty(),
-    kind: kind_of(control?.name else "", @bind_attribute(path, "type") else ""),
+    kind,
+    wording: @wording_of(control, "label"),
+    hint: @wording_of(control, "hint"),
+    guidance: @guidance_of(control) else Wording {},
     titles: @titles_around(path),
-    conditions,
+    choices: choices_of(items),
+    has_outside_choices,
+    conditions: @conditions(path),
+    is_calculated: formula is not none and not @is_asked(path),
     formula,
-    is_calculated: formula is not none and not is_asked,
+    limits: limits_of(control, @bind_attribute(path, "constraint") else ""),
   }
-
-  if control is some(shown) {
-    question.wording = @wording_of(shown, "label")
-    question.hint = @wording_of(shown, "hint")
-    question.guidance = @guidance_of(shown) else Wording {}
-    question.limits = limits_of(shown)
-
-    var items = @inline_items(shown)
-    if shown.child("itemset") is some(itemset) {
-      listed = @itemset_items(itemset)
-      question.has_outside_choices = listed is none
-      items.append(listed else [])
-    }
-
-    // XLSForm's select_one_external is an input, whose query picks from an attached file.
-    if shown.attribute("query") is not none {
-      question.kind = :one_choice
-      question.has_outside_choices = true
-    }
-
-    // In a searched list, any other item only names the columns of the attached file.
-    if question.kind.has_choices and (shown.attribute("appearance") else "").contains("search(") {
-      question.has_outside_choices = true
-      items.retain(item => item.code.to_int() is not none)
-    }
-
-    question.choices = choices_of(items)
-  }
-
-  if @bind_attribute(path, "constraint") is some(constraint) and constraint != "" {
-    question.limits.push("constraint {single_spaced(constraint)}")
-  }
-
-  question
 }
+
+// Returns the items that the form itself has, and whether the phone also offers some from outside.
+fn Definition.list_of(self, control: Element, kind: Kind) -> (List<Item>, Bool) {
+  listed: List<Item>? = if control.child("itemset") is some(itemset) {
+    @itemset_items(itemset)
+  } else {
+    []
+  }
+
+  is_searched = kind.has_choices and appearance_of(control).contains("search(")
+  has_outside_choices = listed is none or is_queried(control) or is_searched
+
+  var items = @inline_items(control)
+  items.append(listed else [])
+
+  // In a searched list, an item whose code isn't a number only names the attached file's columns.
+  if is_searched { items.retain(item => item.code.to_int() is not none) }
+  (items, has_outside_choices)
+}
+
+// XLSForm's select_one_external is an input, whose query picks from an attached file.
+fn is_queried(control: Element) -> Bool { control.attribute("query") is not none }
 
 const limiting_attributes: List<Text> = ["start", "end", "step", "mediatype"]
 
-fn limits_of(control: Element) -> List<Text> {
+fn limits_of(control: Element, constraint: Str) -> List<Text> {
   var limits = List<Text>()
   for name in limiting_attributes {
     if control.attribute(name) is some(value) { limits.push("{name} {value.trim()}") }
@@ -255,11 +258,12 @@ fn limits_of(control: Element) -> List<Text> {
     limits.push("filter [{single_spaced(rest.cut_last(']').0)}]")
   }
 
+  if constraint != "" { limits.push("constraint {single_spaced(constraint)}") }
   limits
 }
 
 // All the ways in which the phone fills a node in.
-fn Definition.formula(self, path: Str, is_asked: Bool) -> Text? {
+fn Definition.formula(self, path: Str) -> Text? {
   var ways = List<Text>()
   if @bind_attribute(path, "calculate") is some(expression) { ways.push(expression) }
   if @bind_attribute(path, "preload") is some(source) {
@@ -267,7 +271,7 @@ fn Definition.formula(self, path: Str, is_asked: Bool) -> Text? {
   }
 
   for action in @actions.get(path) else [] {
-    if is_asked and is_default(action) { continue }
+    if is_default(action) and @is_asked(path) { continue }
     ways.push("{action.name}({single_spaced(action.attribute("value") else action.text)})")
   }
 
@@ -322,8 +326,9 @@ fn Definition.conditions(self, path: Str) -> List<Text> {
   conditions
 }
 
-fn kind_of(control: Str, bind_type: Str) -> Kind {
-  match control {
+fn kind_of(control: Element, bind_type: Str) -> Kind {
+  if is_queried(control) { return :one_choice }
+  match control.name {
     "select1" => :one_choice
     "select" => :many_choices
     "rank" => :ranking
