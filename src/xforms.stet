@@ -3,6 +3,7 @@ import ./form {
   Choice, Form, Kind, Question, Translation, Wording, child_path, is_below, version_name,
 }
 import ./xml { Element }
+import ./xpath { instance_id, itext_argument, resolve }
 
 pub data InvalidForm { reason: Text }
 
@@ -138,27 +139,6 @@ fn Definition.target_of(self, element: Element, context: Str) -> Text {
   }
 
   resolve(element.attribute("ref") else element.attribute("nodeset") else ".", context)
-}
-
-// Turns a reference such as /data/orx:meta or ../area into a path.
-fn resolve(reference: Str, context: Str) -> Text {
-  var steps = reference.trim().split('/').filter(step => step != "")
-  var path = List<Str>()
-  if reference.trim().starts_with("/") {
-    if not steps.is_empty() { _ = steps.remove(0) }
-  } else {
-    path = context.split('/').filter(step => step != "")
-  }
-
-  for step in steps {
-    match step {
-      "." => {}
-      ".." => _ = path.pop()
-      else => path.push(step.cut(':').1 else step)
-    }
-  }
-
-  path.join("/")
 }
 
 fn Definition.questions(self, nodes: Map<Text, Element>) -> List<Question> {
@@ -419,27 +399,3 @@ fn inserts_in(element: Element) -> List<Text> {
 }
 
 fn single_spaced(text: Str) -> Text { text.words().list().join(" ") }
-
-// Returns x for jr:itext('x') or jr:itext(x). XLSForm copies a choice's code into x as it is, even
-// its brackets and quotes, so only the last bracket ends the call.
-fn itext_argument(expression: Str) -> Str? {
-  rest = try expression.trim().strip_prefix("jr:itext(")
-  argument = rest.cut_last(')').0.trim()
-  for quote in quotes {
-    if argument.strip_prefix(quote) is some(quoted) { return quoted.trim_suffix(quote) }
-  }
-
-  argument
-}
-
-// Returns x for an expression that begins with instance('x') or instance(x).
-fn instance_id(expression: Str) -> Str? {
-  rest = try expression.trim().strip_prefix("instance(")
-  for quote in quotes {
-    if rest.trim().strip_prefix(quote) is some(quoted) { return quoted.cut_text(quote).0 }
-  }
-
-  rest.cut(')').0.trim()
-}
-
-const quotes: List<Text> = ["'", `"`]
