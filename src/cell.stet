@@ -94,33 +94,11 @@ pub fn cell_for(source: Placement?, answer: Str?) -> Cell {
   // A question is unasked exactly when the version lacks it, whatever the submission has.
   claim (result.status == :unasked) == (source is none)
 
-  claim if source is some(placement) { result.records(placement, answer) }
-
-  // Only a question that the version has can look skipped, and only if it's blank.
-  claim (result.status is :unanswered | :not_shown)
-    == (source is not none and (answer else "") == "")
-  claim if result.status is not :answered | :split { result.value == "" }
-
-  // A split choice is written with all of its successors, so a filter for one doesn't match it.
-  claim if source is some(placement)
-      and answer is some(code)
-      and code != ""
-      and placement.question.kind == :one_choice
-      and placement.meanings.get(code) is some(successors)
-      and successors.size > 1 {
-    result.status == :split
-      and result.value == successors.join("|")
-      and every successor in successors { result.value != successor }
-  }
-
-  // An answer that includes a split choice is never passed off as exact.
-  claim if source is some(placement)
-      and answer is some(text)
-      and placement.question.kind.has_choices
-      and result.status == :answered {
-    every code in codes_in(placement, text) {
-      if placement.meanings.get(code) is some(successors) { successors.size == 1 }
-    }
+  // Any other cell says what was answered. With split_keeps_its_successors, this carries rule 2.
+  claim if source is some(placement) {
+    result.records(placement, answer)
+  } else {
+    result.value == ""
   }
 
   placement = source else return Cell { status: :unasked }
@@ -130,6 +108,8 @@ pub fn cell_for(source: Placement?, answer: Str?) -> Cell {
 
   if text == "" { return Cell { status: :unanswered } }
   if not placement.question.kind.has_choices { return Cell { status: :answered, value: text } }
+
+  // Only a question with one answer can have a code with a space in it.
   if placement.question.kind == :one_choice {
     meaning = meaning_of(placement, text) else return Cell { status: :invalid }
     return Cell {
@@ -138,12 +118,7 @@ pub fn cell_for(source: Placement?, answer: Str?) -> Cell {
     }
   }
 
-  choices_cell(placement, codes_in(placement, text))
-}
-
-// Only a question with one answer can have a code with a space in it.
-fn codes_in(placement: Placement, answer: Str) -> List<Str> {
-  if placement.question.kind == :one_choice { [answer] } else { answer.words().list() }
+  choices_cell(placement, text.words().list())
 }
 
 // Two choices that were merged into one are written once.

@@ -102,6 +102,7 @@ pub proof fn answered_room_is_kept(house: House, plan: Plan, at: Size, name: Tex
   prove has_answer(plan, plan.placements[at].version, :named_room(name), house.source.answers)
 }
 
+// No row of a repeating group of rooms is lost, or counted twice.
 spec fn are_repeated_rooms(rooms: [Room], plan: Plan, version: Text, rows: [RepeatRow]) -> Bool {
   rooms.size == rows.size and every at, row in rows {
     rooms[at].subject == :each_row(row.repeat)
@@ -251,18 +252,11 @@ fn source_for(placements: [Placement], version: Str, subject: Subject, column: S
 }
 
 pub fn Layout.house_of(self, submission: Submission) -> House {
+  // This carries rules 1, 3, 9 and 10 of NOTES.md for one submission.
   claim result.follows(@plan, @version) and identical(result.source, submission)
 
-  // A house that has a room always has a count.
+  // Whatever counts as hidden, a house that has a room always has a count.
   claim result.rooms.size == 0 or result.room_count_status == :answered
-
-  // A house's cell is unasked exactly when its version has no question for that column.
-  claim result.cells.size == @house.size
-  claim every at, source in @house { (result.cells[at].status == :unasked) == (source is none) }
-
-  // No row of a repeating group of rooms is lost, or counted twice.
-  claim result.rooms.size
-    == @rooms_by_name(submission).size + submission.rows.count(row => @room_repeats.has(row.repeat))
 
   var warnings = @warnings(submission.answers, "")
   for row in submission.rows {
@@ -368,7 +362,6 @@ fn is_zero_or_nan(value: Str) -> Bool {
 
 // A row that the surveyor added is a room even if it's blank.
 fn Layout.repeated_rooms(self, submission: Submission) -> List<Room> {
-  claim result.size == submission.rows.count(row => @room_repeats.has(row.repeat))
   claim are_repeated_rooms(
     result,
     @plan,
@@ -397,8 +390,7 @@ fn Layout.repeated_rooms(self, submission: Submission) -> List<Room> {
 }
 
 fn Layout.cells_for(self, sources: [Placement?], answers: Answers) -> List<Cell> {
-  claim result.size == sources.size
-  claim every at, source in sources { (result[at].status == :unasked) == (source is none) }
+  proved require any subject: Subject { are_sources(sources, @plan, @version, subject) }
   claim every subject: Subject {
     if are_sources(sources, @plan, @version, subject) {
       are_cells_of(result, @plan, @version, subject, answers)
