@@ -45,12 +45,12 @@ These are the rules that neither SPEC.md nor README.md gives.
 
 ### The mapping
 - It may use commas or semicolons, and staff may reorder its rows and columns, or add columns of their own.
-- A question that's omitted in only some versions is unasked in those. An omitted question's choices aren't checked, and get no rows until it's given a table and the draft is run again.
+- A question that's omitted in only some versions is unasked in those. An omitted question's choices get no rows until it's given a table and the draft is run again.
 - A merge refuses a choice that leaves out a name which it seems to cover, unless its own version offers that name or its row has `not split`. "Other" doesn't offer the choices that it may cover. A choice has to list:
   - the successors of another version's split choice that it names, by its code or as the draft would name it
   - the narrower choices, such as "Stone with mud" for "Stone", of a version that it shares a name with, and whatever that version's row for the same choice adds to its names
 - A merge refuses a successor that's nowhere else in its column, as in `stone|brik`, even with `not split`. It has to be a choice's code, a name that the draft could have given, such as `1_stone` or `stone_2`, or in a `becomes` with a different set of names. That goes for a name that staff made up too, so if they renamed stone to `rock`, `rock|stone_mud` is refused though a review may suggest it, and the message says to write `stone`.
-- A merge refuses a choice's row if the form gives its `label` only to another code of that question, as when 1 Mud and 2 Brick were swapped in its file. Labels are compared exactly. Each of a shared code's labels counts by itself, and so does each translation while the list has translations.
+- A merge refuses a choice's row if the form gives its `label` only to another code of that question, as when 1 Mud and 2 Brick were swapped in its file. Labels are compared exactly. Each of a shared code's labels counts by itself, and so does each translation while the list has translations. An omitted question's labels aren't checked.
 
 ### Submissions
 - Identical submissions with one instanceID count once. An edit replaces those that its deprecatedID and its rootUuid name, other than itself, and its rooms are linked to the edit. Neither needs attention. These ids may be under `meta` or be attributes of the root element, and are compared exactly.
@@ -64,7 +64,7 @@ These are the rules that neither SPEC.md nor README.md gives.
 - A form may have gained a question and kept its version. So a house with a cell, in either table, that's unanswered only because its element is missing gets one `question_missing` row in problems.csv, which names those questions. Some exports drop all blanks, so that only happens if a house of its version has a blank element for one of the form's questions, even an omitted one. A blank group, note or `meta` field doesn't count, and nor does a file that's left out.
 - Answers other than choices are copied without the white space around them, and numbers and dates aren't checked or converted. An answer to something that isn't a question of its version is reported, and stays out of the tables.
 - An answer about the whole house stays in houses.csv once its question moves into the rooms. It only becomes a room's if the mapping names that room.
-- Every row of a repeating group of rooms is a room, even a blank one. A named room exists only if one of its mapped questions has an answer other than a calculated zero or `NaN`, and those are then written too. A typed 0 counts, and so does whatever can't be told from a typed answer.
+- Every row of a repeating group of rooms is a room, even a blank one. A named room exists only if one of its mapped questions has an answer other than a calculated zero or `NaN`, though such a value is written if the room has another answer. A typed 0 counts, and so do a default, any other calculated value, and a 0 from a formula that the surveyor could have typed over.
 - rooms_listed is unasked if its version has no mapped question about rooms. It's blank and not_shown if the phone left out every repeating group of rooms and every mapped question about a named room, even a calculated one, and each has a condition on it or around it.
 
 ### Verdicts
