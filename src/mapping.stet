@@ -1,5 +1,5 @@
 // The mapping file, which staff edit in a spreadsheet. It has a row for each question of each
-// version, and one for each of its choices. plan.stet checks what the rows say.
+// version, and one for each of its choices. row_checks.stet checks what the rows say.
 import csv
 import ./column { UncheckedColumn }
 
