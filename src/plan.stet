@@ -9,8 +9,6 @@ import ./row_checks {
   add_meanings, goes_to, index_rows, is_cleared, is_in_forms, is_named_by, is_omitted, place,
 }
 import ./splits { is_split_fully, split_mistakes }
-import ./splits/unlisted { stops_short, unlisted_successors }
-import ./splits/unknown { unknown_successors }
 
 // Only make_plan creates one, from a mapping that passed its checks.
 pub type Plan {
